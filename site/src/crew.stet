@@ -1,0 +1,45 @@
+// The gardeners.
+import json { Json }
+
+// Each gardener's round is tinted in one color on the map, and that color is their identity.
+pub table Badge | color: Literal {
+  madder        | "#b5432f"
+  indigo        | "#34599c"
+  ochre         | "#c08a12"
+  moss          | "#4d7c2f"
+  plum          | "#85438a"
+  teal          | "#17868a"
+  rose          | "#d2628c"
+  umber         | "#6b5138"
+}
+
+pub Badge is Json
+
+pub const most_hours = 40
+
+pub type Hours = Int where 1 <= it <= most_hours, "Give a whole number of hours from 1 to 40."
+
+// `hours` is the time that they can give to watering in a week.
+pub data Gardener { name: Text, hours: Hours, is_away: Bool = false }
+pub Gardener is Json
+
+pub type Crew = Map<Badge, Gardener>
+
+pub fn is_here(crew: Crew, badge: Badge) -> Bool {
+  crew.get(badge) is some(gardener) and not gardener.is_away
+}
+
+pub fn is_away(crew: Crew, badge: Badge) -> Bool {
+  crew.get(badge) is some(gardener) and gardener.is_away
+}
+
+pub fn is_deserted(crew: Crew) -> Bool { Badge.all.all(badge => not is_here(crew, badge)) }
+
+// The gardener who was asked for, if they're here, and otherwise anyone who is.
+pub fn someone_here(crew: Crew, wish: Badge?) -> Badge? {
+  claim if result is some(badge) { is_here(crew, badge) } else { is_deserted(crew) }
+  claim if wish is some(badge) and is_here(crew, badge) { result == wish }
+
+  if wish is some(badge) and is_here(crew, badge) { return wish }
+  Badge.all.first_where(badge => is_here(crew, badge))
+}

@@ -1,0 +1,87 @@
+// The rota says who is on the staff and who has each tree. Its claims hold whatever the balancing
+// proposes, since that only reaches it as a list of wishes, with a keeper for each tree.
+import json { Json }
+import ./care { Care }
+import ./crew { Badge, Crew, Gardener, is_away, is_deserted, is_here }
+import ./park { TreeId, tree_count }
+
+pub type Keepers = List<Badge?> where it.size == tree_count
+
+pub type Rota { pub readonly staff: Crew, pub readonly cares: List<Care> }
+  where cares.size == tree_count
+  claim every care in @cares { care.is_sound(@staff) }
+
+pub Rota is Json
+
+pub fn Rota.new() -> Rota {
+  Rota { staff: Map(), cares: List.filled(tree_count, Care {}) }
+}
+
+pub fn Rota.keeper(self, tree: TreeId) -> Badge? {
+  // A tree is never left to someone who isn't there, nor to nobody while someone is.
+  claim if result is some(badge) { is_here(@staff, badge) } else { is_deserted(@staff) }
+
+  @cares[tree].keeper(@staff)
+}
+
+pub fn Rota.keepers(self) -> Keepers { List.filled_by(tree_count, tree => @keeper(tree)) }
+
+// Every change to the staff comes through here: hours, absences, returns, arrivals and departures.
+pub fn Rota.restaff(edit self, take staff: Crew, wishes: Keepers) {
+  claim identical(@staff, staff)
+
+  // Nobody who's still on the staff loses a tree or a pin.
+  claim every tree in 0..tree_count {
+    before = old @cares[tree]
+    if before.owner is some(owner) and staff.has(owner) {
+      @cares[tree].owner == owner and @cares[tree].is_pinned == before.is_pinned
+    }
+  }
+
+  // A loan stands for as long as its owner is away and its borrower is here.
+  claim every tree in 0..tree_count {
+    if old @cares[tree].is_sound(staff) { @cares[tree] == old @cares[tree] }
+  }
+
+  @cares = List.filled_by(tree_count, tree => @cares[tree].settled(staff, wishes[tree]))
+  @staff = staff
+}
+
+// Every deal and every swap comes through here.
+pub fn Rota.reshuffle(edit self, wishes: Keepers) {
+  claim identical(@staff, old @staff)
+
+  // Pins survive, and so does the round of anyone who's away.
+  claim every tree in 0..tree_count {
+    (before, after) = (old @cares[tree], @cares[tree])
+    is_held = before.is_pinned or (before.owner is some(owner) and is_away(@staff, owner))
+    after.is_pinned == before.is_pinned and (after.owner == before.owner or not is_held)
+  }
+
+  // An unpinned tree goes to whoever was asked for, if they're here.
+  claim every tree in 0..tree_count {
+    if wishes[tree] is some(taker) and is_here(@staff, taker) and not @cares[tree].is_pinned {
+      @keeper(tree) == taker
+    }
+  }
+
+  @cares = List.filled_by(tree_count, tree => @cares[tree].handed_to(@staff, wishes[tree]))
+}
+
+// If the planter is away, whoever has the tree goes on watering it, as a loan.
+pub fn Rota.pin(edit self, tree: TreeId, planter: Badge) {
+  claim identical(@staff, old @staff)
+  claim if @staff.has(planter) { @cares[tree].owner == planter and @cares[tree].is_pinned }
+  claim every other in 0..tree_count { other == tree or @cares[other] == old @cares[other] }
+
+  if not @staff.has(planter) { return }
+  @cares[tree] = Care { owner: planter, is_pinned: true }.settled(@staff, @keeper(tree))
+}
+
+pub fn Rota.unpin(edit self, tree: TreeId) {
+  claim identical(@staff, old @staff)
+  claim @cares[tree] == Care { ..old @cares[tree], is_pinned: false }
+  claim every other in 0..tree_count { other == tree or @cares[other] == old @cares[other] }
+
+  @cares[tree].is_pinned = false
+}
