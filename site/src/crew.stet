@@ -43,3 +43,15 @@ pub fn someone_here(crew: Crew, wish: Badge?) -> Badge? {
   if wish is some(badge) and is_here(crew, badge) { return wish }
   Badge.all.first_where(badge => is_here(crew, badge))
 }
+
+pub fn hours_given(crew: Crew, badge: Badge) -> Int {
+  if crew.get(badge) is some(gardener) and not gardener.is_away { gardener.hours } else { 0 }
+}
+
+pub fn total_hours(crew: Crew) -> Int { Badge.all.sum(badge => hours_given(crew, badge)) }
+
+// A gardener's part of `total`, in proportion to the hours of those who are here.
+pub fn fair_share(crew: Crew, badge: Badge, total: Int) -> F64 {
+  if not is_here(crew, badge) { return 0.0 }
+  F64(total * hours_given(crew, badge)) / F64(total_hours(crew))
+}

@@ -82,6 +82,8 @@ pub const tree_count = 50
 // A tree's position in `trees`. People know it by the next number up.
 pub type TreeId = Int where 0 <= it < tree_count
 
+pub const tree_ids: List<TreeId> = List.filled_by(tree_count, tree => TreeId(tree))
+
 pub fn tree_name(tree: TreeId) -> Text { "{trees[tree].species.label} {tree + 1}" }
 
 pub const trees: List<Tree> = [
