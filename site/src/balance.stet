@@ -33,7 +33,7 @@ pub fn share_out(staff: Crew, labors: [Int], keepers: Keepers, free: [TreeId]) -
 
   // Going on until nothing is worth the upheaval means that a second deal changes nothing.
   loop {
-    rivals = fresh + [relaxed(best, free)]
+    rivals = copy fresh + [relaxed(copy best, free)]
     rival = rivals.min_by(it => cost_from(best, it)) else panic("there's always a rival")
     if cost_from(best, rival) > best.cost() - least_gain { return best.keepers }
     best = rival

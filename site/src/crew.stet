@@ -55,3 +55,6 @@ pub fn fair_share(crew: Crew, badge: Badge, total: Int) -> F64 {
   if not is_here(crew, badge) { return 0.0 }
   F64(total * hours_given(crew, badge)) / F64(total_hours(crew))
 }
+
+// A color for a newcomer, unless the staff is full.
+pub fn spare_badge(crew: Crew) -> Badge? { Badge.all.first_where(badge => not crew.has(badge)) }

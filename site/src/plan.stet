@@ -1,0 +1,167 @@
+// The whole of the summer's plan, and every change that the head gardener can make to it.
+import json { Json }
+import ./balance
+import ./care { Care }
+import ./crew { Badge, Crew, Gardener, Hours, is_away, is_here }
+import ./park { Tap, TreeId, tree_count, tree_ids }
+import ./rota { Keepers, Rota }
+import ./walks
+
+pub type Plan { pub readonly rota: Rota, pub readonly shut: List<Tap> }
+pub Plan is Json
+
+pub data Handover { tree: TreeId, taker: Badge }
+
+pub type Change =
+  | deal
+  | swap(List<Handover>)
+  | pin(tree: TreeId, planter: Badge)
+  | unpin(TreeId)
+  | set_away(badge: Badge, is_away: Bool)
+  | set_hours(badge: Badge, hours: Hours)
+  | rename(badge: Badge, name: Text)
+  | hire(name: Text, hours: Hours)
+  | dismiss(Badge)
+  | set_tap(tap: Tap, is_shut: Bool)
+
+pub fn Plan.new() -> Plan { Plan { rota: Rota(), shut: [] } }
+
+pub fn Plan.has_water(self) -> Bool { Tap.all.any(tap => not @shut.has(tap)) }
+
+// Who waters the tree this week. None means that it's uncovered.
+pub fn Plan.keeper(self, tree: TreeId) -> Badge? {
+  claim if result is some(badge) { is_here(@rota.staff, badge) }
+
+  spec is_anyone_here = any badge: Badge { is_here(@rota.staff, badge) }
+  spec is_any_tap_working = any tap: Tap { not @shut.has(tap) }
+  claim (result is not none) == (is_anyone_here and is_any_tap_working)
+
+  if @has_water() { @rota.keeper(tree) } else { none }
+}
+
+pub fn Plan.apply(edit self, change: Change) {
+  // Pins survive, and someone who's away still owns their round, whatever else is done.
+  claim every tree in 0..tree_count {
+    (before, after) = (old @rota.cares[tree], @rota.cares[tree])
+    is_held = before.is_pinned or (before.owner is some(owner) and is_away(old @rota.staff, owner))
+    if is_held and not change.overrules(tree, before) {
+      after.owner == before.owner and after.is_pinned == before.is_pinned
+    }
+  }
+
+  // Nobody is handed a tree while they're away, except by a pin.
+  claim every tree in 0..tree_count {
+    if @rota.cares[tree].owner is some(owner) and is_away(@rota.staff, owner) {
+      old @rota.cares[tree].owner == owner or change == :pin(tree, owner)
+    }
+  }
+
+  // When someone leaves, only the trees that they were watering change hands.
+  claim if change is :set_away(badge, true) {
+    every tree in 0..tree_count {
+      old @rota.keeper(tree) == badge or @rota.cares[tree] == old @rota.cares[tree]
+    }
+  }
+
+  // When they return, all of their trees come home, and nobody else's is taken from its keeper.
+  claim if change is :set_away(badge, false) {
+    every tree in 0..tree_count {
+      if old @rota.cares[tree].owner == badge {
+        @rota.keeper(tree) == badge
+      } else {
+        old @rota.keeper(tree) is none or @rota.keeper(tree) == old @rota.keeper(tree)
+      }
+    }
+  }
+
+  // Turning a tap, or changing someone's hours or name, moves no tree.
+  claim if change is :set_tap(_, _) | :set_hours(_, _) | :rename(_, _) {
+    every tree in 0..tree_count { @rota.cares[tree] == old @rota.cares[tree] }
+  }
+
+  match change {
+    :deal => @deal()
+    :swap(handovers) => @rota.reshuffle(@keepers_after(handovers))
+    :pin(tree, planter) => @rota.pin(tree, planter)
+    :unpin(tree) => @rota.unpin(tree)
+    :set_tap(tap, is_shut) => {
+      @shut = Tap.all.filter(other => if other == tap { is_shut } else { @shut.has(other) })
+    }
+    else => {
+      staff = restaffed(@rota.staff, change)
+      @rota.restaff(staff, @cover_for(staff))
+    }
+  }
+}
+
+// Whether the head gardener is asking, in so many words, to undo this tree's pin or its owner.
+spec fn Change.overrules(self, tree: Int, before: Care) -> Bool {
+  match self {
+    :pin(chosen, _) | :unpin(chosen) => chosen == tree
+    :dismiss(badge) => before.owner == badge
+    else => false
+  }
+}
+
+fn restaffed(take staff: Crew, change: Change) -> Crew {
+  match change {
+    :set_away(badge, away) => if edit staff.get(badge) is some(it) { it.is_away = away }
+    :set_hours(badge, hours) => if edit staff.get(badge) is some(it) { it.hours = hours }
+    :rename(badge, name) => if edit staff.get(badge) is some(it) { it.name = name }
+    :hire(name, hours) => if crew.spare_badge(staff) is some(badge) {
+      staff[badge] = Gardener { name, hours }
+    }
+    :dismiss(badge) => staff.retain((other, _) => other != badge)
+    else => {}
+  }
+
+  staff
+}
+
+// With every tap shut, trees are shared out for the day when the water comes back.
+fn Plan.labors_to_share(self) -> List<Int> {
+  if @has_water() { walks.labors(@shut) } else { walks.labors([]) }
+}
+
+// Who should take the trees whose keepers won't be here once the staff has changed.
+fn Plan.cover_for(self, staff: Crew) -> Keepers {
+  keepers = @rota.keepers()
+  left = tree_ids.filter(tree => not (keepers[tree] is some(badge) and is_here(staff, badge)))
+  balance.share_out(staff, @labors_to_share(), keepers, left)
+}
+
+// People's own rounds are dealt first, as if there were no loans, so that they're still even with
+// each other when the loans have gone home.
+fn Plan.deal(edit self) {
+  @rota.reshuffle(@even_rounds())
+  @rota.reshuffle(@even_loans())
+}
+
+fn Plan.even_rounds(self) -> Keepers {
+  cares = @rota.cares
+  at_home = cares.map(it => if it.borrower is none { it.owner } else { none })
+  free = tree_ids.filter(tree => cares[tree].borrower is none and not cares[tree].is_pinned)
+  balance.share_out(@rota.staff, @labors_to_share(), at_home, free)
+}
+
+fn Plan.even_loans(self) -> Keepers {
+  lent = tree_ids.filter(tree => @rota.cares[tree].borrower is not none)
+  balance.share_out(@rota.staff, @labors_to_share(), @rota.keepers(), lent)
+}
+
+fn Plan.keepers_after(self, handovers: [Handover]) -> Keepers {
+  var keepers = @rota.keepers()
+  for handover in handovers { keepers[handover.tree] = handover.taker }
+  keepers
+}
+
+// What a first visit shows.
+pub const example = {
+  var plan = Plan()
+  changes: List<Change> = [
+    :hire("Mabel", 8), :hire("Idris", 7), :hire("Wren", 6), :hire("Tobias", 6), :hire("Noor", 3),
+    :pin(3, :madder), :pin(25, :indigo), :pin(40, :plum), :deal,
+  ]
+  for change in changes { plan.apply(change) }
+  plan
+}

@@ -1,0 +1,56 @@
+fn after(changes: [Change]) -> Plan {
+  var plan = copy example
+  for change in changes { plan.apply(change) }
+  plan
+}
+
+fn Plan.trees_of(self, badge: Badge) -> List<TreeId> {
+  tree_ids.filter(tree => @keeper(tree) == badge)
+}
+
+test "an absence moves just the absentee's trees, and spreads them over several people" {
+  plan = after([:set_away(:madder, true)])
+  moved = tree_ids.filter(tree => plan.keeper(tree) != example.keeper(tree))
+  expect moved == example.trees_of(:madder) and moved.has(3)
+  expect Set.of(moved.map(tree => plan.keeper(tree))).size == 4
+}
+
+test "however absences overlap, the plan is as it was once everyone is back" (
+  comings_and_goings: [(Badge, Bool); 12],
+) {
+  var plan = after(comings_and_goings.map(((badge, away)) => Change.set_away(badge, away)))
+  for badge in Badge.all { plan.apply(:set_away(badge, false)) }
+  expect plan == example
+}
+
+test "a round comes home whole, even after a new deal and a departure" {
+  plan = after([
+    :set_away(:indigo, true), :set_hours(:plum, 30), :deal, :dismiss(:moss),
+    :set_away(:indigo, false),
+  ])
+  expect plan.trees_of(:indigo) == example.trees_of(:indigo)
+  expect plan.trees_of(:plum).size > 3 * example.trees_of(:plum).size
+}
+
+test "a gardener with one hour keeps all their pins, and is dealt nothing more" {
+  pins = tree_ids[24..29].map(tree => Change.pin(tree, :plum))
+  expect after(pins + [Change.set_hours(:plum, 1), :deal]).trees_of(:plum)
+    == [24, 25, 26, 27, 28, 40]
+}
+
+test "a tree that's pinned to an absentee stays with its keeper until they're back" {
+  tree = example.trees_of(:moss)[0]
+  var plan = after([:set_away(:plum, true), :pin(tree, :plum)])
+  expect plan.keeper(tree) == Badge.moss
+  plan.apply(:set_away(:plum, false))
+  expect plan.keeper(tree) == Badge.plum
+}
+
+test "a newcomer doesn't inherit the trees or pins of whoever had their color" {
+  plan = after([:dismiss(:madder), :hire("Ada", 5)])
+  expect plan.rota.staff.get(:madder)?.name == "Ada"
+  expect plan.trees_of(:madder).is_empty() and not plan.rota.cares[3].is_pinned
+}
+
+expect after(List.filled(5, Change.hire("Ada", 5))).rota.staff.size == 8
+expect after([:deal]) == example
