@@ -1,0 +1,96 @@
+// The figures that the page shows, worked out from the plan.
+import ./crew { Badge, Gardener }
+import ./geometry { rounded }
+import ./park { TreeId, tree_count }
+import ./plan { Plan }
+import ./walks
+
+// A load that's within this many percent of its share counts as fair.
+pub const tolerance = 5
+
+// A rough pace for one can at a time, which allows for the walk back and the filling.
+pub const can_paces_an_hour = 1500
+
+pub data Round {
+  key badge: Badge,
+  gardener: Gardener,
+  // What they water this week, loans included.
+  trees: List<TreeId>,
+  // This and the next two are in can-paces a week.
+  load: Int,
+  // The part of the load that's only there because a tap is shut.
+  extra: Int,
+  share: Int,
+}
+
+pub data Ledger { rounds: List<Round>, uncovered: List<TreeId> }
+
+pub fn Ledger.new(summer: Plan) -> Ledger {
+  // Each tree is in its keeper's round and in no other, or else it's listed as uncovered.
+  claim every round in result.rounds { round.trees == kept_by(summer, round.badge) }
+  claim result.uncovered == kept_by(summer, none)
+
+  // Each gardener has just one round.
+  claim result.rounds.map(round => round.badge) == summer.rota.staff.keys()
+
+  // The harm to avoid is a tree that dies because nobody was told of it.
+  claim every tree in 0..tree_count {
+    result.uncovered.has(tree) or result.rounds.any(round => round.trees.has(tree))
+  }
+
+  rounds = summer.rota.staff.map((badge, gardener) => round_of(summer, badge, gardener))
+  Ledger { rounds, uncovered: kept_by(summer, none) }
+}
+
+fn kept_by(summer: Plan, keeper: Badge?) -> List<TreeId> {
+  claim every tree in 0..tree_count { result.has(tree) == (summer.keeper(tree) == keeper) }
+
+  var kept = List<TreeId>()
+  for tree in 0..tree_count {
+    invariant every other in 0..tree_count {
+      kept.has(other) == (other < tree and summer.keeper(other) == keeper)
+    }
+
+    if summer.keeper(tree) == keeper { kept.push(tree) }
+  }
+
+  kept
+}
+
+fn round_of(summer: Plan, badge: Badge, gardener: Gardener) -> Round {
+  labors = walks.labors(summer.shut)
+  usual = walks.labors([])
+  trees = kept_by(summer, badge)
+  Round {
+    badge,
+    gardener,
+    load: trees.sum(tree => labors[tree]),
+    extra: trees.sum(tree => labors[tree] - usual[tree]),
+    share: rounded(crew.fair_share(summer.rota.staff, badge, labors.sum())),
+    trees,
+  }
+}
+
+pub fn percent(part: Int, whole: Int) -> Int {
+  if whole == 0 { 0 } else { rounded(100.0 * F64(part) / F64(whole)) }
+}
+
+// How far the load is above its share, in percent. It's negative if it's below.
+pub fn Round.gap(self) -> Int { percent(@load - @share, @share) }
+
+// How much the shut taps have added to the load, in percent.
+pub fn Round.growth(self) -> Int { percent(@extra, @load - @extra) }
+
+pub fn Round.cans(self) -> Int { @trees.sum(tree => park.trees[tree].cans) }
+
+// To the nearest quarter of an hour, since the pace is only a guess.
+pub fn Round.quarter_hours(self) -> Int {
+  if @load == 0 { 0 } else { max(1, rounded(4.0 * F64(@load) / F64(can_paces_an_hour))) }
+}
+
+pub fn Round.is_overworked(self) -> Bool { @quarter_hours() > 4 * @gardener.hours }
+
+pub fn Ledger.total_load(self) -> Int { @rounds.sum(round => round.load) }
+
+// The farthest that anyone is from their share, in percent.
+pub fn Ledger.widest_gap(self) -> Int { @rounds.map(round => round.gap().abs()).max() else 0 }

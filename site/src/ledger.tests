@@ -1,0 +1,29 @@
+import ./park { Tap, tree_ids }
+import ./plan { Change }
+import ./samples { ada_and_ben }
+
+test "a round's figures" {
+  ledger = Ledger(ada_and_ben())
+  ada = ledger.rounds[0]
+  expect (ada.cans(), ada.load, ada.extra, ada.share) == (28, 3281, 0, 5695)
+  expect (ada.gap(), ledger.rounds[1].gap(), ledger.widest_gap()) == (-42, 11, 42)
+  expect ada.quarter_hours() == 9 and not ada.is_overworked()
+  expect ledger.total_load() == 28_477 and ledger.uncovered.is_empty()
+}
+
+test "a shut tap adds to the load of those who used it, and no others" {
+  ledger = Ledger(ada_and_ben(then: [:set_tap(:fountain, true)]))
+  expect ledger.rounds.map(round => (round.extra, round.growth())) == [(0, 0), (6826, 27)]
+}
+
+test "someone who's away has no share, and whoever is left may be overworked" {
+  ledger = Ledger(ada_and_ben(then: [:set_away(:indigo, true)]))
+  expect ledger.rounds.map(round => (round.load, round.share)) == [(28_477, 28_477), (0, 0)]
+  expect ledger.rounds.map(round => round.is_overworked()) == [true, false]
+}
+
+test "with no water or nobody here, every tree is uncovered" {
+  dry = ada_and_ben(then: Tap.all.map(tap => Change.set_tap(tap, true)))
+  deserted = ada_and_ben(then: [:set_away(:madder, true), :set_away(:indigo, true)])
+  expect Ledger(dry).uncovered == tree_ids and Ledger(deserted).uncovered == tree_ids
+}
