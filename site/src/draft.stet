@@ -55,7 +55,7 @@ pub type Draft {
   pub readonly team: List<Badge>,
   // How much unfairness counts for.
   pub strictness: F64 = full_strictness,
-  labors: List<Int>,
+  pub readonly labors: List<Int>,
   tallies: List<Tally>,
   typical_share: F64,
 }
