@@ -38,6 +38,14 @@ pub fn Line.meets(self, other: Line) -> Bool {
   @has(other.from) or @has(other.to) or other.has(@from) or other.has(@to)
 }
 
+// A point is inside if a line from it to far away crosses the outline an odd number of times.
+pub fn Point.is_inside(self, outline: [Point]) -> Bool {
+  outward = Line { from: self, to: Point(100_003, -7) }
+  lines_through(outline + outline[..1]).count(edge => edge.meets(outward)) % 2 == 1
+}
+
+expect Point(2, 2).is_inside(points([(0, 0), (9, 0), (0, 9)]))
+expect not Point(-2, 2).is_inside(points([(0, 0), (9, 0), (0, 9)]))
 expect Point(1, 2).distance_to(Point(4, 6)) == 5.0
 
 test "lines meet if they cross or touch" {

@@ -12,8 +12,8 @@ pub table Tap | label: Str       | x: Int | y: Int {
 pub fn Tap.place(self) -> Point { Point(@x, @y) }
 
 pub const wall = points([
-  (318, 52), (520, 42), (760, 44), (935, 62), (962, 250), (952, 470), (850, 575), (720, 652),
-  (480, 658), (260, 642), (78, 596), (40, 420), (48, 204), (262, 178), (318, 52),
+  (336, 50), (520, 42), (760, 44), (935, 62), (962, 250), (952, 470), (850, 575), (720, 652),
+  (480, 658), (260, 642), (78, 596), (40, 420), (48, 204), (298, 168), (336, 50),
 ])
 
 // The shore of the lake, clockwise from where the brook comes in.
@@ -24,8 +24,8 @@ pub const mere = points([
 
 pub const mere_middle = Point(535, 335)
 
-pub const upper_brook = points([(566, 16), (552, 88), (568, 172), (552, 250)])
-pub const lower_brook = points([(520, 420), (494, 500), (508, 580), (478, 684)])
+pub const upper_brook = points([(566, 14), (552, 88), (568, 172), (552, 250)])
+pub const lower_brook = points([(520, 420), (494, 500), (508, 580), (478, 686)])
 
 pub const bridges: List<Line> = [
   Line { from: Point(546, 172), to: Point(590, 172) },

@@ -31,18 +31,13 @@ test "the tap that's used is working, and no working tap is nearer" (
 
 expect nearest(0, Tap.all) is none and labors(Tap.all).sum() == 0
 
-// A point is in the mere if a line from it to far away crosses the shore an odd number of times.
-fn is_in_mere(point: Point) -> Bool {
-  outward = Line { from: point, to: Point(10_007, -3) }
-  lines_through(park.mere + [park.mere[0]]).count(shore => shore.meets(outward)) % 2 == 1
-}
-
 test "every walk runs from its tap to its tree, with dry feet" {
   for tap in Tap.all {
     for tree, walk in all_walks[Int(tap)] {
       expect walk.stops.first() == tap.place() and walk.stops.last() == trees[tree].place
       for leg in lines_through(walk.stops) {
-        expect not is_in_mere(Point((leg.from.x + leg.to.x) / 2, (leg.from.y + leg.to.y) / 2))
+        expect not Point((leg.from.x + leg.to.x) / 2, (leg.from.y + leg.to.y) / 2)
+          .is_inside(park.mere)
       }
     }
   }

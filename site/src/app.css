@@ -1,0 +1,12 @@
+.book {
+  max-width: 92rem;
+  margin: auto;
+  padding: clamp(0.75rem, 1.6vw, 1.5rem) clamp(0.75rem, 2vw, 2rem) 2rem;
+  background: var(--paper) url(/grain.svg);
+  box-shadow: inset 0 0 5rem #b8935040, 0 0 0 1px #ad8c4c, 0 4px 24px #000a;
+}
+
+header { display: flex; flex-wrap: wrap; gap: 0.5rem 2rem; align-items: center; margin-bottom: 0.9rem }
+hgroup { flex: 1 1 26rem }
+h1 { font-size: clamp(1.6rem, 3vw, 2.2rem); line-height: 1.1 }
+hgroup p { font-style: italic; color: var(--faded-ink) }
