@@ -1,4 +1,4 @@
-import ./map/scenery { GroveNames, Scenery }
+import ./map/park_map { ParkMap }
 
 view Page() {
   <main class="book light">
@@ -8,6 +8,6 @@ view Page() {
         <p>"Ten saplings each sounds fair, until somebody gets the ten farthest from a tap."</p>
       </hgroup>
     </header>
-    <svg viewBox="0 0 1000 700" role="img" aria-label="Larkmere Park"><Scenery/><GroveNames/></svg>
+    <ParkMap/>
   </main>
 }

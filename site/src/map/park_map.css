@@ -1,0 +1,8 @@
+svg { display: block; width: 100%; user-select: none }
+path { fill: none; stroke-linecap: round; stroke-linejoin: round }
+
+.washes { filter: url(#watercolor); translate: 0 -14px; pointer-events: none }
+.wash { stroke-width: 66; opacity: 0.2 }
+
+.walk { stroke-width: 1.7; stroke-dasharray: 0.1 5; opacity: 0.8 }
+.walk.longer { stroke-dasharray: 7 4; opacity: 1 }

@@ -1,0 +1,56 @@
+// The map, with each round washed in its keeper's color.
+import extra/zoomable { Zoomable }
+import ../desk
+import ../draft
+import ../ledger { Round }
+import ../park { Tap, TreeId }
+import ../walks
+import ./curves
+import ./saplings { Sapling }
+import ./scenery { GroveNames, Scenery }
+import ./taps { TapMark }
+
+pub view ParkMap() {
+  <Zoomable label="Map of Larkmere Park" most={4.0} class="endpaper">
+    <svg viewBox="0 0 1000 700" role="group" aria-label="Trees and taps">
+      <filter id="watercolor" filterUnits="userSpaceOnUse" x="0" y="0" width="1000" height="700">
+        <feTurbulence type="fractalNoise" baseFrequency="0.03" numOctaves="2"/>
+        <feDisplacementMap in="SourceGraphic" scale="22" xChannelSelector="R" yChannelSelector="G"/>
+        <feGaussianBlur stdDeviation="1"/>
+      </filter>
+      <Scenery/>
+      <g class="washes">
+        for round in desk.figures.rounds {
+          <path class="wash" d={patch_under(round.trees)} stroke={round.badge.color}/>
+        }
+      </g>
+      for round in desk.figures.rounds { <Footsteps round={round}/> }
+      <GroveNames/>
+      for tap in Tap.all { <TapMark tap={tap}/> }
+      for tree in park.tree_ids { <Sapling tree={tree}/> }
+    </svg>
+  </Zoomable>
+}
+
+// A dab of a very wide brush at each tree, and a stroke from it to each neighbor in the same round.
+fn patch_under(trees: [TreeId]) -> Text {
+  strokes = trees.flat_map(tree => {
+    joined = trees.filter(other => other == tree or draft.neighbors[tree].has(other))
+    joined.map(other => curves.straight([park.trees[tree].place, park.trees[other].place]))
+  })
+
+  strokes.join("")
+}
+
+// The walk to each of a round's trees. One that a shut tap has made longer is drawn more boldly.
+pub view Footsteps(round: Round) {
+  for tree in round.trees {
+    walk = walks.nearest(tree, desk.summer.shut) else continue
+    <path
+      class="walk walk-{tree + 1}"
+      class.longer={walk != walks.nearest(tree, [])}
+      d={curves.straight(walk.stops)}
+      stroke={round.badge.color}
+    />
+  }
+}

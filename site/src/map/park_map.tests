@@ -1,0 +1,31 @@
+import test_tabs { css }
+import ../pages { open_with, tree_label }
+import ../samples { ada_and_ben }
+
+with test_tabs
+
+test "each tree is drawn in its keeper's color, with their initial" {
+  tab = open_with(ada_and_ben())
+  expect tab.count(css(`.sapling .crown[fill="#b5432f"]`)) == 7
+  expect tab.count(css(`.sapling .crown[fill="#34599c"]`)) == 43
+  expect tab.texts(css(".sapling .initial")).join("") == "A".repeat(7) + "B".repeat(43)
+  expect tree_label(tab, 8) == "Lime 8, in Ben’s round"
+}
+
+test "a lent tree has its borrower's color, and its owner's pin and tag" {
+  tab = open_with(ada_and_ben(then: [:pin(0, :madder), :set_away(:madder, true)]))
+  expect tab.attribute(css("#tree-1 .crown"), "fill") == "#34599c"
+  expect tab.attribute(css(".sapling .pin circle"), "fill") == "#b5432f"
+  expect tab.count(css(`.sapling .loan-tag[fill="#b5432f"]`)) == 7
+}
+
+test "each walk is drawn from the nearest working tap" {
+  tab = open_with(ada_and_ben(then: [:set_tap(:orchard, true)]))
+  expect tab.attribute(css(".endpaper .walk-1.longer"), "d") == "M262 535L96 258"
+  expect tab.attribute(css(".endpaper .walk-15:not(.longer)"), "d")
+    == "M462 158L546 172L590 172L602 118"
+}
+
+// Trees 1 and 2 are neighbors, and tree 50 is far from both.
+expect patch_under([0, 1, 49])
+  == "M96 258L96 258M96 258L146 248M146 248L96 258M146 248L146 248M168 530L168 530"

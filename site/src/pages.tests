@@ -1,0 +1,16 @@
+// Helpers for the page's tests.
+import json
+import test_tabs { BrowserTab, css, open_blank_tab }
+import ./plan { Plan }
+
+pub fn open_with(summer: Plan) -> BrowserTab {
+  tab = open_blank_tab()
+  tab.store(:local, "summer", json.encode(summer))
+  tab.visit("/")
+  tab
+}
+
+// What the map says of the tree with this number.
+pub fn tree_label(tab: BrowserTab, number: Int) -> Text {
+  tab.attribute(css("#tree-{number}"), "aria-label") else panic("no such tree")
+}
