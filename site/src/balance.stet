@@ -67,7 +67,7 @@ fn bearing(tree: TreeId) -> Int {
 
 // While fairness counts for little, rounds are free to gather. Then it's tightened by stages.
 fn relaxed(take trial: Draft, free: [TreeId]) -> Draft {
-  for part in [0.02, 0.08, 0.3] {
+  for part in [0.005, 0.02, 0.1] {
     trial.strictness = part * full_strictness
     while move_trees(edit trial, free) {}
   }

@@ -4,11 +4,14 @@ import ./crew { Badge, Crew }
 import ./park { TreeId, tree_count, trees }
 import ./rota { Keepers }
 
-// Parting two neighbors costs 1. So does a typical round being about 3% from its fair share.
-pub const full_strictness = 1200.0
+// Parting two neighbors costs 1. So does a typical round being about 4% from its fair share.
+pub const full_strictness = 600.0
 
 // So does a tree that's this many paces from the middle of its round.
-const straggle = 250.0
+const straggle = 170.0
+
+// Beyond this part of a share, being over or under it is costly enough to part any neighbors.
+const slack = 0.04
 
 const neighborly_paces = 90.0
 
@@ -43,6 +46,8 @@ fn Tally.count_in(edit self, tree: TreeId, labor: Int, sign: F64) {
 fn Tally.unfairness(self) -> F64 {
   if @share == 0.0 { 0.0 } else { (@load - @share) * (@load - @share) / @share }
 }
+
+fn Tally.beyond_slack(self) -> F64 { max(0.0, (@load - @share).abs() - slack * @share) }
 
 // The sum of each tree's squared distance from the middle of the round.
 fn Tally.spread(self) -> F64 {
@@ -86,7 +91,8 @@ pub fn Draft.cost(self) -> F64 {
 
 fn Draft.round_cost(self, badge: Badge) -> F64 {
   tally = @tallies[Int(badge)]
-  @strictness * tally.unfairness() / @typical_share + tally.spread() / (straggle * straggle)
+  imbalance = tally.unfairness() + 2.0 * tally.beyond_slack()
+  @strictness * imbalance / @typical_share + tally.spread() / (straggle * straggle)
 }
 
 fn Draft.parted_neighbors(self, tree: TreeId) -> Int {

@@ -35,7 +35,7 @@ test "a round comes home whole, even after a new deal and a departure" {
 test "a gardener with one hour keeps all their pins, and is dealt nothing more" {
   pins = tree_ids[24..29].map(tree => Change.pin(tree, :plum))
   expect after(pins + [Change.set_hours(:plum, 1), :deal]).trees_of(:plum)
-    == [24, 25, 26, 27, 28, 40]
+    == [21, 24, 25, 26, 27, 28]
 }
 
 test "a tree that's pinned to an absentee stays with its keeper until they're back" {
