@@ -36,3 +36,8 @@ h2 { font-size: 1.15rem; font-variant: small-caps; letter-spacing: 0.08em; color
 @media print {
   body { background: none; padding: 0 }
 }
+
+/* Stet's own parts, in the book's colors. */
+.toasts { --toasts-inset: auto auto 1rem 1rem }
+.toast { border-color: var(--ink) }
+.endpaper button { border: 1px solid var(--rule); background: var(--fresh-paper); color: var(--ink) }

@@ -6,7 +6,18 @@
   box-shadow: inset 0 0 5rem #b8935040, 0 0 0 1px #ad8c4c, 0 4px 24px #000a;
 }
 
-header { display: flex; flex-wrap: wrap; gap: 0.5rem 2rem; align-items: center; margin-bottom: 0.9rem }
 hgroup { flex: 1 1 26rem }
 h1 { font-size: clamp(1.6rem, 3vw, 2.2rem); line-height: 1.1 }
 hgroup p { font-style: italic; color: var(--faded-ink) }
+
+header { display: flex; flex-wrap: wrap; gap: 0.5rem 1rem; align-items: center; justify-content: space-between }
+.masthead { margin-bottom: 0.7rem }
+.masthead .row { --gap: 0.25rem }
+
+.spread { display: grid; grid-template-columns: minmax(0, 1fr); gap: 1rem 1.5rem; align-items: start }
+.margin { display: grid; grid-template-columns: minmax(0, 1fr); gap: 0.6rem }
+
+@media (min-width: 62rem) {
+  .spread { grid-template-columns: minmax(0, 1fr) 23.5rem }
+  .map-side { position: sticky; top: 0.5rem }
+}

@@ -1,13 +1,56 @@
+import icons { Icon }
+import widgets/shortcuts { Command }
+import widgets/toasts
+import ./desk
 import ./map/park_map { ParkMap }
+import ./panels/gardeners { Gardeners }
+
+type Shortcut = undo | redo
+
+const commands: List<Command<Shortcut>> = [
+  Command { id: :undo, label: "Undo", keys: "mod+z" },
+  Command { id: :redo, label: "Redo", keys: "mod+shift+z" },
+]
 
 view Page() {
-  <main class="book light">
-    <header>
-      <hgroup>
-        <h1>"Sharing the Summer Watering"</h1>
-        <p>"Ten saplings each sounds fair, until somebody gets the ten farthest from a tap."</p>
-      </hgroup>
-    </header>
-    <ParkMap/>
+  var listener = shortcuts.Listener()
+
+  <main
+    class="book light"
+    on.keydown={match @listener.press(event, commands) {
+      some(:undo) => desk.step_back()
+      some(:redo) => desk.step_forward()
+      none => {}
+    }}
+  >
+    <Masthead/>
+    <div class="spread">
+      <div class="map-side"><ParkMap/></div>
+      <div class="margin">
+        <section>
+          <header><h2>"The Gardeners"</h2></header>
+          <Gardeners/>
+        </section>
+      </div>
+    </div>
+    <toasts.ToastList/>
   </main>
+}
+
+view Masthead() {
+  <header class="masthead">
+    <hgroup>
+      <h1>"Sharing the Summer Watering"</h1>
+      <p>"Ten saplings each sounds fair, until somebody gets the ten farthest from a tap."</p>
+    </hgroup>
+    <div class="row">
+      <button class="ghost" disabled={not desk.can_undo} on.click={desk.step_back()}>
+        <Icon name={icons.undo_2}/>"Undo"
+      </button>
+      <button class="ghost" disabled={not desk.can_redo} on.click={desk.step_forward()}>
+        <Icon name={icons.redo_2}/>"Redo"
+      </button>
+      <button class="primary" on.click={desk.make(:deal)}>"Deal the rounds"</button>
+    </div>
+  </header>
 }

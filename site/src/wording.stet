@@ -1,6 +1,7 @@
 // Puts the plan into words.
 import unicode
 import ./crew { Badge }
+import ./ledger { Round, tolerance }
 import ./park { TreeId }
 import ./plan { Plan }
 import ./walks
@@ -25,4 +26,22 @@ pub fn keeping(summer: Plan, tree: TreeId) -> Text {
   belonging = if care.is_pinned { "pinned to {owner}" } else { "in {owner}’s round" }
   keeper = summer.keeper(tree) else return "{belonging}, but uncovered"
   if keeper == care.owner { belonging } else { "{belonging}, lent to {name_of(summer, keeper)}" }
+}
+
+pub fn count_of_trees(count: Int) -> Text {
+  if count == 0 { "no trees" } else { count.with_noun("tree", "trees") }
+}
+
+// How long a round takes, as in "4¼ hours".
+pub fn time_taken(round: Round) -> Text {
+  quarters = round.quarter_hours()
+  if quarters < 4 { return "{15 * quarters} minutes" }
+  fraction = ["", "¼", "½", "¾"][quarters % 4]
+  if quarters == 4 { "1 hour" } else { "{quarters / 4}{fraction} hours" }
+}
+
+// How a load stands to its share, in a word or two.
+pub fn verdict(round: Round) -> Text {
+  gap = round.gap()
+  if gap.abs() <= tolerance { "fair" } else if gap > 0 { "{gap}% over" } else { "{-gap}% under" }
 }

@@ -1,0 +1,98 @@
+// The list of gardeners, where their hours and absences are set and their loads are compared.
+import ../crew { Badge, Hours }
+import ../desk
+import ../ledger { Round, percent }
+import ../wording
+
+pub view Gardeners() {
+  // Every bar is drawn to the same scale.
+  live longest = desk.figures.rounds.map(round => max(round.load, round.share)).max() else 0
+
+  <ul class="gardeners">
+    for round in desk.figures.rounds { <Row round={round} longest={@longest}/> }
+  </ul>
+}
+
+// A gardener's initial, on their color.
+pub view Seal(badge: Badge) {
+  <span class="seal" aria-hidden="true" style.background-color={badge.color}>
+    {wording.initial(wording.name_of(desk.summer, badge))}
+  </span>
+}
+
+view Row(round: Round, longest: Int) {
+  name = round.gardener.name
+
+  <li class.away={round.gardener.is_away}>
+    <Seal badge={round.badge}/>
+    <span class="name">{name}</span>
+    <HoursField
+      name={name}
+      hours={round.gardener.hours}
+      on.change={desk.make(:set_hours(round.badge, value))}
+    />
+    <label class="absence">
+      <input
+        type="checkbox"
+        role="switch"
+        aria-label="{name} is away"
+        checked={round.gardener.is_away}
+        on.change={desk.make(:set_away(round.badge, checked))}
+      />
+      "away"
+    </label>
+    if round.gardener.is_away {
+      owned = desk.summer.rota.cares.count(care => care.owner == round.badge)
+      <p class="load">"Away, with {wording.count_of_trees(owned)} to come home to"</p>
+    } else {
+      <Bar round={round} longest={longest}/>
+      <Load round={round}/>
+    }
+  </li>
+}
+
+view HoursField(name: Str, hours: Hours, on.change: Hours) {
+  <span class="hours">
+    <button
+      class="plain"
+      aria-label="An hour less for {name}"
+      disabled={hours == 1}
+      on.click={on.change(hours - 1)}
+    >
+      "−"
+    </button>
+    <input
+      inputmode="numeric"
+      aria-label="{name}’s hours a week"
+      value={hours}
+      on.change={on.change(value)}
+    />
+    <span aria-hidden="true">"hrs"</span>
+    <button
+      class="plain"
+      aria-label="An hour more for {name}"
+      disabled={hours == crew.most_hours}
+      on.click={on.change(hours + 1)}
+    >
+      "+"
+    </button>
+  </span>
+}
+
+// The hatched part is what shut taps have added, and the mark is at a fair share.
+view Bar(round: Round, longest: Int) {
+  <div class="bar" aria-hidden="true" style.color={round.badge.color}>
+    <span class="usual" style.width="{percent(round.load - round.extra, longest)}%"></span>
+    <span class="extra" style.width="{percent(round.extra, longest)}%"></span>
+    <span class="share" style.left="{percent(round.share, longest)}%"></span>
+  </div>
+}
+
+view Load(round: Round) {
+  <p class="load">
+    "{wording.count_of_trees(round.trees.size)}, {round.load.with_commas()} can-paces"
+  </p>
+  if desk.summer.has_water() {
+    <p class="verdict" class.over={round.gap() > ledger.tolerance}>{wording.verdict(round)}</p>
+  }
+}

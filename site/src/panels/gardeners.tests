@@ -1,0 +1,49 @@
+import test_tabs { css }
+import ../pages { open_with, tree_label }
+import ../samples { ada_and_ben }
+
+with test_tabs
+
+test "each gardener's load is given, drawn and compared with their share" {
+  tab = open_with(ada_and_ben())
+  expect tab.texts(css(".gardeners .load"))
+    == ["7 trees, 3,281 can-paces", "43 trees, 25,196 can-paces"]
+  expect tab.texts(css(".verdict")) == ["42% under", "11% over"]
+  expect tab.attribute(css("li:first-child .usual"), "style") == "width: 13%;"
+  expect tab.attribute(css("li:first-child .share"), "style") == "left: 23%;"
+}
+
+test "new hours change the shares at once, and the trees at the next deal" {
+  tab = open_with(ada_and_ben())
+  tab.type("Ben’s hours a week", "7")
+  tab.press("enter")
+  tab.click("An hour more for Ada")
+  expect tab.texts(css(".verdict")) == ["77% under", "77% over"]
+  tab.click("Deal the rounds")
+  expect tab.texts(css(".verdict")) == ["fair", "fair"]
+  tab.click("Deal the rounds")
+  expect tab.is_visible("No better deal was found, so nothing has moved.")
+}
+
+test "hours that make no sense are turned down" {
+  tab = open_with(ada_and_ben(then: [:set_hours(:madder, 2)]))
+  tab.click("An hour less for Ada")
+  expect tab.is_disabled("An hour less for Ada")
+  tab.type("Ben’s hours a week", each("0", "41", "", "lots"))
+  tab.press("enter")
+  tab.reload()
+  expect tab.value("Ben’s hours a week") == "24" and tab.value("Ada’s hours a week") == "1"
+}
+
+test "an absentee's trees are lent out, and come home even after a reload" {
+  tab = open_with(ada_and_ben())
+  tab.click("Ada is away")
+  expect tab.is_visible("Ada is away, with 7 trees lent out. No other tree has moved.")
+  expect tab.texts(css(".gardeners .load"))
+    == ["Away, with 7 trees to come home to", "50 trees, 28,477 can-paces"]
+  tab.reload()
+  expect tree_label(tab, 1) == "Apple 1, in Ada’s round, lent to Ben"
+  tab.click("Ada is away")
+  expect tab.is_visible("Ada is back, and 7 trees came home.")
+  expect tree_label(tab, 1) == "Apple 1, in Ada’s round"
+}
