@@ -19,6 +19,8 @@
   --card: #fbf5e3;
   --popover: #fbf5e3;
   --muted: #ebdfc0;
+  --secondary: #e2d0a4;
+  --secondary-foreground: #46341f;
   --accent: #ebdfc0;
   --muted-foreground: #6d5a40;
   --border: #d3c29c;

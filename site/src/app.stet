@@ -4,6 +4,7 @@ import widgets/toasts
 import ./desk
 import ./map/park_map { ParkMap }
 import ./panels/gardeners { Gardeners }
+import ./panels/remarks { Remarks }
 
 type Shortcut = undo | redo
 
@@ -31,6 +32,7 @@ view Page() {
           <header><h2>"The Gardeners"</h2></header>
           <Gardeners/>
         </section>
+        <Remarks/>
       </div>
     </div>
     <toasts.ToastList/>

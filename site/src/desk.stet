@@ -5,6 +5,7 @@ import widgets/toasts
 import ./ledger { Ledger }
 import ./news
 import ./plan { Change, Plan }
+import ./swaps
 
 var history = History<Plan>.new(max_steps: 200)
 
@@ -13,6 +14,7 @@ live saved = storage.slot("summer", plan.example, on.outside_change: @history.cl
 
 pub live summer = @saved.value
 pub live figures = Ledger(@summer)
+pub live suggestions = swaps.suggest(@summer)
 pub live can_undo = @history.can_undo()
 pub live can_redo = @history.can_redo()
 

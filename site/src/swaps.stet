@@ -8,6 +8,9 @@ import ./walks
 
 const most_swaps = 3
 
+// With a deal's strictness, a swap would send someone across the park to gain a percent.
+const strictness = 0.2 * draft.full_strictness
+
 // A swap isn't worth anyone's trouble unless it mends this much of the unfairness.
 const least_help = 0.02
 
@@ -19,7 +22,7 @@ pub data Swap { key tree: TreeId, giver: Badge, taker: Badge, in_return: TreeId?
 
 pub fn Swap.trees(self) -> List<TreeId> { @handovers().map(handover => handover.tree) }
 
-fn Swap.handovers(self) -> List<Handover> {
+pub fn Swap.handovers(self) -> List<Handover> {
   given = Handover { tree: @tree, taker: @taker }
   if @in_return is some(tree) { [given, Handover { tree, taker: @giver }] } else { [given] }
 }
@@ -37,6 +40,7 @@ pub fn gap_after(summer: Plan, swaps: [Swap]) -> Int {
 pub fn suggest(summer: Plan) -> List<Swap> {
   labors = walks.labors(summer.shut)
   var now = Draft(summer.rota.staff, labors, labors.sum())
+  now.strictness = strictness
   for tree in tree_ids { now.give(tree, summer.keeper(tree)) }
 
   var later = copy now

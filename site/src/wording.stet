@@ -4,6 +4,7 @@ import ./crew { Badge }
 import ./ledger { Round, tolerance }
 import ./park { TreeId }
 import ./plan { Plan }
+import ./swaps { Swap }
 import ./walks
 
 pub fn name_of(summer: Plan, badge: Badge) -> Text {
@@ -44,4 +45,21 @@ pub fn time_taken(round: Round) -> Text {
 pub fn verdict(round: Round) -> Text {
   gap = round.gap()
   if gap.abs() <= tolerance { "fair" } else if gap > 0 { "{gap}% over" } else { "{-gap}% under" }
+}
+
+// As in "Ada, Ben and Cy".
+pub fn listed(names: [Text]) -> Text {
+  last = names.last() else return ""
+  if names.size == 1 { last } else { "{names[..names.size - 1].join(", ")} and {last}" }
+}
+
+pub fn proposal(summer: Plan, swap: Swap) -> Text {
+  (giver, taker) = (name_of(summer, swap.giver), name_of(summer, swap.taker))
+  gift = "{giver} gives {tree_or_loan(summer, swap.tree)} to {taker}"
+  if swap.in_return is some(tree) { "{gift} for {tree_or_loan(summer, tree)}" } else { gift }
+}
+
+fn tree_or_loan(summer: Plan, tree: TreeId) -> Text {
+  name = park.tree_name(tree)
+  if summer.rota.cares[tree].borrower is none { name } else { "the loan of {name}" }
 }

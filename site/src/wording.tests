@@ -13,3 +13,11 @@ test "a tree's keeping" {
   summer.apply(:set_away(:indigo, true))
   expect keeping(summer, 0) == "pinned to Ada, but uncovered"
 }
+
+expect listed(["Ada"]) == "Ada" and listed(["Ada", "Ben", "Cy"]) == "Ada, Ben and Cy"
+
+test "a proposal says when only a loan would move" {
+  summer = ada_and_ben(then: [:set_away(:madder, true), :hire("Cy", 5), :pin(9, :ochre), :unpin(9)])
+  swap = Swap { tree: 0, giver: :indigo, taker: :ochre, in_return: 9 }
+  expect proposal(summer, swap) == "Ben gives the loan of Apple 1 to Cy for Lime 10"
+}

@@ -1,4 +1,4 @@
-path, circle { stroke: #33240f; stroke-linecap: round; stroke-linejoin: round }
+path, .pin circle { stroke: #33240f; stroke-linecap: round; stroke-linejoin: round }
 
 .trunk { stroke-width: 2 }
 .crown { stroke-width: 1.1; transition: fill 0.6s }
@@ -15,3 +15,5 @@ path, circle { stroke: #33240f; stroke-linecap: round; stroke-linejoin: round }
 
 .uncovered .crown { stroke: var(--red-ink); stroke-width: 1.6; stroke-dasharray: 3 3 }
 .uncovered .numeral { fill: var(--red-ink) }
+
+.suggested { fill: #fbf5e3b3; stroke-width: 2.6; stroke-dasharray: 6 5 }

@@ -1,4 +1,5 @@
 // The young trees, and the marks that say who has them.
+import ../crew { Badge }
 import ../desk
 import ../park { Habit, TreeId }
 import ../wording
@@ -29,6 +30,9 @@ pub view Sapling(tree: TreeId) {
     role="img"
     aria-label={label}
   >
+    if suggested_keeper(tree) is some(taker) {
+      <circle class="suggested" cy="-19" r="25" stroke={taker.color}/>
+    }
     <path class="trunk" d="M0 0v-12M-6 0h12"/>
     <path class="crown" d={crown(planted.species.habit)} fill={keeper?.color else "#fbf5e3"}/>
     <text class="numeral" y="-15.5">"{tree + 1}"</text>
@@ -42,6 +46,10 @@ pub view Sapling(tree: TreeId) {
       if keeper is not none and keeper != owner { <LoanTag color={owner.color}/> }
     }
   </g>
+}
+
+fn suggested_keeper(tree: TreeId) -> Badge? {
+  desk.suggestions.flat_map(swap => swap.handovers()).first_where(it => it.tree == tree)?.taker
 }
 
 view Pin(color: Literal) {

@@ -14,3 +14,8 @@ text {
   font-weight: 700;
   text-anchor: middle;
 }
+
+.tap { cursor: pointer; outline: none }
+.tap:hover circle, .tap:focus-visible circle { stroke-width: 5 }
+.shut { color: var(--red-ink) }
+.stroke-out { stroke: currentColor; stroke-width: 2.5 }

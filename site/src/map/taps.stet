@@ -1,10 +1,32 @@
+import ../desk
 import ../park { Tap }
 
+// A tap on the map, which a click shuts off or turns back on.
 pub view TapMark(tap: Tap) {
-  <g class="tap" transform="translate({tap.x} {tap.y})">
+  live is_shut = desk.summer.shut.has(tap)
+
+  fn turn() { desk.make(:set_tap(tap, not @is_shut)) }
+
+  <g
+    class="tap"
+    class.shut={@is_shut}
+    transform="translate({tap.x} {tap.y})"
+    role="switch"
+    tabindex="0"
+    aria-label={tap.label}
+    aria-checked={not @is_shut}
+    on.click={turn()}
+    on.keydown.enter={turn()}
+    on.keydown.space.prevent={turn()}
+  >
     <circle r="15"/>
     <path class="spout" d="M-9-2h10a6 6 0 0 1 6 6h-4a2 2 0 0 0-2-2h-10zM-2-2v-5M-6-7h8"/>
-    <path class="drop" d="M5 6q4 5 0 5t0-5"/>
+    if @is_shut {
+      <path class="stroke-out" d="M-11 11L11-11"/>
+      <text y="-21">"shut off"</text>
+    } else {
+      <path class="drop" d="M5 6q4 5 0 5t0-5"/>
+    }
     <text y="30">{tap.label}</text>
   </g>
 }

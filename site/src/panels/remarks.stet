@@ -1,0 +1,110 @@
+// What the head gardener should know about the plan as it stands, and what she could do about it.
+import ../desk
+import ../ledger { percent, tolerance }
+import ../park
+import ../swaps { Swap }
+import ../wording { listed }
+
+pub view Remarks() {
+  <section class="remarks" tabindex="-1">
+    <h2>"How Things Stand"</h2>
+    if desk.figures.uncovered.is_empty() {
+      if not desk.summer.shut.is_empty() { <Burdens/> }
+      <Overwork/>
+      <Balance/>
+    } else {
+      <Uncovered/>
+    }
+  </section>
+}
+
+view Uncovered() {
+  trees = desk.figures.uncovered
+  reason = if desk.summer.has_water() { "nobody is here" } else { "every tap is shut" }
+
+  <div class="uncovered-trees" role="alert">
+    <strong>"{wording.count_of_trees(trees.size)} are uncovered, because {reason}."</strong>
+    <p>{trees.map(park.tree_name).join(", ")}</p>
+  </div>
+}
+
+view Burdens() {
+  burdened =
+    desk.figures.rounds.filter(round => round.extra > 0).sorted_by(round => -round.growth())
+  extra = burdened.sum(round => round.extra)
+  growth = percent(extra, desk.figures.total_load() - extra)
+
+  <p class="shut-taps">
+    "With the {listed(desk.summer.shut.map(tap => "{tap.label}"))} shut, there is {growth}% more to carry."
+  </p>
+  <ul class="burdens">
+    for round in burdened {
+      <li style.border-color={round.badge.color}>
+        "{round.gardener.name}’s burden grows by " <strong>"{round.growth()}%"</strong>
+        ", or {round.extra.with_commas()} can-paces."
+      </li>
+    }
+  </ul>
+}
+
+view Overwork() {
+  names =
+    desk.figures.rounds.filter(round => round.is_overworked()).map(round => round.gardener.name)
+
+  if not names.is_empty() {
+    <p class="overwork">"{listed(names)} will need more hours than they have."</p>
+  }
+}
+
+view Balance() {
+  gap = desk.figures.widest_gap()
+
+  if gap <= tolerance {
+    <p class="balance">
+      "Every tree has a keeper, and every load is within {max(gap, 1)}% of a fair share."
+    </p>
+  } else if desk.suggestions.is_empty() {
+    <p class="balance">
+      "Loads are up to {gap}% from fair, and no single swap would do much good. A new deal or fewer pins may."
+    </p>
+  } else {
+    <Swaps gap={gap}/>
+  }
+}
+
+view Swaps(gap: Int) {
+  live narrowed = swaps.gap_after(desk.summer, desk.suggestions)
+
+  count = desk.suggestions.size
+
+  <p class="balance">
+    "Loads are up to {gap}% from fair. {count.with_noun("swap", "swaps")} would make that {@narrowed}%."
+  </p>
+  <ul class="swaps">
+    for swap in desk.suggestions { <Suggestion swap={swap}/> }
+  </ul>
+  <div class="row">
+    if count > 1 {
+      <button class="small" on.click={accept(desk.suggestions, event)}>
+        "Make all {count} swaps"
+      </button>
+    }
+    <button class="link" on.click={desk.make(:deal)}>"or deal afresh"</button>
+  </div>
+}
+
+view Suggestion(swap: Swap) {
+  proposal = wording.proposal(desk.summer, swap)
+
+  <li>
+    <span>{proposal}</span>
+    <button class="small" aria-label="Swap: {proposal}" on.click={accept([swap], event)}>
+      "Swap"
+    </button>
+  </li>
+}
+
+// New suggestions take the place of these at once, so a double click mustn't accept those too.
+fn accept(chosen: [Swap], click: PointerEvent) {
+  if click.click_count <= 1 { desk.make(swaps.change_for(chosen)) }
+}

@@ -1,0 +1,67 @@
+import test_tabs { BrowserTab, css, open_tab, role }
+import ../pages { open_with, tree_label }
+import ../park { Tap }
+import ../plan { Change }
+import ../samples { ada_and_ben }
+
+with test_tabs
+
+test "shutting a tap shows whose burden grows, and opening it puts that right" {
+  tab = open_with(ada_and_ben())
+  tab.click(role(:switch, "Fountain Tap"))
+
+  // The extra 6,826 is 24% of the park's 28,477, 27% of Ben's 25,196, and 21% of his new load.
+  expect tab.is_visible("With the Fountain Tap shut, there is 24% more to carry.")
+  expect tab.texts(css(".burdens li")) == ["Ben’s burden grows by 27%, or 6,826 can-paces."]
+  expect tab.attribute(css("li:last-child .extra"), "style") == "width: 21%;"
+  tab.press_in(role(:switch, "Fountain Tap"), "space")
+  expect tab.count(css(".burdens li")) == 0
+}
+
+test "with every tap shut, all fifty trees are listed as uncovered" {
+  tab = open_tab("/")
+  for tap in Tap.all { tab.click(role(:switch, tap.label)) }
+  expect tab.is_visible("50 trees are uncovered, because every tap is shut.")
+  expect tab.texts(css(".uncovered-trees p"))[0].split(',').list().size == 50
+  expect tab.count(css(".sapling.uncovered")) == 50
+}
+
+test "the last one here is overworked, and when they go too the trees are uncovered" {
+  tab = open_with(ada_and_ben(then: [:set_away(:indigo, true)]))
+  expect tab.is_visible("Ada will need more hours than they have.")
+  tab.click("Ada is away")
+  expect tab.is_visible("50 trees are uncovered, because nobody is here.")
+}
+
+test "when pins stand in the way, the page says so" {
+  tab = open_with(ada_and_ben(then: park.tree_ids[7..].map(tree => Change.pin(tree, :indigo))))
+  expect tab.has_text(css(".balance"), "up to 42% from fair, and no single swap would do much good")
+}
+
+fn with_bandstand_shut() -> BrowserTab {
+  var summer = copy plan.example
+  summer.apply(:set_tap(:bandstand, true))
+  open_with(summer)
+}
+
+test "the suggested swaps are ringed on the map, and do what they promise" {
+  tab = with_bandstand_shut()
+  expect tab.texts(css(".balance, .swaps span")) == [
+    "Loads are up to 32% from fair. 3 swaps would make that 3%.",
+    "Wren gives Cherry 39 to Tobias",
+    "Wren gives Walnut 43 to Mabel",
+    "Idris gives Oak 31 to Noor",
+  ]
+  expect tab.texts(css(".sapling .suggested ~ .numeral")) == ["31", "39", "43"]
+  tab.click("Make all 3 swaps")
+  expect tree_label(tab, 31) == "Oak 31, in Noor’s round"
+  expect tab.is_visible("Every tree has a keeper, and every load is within 3% of a fair share.")
+}
+
+test "a double click makes just one swap" {
+  tab = with_bandstand_shut()
+  tab.double_click("Swap: Wren gives Cherry 39 to Tobias")
+  expect tree_label(tab, 39) == "Cherry 39, in Tobias’s round"
+  tab.click("Undo")
+  expect tree_label(tab, 39) == "Cherry 39, in Wren’s round" and tab.is_disabled("Undo")
+}
