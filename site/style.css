@@ -30,16 +30,18 @@
   --radius: 3px;
 }
 
-body { background: #203c34 url(/marbling.svg); padding: clamp(6px, 1.6vw, 28px) }
+html { background: #203c34 url(/marbling.svg) }
+body { background: none; padding: clamp(6px, 1.6vw, 28px) }
 
 h1, h2, h3 { font-weight: 400; letter-spacing: 0 }
 h2 { font-size: 1.15rem; font-variant: small-caps; letter-spacing: 0.08em; color: var(--red-ink) }
 
 @media print {
-  body { background: none; padding: 0 }
+  html, body { background: none; padding: 0 }
 }
 
 /* Stet's own parts, in the book's colors. */
 .toasts { --toasts-inset: auto auto 1rem 1rem }
-.toast { border-color: var(--ink) }
+.toast, .floating-panel { border: 1px solid var(--ink) }
+.floating-panel .seal { font-size: 0.7rem }
 .endpaper button { border: 1px solid var(--rule); background: var(--fresh-paper); color: var(--ink) }

@@ -1,6 +1,7 @@
 import icons { Icon }
 import widgets/shortcuts { Command }
 import widgets/toasts
+import widgets/tooltips
 import ./desk
 import ./map/park_map { ParkMap }
 import ./panels/gardeners { Gardeners }
@@ -36,6 +37,7 @@ view Page() {
       </div>
     </div>
     <toasts.ToastList/>
+    <tooltips.Tooltips/>
   </main>
 }
 

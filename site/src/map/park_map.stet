@@ -6,11 +6,14 @@ import ../ledger { Round }
 import ../park { Tap, TreeId }
 import ../walks
 import ./curves
+import ./pin_menu { PinMenu }
 import ./saplings { Sapling }
 import ./scenery { GroveNames, Scenery }
 import ./taps { TapMark }
 
 pub view ParkMap() {
+  var chosen: TreeId? = none
+
   <Zoomable label="Map of Larkmere Park" most={4.0} class="endpaper">
     <svg viewBox="0 0 1000 700" role="group" aria-label="Trees and taps">
       <filter id="watercolor" filterUnits="userSpaceOnUse" x="0" y="0" width="1000" height="700">
@@ -27,9 +30,16 @@ pub view ParkMap() {
       for round in desk.figures.rounds { <Footsteps round={round}/> }
       <GroveNames/>
       for tap in Tap.all { <TapMark tap={tap}/> }
-      for tree in park.tree_ids { <Sapling tree={tree}/> }
+      for tree in park.tree_ids { <Sapling tree={tree} on.choose={@chosen = tree}/> }
     </svg>
   </Zoomable>
+  if @chosen is some(tree) { <PinMenu tree={tree} on.close={@chosen = none}/> }
+}
+
+// Two quick clicks on a tree or a tap would zoom the map. A finger is let through, since a pinch
+// may well begin on one.
+pub fn keep_from_zooming(press: PointerEvent) {
+  if not press.touch { press.stop_propagation() }
 }
 
 // A dab of a very wide brush at each tree, and a stroke from it to each neighbor in the same round.

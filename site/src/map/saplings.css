@@ -17,3 +17,6 @@ path, .pin circle { stroke: #33240f; stroke-linecap: round; stroke-linejoin: rou
 .uncovered .numeral { fill: var(--red-ink) }
 
 .suggested { fill: #fbf5e3b3; stroke-width: 2.6; stroke-dasharray: 6 5 }
+
+.sapling { cursor: pointer; outline: none; transition: opacity 0.25s }
+.sapling:hover .crown, .sapling:focus-visible .crown { stroke-width: 3.2 }

@@ -3,6 +3,7 @@ import ../crew { Badge }
 import ../desk
 import ../park { Habit, TreeId }
 import ../wording
+import ./park_map
 
 // Each crown is drawn round the point (0, -20), and its trunk stands on (0, 0).
 table crown(habit: Habit) -> Str {
@@ -13,7 +14,7 @@ table crown(habit: Habit) -> Str {
   :conical   => "M0-42l8 13h-3l7 10h-2l6 11h-32l6-11h-2l7-10h-3z"
 }
 
-pub view Sapling(tree: TreeId) {
+pub view Sapling(tree: TreeId, on.choose) {
   planted = park.trees[tree]
   care = desk.summer.rota.cares[tree]
   keeper = desk.summer.keeper(tree)
@@ -27,8 +28,15 @@ pub view Sapling(tree: TreeId) {
     class="sapling"
     class.uncovered={keeper is none}
     transform="translate({planted.place.x} {planted.place.y}) scale({scale})"
-    role="img"
+    role="button"
+    tabindex="0"
+    aria-haspopup="menu"
     aria-label={label}
+    data-tip="{label}: {wording.carry(desk.summer, tree)}"
+    on.pointerdown={park_map.keep_from_zooming(event)}
+    on.click={on.choose()}
+    on.keydown.enter.prevent={on.choose()}
+    on.keydown.space.prevent={on.choose()}
   >
     if suggested_keeper(tree) is some(taker) {
       <circle class="suggested" cy="-19" r="25" stroke={taker.color}/>

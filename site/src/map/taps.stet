@@ -1,5 +1,6 @@
 import ../desk
 import ../park { Tap }
+import ./park_map
 
 // A tap on the map, which a click shuts off or turns back on.
 pub view TapMark(tap: Tap) {
@@ -15,6 +16,7 @@ pub view TapMark(tap: Tap) {
     tabindex="0"
     aria-label={tap.label}
     aria-checked={not @is_shut}
+    on.pointerdown={park_map.keep_from_zooming(event)}
     on.click={turn()}
     on.keydown.enter={turn()}
     on.keydown.space.prevent={turn()}

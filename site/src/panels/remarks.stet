@@ -85,7 +85,7 @@ view Swaps(gap: Int) {
   </ul>
   <div class="row">
     if count > 1 {
-      <button class="small" on.click={accept(desk.suggestions, event)}>
+      <button class="small" on.click={desk.make(swaps.change_for(desk.suggestions))}>
         "Make all {count} swaps"
       </button>
     }
@@ -98,13 +98,12 @@ view Suggestion(swap: Swap) {
 
   <li>
     <span>{proposal}</span>
-    <button class="small" aria-label="Swap: {proposal}" on.click={accept([swap], event)}>
+    <button
+      class="small"
+      aria-label="Swap: {proposal}"
+      on.click={desk.make(swaps.change_for([swap]))}
+    >
       "Swap"
     </button>
   </li>
-}
-
-// New suggestions take the place of these at once, so a double click mustn't accept those too.
-fn accept(chosen: [Swap], click: PointerEvent) {
-  if click.click_count <= 1 { desk.make(swaps.change_for(chosen)) }
 }
