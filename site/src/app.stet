@@ -3,6 +3,7 @@ import widgets/shortcuts { Command }
 import widgets/toasts
 import widgets/tooltips
 import ./desk
+import ./map/legend { Legend }
 import ./map/park_map { ParkMap }
 import ./panels/gardeners { Gardeners }
 import ./panels/remarks { Remarks }
@@ -27,7 +28,7 @@ view Page() {
   >
     <Masthead/>
     <div class="spread">
-      <div class="map-side"><ParkMap/></div>
+      <div class="map-side"><ParkMap/><Legend/></div>
       <div class="margin">
         <section>
           <header><h2>"The Gardeners"</h2></header>

@@ -29,3 +29,11 @@ test "each walk is drawn from the nearest working tap" {
 // Trees 1 and 2 are neighbors, and tree 50 is far from both.
 expect patch_under([0, 1, 49])
   == "M96 258L96 258M96 258L146 248M146 248L96 258M146 248L146 248M168 530L168 530"
+
+test "resting on a name picks out that gardener's trees" {
+  tab = open_with(ada_and_ben())
+  tab.hover(css(".gardeners .name", text: "Ben"))
+  expect tab.texts(css(".dimmed .numeral")) == ["1", "2", "3", "4", "5", "6", "7"]
+  tab.hover(css("h1"))
+  expect tab.count(css(".dimmed")) == 0
+}

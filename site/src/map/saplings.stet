@@ -2,6 +2,7 @@
 import ../crew { Badge }
 import ../desk
 import ../park { Habit, TreeId }
+import ../spotlight
 import ../wording
 import ./park_map
 
@@ -26,6 +27,7 @@ pub view Sapling(tree: TreeId, on.choose) {
   <g
     id="tree-{tree + 1}"
     class="sapling"
+    class.dimmed={spotlight.is_dimmed(tree)}
     class.uncovered={keeper is none}
     transform="translate({planted.place.x} {planted.place.y}) scale({scale})"
     role="button"
@@ -39,7 +41,7 @@ pub view Sapling(tree: TreeId, on.choose) {
     on.keydown.space.prevent={on.choose()}
   >
     if suggested_keeper(tree) is some(taker) {
-      <circle class="suggested" cy="-19" r="25" stroke={taker.color}/>
+      <SwapRing color={taker.color}/>
     }
     <path class="trunk" d="M0 0v-12M-6 0h12"/>
     <path class="crown" d={crown(planted.species.habit)} fill={keeper?.color else "#fbf5e3"}/>
@@ -60,11 +62,13 @@ fn suggested_keeper(tree: TreeId) -> Badge? {
   desk.suggestions.flat_map(swap => swap.handovers()).first_where(it => it.tree == tree)?.taker
 }
 
-view Pin(color: Literal) {
+pub view SwapRing(color: Literal) { <circle class="suggested" cy="-19" r="25" stroke={color}/> }
+
+pub view Pin(color: Literal) {
   <g class="pin"><path d="M7-27l8-11"/><circle cx="16" cy="-39" r="4.2" fill={color}/></g>
 }
 
 // A luggage label, in the color of the round that the tree will go home to.
-view LoanTag(color: Literal) {
+pub view LoanTag(color: Literal) {
   <path class="loan-tag" d="M0-5l-7 2l-4-4h-12v10h12l4-6" fill={color}/>
 }

@@ -2,6 +2,7 @@
 import ../crew { Badge, Hours }
 import ../desk
 import ../ledger { Round, percent }
+import ../spotlight
 import ../wording
 
 pub view Gardeners() {
@@ -25,7 +26,13 @@ view Row(round: Round, longest: Int) {
 
   <li class.away={round.gardener.is_away}>
     <Seal badge={round.badge}/>
-    <span class="name">{name}</span>
+    <span
+      class="name"
+      on.pointerenter={spotlight.shine_on(:round(round.badge), event)}
+      on.pointerleave={spotlight.turn_off()}
+    >
+      {name}
+    </span>
     <HoursField
       name={name}
       hours={round.gardener.hours}

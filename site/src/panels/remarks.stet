@@ -2,6 +2,7 @@
 import ../desk
 import ../ledger { percent, tolerance }
 import ../park
+import ../spotlight
 import ../swaps { Swap }
 import ../wording { listed }
 
@@ -96,7 +97,10 @@ view Swaps(gap: Int) {
 view Suggestion(swap: Swap) {
   proposal = wording.proposal(desk.summer, swap)
 
-  <li>
+  <li
+    on.pointerenter={spotlight.shine_on(:swap(swap), event)}
+    on.pointerleave={spotlight.turn_off()}
+  >
     <span>{proposal}</span>
     <button
       class="small"
