@@ -21,3 +21,5 @@ header { display: flex; flex-wrap: wrap; gap: 0.5rem 1rem; align-items: center; 
   .spread { grid-template-columns: minmax(0, 1fr) 23.5rem }
   .map-side { position: sticky; top: 0.5rem }
 }
+
+.back-matter { margin-top: 1.5rem; padding-top: 0.75rem; border-top: 3px double var(--ink) }

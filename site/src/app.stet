@@ -6,6 +6,7 @@ import ./desk
 import ./map/legend { Legend }
 import ./map/park_map { ParkMap }
 import ./panels/gardeners { Gardeners }
+import ./panels/leaves { Leaves }
 import ./panels/remarks { Remarks }
 
 type Shortcut = undo | redo
@@ -37,6 +38,7 @@ view Page() {
         <Remarks/>
       </div>
     </div>
+    <section class="back-matter"><Leaves/></section>
     <toasts.ToastList/>
     <tooltips.Tooltips/>
   </main>

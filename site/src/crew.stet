@@ -5,7 +5,7 @@ import json { Json }
 pub table Badge | color: Literal {
   madder        | "#b5432f"
   indigo        | "#34599c"
-  ochre         | "#c08a12"
+  ochre         | "#b07a0c"
   moss          | "#4d7c2f"
   plum          | "#85438a"
   teal          | "#17868a"

@@ -6,6 +6,7 @@ import ./ledger { Ledger }
 import ./news
 import ./plan { Change, Plan }
 import ./swaps
+import ./walks
 
 var history = History<Plan>.new(max_steps: 200)
 
@@ -14,6 +15,7 @@ live saved = storage.slot("summer", plan.example, on.outside_change: @history.cl
 
 pub live summer = @saved.value
 pub live figures = Ledger(@summer)
+pub live labors = walks.labors(@summer.shut)
 pub live suggestions = swaps.suggest(@summer)
 pub live can_undo = @history.can_undo()
 pub live can_redo = @history.can_redo()

@@ -9,7 +9,7 @@ pub fn of(change: Change, before: Plan, after: Plan) -> Text? {
     :deal => of_deal(tree_ids.count(tree => before.rota.keeper(tree) != after.rota.keeper(tree)))
     :set_away(badge, true) => of_absence(badge, before, after)
     :set_away(badge, false) => {
-      owned = after.rota.cares.count(care => care.owner == badge)
+      owned = after.rota.owned_by(badge).size
       "{name_of(after, badge)} is back, and {count_of_trees(owned)} came home."
     }
     else => none
@@ -25,7 +25,7 @@ fn of_absence(badge: Badge, before: Plan, after: Plan) -> Text {
   name = name_of(after, badge)
   if crew.is_deserted(after.rota.staff) { return "{name} is away, and nobody is left to water." }
 
-  lent = count_of_trees(after.rota.cares.count(care => care.owner == badge))
+  lent = count_of_trees(after.rota.owned_by(badge).size)
   borrowed = before.rota.cares.count(care => care.borrower == badge)
   passed_on = if borrowed == 0 { "" } else { " and {borrowed} borrowed passed on" }
   "{name} is away, with {lent} lent out{passed_on}. No other tree has moved."

@@ -26,6 +26,11 @@ pub fn Rota.keeper(self, tree: TreeId) -> Badge? {
 
 pub fn Rota.keepers(self) -> Keepers { List.filled_by(tree_count, tree => @keeper(tree)) }
 
+// A gardener's own round, whether or not it's lent out.
+pub fn Rota.owned_by(self, badge: Badge) -> List<TreeId> {
+  park.tree_ids.filter(tree => @cares[tree].owner == badge)
+}
+
 // Every change to the staff comes through here: hours, absences, returns, arrivals and departures.
 pub fn Rota.restaff(edit self, take staff: Crew, wishes: Keepers) {
   claim identical(@staff, staff)

@@ -1,7 +1,8 @@
 // Puts the plan into words.
 import unicode
 import ./crew { Badge }
-import ./ledger { Round, tolerance }
+import ./geometry { rounded }
+import ./ledger { Round, percent, tolerance }
 import ./park { TreeId }
 import ./plan { Plan }
 import ./swaps { Swap }
@@ -62,4 +63,43 @@ pub fn proposal(summer: Plan, swap: Swap) -> Text {
 fn tree_or_loan(summer: Plan, tree: TreeId) -> Text {
   name = park.tree_name(tree)
   if summer.rota.cares[tree].borrower is none { name } else { "the loan of {name}" }
+}
+
+// The sentence on a gardener's leaf, which explains how their load compares.
+pub fn comparison(summer: Plan, round: Round) -> Text {
+  name = round.gardener.name
+  if round.gardener.is_away {
+    return "{name} is away and carries nothing, but has the same round to come home to."
+  }
+
+  if not summer.has_water() {
+    return "{name} has nothing to carry until a tap is turned back on."
+  }
+
+  total = walks.labors(summer.shut).sum()
+  hours = percent(round.gardener.hours, crew.total_hours(summer.rota.staff))
+  parts = "{name} has {hours}% of the hours and {percent(round.load, total)}% of the carrying"
+  "{parts}, which is {standing(round)}{heft(round, total)}."
+}
+
+fn standing(round: Round) -> Text {
+  gap = round.gap()
+  if gap == 0 { return "a fair share" }
+  if gap.abs() <= tolerance { return "within {gap.abs()}% of a fair share" }
+  if gap > 0 { "{gap}% more than a fair share" } else { "{-gap}% less than a fair share" }
+}
+
+// This is why a fair round may have far fewer trees than another, or far more.
+fn heft(round: Round, total: Int) -> Text {
+  if round.trees.is_empty() { return "" }
+  apiece = rounded(F64(round.load) / F64(round.trees.size))
+  usual = rounded(F64(total) / F64(park.tree_count))
+  work = work_at(percent(apiece, usual))
+  "; these trees are {work} work, at {apiece.with_commas()} can-paces apiece to the park’s {usual.with_commas()}"
+}
+
+table work_at(percent_of_usual: Int) -> Str {
+  0..=89   => "light"
+  90..=110 => "middling"
+  else     => "heavy"
 }

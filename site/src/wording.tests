@@ -21,3 +21,20 @@ test "a proposal says when only a loan would move" {
   swap = Swap { tree: 0, giver: :indigo, taker: :ochre, in_return: 9 }
   expect proposal(summer, swap) == "Ben gives the loan of Apple 1 to Cy for Lime 10"
 }
+
+fn comparisons(summer: Plan) -> List<Text> {
+  ledger.Ledger(summer).rounds.map(round => comparison(summer, round))
+}
+
+test "a comparison still makes sense with no trees, with all of them, or with no water" {
+  expect comparisons(ada_and_ben(then: [:hire("Cy", 10)]))[2]
+    == "Cy has 25% of the hours and 0% of the carrying, which is 100% less than a fair share."
+  expect comparisons(ada_and_ben(then: [:set_away(:indigo, true)]))[0]
+    .starts_with("Ada has 100% of the hours and 100% of the carrying, which is a fair share;")
+  expect comparisons(ada_and_ben(then: park.Tap.all.map(tap => plan.Change.set_tap(tap, true))))[0]
+    == "Ada has nothing to carry until a tap is turned back on."
+}
+
+// Idris's nine trees come to 7,201 can-paces, against a share of 7,119.
+expect comparisons(plan.example)[1]
+  .contains("within 1% of a fair share; these trees are heavy work, at 800")

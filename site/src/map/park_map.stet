@@ -8,7 +8,7 @@ import ../walks
 import ./curves
 import ./pin_menu { PinMenu }
 import ./saplings { Sapling }
-import ./scenery { GroveNames, Scenery }
+import ./scenery { Grounds, GroveNames, Scenery }
 import ./taps { TapMark }
 
 pub view ParkMap() {
@@ -36,6 +36,26 @@ pub view ParkMap() {
   if @chosen is some(tree) { <PinMenu tree={tree} on.close={@chosen = none}/> }
 }
 
+// A small map of just one round, for its leaf. An absentee's trees have their borrowers' colors.
+pub view RoundMap(round: Round) {
+  trees = if round.trees.is_empty() { desk.summer.rota.owned_by(round.badge) } else { round.trees }
+
+  <svg viewBox="20 30 960 640" role="img" aria-label="Where {round.gardener.name}’s trees are">
+    <Grounds/>
+    <g class="small-walks"><Footsteps round={round}/></g>
+    for tap in Tap.all {
+      if not desk.summer.shut.has(tap) { <circle class="small-tap" cx={tap.x} cy={tap.y} r="10"/> }
+    }
+    for tree in trees {
+      place = park.trees[tree].place
+      <g class="stop" transform="translate({place.x} {place.y})">
+        <circle r="23" fill={desk.summer.keeper(tree)?.color else "#8c8070"}/>
+        <text y="10">"{tree + 1}"</text>
+      </g>
+    }
+  </svg>
+}
+
 // Two quick clicks on a tree or a tap would zoom the map. A finger is let through, since a pinch
 // may well begin on one.
 pub fn keep_from_zooming(press: PointerEvent) {
@@ -53,7 +73,7 @@ fn patch_under(trees: [TreeId]) -> Text {
 }
 
 // The walk to each of a round's trees. One that a shut tap has made longer is drawn more boldly.
-pub view Footsteps(round: Round) {
+view Footsteps(round: Round) {
   for tree in round.trees {
     walk = walks.nearest(tree, desk.summer.shut) else continue
     <path

@@ -49,7 +49,7 @@ view Row(round: Round, longest: Int) {
       "away"
     </label>
     if round.gardener.is_away {
-      owned = desk.summer.rota.cares.count(care => care.owner == round.badge)
+      owned = desk.summer.rota.owned_by(round.badge).size
       <p class="load">"Away, with {wording.count_of_trees(owned)} to come home to"</p>
     } else {
       <Bar round={round} longest={longest}/>

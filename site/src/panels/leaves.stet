@@ -1,0 +1,108 @@
+// A leaf for each gardener to take away, with their trees and how their load compares.
+import icons { Icon }
+import ../desk
+import ../ledger { Round }
+import ../map/park_map { RoundMap }
+import ../park { Tap, TreeId }
+import ../walks
+import ../wording { name_of }
+
+pub view Leaves() {
+  <div class="leaves">
+    for round in desk.figures.rounds { <Leaf round={round}/> }
+  </div>
+  if desk.figures.rounds.is_empty() {
+    <p class="empty">"There are no gardeners, so there are no leaves."</p>
+  }
+}
+
+view Leaf(round: Round) {
+  <article id="leaf-{round.badge.name}" class="leaf" style.--tint={round.badge.color}>
+    <header>
+      <Sprig/>
+      <h3><small>"The round of "</small>{round.gardener.name}</h3>
+      <Sprig/>
+    </header>
+    <p class="comparison">{wording.comparison(desk.summer, round)}</p>
+    <RoundMap round={round}/>
+    if round.trees.is_empty() {
+      <Waiting round={round}/>
+    } else {
+      for tap in Tap.all { <FromTap round={round} tap={tap}/> }
+      <Totals round={round}/>
+    }
+  </article>
+}
+
+view Sprig() {
+  <svg class="sprig" viewBox="0 0 70 40" aria-hidden="true">
+    <path d="M68 20H14" fill="none"/>
+    for x in [26, 40, 54] {
+      <path d="M{x} 20q-2-13-15-15q1 13 15 15zM{x + 5} 20q-2 13-15 15q1-13 15-15z"/>
+    }
+    <path d="M18 20q-8-7-17 0q9 7 17 0z"/>
+  </svg>
+}
+
+view FromTap(round: Round, tap: Tap) {
+  served = round.trees.filter(tree => walks.nearest(tree, desk.summer.shut)?.tap == tap)
+
+  if served.is_empty() { return }
+
+  <h4>"From the {tap.label}"</h4>
+  <ul>
+    for tree in served {
+      <li>
+        <TreeName tree={tree} round={round}/>
+        <span class="carry">" {wording.carry(desk.summer, tree)} "</span>
+        <span class="labor">{desk.labors[tree].with_commas()}</span>
+      </li>
+    }
+  </ul>
+}
+
+view TreeName(tree: TreeId, round: Round) {
+  care = desk.summer.rota.cares[tree]
+
+  <span class="tree">
+    {park.tree_name(tree)}
+    if care.is_pinned {
+      <span role="img" aria-label="pinned"><Icon name={icons.pin}/></span>
+    }
+    if care.owner is some(owner) and owner != round.badge {
+      <em>" for {name_of(desk.summer, owner)}"</em>
+    }
+  </span>
+}
+
+// The trees of a gardener who isn't watering them, because of an absence or a lack of water.
+view Waiting(round: Round) {
+  owned = desk.summer.rota.owned_by(round.badge)
+
+  <h4>
+    if owned.is_empty() { "No trees yet" } else { "In the meantime" }
+  </h4>
+  <ul>
+    for tree in owned {
+      <li>
+        <TreeName tree={tree} round={round}/>
+        match desk.summer.keeper(tree) {
+          some(keeper) => <em class="carry">" lent to {name_of(desk.summer, keeper)}"</em>
+          none => <strong class="carry">" uncovered"</strong>
+        }
+      </li>
+    }
+  </ul>
+}
+
+view Totals(round: Round) {
+  <footer>
+    <p class="total">
+      <span>"{wording.count_of_trees(round.trees.size)}, {round.cans()} cans "</span>
+      <span>"{round.load.with_commas()} can-paces"</span>
+    </p>
+    <p class="time" class.overworked={round.is_overworked()}>
+      "About {wording.time_taken(round)} a week, with {round.gardener.hours.with_noun("hour", "hours")} to give"
+    </p>
+  </footer>
+}
