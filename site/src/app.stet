@@ -1,4 +1,5 @@
 import icons { Icon }
+import widgets/dialog
 import widgets/shortcuts { Command }
 import widgets/toasts
 import widgets/tooltips
@@ -8,6 +9,7 @@ import ./map/park_map { ParkMap }
 import ./panels/gardeners { Gardeners }
 import ./panels/leaves { Leaves }
 import ./panels/remarks { Remarks }
+import ./panels/staff_list { StaffList }
 
 type Shortcut = undo | redo
 
@@ -31,14 +33,12 @@ view Page() {
     <div class="spread">
       <div class="map-side"><ParkMap/><Legend/></div>
       <div class="margin">
-        <section>
-          <header><h2>"The Gardeners"</h2></header>
-          <Gardeners/>
-        </section>
+        <GardenersSection/>
         <Remarks/>
       </div>
     </div>
     <section class="back-matter"><Leaves/></section>
+    <dialog.ConfirmDialog/>
     <toasts.ToastList/>
     <tooltips.Tooltips/>
   </main>
@@ -60,4 +60,17 @@ view Masthead() {
       <button class="primary" on.click={desk.make(:deal)}>"Deal the rounds"</button>
     </div>
   </header>
+}
+
+view GardenersSection() {
+  var is_changing = false
+
+  <section>
+    <header>
+      <h2>"The Gardeners"</h2>
+      <button class="link" on.click={@is_changing = true}>"Change the staff"</button>
+    </header>
+    <Gardeners/>
+    if @is_changing { <StaffList on.close={@is_changing = false}/> }
+  </section>
 }
