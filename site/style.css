@@ -45,3 +45,7 @@ h2 { font-size: 1.15rem; font-variant: small-caps; letter-spacing: 0.08em; color
 .toast, .floating-panel { border: 1px solid var(--ink) }
 .floating-panel .seal { font-size: 0.7rem }
 .endpaper button { border: 1px solid var(--rule); background: var(--fresh-paper); color: var(--ink) }
+
+@media print {
+  .endpaper button, .remarks button { display: none }
+}

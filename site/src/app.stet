@@ -10,6 +10,7 @@ import ./panels/gardeners { Gardeners }
 import ./panels/leaves { Leaves }
 import ./panels/remarks { Remarks }
 import ./panels/staff_list { StaffList }
+import ./panels/tree_index { TreeIndex }
 
 type Shortcut = undo | redo
 
@@ -37,7 +38,7 @@ view Page() {
         <Remarks/>
       </div>
     </div>
-    <section class="back-matter"><Leaves/></section>
+    <LeavesSection/>
     <dialog.ConfirmDialog/>
     <toasts.ToastList/>
     <tooltips.Tooltips/>
@@ -72,5 +73,23 @@ view GardenersSection() {
     </header>
     <Gardeners/>
     if @is_changing { <StaffList on.close={@is_changing = false}/> }
+  </section>
+}
+
+view LeavesSection() {
+  var shows_index = false
+
+  <section class="back-matter">
+    <header>
+      <h2>"A Leaf for Each Gardener"</h2>
+      <div class="row">
+        <button on.click={@shows_index = true}><Icon name={icons.list}/>"Index of trees"</button>
+        <button on.click={Window.print()}>
+          <Icon name={icons.printer}/>"Print the map and leaves"
+        </button>
+      </div>
+    </header>
+    <Leaves/>
+    if @shows_index { <TreeIndex on.close={@shows_index = false}/> }
   </section>
 }
