@@ -25,10 +25,12 @@ header { display: flex; flex-wrap: wrap; gap: 0.5rem 1rem; align-items: center; 
 .back-matter { margin-top: 1.5rem; padding-top: 0.75rem; border-top: 3px double var(--ink) }
 .back-matter > header { margin-bottom: 1rem }
 
+footer { margin-top: 2rem; color: var(--faded-ink); font-size: 0.9rem; font-style: italic; text-align: center }
+
 @media print {
   .book { padding: 0; background: none; box-shadow: none; print-color-adjust: exact }
   .spread { display: block }
   header button { display: none }
   .back-matter { margin: 0; padding: 0; border: 0 }
-  .back-matter > header { display: none }
+  .back-matter > header, footer { display: none }
 }

@@ -4,6 +4,7 @@ import widgets/shortcuts { Command }
 import widgets/toasts
 import widgets/tooltips
 import ./desk
+import ./ledger
 import ./map/legend { Legend }
 import ./map/park_map { ParkMap }
 import ./panels/gardeners { Gardeners }
@@ -11,6 +12,7 @@ import ./panels/leaves { Leaves }
 import ./panels/remarks { Remarks }
 import ./panels/staff_list { StaffList }
 import ./panels/tree_index { TreeIndex }
+import ./plan
 
 type Shortcut = undo | redo
 
@@ -31,6 +33,11 @@ view Page() {
     }}
   >
     <Masthead/>
+    if desk.is_save_unreadable {
+      <p class="alert warning" role="alert">
+        "Your saved plan couldn’t be read, so this is the example."
+      </p>
+    }
     <div class="spread">
       <div class="map-side"><ParkMap/><Legend/></div>
       <div class="margin">
@@ -39,6 +46,7 @@ view Page() {
       </div>
     </div>
     <LeavesSection/>
+    <Colophon/>
     <dialog.ConfirmDialog/>
     <toasts.ToastList/>
     <tooltips.Tooltips/>
@@ -92,4 +100,14 @@ view LeavesSection() {
     <Leaves/>
     if @shows_index { <TreeIndex on.close={@shows_index = false}/> }
   </section>
+}
+
+view Colophon() {
+  <footer>
+    "Larkmere Park is made up. Times assume {ledger.can_paces_an_hour.with_commas()} can-paces an hour. "
+    "Your plan is kept in this browser. "
+    <button class="link" disabled={desk.summer == plan.example} on.click={desk.start_over()}>
+      "Start over"
+    </button>
+  </footer>
 }

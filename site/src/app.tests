@@ -1,4 +1,6 @@
 import test_tabs { css, open_tab }
+import ./pages { open_with }
+import ./samples { ada_and_ben }
 
 with test_tabs
 
@@ -25,4 +27,30 @@ test "two tabs share one plan, and neither can undo the other's work" {
   second.click("Noor is away")
   expect first.is_checked("Noor is away") and second.is_checked("Wren is away")
   expect first.is_disabled("Undo")
+}
+
+test "starting over can be undone" {
+  tab = open_with(ada_and_ben())
+  tab.click("Start over")
+  expect tab.texts(css(".gardeners .name")) == ["Mabel", "Idris", "Wren", "Tobias", "Noor"]
+  tab.click("Undo")
+  expect tab.texts(css(".gardeners .name")) == ["Ada", "Ben"]
+}
+
+test "the page says so if the saved plan can't be read" {
+  tab = open_tab("/")
+  tab.store(:local, "summer", "not a plan")
+  tab.reload()
+  expect tab.is_visible("Your saved plan couldn’t be read, so this is the example.")
+}
+
+test "the page fits a phone, even with the longest name" {
+  tab = open_with(ada_and_ben(then: [:rename(:madder, "W".repeat(24)), :set_tap(:orchard, true)]))
+  tab.resize(360, 740)
+  expect not tab.overflows_horizontally(css("html"))
+}
+
+test "clicking about at random breaks nothing" {
+  set_time_limit(120s)
+  open_tab("/").run_random_steps(40)
 }

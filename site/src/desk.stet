@@ -17,6 +17,7 @@ pub live summer = @saved.value
 pub live figures = Ledger(@summer)
 pub live labors = walks.labors(@summer.shut)
 pub live suggestions = swaps.suggest(@summer)
+pub live is_save_unreadable = @saved.is_unreadable
 pub live can_undo = @history.can_undo()
 pub live can_redo = @history.can_redo()
 
@@ -29,6 +30,12 @@ pub fn make(change: Change) {
 
   if after != before { @history.record(before) }
   if news.of(change, before, after) is some(sentence) { toasts.show(sentence) }
+}
+
+pub fn start_over() {
+  @history.record(@summer)
+  @saved.set(plan.example)
+  toasts.show("The park is as you first found it. Undo brings your plan back.")
 }
 
 pub fn step_back() {

@@ -26,7 +26,14 @@ li > .seal { grid-row: span 2 }
   outline-offset: -3px;
 }
 
-.name { overflow: hidden; color: inherit; font-size: 1.15rem; text-overflow: ellipsis; white-space: nowrap }
+.name {
+  overflow: hidden;
+  color: inherit;
+  font-size: 1.15rem;
+  text-decoration: underline dotted var(--rule);
+  text-overflow: ellipsis;
+  white-space: nowrap;
+}
 
 .hours {
   display: flex;

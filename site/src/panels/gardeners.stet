@@ -26,13 +26,14 @@ view Row(round: Round, longest: Int) {
 
   <li class.away={round.gardener.is_away}>
     <Seal badge={round.badge}/>
-    <span
+    <a
       class="name"
+      href="#leaf-{round.badge.name}"
       on.pointerenter={spotlight.shine_on(:round(round.badge), event)}
       on.pointerleave={spotlight.turn_off()}
     >
       {name}
-    </span>
+    </a>
     <HoursField
       name={name}
       hours={round.gardener.hours}

@@ -9,7 +9,7 @@
   overflow-wrap: anywhere;
 }
 
-p, ul, li { margin: 0 }
+h2, p, ul, li { margin: 0 }
 ul { padding: 0; list-style: none }
 strong, .overwork { color: var(--red-ink) }
 
@@ -28,3 +28,5 @@ strong, .overwork { color: var(--red-ink) }
 
 .uncovered-trees { padding: 0.6rem 0.8rem; border: 1px solid var(--red-ink); background: var(--fresh-paper) }
 .uncovered-trees p { margin-top: 0.3rem; font-size: 0.85rem }
+
+.invitation { color: var(--blue-ink); font-style: italic }

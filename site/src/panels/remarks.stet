@@ -13,6 +13,7 @@ pub view Remarks() {
       if not desk.summer.shut.is_empty() { <Burdens/> }
       <Overwork/>
       <Balance/>
+      if desk.summer.shut.is_empty() and desk.suggestions.is_empty() { <Invitation/> }
     } else {
       <Uncovered/>
     }
@@ -110,4 +111,15 @@ view Suggestion(swap: Swap) {
       "Swap"
     </button>
   </li>
+}
+
+// When there's nothing to mend, there's room to say what the page is for.
+view Invitation() {
+  ranked = desk.labors.sorted()
+  (lightest, heaviest) = (ranked[..10].sum(), ranked[ranked.size - 10..].sum())
+
+  <p class="ten-each">
+    "Why not ten trees each? The lightest ten come to {lightest.with_commas()} can-paces, and the heaviest ten to {heaviest.with_commas()}."
+  </p>
+  <p class="invitation">"Try shutting off a tap on the map, or sending someone away."</p>
 }

@@ -65,3 +65,10 @@ test "a double click makes just one swap" {
   tab.click("Undo")
   expect tree_label(tab, 39) == "Cherry 39, in Wren’s round" and tab.is_disabled("Undo")
 }
+
+test "the first screen says how unfair ten trees each could be" {
+  // These are 172 + 255 + 258 + 282 + 288 + 300 + 318 + 320 + 327 + 348, and
+  // 1,182 + 1,176 + 1,104 + 952 + 864 + 848 + 828 + 800 + 791 + 750.
+  expect open_tab("/")
+    .has_text(css(".ten-each"), "to 2,868 can-paces, and the heaviest ten to 9,295.")
+}
