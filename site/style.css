@@ -34,18 +34,26 @@ html { background: #203c34 url(/marbling.svg) }
 body { background: none; padding: clamp(6px, 1.6vw, 28px) }
 
 h1, h2, h3 { font-weight: 400; letter-spacing: 0 }
-h2 { font-size: 1.15rem; font-variant: small-caps; letter-spacing: 0.08em; color: var(--red-ink) }
-
-@media print {
-  html, body { background: none; padding: 0 }
-}
+h2 { margin: 0; font-size: 1.15rem; font-variant: small-caps; letter-spacing: 0.08em; color: var(--red-ink) }
 
 /* Stet's own parts, in the book's colors. */
 .toasts { --toasts-inset: auto auto 1rem 1rem }
 .toast, .floating-panel { border: 1px solid var(--ink) }
 .floating-panel .seal { font-size: 0.7rem }
-.endpaper button { border: 1px solid var(--rule); background: var(--fresh-paper); color: var(--ink) }
+.endpaper button {
+  width: 1.5rem;
+  min-width: 0;
+  height: 1.5rem;
+  min-height: 0;
+  padding: 0;
+  border: 1px solid var(--faded-ink);
+  background: var(--fresh-paper);
+  color: var(--ink);
+  translate: 0 0.45rem;
+}
+.endpaper button:is(:disabled, [aria-disabled="true"]) { color: var(--rule); opacity: 1 }
 
 @media print {
+  html, body { background: none; padding: 0 }
   .endpaper button, .remarks button { display: none }
 }

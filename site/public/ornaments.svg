@@ -50,7 +50,7 @@
     <path class="ink" d="M-3 0v-11h6V0z"/><path d="M-28 0h56"/>
   </g>
 
-  <g id="bandstand" transform="translate(762 572)">
+  <g id="bandstand" transform="translate(764 590)">
     <path class="paper" d="M-26 0v-6h52v6z"/><path d="M-22-6v-22M-8-6v-22M8-6v-22M22-6v-22M0-48v-10l9 3-9 3"/>
     <path class="fine" d="M-22-14h44M-17-6v-8M-12-6v-8M-3-6v-8M3-6v-8M12-6v-8M17-6v-8"/>
     <path class="roof" d="M-30-28q22-5 30-20 8 15 30 20z"/><path class="fine" d="M-10-28 0-48l10 20"/>

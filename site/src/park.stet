@@ -36,7 +36,7 @@ pub const bridges: List<Line> = [
 pub table Grove  | label: Str        | x: Int | y: Int {
   orchard        | "The Orchard"     | 136    | 402
   lime_walk      | "Lime Walk"       | 352    | 328
-  millers_corner | "Miller’s Corner" | 712    | 158
+  millers_corner | "Miller’s Corner" | 726    | 162
   beacon_hill    | "Beacon Hill"     | 880    | 228
   willow_bank    | "Willow Bank"     | 728    | 432
   long_meadow    | "Long Meadow"     | 862    | 494

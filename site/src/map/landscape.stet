@@ -13,7 +13,7 @@ pub const paths: List<List<Point>> = [
     (380, 504), (290, 530),
   ]),
   points([(768, 218), (850, 256), (920, 266), (984, 256)]),
-  points([(772, 460), (790, 500), (802, 552), (786, 572)]),
+  points([(772, 460), (790, 500), (806, 556), (792, 586)]),
 ]
 
 // Points that the grass keeps away from.
@@ -22,7 +22,7 @@ const landmarks = park.trees.map(tree => Point(tree.place.x, tree.place.y - 12))
   + Grove.all.flat_map(grove => lettering(grove.x, grove.y))
   + (paths + [park.upper_brook, park.lower_brook, park.mere]).flat_map(dotted_along)
   + points([
-    (380, 105), (412, 90), (445, 105), (226, 600), (762, 550), (878, 100), (208, 512), (78, 512),
+    (380, 105), (412, 90), (445, 105), (226, 600), (764, 570), (878, 100), (208, 512), (78, 512),
   ])
 
 // The woods also keep away from the title, the compass and the scale.

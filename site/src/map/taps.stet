@@ -21,6 +21,8 @@ pub view TapMark(tap: Tap) {
     on.keydown.enter={turn()}
     on.keydown.space.prevent={turn()}
   >
+    // This makes the tap large enough for a finger.
+    <rect x="-36" y="-28" width="72" height="64" fill="transparent"/>
     <circle r="15"/>
     <path class="spout" d="M-9-2h10a6 6 0 0 1 6 6h-4a2 2 0 0 0-2-2h-10zM-2-2v-5M-6-7h8"/>
     if @is_shut {

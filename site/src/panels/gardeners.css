@@ -1,4 +1,4 @@
-.gardeners { margin: 0; padding: 0; list-style: none }
+.gardeners { margin: 0.25rem 0 0; padding: 0; list-style: none }
 
 li {
   display: grid;

@@ -9,6 +9,7 @@
   box-shadow: inset 0 0 2.5rem #c9a86a30, 0 1px 2px #46341f66, 0 6px 14px #46341f30;
   outline: 3px double var(--tint);
   outline-offset: -12px;
+  scroll-margin-top: 1rem;
   overflow-wrap: anywhere;
 }
 

@@ -16,3 +16,4 @@ form {
 
 footer { display: flex; gap: 1rem; align-items: center; justify-content: space-between; margin-top: 0.4rem }
 .objection { color: var(--red-ink) }
+form button { align-self: end }
