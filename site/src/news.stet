@@ -9,7 +9,7 @@ pub fn of(change: Change, before: Plan, after: Plan) -> Text? {
     :deal => of_deal(tree_ids.count(tree => before.rota.keeper(tree) != after.rota.keeper(tree)))
     :set_away(badge, true) => of_absence(badge, before, after)
     :set_away(badge, false) => {
-      owned = after.rota.owned_by(badge).size
+      owned = before.rota.owned_by(badge).size
       "{name_of(after, badge)} is back, and {count_of_trees(owned)} came home."
     }
     else => none

@@ -85,7 +85,7 @@ pub fn comparison(summer: Plan, round: Round) -> Text {
 fn standing(round: Round) -> Text {
   gap = round.gap()
   if gap == 0 { return "a fair share" }
-  if gap.abs() <= tolerance { return "within {gap.abs()}% of a fair share" }
+  if gap.abs() <= tolerance { return "within about {gap.abs()}% of a fair share" }
   if gap > 0 { "{gap}% more than a fair share" } else { "{-gap}% less than a fair share" }
 }
 

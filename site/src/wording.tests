@@ -37,4 +37,4 @@ test "a comparison still makes sense with no trees, with all of them, or with no
 
 // Idris's nine trees come to 7,201 can-paces, against a share of 7,119.
 expect comparisons(plan.example)[1]
-  .contains("within 1% of a fair share; these trees are heavy work, at 800")
+  .contains("within about 1% of a fair share; these trees are heavy work, at 800")

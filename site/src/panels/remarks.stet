@@ -63,7 +63,7 @@ view Balance() {
 
   if gap <= tolerance {
     <p class="balance">
-      "Every tree has a keeper, and every load is within {max(gap, 1)}% of a fair share."
+      "Every tree has a keeper, and every load is within about {max(gap, 1)}% of a fair share."
     </p>
   } else if desk.suggestions.is_empty() {
     <p class="balance">

@@ -55,7 +55,9 @@ test "the suggested swaps are ringed on the map, and do what they promise" {
   expect tab.texts(css(".sapling .suggested ~ .numeral")) == ["31", "39", "43"]
   tab.click("Make all 3 swaps")
   expect tree_label(tab, 31) == "Oak 31, in Noor’s round"
-  expect tab.is_visible("Every tree has a keeper, and every load is within 3% of a fair share.")
+  expect tab.is_visible(
+    "Every tree has a keeper, and every load is within about 3% of a fair share."
+  )
 }
 
 test "a double click makes just one swap" {
