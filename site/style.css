@@ -22,7 +22,9 @@
   --secondary: #e2d0a4;
   --secondary-foreground: #46341f;
   --accent: #ebdfc0;
-  --muted-foreground: #6d5a40;
+  --muted-foreground: #63513a;
+  --primary-text: #8f2f22;
+  --sidebar: #f4ead0;
   --border: #d3c29c;
   --font-sans: "Iowan Old Style", "Palatino Linotype", Palatino, Georgia, "Liberation Serif", serif;
   --font-heading: var(--font-sans);
@@ -55,5 +57,5 @@ h2 { margin: 0; font-size: 1.15rem; font-variant: small-caps; letter-spacing: 0.
 
 @media print {
   html, body { background: none; padding: 0 }
-  .endpaper button, .remarks button { display: none }
+  .endpaper button, .remarks button, .invitation, .legend p { display: none }
 }

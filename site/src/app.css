@@ -30,7 +30,7 @@ footer { margin-top: 2rem; color: var(--faded-ink); font-size: 0.9rem; font-styl
 @media print {
   .book { padding: 0; background: none; box-shadow: none; print-color-adjust: exact }
   .spread { display: block }
-  header button { display: none }
+  header button, .staffing { display: none }
   .back-matter { margin: 0; padding: 0; border: 0 }
   .back-matter > header, footer { display: none }
 }

@@ -74,7 +74,7 @@ view Masthead() {
 view GardenersSection() {
   var is_changing = false
 
-  <section>
+  <section class="staffing">
     <header>
       <h2>"The Gardeners"</h2>
       <button class="link" on.click={@is_changing = true}>"Change the staff"</button>
