@@ -40,6 +40,15 @@ pub fn Plan.keeper(self, tree: TreeId) -> Badge? {
 }
 
 pub fn Plan.apply(edit self, change: Change) {
+  // A pin, an absence or a return is never refused to someone on the staff.
+  claim if change is :pin(tree, planter) and (old @rota.staff).has(planter) {
+    @rota.cares[tree].owner == planter and @rota.cares[tree].is_pinned
+  }
+
+  claim if change is :set_away(badge, away) and (old @rota.staff).has(badge) {
+    is_away(@rota.staff, badge) == away and is_here(@rota.staff, badge) != away
+  }
+
   // Pins survive, and someone who's away still owns their round, whatever else is done.
   claim every tree in 0..tree_count {
     (before, after) = (old @rota.cares[tree], @rota.cares[tree])
