@@ -25,7 +25,7 @@ These are proved for every plan and every change to it, whatever the balancing p
 - **Every tree is in exactly one gardener's list, or else in the list of uncovered trees** (`Ledger.new`). Its keeper is never someone who's away. It's uncovered only when nobody is here or every tap is shut (`Plan.keeper`).
 - **Pins survive** deals, swaps, absences and every other change, unless that tree is unpinned or pinned again, or its gardener is removed from the staff (`Plan.apply`, as are the rest).
 - **When someone goes away, only the trees that they were watering change hands,** pinned ones included.
-- **Those trees of their own stay theirs meanwhile,** with the same exceptions as for pins, and they're given no more except by a pin.
+- **Their own trees stay theirs meanwhile,** with the same exceptions as for pins, and they're given no more except by a pin.
 - **They all come home on the gardener's return,** and no other tree is taken from its keeper.
 - Turning a tap, or changing someone's hours or name, moves no tree.
 

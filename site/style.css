@@ -14,6 +14,14 @@
   --rule: #c5b28a;
   --water: #c3d6cf;
 
+  --font-sans: "Iowan Old Style", "Palatino Linotype", Palatino, Georgia, "Liberation Serif", serif;
+  --font-heading: var(--font-sans);
+  --font-size: 1rem;
+  --radius: 3px;
+}
+
+/* The paper's colors are for a light page, which this always is. */
+.light {
   --background: #f4ead0;
   --foreground: #46341f;
   --card: #fbf5e3;
@@ -24,12 +32,12 @@
   --accent: #ebdfc0;
   --muted-foreground: #63513a;
   --primary-text: #8f2f22;
-  --sidebar: #f4ead0;
+  --destructive: #8f2f22;
+  --destructive-foreground: #fbf5e3;
+  --selected: #ebdfc0;
+  --warning: #6f4a00;
   --border: #d3c29c;
-  --font-sans: "Iowan Old Style", "Palatino Linotype", Palatino, Georgia, "Liberation Serif", serif;
-  --font-heading: var(--font-sans);
-  --font-size: 1rem;
-  --radius: 3px;
+  --input: #7d6a4c;
 }
 
 html { background: #203c34 url(/marbling.svg) }
@@ -54,6 +62,9 @@ h2 { margin: 0; font-size: 1.15rem; font-variant: small-caps; letter-spacing: 0.
   translate: 0 0.45rem;
 }
 .endpaper button:is(:disabled, [aria-disabled="true"]) { color: var(--rule); opacity: 1 }
+
+/* One tree's tooltip lies over its neighbors, and mustn't take their clicks. */
+[role="tooltip"], .floating-panel:has([role="tooltip"]) { pointer-events: none }
 
 @media print {
   html, body { background: none; padding: 0 }

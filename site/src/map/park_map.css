@@ -7,6 +7,7 @@ path { fill: none; stroke-linecap: round; stroke-linejoin: round }
 .walk { stroke-width: 1.7; stroke-dasharray: 0.1 5; opacity: 0.8 }
 .walk.longer { stroke-dasharray: 7 4; opacity: 1 }
 
+.round-map { max-width: 21rem; margin-inline: auto }
 .small-walks .walk { stroke-width: 3.5; stroke-dasharray: 0.1 9 }
 .small-tap { fill: var(--fresh-paper); stroke: var(--blue-ink); stroke-width: 6 }
 .stop text { fill: #fffaea; font-size: 30px; font-weight: 700; text-anchor: middle }

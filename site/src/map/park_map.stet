@@ -40,7 +40,12 @@ pub view ParkMap() {
 pub view RoundMap(round: Round) {
   trees = if round.trees.is_empty() { desk.summer.rota.owned_by(round.badge) } else { round.trees }
 
-  <svg viewBox="20 30 960 640" role="img" aria-label="Where {round.gardener.name}’s trees are">
+  <svg
+    class="round-map"
+    viewBox="20 30 960 640"
+    role="img"
+    aria-label="Where {round.gardener.name}’s trees are"
+  >
     <Grounds/>
     <g class="small-walks"><Footsteps round={round}/></g>
     for tap in Tap.all {
