@@ -27,3 +27,8 @@ test "with no water or nobody here, every tree is uncovered" {
   deserted = ada_and_ben(then: [:set_away(:madder, true), :set_away(:indigo, true)])
   expect Ledger(dry).uncovered == tree_ids and Ledger(deserted).uncovered == tree_ids
 }
+
+test "a round of 16¾ hours fits in 17, and not in 16" {
+  expect not Ledger(ada_and_ben(then: [:set_hours(:indigo, 17)])).rounds[1].is_overworked()
+  expect Ledger(ada_and_ben(then: [:set_hours(:indigo, 16)])).rounds[1].is_overworked()
+}

@@ -1,3 +1,5 @@
+import ./ledger { Ledger }
+
 fn after(changes: [Change]) -> Plan {
   var plan = copy example
   for change in changes { plan.apply(change) }
@@ -54,3 +56,19 @@ test "a newcomer doesn't inherit the trees or pins of whoever had their color" {
 
 expect after(List.filled(5, Change.hire("Ada", 5))).rota.staff.size == 8
 expect after([:deal]) == example
+
+test "a deal evens out what a shut tap has upset" {
+  tap = Tap.all[each(0..Tap.all.size)]
+  expect Ledger(after([:set_tap(tap, true)])).widest_gap() > 15
+  expect Ledger(after([:set_tap(tap, true), :deal])).widest_gap() <= 5
+}
+
+test "a deal during an absence shares out the loans too" {
+  expect Ledger(after([:set_away(:indigo, true), :hire("Ada", 20), :deal])).widest_gap() <= 5
+}
+
+test "loans that are made while every tap is shut are fair once the water is back" {
+  shut = Tap.all.map(tap => Change.set_tap(tap, true))
+  opened = Tap.all.map(tap => Change.set_tap(tap, false))
+  expect Ledger(after(shut + [Change.set_away(:ochre, true)] + opened)).widest_gap() <= 5
+}

@@ -38,3 +38,9 @@ test "a comparison still makes sense with no trees, with all of them, or with no
 // Idris's nine trees come to 7,201 can-paces, against a share of 7,119.
 expect comparisons(plan.example)[1]
   .contains("within about 1% of a fair share; these trees are heavy work, at 800")
+
+test "times are given to the nearest quarter of an hour" {
+  round = ledger.Ledger(ada_and_ben()).rounds[0]
+  expect [100, 1100, 1500, 1900].map(load => time_taken(Round { ..round, load }))
+    == ["15 minutes", "45 minutes", "1 hour", "1¼ hours"]
+}

@@ -53,6 +53,7 @@ test "the suggested swaps are ringed on the map, and do what they promise" {
     "Idris gives Oak 31 to Noor",
   ]
   expect tab.texts(css(".sapling .suggested ~ .numeral")) == ["31", "39", "43"]
+  expect tab.attribute(css("#tree-31 .suggested"), "stroke") == "#85438a"
   tab.click("Make all 3 swaps")
   expect tree_label(tab, 31) == "Oak 31, in Noor’s round"
   expect tab.is_visible(
