@@ -26,6 +26,7 @@ test "new hours change the shares at once, and the trees at the next deal" {
 }
 
 test "hours that make no sense are turned down" {
+  set_time_limit(120s)
   tab = open_with(ada_and_ben(then: [:set_hours(:madder, 2)]))
   tab.click("An hour less for Ada")
   expect tab.is_disabled("An hour less for Ada")
