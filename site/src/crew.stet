@@ -57,4 +57,11 @@ pub fn fair_share(crew: Crew, badge: Badge, total: Int) -> F64 {
 }
 
 // A color for a newcomer, unless the staff is full.
-pub fn spare_badge(crew: Crew) -> Badge? { Badge.all.first_where(badge => not crew.has(badge)) }
+pub fn spare_badge(crew: Crew) -> Badge? {
+  claim if result is some(spare) { not crew.has(spare) }
+  claim if result is none {
+    every badge: Badge { crew.has(badge) }
+  }
+
+  Badge.all.first_where(badge => not crew.has(badge))
+}

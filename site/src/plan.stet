@@ -88,6 +88,80 @@ pub fn Plan.apply(edit self, change: Change) {
     every tree in 0..tree_count { @rota.cares[tree] == old @rota.cares[tree] }
   }
 
+  // A newcomer takes no tree from anyone, and has only those that had no keeper.
+  claim if change is :hire(_, _) {
+    every tree in 0..tree_count {
+      old @rota.keeper(tree) is none or @rota.cares[tree] == old @rota.cares[tree]
+    }
+  }
+
+  // Someone who's removed leaves their own trees to the others, unpinned and for good. What they
+  // had borrowed keeps its owner, and no other tree is touched.
+  claim if change is :dismiss(badge) {
+    every tree in 0..tree_count {
+      (before, after) = (old @rota.cares[tree], @rota.cares[tree])
+      if before.owner == badge {
+        after.owner != badge and not after.is_pinned and after.borrower is none
+      } else {
+        before.borrower == badge or after == before
+      }
+    }
+  }
+
+  // A pin touches no other tree, and a pin to an absentee leaves the tree with its keeper for now.
+  claim if change is :pin(chosen, planter) {
+    every tree in 0..tree_count {
+      if tree == chosen and @rota.staff.has(planter) {
+        is_here(@rota.staff, planter) or @rota.keeper(tree) == old @rota.keeper(tree)
+      } else {
+        @rota.cares[tree] == old @rota.cares[tree]
+      }
+    }
+  }
+
+  // Unpinning takes out that one pin, and moves nothing.
+  claim if change is :unpin(chosen) {
+    every tree in 0..tree_count {
+      before = old @rota.cares[tree]
+      @rota.cares[tree] == if tree == chosen { Care { ..before, is_pinned: false } } else { before }
+    }
+  }
+
+  // No tree is pinned unless she pins it.
+  claim every tree in 0..tree_count {
+    if @rota.cares[tree].is_pinned and not old @rota.cares[tree].is_pinned {
+      change is :pin(chosen, _) and chosen == tree
+    }
+  }
+
+  // A swap gives each tree that it names to its taker, and touches no other. It's refused only for
+  // a taker who isn't here, or a pinned tree that isn't on loan.
+  claim if change is :swap(handovers) {
+    every tree in 0..tree_count {
+      before = old @rota.cares[tree]
+      can_move = not before.is_pinned or before.borrower is not none
+      if taker_of(handovers, tree) is some(taker) and is_here(@rota.staff, taker) and can_move {
+        @rota.keeper(tree) == taker
+      } else {
+        @rota.cares[tree] == before
+      }
+    }
+  }
+
+  // A tap is turned when she asks, and only then.
+  claim every tap: Tap {
+    if change is :set_tap(turned, is_shut) and turned == tap {
+      @shut.has(tap) == is_shut
+    } else {
+      @shut.has(tap) == (old @shut).has(tap)
+    }
+  }
+
+  // The same goes for who's on the staff, and for each one's hours, name and absence.
+  claim every badge: Badge {
+    @rota.staff.get(badge) == change.outcome_for(badge, old @rota.staff)
+  }
+
   match change {
     :deal => @deal()
     :swap(handovers) => @rota.reshuffle(@keepers_after(handovers))
@@ -112,7 +186,27 @@ spec fn Change.overrules(self, tree: Int, before: Care) -> Bool {
   }
 }
 
+// Who these handovers give the tree to, if they name it. The last word counts.
+spec fn taker_of(handovers: [Handover], tree: Int) -> Badge? {
+  last = try handovers.last()
+  if last.tree == tree { last.taker } else { taker_of(handovers[..handovers.size - 1], tree) }
+}
+
+// The gardener who should wear this badge once the change is made, if anyone should.
+spec fn Change.outcome_for(self, badge: Badge, staff: Crew) -> Gardener? {
+  match (self, staff.get(badge)) {
+    (:set_hours(who, hours), some(was)) if who == badge => Gardener { ..was, hours }
+    (:set_away(who, away), some(was)) if who == badge => Gardener { ..was, is_away: away }
+    (:rename(who, name), some(was)) if who == badge => Gardener { ..was, name }
+    (:hire(name, hours), none) if crew.spare_badge(staff) == badge => Gardener { name, hours }
+    (:dismiss(who), _) if who == badge => none
+    else => staff.get(badge)
+  }
+}
+
 fn restaffed(take staff: Crew, change: Change) -> Crew {
+  claim every badge: Badge { result.get(badge) == change.outcome_for(badge, old staff) }
+
   match change {
     :set_away(badge, away) => if edit staff.get(badge) is some(it) { it.is_away = away }
     :set_hours(badge, hours) => if edit staff.get(badge) is some(it) { it.hours = hours }
@@ -159,8 +253,21 @@ fn Plan.even_loans(self) -> Keepers {
 }
 
 fn Plan.keepers_after(self, handovers: [Handover]) -> Keepers {
+  claim every tree in 0..tree_count {
+    taker = taker_of(handovers, tree)
+    result[tree] == if taker is none { @rota.keeper(tree) } else { taker }
+  }
+
   var keepers = @rota.keepers()
-  for handover in handovers { keepers[handover.tree] = handover.taker }
+  for at, handover in handovers {
+    invariant every tree in 0..tree_count {
+      taker = taker_of(handovers[..at], tree)
+      keepers[tree] == if taker is none { @rota.keeper(tree) } else { taker }
+    }
+
+    keepers[handover.tree] = handover.taker
+  }
+
   keepers
 }
 

@@ -35,11 +35,13 @@ pub fn Rota.owned_by(self, badge: Badge) -> List<TreeId> {
 pub fn Rota.restaff(edit self, take staff: Crew, wishes: Keepers) {
   claim identical(@staff, staff)
 
-  // Nobody who's still on the staff loses a tree or a pin.
+  // Nobody who's still on the staff loses a tree or a pin. Any other tree is free for someone here.
   claim every tree in 0..tree_count {
     before = old @cares[tree]
     if before.owner is some(owner) and staff.has(owner) {
       @cares[tree].owner == owner and @cares[tree].is_pinned == before.is_pinned
+    } else {
+      @cares[tree] == Care { owner: crew.someone_here(staff, wishes[tree]) }
     }
   }
 
@@ -61,6 +63,13 @@ pub fn Rota.reshuffle(edit self, wishes: Keepers) {
     (before, after) = (old @cares[tree], @cares[tree])
     is_held = before.is_pinned or (before.owner is some(owner) and is_away(@staff, owner))
     after.is_pinned == before.is_pinned and (after.owner == before.owner or not is_held)
+  }
+
+  // Only someone who's here can come by a tree.
+  claim every tree in 0..tree_count {
+    if @cares[tree].owner is some(owner) and is_away(@staff, owner) {
+      old @cares[tree].owner == owner
+    }
   }
 
   // An unpinned tree goes to whoever was asked for, if they're here.
