@@ -38,15 +38,28 @@ pub fn Ledger.new(summer: Plan) -> Ledger {
     result.uncovered.has(tree) or result.rounds.any(round => round.trees.has(tree))
   }
 
+  // The opposite harm is a tree that's watered twice, or whose labor is counted twice.
+  claim is_ascending(result.uncovered)
+  claim every round in result.rounds { is_ascending(round.trees) }
+
   rounds = summer.rota.staff.map((badge, gardener) => round_of(summer, badge, gardener))
   Ledger { rounds, uncovered: kept_by(summer, none) }
 }
 
+// Each tree has a higher number than all those before it, so none is named twice.
+spec fn is_ascending(trees: [TreeId]) -> Bool {
+  every later in 0..trees.size {
+    every earlier in 0..later { trees[earlier] < trees[later] }
+  }
+}
+
 fn kept_by(summer: Plan, keeper: Badge?) -> List<TreeId> {
+  claim is_ascending(result)
   claim every tree in 0..tree_count { result.has(tree) == (summer.keeper(tree) == keeper) }
 
   var kept = List<TreeId>()
   for tree in 0..tree_count {
+    invariant is_ascending(kept) and every other in kept { other < tree }
     invariant every other in 0..tree_count {
       kept.has(other) == (other < tree and summer.keeper(other) == keeper)
     }

@@ -35,6 +35,7 @@ pub fn Plan.keeper(self, tree: TreeId) -> Badge? {
   spec is_anyone_here = any badge: Badge { is_here(@rota.staff, badge) }
   spec is_any_tap_working = any tap: Tap { not @shut.has(tap) }
   claim (result is not none) == (is_anyone_here and is_any_tap_working)
+  claim result is none or result == @rota.keeper(tree)
 
   if @has_water() { @rota.keeper(tree) } else { none }
 }
@@ -62,6 +63,13 @@ pub fn Plan.apply(edit self, change: Change) {
   claim every tree in 0..tree_count {
     if @rota.cares[tree].owner is some(owner) and is_away(@rota.staff, owner) {
       old @rota.cares[tree].owner == owner or change == :pin(tree, owner)
+    }
+  }
+
+  // An absence only lends: neither going nor coming back takes a tree from its owner.
+  claim if change is :set_away(_, _) {
+    every tree in 0..tree_count {
+      if old @rota.cares[tree].owner is some(owner) { @rota.cares[tree].owner == owner }
     }
   }
 

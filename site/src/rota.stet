@@ -21,6 +21,10 @@ pub fn Rota.keeper(self, tree: TreeId) -> Badge? {
   // A tree is never left to someone who isn't there, nor to nobody while someone is.
   claim if result is some(badge) { is_here(@staff, badge) } else { is_deserted(@staff) }
 
+  // Its keeper is its borrower if it's on loan, and otherwise its owner.
+  spec care = @cares[tree]
+  claim result is none or result == if care.borrower is none { care.owner } else { care.borrower }
+
   @cares[tree].keeper(@staff)
 }
 
