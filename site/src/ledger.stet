@@ -3,7 +3,7 @@ import ./crew { Badge, Gardener }
 import ./geometry { rounded }
 import ./park { TreeId, tree_count }
 import ./plan { Plan }
-import ./walks
+import ./walks { labor_of }
 
 // A load that's within this many percent of its share counts as fair.
 pub const tolerance = 5
@@ -32,6 +32,7 @@ pub fn Ledger.new(summer: Plan) -> Ledger {
 
   // Each gardener has just one round.
   claim result.rounds.map(round => round.badge) == summer.rota.staff.keys()
+  claim every round in result.rounds { summer.rota.staff.get(round.badge) == round.gardener }
 
   // The harm to avoid is a tree that dies because nobody was told of it.
   claim every tree in 0..tree_count {
@@ -41,6 +42,12 @@ pub fn Ledger.new(summer: Plan) -> Ledger {
   // The opposite harm is a tree that's watered twice, or whose labor is counted twice.
   claim is_ascending(result.uncovered)
   claim every round in result.rounds { is_ascending(round.trees) }
+
+  // A load is the labor of just the trees that are listed, with the taps as they are.
+  claim every round in result.rounds {
+    round.load == round.trees.sum(tree => labor_of(tree, summer.shut))
+      and round.extra == round.trees.sum(tree => labor_of(tree, summer.shut) - labor_of(tree, []))
+  }
 
   rounds = summer.rota.staff.map((badge, gardener) => round_of(summer, badge, gardener))
   Ledger { rounds, uncovered: kept_by(summer, none) }

@@ -58,15 +58,31 @@ fn walks_from(tap: Tap) -> List<Walk> {
   })
 }
 
+fn way(tap: Tap, tree: TreeId) -> read Walk { all_walks[Int(tap)][tree] }
+
 // The walk from the tree's nearest working tap, or none if they're all shut.
 pub fn nearest(tree: TreeId, shut: [Tap]) -> Walk? {
+  claim (result is none) == every tap: Tap { shut.has(tap) }
+  claim if result is some(walk) {
+    not shut.has(walk.tap)
+      and walk == way(walk.tap, tree)
+      and every tap: Tap { shut.has(tap) or walk.paces <= way(tap, tree).paces }
+  }
+
   working = Tap.all.filter(tap => not shut.has(tap))
-  best = try working.min_by(tap => all_walks[Int(tap)][tree].paces)
-  all_walks[Int(best)][tree]
+  best = try working.min_by(tap => way(tap, tree).paces)
+  way(best, tree)
 }
 
 // A week's labor for each tree, in can-paces: its cans times the walk from its nearest working tap.
 // With every tap shut there's nothing to carry.
 pub fn labors(shut: [Tap]) -> List<Int> {
+  claim result.size == tree_count
+  claim every tree in 0..tree_count { result[tree] == labor_of(tree, shut) }
+
   List.filled_by(tree_count, tree => trees[tree].cans * (nearest(tree, shut)?.paces else 0))
+}
+
+pub spec fn labor_of(tree: TreeId, shut: [Tap]) -> Int {
+  if nearest(tree, shut) is some(walk) { trees[tree].cans * walk.paces } else { 0 }
 }
