@@ -1,5 +1,7 @@
-// Plans that are simple enough to work out by hand.
-import ./park { tree_ids }
+// Plans for the tests: one that's simple enough to work out by hand, and others drawn by lot.
+import random
+import ./crew { Badge, Hours }
+import ./park { Tap, tree_ids }
 import ./plan { Change, Handover, Plan }
 
 // Ada, with 6 hours, has the Orchard's seven trees. Ben, with 24, has the other 43.
@@ -12,5 +14,48 @@ pub fn ada_and_ben(then: [Change] = []) -> Plan {
   summer.apply(:hire("Ben", 24))
   summer.apply(:swap(tree_ids[7..].map(tree => Handover { tree, taker: :indigo })))
   for change in then { summer.apply(change) }
+  summer
+}
+
+// No two have the same initial, so the map tells them apart.
+const names = ["Ada", "Ben", "Cy", "Dot", "Eli", "Fay", "Gus", "Hal"]
+
+// A summer that's under way. Up to eight gardeners were dealt their rounds, and since then some
+// trees have been pinned, some people have gone away, and some taps have been shut.
+pub fn drawn_plan(seed: u32) -> Plan {
+  var rng = random.new(seed)
+  var summer = Plan()
+  team = Badge.all[..1 + max(rng.below(8), rng.below(4))]
+
+  // Some staffs are all alike, and in others one person has forty times another's hours.
+  (fewest, most) = [(4, 8), (2, 12), (1, 40)][rng.below(3)]
+  for at in 0..team.size {
+    summer.apply(:hire(names[at], Hours(fewest + rng.below(most - fewest + 1))))
+  }
+
+  summer.apply(:deal)
+
+  var changes = List<Change>()
+  for _ in 0..[0, 3, 8, 25][rng.below(4)] {
+    tree = tree_ids[rng.below(tree_ids.size)]
+    changes.push(:pin(tree, team[rng.below(team.size)]))
+  }
+
+  for badge in team {
+    if rng.below(4) == 0 { changes.push(:set_away(badge, true)) }
+  }
+
+  drought = [0, 2, 3, 7][rng.below(4)]
+  for tap in Tap.all {
+    if rng.below(10) < drought { changes.push(:set_tap(tap, true)) }
+  }
+
+  rng.shuffle(edit changes)
+  for change in changes { summer.apply(change) }
+  summer
+}
+
+pub fn changed(take summer: Plan, change: Change) -> Plan {
+  summer.apply(change)
   summer
 }
