@@ -113,4 +113,17 @@ pub fn Round.is_overworked(self) -> Bool { @quarter_hours() > 4 * @gardener.hour
 pub fn Ledger.total_load(self) -> Int { @rounds.sum(round => round.load) }
 
 // The farthest that anyone is from their share, in percent.
-pub fn Ledger.widest_gap(self) -> Int { @rounds.map(round => round.gap().abs()).max() else 0 }
+pub fn Ledger.widest_gap(self) -> Int {
+  claim every round in @rounds { round.gap().abs() <= result }
+
+  @rounds.map(round => round.gap().abs()).max() else 0
+}
+
+// How far one gardener is from their share, either way. Someone who isn't on the staff has no gap.
+pub fn Ledger.gap_of(self, badge: Badge) -> Int {
+  if @rounds.first_where(round => round.badge == badge) is some(round) {
+    round.gap().abs()
+  } else {
+    0
+  }
+}

@@ -29,15 +29,51 @@ pub fn Swap.handovers(self) -> List<Handover> {
 
 pub fn change_for(swaps: [Swap]) -> Change { :swap(swaps.flat_map(swap => swap.handovers())) }
 
-// The farthest that anyone would be from their share, in percent, if these were all made.
-pub fn gap_after(summer: Plan, swaps: [Swap]) -> Int {
+// The figures that the page would show if these were all made.
+fn ledger_after(summer: Plan, swaps: [Swap]) -> Ledger {
   var swapped = copy summer
   swapped.apply(change_for(swaps))
-  Ledger(swapped).widest_gap()
+  Ledger(swapped)
+}
+
+fn gap_after(summer: Plan, swaps: [Swap]) -> Int { ledger_after(summer, swaps).widest_gap() }
+
+// What an offer of swaps promises: a gap from a fair share, in percent, and what it would fall to.
+// If `whose` is none, it's the widest gap of all.
+pub data Gain { whose: Badge?, from: Int, to: Int }
+
+// A few swaps may not touch the widest gap, if it's due to pins or several people share it. They're
+// then credited with the most that they do for any one gardener.
+pub fn gain_from(summer: Plan, swaps: [Swap]) -> Gain? {
+  claim if result is some(gain) { gain.is_true_of(Ledger(summer), ledger_after(summer, swaps)) }
+
+  (before, after) = (Ledger(summer), ledger_after(summer, swaps))
+  if after.widest_gap() > before.widest_gap() { return none }
+  if after.widest_gap() < before.widest_gap() {
+    return Gain { whose: none, from: before.widest_gap(), to: after.widest_gap() }
+  }
+
+  whose = try Badge.all.max_by(badge => before.gap_of(badge) - after.gap_of(badge))
+  gain = Gain { whose, from: before.gap_of(whose), to: after.gap_of(whose) }
+  if gain.to < gain.from { gain } else { none }
+}
+
+spec fn Gain.is_true_of(self, before: Ledger, after: Ledger) -> Bool {
+  gaps = match @whose {
+    some(badge) => (before.gap_of(badge), after.gap_of(badge))
+    none => (before.widest_gap(), after.widest_gap())
+  }
+
+  (@from, @to) == gaps and @to < @from and after.widest_gap() <= before.widest_gap()
 }
 
 // Each swap helps by itself, and also on top of those before it. No two name the same tree.
 pub fn suggest(summer: Plan) -> List<Swap> {
+  claim result.size <= 3
+
+  // Swaps are offered only for a gain that the page can quote.
+  claim result.is_empty() or gain_from(summer, result) is not none
+
   labors = walks.labors(summer.shut)
   var now = Draft(summer.rota.staff, labors, labors.sum())
   now.strictness = strictness
@@ -47,17 +83,43 @@ pub fn suggest(summer: Plan) -> List<Swap> {
   var movable = tree_ids.filter(tree => not summer.rota.cares[tree].is_pinned)
   var swaps = List<Swap>()
   while swaps.size < most_swaps and gap_after(summer, swaps) > tolerance {
-    swap = best_swap(summer, edit now, edit later, movable) else break
+    invariant swaps.is_empty() or gain_from(summer, swaps) is not none
+
+    helpful = helpful_swaps(summer, edit now, edit later, movable)
+    swaps = with_one_more(summer, swaps, helpful) else break
+    swap = swaps[swaps.size - 1]
     make(edit later, swap)
     movable.retain(tree => not swap.trees().has(tree))
-    swaps.push(swap)
   }
 
   swaps
 }
 
-// `now` is the plan as it stands, and `later` has the swaps that were already suggested.
-fn best_swap(summer: Plan, edit now: Draft, edit later: Draft, movable: [TreeId]) -> Swap? {
+// Adds the first of the candidates whose good would show in the figures. A swap can make the loads
+// more even on the whole, and yet do too little to see, or even widen the widest gap.
+fn with_one_more(summer: Plan, earlier: [Swap], candidates: [Swap]) -> List<Swap>? {
+  claim if result is some(swaps) {
+    swaps.size == earlier.size + 1 and gain_from(summer, swaps) is not none
+  }
+
+  gap = gap_after(summer, earlier)
+  for swap in candidates {
+    swaps = earlier + [swap]
+    if gap_after(summer, swaps) > gap or gain_from(summer, [swap]) is none { continue }
+    if gain_from(summer, swaps) is not none { return swaps }
+  }
+
+  none
+}
+
+// The best comes first. `now` is the plan as it stands, and `later` has the swaps that were already
+// suggested.
+fn helpful_swaps(
+  summer: Plan,
+  edit now: Draft,
+  edit later: Draft,
+  movable: [TreeId],
+) -> List<Swap> {
   var helpful = List<(Swap, F64)>()
   for swap in possible_swaps(later, movable) {
     cost = cost_if_fairer(edit later, swap) else continue
@@ -66,8 +128,7 @@ fn best_swap(summer: Plan, edit now: Draft, edit later: Draft, movable: [TreeId]
     helpful.push((swap, cost + cost_of_leaving_home * F64(leaving_home)))
   }
 
-  (best, _) = try helpful.min_by(((_, cost)) => cost)
-  best
+  helpful.sorted_by(((_, cost)) => cost).map(((swap, _)) => swap)
 }
 
 fn possible_swaps(trial: Draft, movable: [TreeId]) -> List<Swap> {

@@ -1,5 +1,5 @@
 import ./park { Tap }
-import ./samples { ada_and_ben }
+import ./samples { ada_and_ben, changed, drawn_plan }
 
 expect suggest(plan.example).is_empty()
 expect suggest(Plan()).is_empty()
@@ -22,11 +22,7 @@ fn unevenness(summer: Plan) -> F64 {
   sharing.sum(round => F64((round.load - round.share).pow(2)) / F64(round.share))
 }
 
-test "any swap that's suggested does what it says, and helps" (changes: [Change; 6], tap: Tap) {
-  var summer = copy plan.example
-  for change in changes { summer.apply(change) }
-  summer.apply(:set_tap(tap, true))
-
+fn expect_good_swaps(summer: Plan) {
   swaps = suggest(summer)
   named = swaps.flat_map(swap => swap.trees())
   expect Set.of(named).size == named.size
@@ -41,5 +37,59 @@ test "any swap that's suggested does what it says, and helps" (changes: [Change;
 
     expect tree_ids.count(tree => swapped.keeper(tree) != summer.keeper(tree)) == swap.trees().size
     expect unevenness(swapped) < unevenness(summer)
+    expect gap_in(swapped, none) <= gap_in(summer, none)
   }
+
+  if swaps.is_empty() { return }
+  gain = gain_from(summer, swaps) else panic("there's nothing to quote")
+  all_made = changed(summer, change_for(swaps))
+  expect (gain.from, gain.to) == (gap_in(summer, gain.whose), gap_in(all_made, gain.whose))
+  expect (gain.whose is none) == (gap_in(all_made, none) != gap_in(summer, none))
+}
+
+// The gap of one gardener, or else the widest of all.
+fn gap_in(summer: Plan, whose: Badge?) -> Int {
+  rounds = Ledger(summer).rounds.filter(it => it.share > 0 and (whose is none or it.badge == whose))
+  rounds.map(it => (200 * (it.load - it.share).abs() + it.share) / (2 * it.share)).max() else 0
+}
+
+test "any swap that's suggested does what it says, and helps" (changes: [Change; 6], tap: Tap) {
+  var summer = copy plan.example
+  for change in changes { summer.apply(change) }
+  summer.apply(:set_tap(tap, true))
+  expect_good_swaps(summer)
+}
+
+test "so it does with other staffs, and with pins and loans" (seed: u32) {
+  set_time_limit(120s)
+  expect_good_swaps(drawn_plan(seed))
+}
+
+test "swaps don't widen the widest gap, as they once did here from 18% to 19%" {
+  expect gap_in(drawn_plan(2572), none) == 18
+  expect_good_swaps(drawn_plan(2572))
+}
+
+// With nothing to suggest, the page says that no single swap would do much good.
+fn expect_nothing_missed(summer: Plan) {
+  gap = gap_in(summer, none)
+  is_silent = suggest(summer).is_empty()
+  if gap <= 5 { expect is_silent }
+  if gap <= 5 or not is_silent { return }
+  for tree in tree_ids.filter(it => not summer.rota.cares[it].is_pinned) {
+    for taker, _ in summer.rota.staff {
+      expect gap_in(changed(summer, :swap([Handover { tree, taker }])), none) * 10 >= gap * 9
+    }
+  }
+}
+
+test "swaps are offered when handing over a tree would help, and not when loads are fair" (
+  seed: u32,
+) {
+  set_time_limit(120s)
+  expect_nothing_missed(drawn_plan(seed))
+}
+
+test "that holds where pins stand in the way, and where the tidiest swaps do too little to see" {
+  expect_nothing_missed(drawn_plan(each(316, 2341, 559)))
 }

@@ -5,7 +5,7 @@ import ./geometry { rounded }
 import ./ledger { Round, percent, tolerance }
 import ./park { TreeId }
 import ./plan { Plan }
-import ./swaps { Swap }
+import ./swaps { Gain, Swap }
 import ./walks
 
 pub fn name_of(summer: Plan, badge: Badge) -> Text {
@@ -52,6 +52,13 @@ pub fn verdict(round: Round) -> Text {
 pub fn listed(names: [Text]) -> Text {
   last = names.last() else return ""
   if names.size == 1 { last } else { "{names[..names.size - 1].join(", ")} and {last}" }
+}
+
+// What the suggested swaps would do. It follows a sentence that gives the widest gap.
+pub fn promise(summer: Plan, count: Int, gain: Gain) -> Text {
+  these = count.with_noun("swap", "swaps")
+  name = name_of(summer, gain.whose else return "{these} would make that {gain.to}%.")
+  "{these} wouldn’t change that, but would narrow {name}’s gap from {gain.from}% to {gain.to}%."
 }
 
 pub fn proposal(summer: Plan, swap: Swap) -> Text {

@@ -75,12 +75,13 @@ view Balance() {
 }
 
 view Swaps(gap: Int) {
-  live narrowed = swaps.gap_after(desk.summer, desk.suggestions)
+  live gain = swaps.gain_from(desk.summer, desk.suggestions)
 
   count = desk.suggestions.size
 
   <p class="balance">
-    "Loads are up to {gap}% from fair. {count.with_noun("swap", "swaps")} would make that {@narrowed}%."
+    "Loads are up to {gap}% from fair. "
+    if @gain is some(gain) { {wording.promise(desk.summer, count, gain)} }
   </p>
   <ul class="swaps">
     for swap in desk.suggestions { <Suggestion swap={swap}/> }

@@ -61,6 +61,22 @@ test "the suggested swaps are ringed on the map, and do what they promise" {
   )
 }
 
+test "swaps that leave the widest gap as it is are offered for the gap that they do narrow" {
+  tab = open_tab("/")
+  tab.type("Idris’s hours a week", "40")
+  tab.press("enter")
+
+  // Four people are far over their shares, and three swaps can't reach them all. Noor is the last.
+  expect tab.texts(css(".verdict"))
+    == ["125% over", "61% under", "114% over", "113% over", "115% over"]
+  expect tab.texts(css(".balance"))[0]
+    == "Loads are up to 125% from fair. "
+      + "3 swaps wouldn’t change that, but would narrow Noor’s gap from 115% to 59%."
+  tab.click("Make all 3 swaps")
+  expect tab.texts(css(".verdict"))
+    == ["125% over", "45% under", "72% over", "74% over", "59% over"]
+}
+
 test "a double click makes just one swap" {
   tab = with_bandstand_shut()
   tab.double_click("Swap: Wren gives Cherry 39 to Tobias")
