@@ -118,11 +118,25 @@ fn expect_leaf_to_add_up(tab: BrowserTab, summer: Plan, leaf: Badge) {
   expect tab.texts(css("#leaf-{leaf.name} .stop text")) == trees.map(tree => "{tree + 1}")
 }
 
+// Everyone whose walks are longer for a shut tap is named, with how much more they carry.
+fn expect_burdens_to_be_shown(tab: BrowserTab, summer: Plan) {
+  (labors, usual) = (walks.labors(summer.shut), walks.labors([]))
+  lines = tab.texts(css(".burdens li"))
+  for badge, gardener in summer.rota.staff {
+    trees = tree_ids.filter(tree => waterer(summer, tree) == badge)
+    extra = trees.sum(tree => labors[tree] - usual[tree])
+    theirs = lines.filter(line => line.starts_with("{gardener.name}’s burden grows"))
+    expect theirs.size == if extra > 0 { 1 } else { 0 }
+    expect theirs.all(line => line.ends_with(", or {extra.with_commas()} can-paces."))
+  }
+}
+
 fn expect_agreement(summer: Plan) {
   tab = open_with(summer)
   entries = read_leaves(tab)
   expect_each_tree_once(tab, summer, entries)
   expect_map_to_agree(tab, summer, entries)
+  expect_burdens_to_be_shown(tab, summer)
   for leaf, _ in summer.rota.staff { expect_leaf_to_add_up(tab, summer, leaf) }
 }
 

@@ -72,3 +72,12 @@ test "loans that are made while every tap is shut are fair once the water is bac
   opened = Tap.all.map(tap => Change.set_tap(tap, false))
   expect Ledger(after(shut + [Change.set_away(:ochre, true)] + opened)).widest_gap() <= 5
 }
+
+test "loans are shared out by the taps that are working" {
+  tap = Tap.all[each(0..Tap.all.size)]
+  leaver = Badge.all[each(0..5)]
+  gap = Ledger(after([:set_tap(tap, true), :deal, :set_away(leaver, true)])).widest_gap()
+
+  // Noor has so few trees that they can't always be split evenly among four.
+  expect gap <= if leaver == :plum { 10 } else { 5 }
+}

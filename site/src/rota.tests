@@ -60,3 +60,20 @@ test "a saved rota reads back, unless it breaks the rules" {
   expect json.try_decode<Rota>(saved) == sample()
   expect json.try_decode<Rota>(saved.replace(`"owner":"madder"`, `"owner":"rose"`)) is none
 }
+
+test "a save is refused if it would leave a tree unwatered, or lent for no reason" {
+  var rota = sample()
+  rota.restaff(three_gardeners(away: [:madder]), all_to(:ochre))
+  saved = json.encode(rota)
+  expect json.try_decode<Rota>(saved) == rota
+
+  (sound, damaged) = each(
+    (`"borrower":"ochre"`, `"borrower":null`),
+    (`"borrower":"ochre"`, `"borrower":"madder"`),
+    (`"borrower":"ochre"`, `"borrower":"rose"`),
+    (`"owner":"indigo"`, `"owner":null`),
+    (`"is_away":true`, `"is_away":false`),
+    (`"hours":5`, `"hours":0`),
+  )
+  expect json.try_decode<Rota>(saved.replace(sound, damaged)) is none
+}
