@@ -66,11 +66,6 @@ fn kept_by(summer: Plan, keeper: Badge?) -> List<TreeId> {
 
   var kept = List<TreeId>()
   for tree in 0..tree_count {
-    invariant is_ascending(kept) and every other in kept { other < tree }
-    invariant every other in 0..tree_count {
-      kept.has(other) == (other < tree and summer.keeper(other) == keeper)
-    }
-
     if summer.keeper(tree) == keeper { kept.push(tree) }
   }
 

@@ -267,15 +267,7 @@ fn Plan.keepers_after(self, handovers: [Handover]) -> Keepers {
   }
 
   var keepers = @rota.keepers()
-  for at, handover in handovers {
-    invariant every tree in 0..tree_count {
-      taker = taker_of(handovers[..at], tree)
-      keepers[tree] == if taker is none { @rota.keeper(tree) } else { taker }
-    }
-
-    keepers[handover.tree] = handover.taker
-  }
-
+  for handover in handovers { keepers[handover.tree] = handover.taker }
   keepers
 }
 

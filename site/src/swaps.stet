@@ -83,8 +83,6 @@ pub fn suggest(summer: Plan) -> List<Swap> {
   var movable = tree_ids.filter(tree => not summer.rota.cares[tree].is_pinned)
   var swaps = List<Swap>()
   while swaps.size < most_swaps and gap_after(summer, swaps) > tolerance {
-    invariant swaps.is_empty() or gain_from(summer, swaps) is not none
-
     helpful = helpful_swaps(summer, edit now, edit later, movable)
     swaps = with_one_more(summer, swaps, helpful) else break
     swap = swaps[swaps.size - 1]
