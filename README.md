@@ -20,31 +20,54 @@ Changes can be undone, until the page is reloaded. The plan is kept in the brows
 
 ## The rules, and what's proved
 
-These are proved for every plan and every change to it, whatever the balancing proposes. The proofs cover calls that finish, and say nothing of what the views draw.
+These are proved for every plan and every change to it, whatever the balancing proposes. The proofs cover calls that finish, and say nothing of what the views draw, or of which change a control asks for.
 
-- **Every tree is in exactly one gardener's list, or else in the list of uncovered trees** (`Ledger.new`). Its keeper is never someone who's away. It's uncovered only when nobody is here or every tap is shut (`Plan.keeper`).
-- **Pins survive** deals, swaps, absences and every other change, unless that tree is unpinned or pinned again, or its gardener is removed from the staff (`Plan.apply`, as are the rest).
-- **When someone goes away, only the trees that they were watering change hands,** pinned ones included.
+**Who waters what** (`Ledger.new` and `Plan.keeper`)
+
+- **Every tree is in exactly one gardener's list, or else in the list of uncovered trees,** and no list names it twice.
+- Its keeper is its borrower if it's on loan, and otherwise its owner, and is never someone who's away. It's uncovered only when nobody is here or every tap is shut.
+
+**What a change does** (`Plan.apply`)
+
+- **Pins survive** deals, swaps, absences and every other change, unless that tree is unpinned or pinned again, or its gardener is removed from the staff.
+- **When someone goes away, only the trees that they were watering change hands,** pinned ones included. They're only lent, and keep their owners.
 - **Their own trees stay theirs meanwhile,** with the same exceptions as for pins, and they're given no more except by a pin.
 - **They all come home on the gardener's return,** and no other tree is taken from its keeper.
+- Pinning a tree touches no other, and nothing else pins one. Unpinning takes out that pin, and moves nothing.
+- A newcomer takes no tree from anyone. Removing a gardener moves just the trees that they owned or had borrowed, and takes out just their own pins.
+- A swap gives each tree that it names to its taker, and touches no other. It's refused only for a taker who isn't here, or a pinned tree that isn't on loan.
 - Turning a tap, or changing someone's hours or name, moves no tree.
+- The taps, the staff, and each gardener's hours, name and absence change as she asks, and at no other time. A newcomer is refused only when the staff is full.
+
+**The figures** (`walks.nearest`, `Ledger.new` and `swaps.suggest`)
+
+- A load is the sum, over that gardener's list, of each tree's cans times the walk from its nearest working tap. The lengths of the walks are only tested.
+- At most three swaps are offered. If they're all made, the gap that the offer quotes falls to the figure that it quotes, and the widest gap doesn't grow. Working out the gaps is only tested, and so is finding any swap at all.
+
+A saved plan is **checked each time it's read.** It's refused if a tree has no keeper while someone is here, a loan is to an absentee or from someone who's here, or a tree belongs to a stranger.
 
 ## What's only tested
 
-- The walks, the choice of the nearest tap, and every load, share, percentage and sentence.
-- How good a deal is. It's a search, which may miss the best division. On the staffs that are tested, it comes within 5% of each share, keeps most neighbors together, and changes nothing if it's run twice. Pins or very small shares can put 5% out of reach, and the page then gives the real gap.
-- That each suggested swap makes the loads more even, and does what it says.
-- The page itself: what it draws, its controls, saving, a second tab, and Undo and Start over, which put back a whole plan.
+A *drawn plan* is made by lot, with up to eight gardeners, and with pins, absences and shut taps.
+
+- **The leaves and the map.** On 40 drawn plans and six odd ones, the leaves send someone to each tree exactly once, or it's listed as uncovered. The map, the leaves' totals and the list of whose burden grows agree with them.
+- **The walks.** All 250 are followed pace by pace. They stay inside the wall and out of the mere, and cross the brook only by a bridge. No way by the same corners is shorter.
+- **How fair a deal is.** It's a search, which may miss the best division. Of 200 drawn plans, at least 180 come within 5% of the fairest loads that their pins and loans allow, and the rest miss by no more than a tree. Pins, very small shares or an absence can put 5% of a *share* out of reach, and the page then gives the real gap. A second deal changes nothing, on drawn plans too.
+- **Keeping neighbors together.** On those 200, a tree that's moved by a deal or a loan shares its new keeper with about three quarters of its neighbors. For a swap it's only a fifth, since a swap puts the loads first, and may hand over a distant tree.
+- **The swaps.** Each makes the loads more even by itself, and names no pinned tree. They're offered if a load is over 5% from fair, and handing over one tree would take more than a tenth off the widest gap.
+- Every share, percentage and sentence.
+- The rest of the page: its controls, saving, a second tab, and Undo and Start over, which put back a whole plan.
 
 The printed layout was only looked at.
 
 ## Where the brief was silent
 
-- **Can a deal during an absence take the absentee's trees?** No. It deals the others' rounds and then the loans. So if hours changed meanwhile, the loads may be uneven after the return, and the page suggests swaps.
+- **Can a deal during an absence take the absentee's trees?** No. It deals the others' rounds and then the loans. So a few loans may not split evenly, and if hours changed meanwhile, the loads may be uneven after the return. The page then suggests swaps.
+- **What if a few swaps can't narrow the widest gap,** because it's due to pins or several people share it? They're still offered if they help someone else. The page says that they won't change that gap, and names the one that they'd narrow most.
 - **What if a borrower goes away too?** The trees that they borrowed are lent on, and still go home to their owner.
 - **Are hours a limit?** No, they set proportions. A round that would overrun them gets a warning, and its trees aren't dropped. The time is a guess, at 1,500 can-paces an hour.
-- New hours, a newcomer or a shut tap move nothing until she deals or accepts a swap. A swap lasts after the tap is turned back on, but one that moves a loan ends with the loan.
-- Removing a gardener gives their trees to the others for good, and takes out their pins.
+- New hours, a newcomer or a shut tap move nothing until she deals or accepts a swap, except that a newcomer takes every tree if nobody else is here. A swap lasts after the tap is turned back on, but one that moves a loan ends with the loan.
+- Removing a gardener gives their trees to the others for good, and takes out their pins. If nobody is here, the trees go to the first who comes.
 - There can be eight gardeners, one for each color, with 1 to 40 whole hours each. A load within 5% of its share is called fair.
 
 ## The code
