@@ -81,3 +81,10 @@ test "loans are shared out by the taps that are working" {
   // Noor has so few trees that they can't always be split evenly among four.
   expect gap <= if leaver == :plum { 10 } else { 5 }
 }
+
+test "a deal while Mabel is away leaves the others the rounds that they were just dealt" {
+  dealt: List<Change> = [:set_hours(:plum, 10), :deal]
+  holiday: List<Change> = [:set_away(:madder, true), :deal, :set_away(:madder, false)]
+  (before, since) = (after(dealt), after(dealt + holiday))
+  expect tree_ids.count(tree => since.keeper(tree) != before.keeper(tree)) == 0
+}
