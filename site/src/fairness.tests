@@ -98,6 +98,23 @@ test "a second deal changes nothing" (seed: u32) {
   expect changed(dealt, :deal) == dealt
 }
 
+test "once the rounds are dealt, absences give a deal no cause to change them" (
+  seed: u32,
+  comings_and_goings: [(Badge, Bool); 4],
+) {
+  set_time_limit(120s)
+  var dealt = drawn_plan(seed)
+  for badge in Badge.all { dealt.apply(:set_away(badge, false)) }
+  dealt.apply(:deal)
+
+  var summer = copy dealt
+  for (badge, is_away) in comings_and_goings {
+    summer.apply(:set_away(badge, is_away))
+    summer.apply(:deal)
+    expect summer.rota.cares.map(it => it.owner) == dealt.rota.cares.map(it => it.owner)
+  }
+}
+
 fn neighbors(tree: TreeId) -> List<TreeId> {
   tree_ids.filter(
     other => other != tree and trees[tree].place.distance_to(trees[other].place) <= 90.0
