@@ -248,11 +248,24 @@ fn Plan.deal(edit self) {
   @rota.reshuffle(@even_loans())
 }
 
+// With one round left out, the search often finds another way to divide the rest. An absence is no
+// reason for that upheaval, so rounds that would stand with everyone here are left as they are.
 fn Plan.even_rounds(self) -> Keepers {
+  var everyone = copy @rota.staff
+  for _, edit gardener in everyone { gardener.is_away = false }
+
+  rounds = @rounds_among(everyone)
+  if rounds == @rota.cares.map(it => it.owner) { return @rota.keepers() }
+  if everyone == @rota.staff { rounds } else { @rounds_among(@rota.staff) }
+}
+
+// Shares out the trees that belong to whoever is here on this staff.
+fn Plan.rounds_among(self, staff: Crew) -> Keepers {
   cares = @rota.cares
-  at_home = cares.map(it => if it.borrower is none { it.owner } else { none })
-  free = tree_ids.filter(tree => cares[tree].borrower is none and not cares[tree].is_pinned)
-  balance.share_out(@rota.staff, @labors_to_share(), at_home, free)
+  at_home =
+    cares.map(it => if it.owner is some(owner) and is_here(staff, owner) { it.owner } else { none })
+  free = tree_ids.filter(tree => at_home[tree] is not none and not cares[tree].is_pinned)
+  balance.share_out(staff, @labors_to_share(), at_home, free)
 }
 
 fn Plan.even_loans(self) -> Keepers {
