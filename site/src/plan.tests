@@ -1,4 +1,6 @@
 import ./ledger { Ledger }
+import ./samples { changed, drawn_plan }
+import ./swaps
 
 fn after(changes: [Change]) -> Plan {
   var plan = copy example
@@ -87,4 +89,11 @@ test "a deal while Mabel is away leaves the others the rounds that they were jus
   holiday: List<Change> = [:set_away(:madder, true), :deal, :set_away(:madder, false)]
   (before, since) = (after(dealt), after(dealt + holiday))
   expect tree_ids.count(tree => since.keeper(tree) != before.keeper(tree)) == 0
+}
+
+test "a deal doesn't spoil loads that swaps have made fair during an absence" {
+  summer = drawn_plan(each(126, 293, 375))
+  swapped = changed(summer, swaps.change_for(swaps.suggest(summer)))
+  expect Ledger(swapped).widest_gap() <= 5
+  expect Ledger(changed(swapped, :deal)).widest_gap() <= 5
 }
