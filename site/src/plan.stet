@@ -3,6 +3,7 @@ import json { Json }
 import ./balance
 import ./care { Care }
 import ./crew { Badge, Crew, Gardener, Hours, is_away, is_here }
+import ./ledger { Ledger }
 import ./park { Tap, TreeId, tree_count, tree_ids }
 import ./rota { Keepers, Rota }
 import ./walks
@@ -154,6 +155,11 @@ pub fn Plan.apply(edit self, change: Change) {
         @rota.cares[tree] == before
       }
     }
+  }
+
+  // A deal never makes the widest gap from a fair share wider, unless it's still within 5%.
+  claim if change is :deal {
+    Ledger(self).widest_gap() <= max(5, Ledger(old self).widest_gap())
   }
 
   // A tap is turned when she asks, and only then.

@@ -1,4 +1,3 @@
-import ./ledger { Ledger }
 import ./samples { changed, drawn_plan }
 import ./swaps
 
