@@ -158,9 +158,7 @@ pub fn Plan.apply(edit self, change: Change) {
   }
 
   // A deal never makes the widest gap from a fair share wider, unless it's still within 5%.
-  claim if change is :deal {
-    Ledger(self).widest_gap() <= max(5, Ledger(old self).widest_gap())
-  }
+  claim if change is :deal { @widest_gap() <= max(5, old @widest_gap()) }
 
   // A tap is turned when she asks, and only then.
   claim every tap: Tap {
@@ -250,9 +248,15 @@ fn Plan.cover_for(self, staff: Crew) -> Keepers {
 // People's own rounds are dealt first, as if there were no loans, so that they're still even with
 // each other when the loans have gone home.
 fn Plan.deal(edit self) {
-  @rota.reshuffle(@even_rounds())
-  @rota.reshuffle(@even_loans())
+  var dealt = copy self
+  dealt.rota.reshuffle(dealt.even_rounds())
+  dealt.rota.reshuffle(dealt.even_loans())
+
+  // The two searches can each do their best, and still fall short of the plan as it stands.
+  if dealt.widest_gap() <= max(ledger.tolerance, @widest_gap()) { self = dealt }
 }
+
+fn Plan.widest_gap(self) -> Int { Ledger(self).widest_gap() }
 
 // With one round left out, the search often finds another way to divide the rest. An absence is no
 // reason for that upheaval, so rounds that would stand with everyone here are left as they are.
