@@ -93,3 +93,15 @@ test "swaps are offered when handing over a tree would help, and not when loads 
 test "that holds where pins stand in the way, and where the tidiest swaps do too little to see" {
   expect_nothing_missed(drawn_plan(each(316, 2341, 559)))
 }
+
+test "the loan of a pinned tree can be passed on, like any other" {
+  // Ben has every tree, Ada's on loan, and Cy has none.
+  pins = tree_ids.map(tree => Change.pin(tree, if tree < 7 { :madder } else { :indigo }))
+  summer = ada_and_ben(then: pins + [Change.set_away(:madder, true), :hire("Cy", 1)])
+  swapped = changed(summer, change_for(suggest(summer)))
+  expect gap_in(summer, none) == 100
+  expect gap_in(swapped, none) <= 5
+
+  home = Change.set_away(:madder, false)
+  expect changed(swapped, home) == changed(summer, home)
+}
