@@ -70,13 +70,14 @@ test "swaps don't widen the widest gap, as they once did here from 18% to 19%" {
   expect_good_swaps(drawn_plan(2572))
 }
 
-// With nothing to suggest, the page says that no single swap would do much good.
+// With nothing to suggest, the page says that no single swap would do much good. This tries every
+// handover, and leaves it to the rules to refuse those that aren't allowed.
 fn expect_nothing_missed(summer: Plan) {
   gap = gap_in(summer, none)
   is_silent = suggest(summer).is_empty()
   if gap <= 5 { expect is_silent }
   if gap <= 5 or not is_silent { return }
-  for tree in tree_ids.filter(it => not summer.rota.cares[it].is_pinned) {
+  for tree in tree_ids {
     for taker, _ in summer.rota.staff {
       expect gap_in(changed(summer, :swap([Handover { tree, taker }])), none) * 10 >= gap * 9
     }
@@ -92,6 +93,17 @@ test "swaps are offered when handing over a tree would help, and not when loads 
 
 test "that holds where pins stand in the way, and where the tidiest swaps do too little to see" {
   expect_nothing_missed(drawn_plan(each(316, 2341, 559)))
+}
+
+test "it holds when every tree is pinned, and only loans can move" (seed: u32) {
+  set_time_limit(120s)
+  var summer = drawn_plan(seed)
+  for tree in tree_ids {
+    summer.apply(:pin(tree, summer.rota.cares[tree].owner else continue))
+  }
+
+  expect_nothing_missed(summer)
+  expect_good_swaps(summer)
 }
 
 test "the loan of a pinned tree can be passed on, like any other" {
