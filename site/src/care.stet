@@ -42,10 +42,12 @@ pub fn Care.settled(self, staff: Crew, wish: Badge?) -> Care {
   }
 }
 
+// A pin holds a tree to its owner, and not to whoever has borrowed it.
+pub fn Care.can_change_hands(self) -> Bool { not @is_pinned or @borrower is not none }
+
 // Passes the tree on, if the rules allow. For a tree that's on loan, only the loan moves.
 pub fn Care.handed_to(self, staff: Crew, wish: Badge?) -> Care {
   taker = wish else return self
-  if not is_here(staff, taker) { return self }
-  if @borrower is not none { return Care { ..self, borrower: taker } }
-  if @is_pinned { self } else { Care { owner: taker } }
+  if not is_here(staff, taker) or not @can_change_hands() { return self }
+  if @borrower is none { Care { owner: taker } } else { Care { ..self, borrower: taker } }
 }

@@ -26,7 +26,8 @@ fn expect_good_swaps(summer: Plan) {
   swaps = suggest(summer)
   named = swaps.flat_map(swap => swap.trees())
   expect Set.of(named).size == named.size
-  expect not named.any(tree => summer.rota.cares[tree].is_pinned)
+  pinned = named.filter(tree => summer.rota.cares[tree].is_pinned)
+  expect pinned.all(tree => summer.rota.cares[tree].borrower is not none)
   for swap in swaps {
     var swapped = copy summer
     swapped.apply(change_for([swap]))
