@@ -1,3 +1,4 @@
+import json
 import test_tabs { css, open_tab }
 import ./pages { open_with }
 import ./samples { ada_and_ben }
@@ -27,6 +28,26 @@ test "two tabs share one plan, and neither can undo the other's work" {
   second.click("Noor is away")
   expect first.is_checked("Noor is away") and second.is_checked("Wren is away")
   expect first.is_disabled("Undo")
+}
+
+// Cy has taken Ada's place, and so wears her color.
+const after_adas_time = ada_and_ben(then: [:dismiss(:madder), :hire("Cy", 4), :pin(0, :madder)])
+
+test "agreeing to remove Ada doesn't remove whoever has replaced her meanwhile" {
+  tab = open_with(ada_and_ben())
+  tab.click("Change the staff")
+  tab.click("Remove Ada")
+  tab.store(:local, "summer", json.encode(after_adas_time))
+  tab.click("Remove for good")
+  expect tab.texts(css(".gardeners .name")) == ["Ben", "Cy"]
+}
+
+test "Undo in a tab that was asleep doesn't erase another tab's work" {
+  tab = open_with(ada_and_ben())
+  tab.click("Ben is away")
+  tab.store(:local, "summer", json.encode(after_adas_time), is_heard: false)
+  tab.click("Undo")
+  expect tab.texts(css(".gardeners .name")) == ["Ben", "Cy"]
 }
 
 test "starting over can be undone" {
