@@ -1,5 +1,5 @@
 import json
-import test_tabs { css, open_tab }
+import test_tabs { css, open_tab, role }
 import ./pages { open_with }
 import ./samples { ada_and_ben }
 
@@ -48,6 +48,41 @@ test "Undo in a tab that was asleep doesn't erase another tab's work" {
   tab.store(:local, "summer", json.encode(after_adas_time), is_heard: false)
   tab.click("Undo")
   expect tab.texts(css(".gardeners .name")) == ["Ben", "Cy"]
+}
+
+test "no control changes a plan that this tab hasn't shown her" {
+  set_time_limit(120s)
+  errands: List<List<Text>> = [
+    ["Undo"],
+    ["Redo"],
+    ["Start over"],
+    ["Deal the rounds"],
+    ["Ada is away"],
+    ["An hour more for Ada"],
+    [role(:switch, "Lodge Tap")],
+    [css(".swaps li:first-child button")],
+    [css("#tree-9"), "Pin to Ada"],
+    ["Change the staff", "Remove Ada", "Remove for good"],
+  ]
+
+  tab = open_with(ada_and_ben())
+  for target in ["An hour more for Ben", "An hour less for Ada", "Undo"] { tab.click(target) }
+  newer = json.encode(after_adas_time)
+  tab.store(:local, "summer", newer, is_heard: false)
+  for target in errands[each(0..errands.size)] { tab.click(target) }
+  expect tab.stored(:local, "summer") == newer
+  expect tab.texts(css(".gardeners .name")) == ["Ben", "Cy"]
+}
+
+test "changes that couldn't be saved are kept, and saved once there's room" {
+  tab = open_with(ada_and_ben())
+  tab.set_storage_full(true)
+  for target in ["Ada is away", "Ben is away", "Undo"] { tab.click(target) }
+  tab.set_storage_full(false)
+  tab.click("An hour more for Ben")
+  tab.reload()
+  expect tab.is_checked("Ada is away") and not tab.is_checked("Ben is away")
+  expect tab.value("Ben’s hours a week") == "25"
 }
 
 test "starting over can be undone" {
