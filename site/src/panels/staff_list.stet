@@ -46,14 +46,15 @@ view Member(badge: Badge, name: Str, on.verdict: Text?) {
 
 fn remove(badge: Badge, name: Str) {
   detail = "Their trees go to the others for good, and their pins come out. For a holiday, mark them as away instead."
-  if await dialog.confirm(
+  seen = copy desk.summer
+  is_sure = await dialog.confirm(
     "Remove {name}?",
     detail: detail,
     accept: "Remove for good",
     is_destructive: true,
-  ) {
-    desk.make(:dismiss(badge))
-  }
+  )
+
+  if is_sure and desk.check_is_current(seen) { desk.make(:dismiss(badge)) }
 }
 
 view Newcomer(on.verdict: Text?) {
