@@ -93,6 +93,13 @@ test "starting over can be undone" {
   expect tab.texts(css(".gardeners .name")) == ["Ada", "Ben"]
 }
 
+test "a stray click on Start over doesn't cost her the plan" {
+  tab = open_with(ada_and_ben())
+  tab.click("Start over")
+  tab.reload()
+  expect tab.texts(css(".gardeners .name")) == ["Ada", "Ben"]
+}
+
 test "the page says so if the saved plan can't be read" {
   tab = open_tab("/")
   tab.store(:local, "summer", "not a plan")
