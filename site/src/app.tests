@@ -1,6 +1,6 @@
 import json
 import test_tabs { css, open_tab, role }
-import ./pages { open_with }
+import ./pages { open_with, tree_label }
 import ./samples { ada_and_ben }
 
 with test_tabs
@@ -98,6 +98,18 @@ test "a stray click on Start over doesn't cost her the plan" {
   tab.click("Start over")
   tab.reload()
   expect tab.texts(css(".gardeners .name")) == ["Ada", "Ben"]
+}
+
+// Undo doesn't outlast a reload, so it can't be all that guards her work.
+test "no button with a label of its own loses a gardener or a pin at one click" {
+  set_time_limit(120s)
+  tab = open_with(ada_and_ben(then: [:pin(9, :madder)]))
+  labels = tab.texts(css("button:enabled")).filter(it => it != "" and tab.count(it) == 1)
+  expect labels.has("Deal the rounds") and labels.has("Start over")
+  tab.click(labels[each(0..labels.size)])
+  tab.reload()
+  expect tab.texts(css(".gardeners .name")) == ["Ada", "Ben"]
+  expect tree_label(tab, 10) == "Lime 10, pinned to Ada"
 }
 
 test "the page says so if the saved plan can't be read" {
