@@ -106,8 +106,20 @@ view Colophon() {
   <footer>
     "Larkmere Park is made up. Times assume {ledger.can_paces_an_hour.with_commas()} can-paces an hour. "
     "Your plan is kept in this browser. "
-    <button class="link" disabled={desk.summer == plan.example} on.click={desk.start_over()}>
+    <button class="link" disabled={desk.summer == plan.example} on.click={await start_over()}>
       "Start over"
     </button>
   </footer>
+}
+
+fn start_over() {
+  seen = copy desk.summer
+  is_sure = await dialog.confirm(
+    "Start over?",
+    detail: "The example takes the place of your staff, hours and pins. Undo can bring them back only until the page is closed or reloaded.",
+    accept: "Replace my plan",
+    is_destructive: true,
+  )
+
+  if is_sure and desk.check_is_current(seen) { desk.start_over() }
 }

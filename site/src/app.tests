@@ -55,7 +55,7 @@ test "no control changes a plan that this tab hasn't shown her" {
   errands: List<List<Text>> = [
     ["Undo"],
     ["Redo"],
-    ["Start over"],
+    ["Start over", "Replace my plan"],
     ["Deal the rounds"],
     ["Ada is away"],
     ["An hour more for Ada"],
@@ -88,6 +88,7 @@ test "changes that couldn't be saved are kept, and saved once there's room" {
 test "starting over can be undone" {
   tab = open_with(ada_and_ben())
   tab.click("Start over")
+  tab.click("Replace my plan")
   expect tab.texts(css(".gardeners .name")) == ["Mabel", "Idris", "Wren", "Tobias", "Noor"]
   tab.click("Undo")
   expect tab.texts(css(".gardeners .name")) == ["Ada", "Ben"]
@@ -96,6 +97,7 @@ test "starting over can be undone" {
 test "a stray click on Start over doesn't cost her the plan" {
   tab = open_with(ada_and_ben())
   tab.click("Start over")
+  if each(false, true) { tab.click("Cancel") }
   tab.reload()
   expect tab.texts(css(".gardeners .name")) == ["Ada", "Ben"]
 }
