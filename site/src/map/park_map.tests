@@ -1,4 +1,4 @@
-import test_tabs { css }
+import test_tabs { BrowserTab, css, wait }
 import ../pages { open_with, tree_label }
 import ../samples { ada_and_ben }
 
@@ -36,4 +36,27 @@ test "resting on a name picks out that gardener's trees" {
   expect tab.texts(css(".dimmed .numeral")) == ["1", "2", "3", "4", "5", "6", "7"]
   tab.hover(css("h1"))
   expect tab.count(css(".dimmed")) == 0
+}
+
+fn open_zoomed_in() -> BrowserTab {
+  tab = open_with(ada_and_ben())
+  tab.click("Zoom in")
+  wait(1s)
+  tab
+}
+
+// How many of the marks that match this selector are wholly inside the map's frame.
+fn count_in_frame(tab: BrowserTab, selector: Str) -> Int {
+  frame = tab.bounding_box(css(".endpaper"))
+  tab.bounding_boxes(css(selector)).count(mark => {
+    frame.x <= mark.x <= frame.x + frame.width - mark.width
+      and frame.y <= mark.y <= frame.y + frame.height - mark.height
+  })
+}
+
+test "the printed map has every tree, even if she has zoomed in" {
+  tab = open_zoomed_in()
+  expect count_in_frame(tab, ".sapling") < 50
+  tab.set_printing(true)
+  expect count_in_frame(tab, ".sapling") == 50
 }
