@@ -60,3 +60,20 @@ test "the printed map has every tree, even if she has zoomed in" {
   tab.set_printing(true)
   expect count_in_frame(tab, ".sapling") == 50
 }
+
+test "what's printed is the plan, whatever she was looking at" {
+  set_time_limit(120s)
+  (plain, tab) = (open_with(ada_and_ben()), open_with(ada_and_ben()))
+  match each("moving about", "a name", "a tree") {
+    "moving about" => {
+      for key in ["+", "+", "left", "up"] { tab.press_in(css(".zoomable-frame"), key) }
+    }
+    "a name" => tab.hover(css(".gardeners .name", text: "Ben"))
+    else => tab.click(css("#tree-9"))
+  }
+
+  wait(1s)
+  for it in [plain, tab] { it.set_printing(true) }
+  expect tab.screen() == plain.screen() and tab.texts(css(".leaf li")).size == 50
+  expect tab.bounding_boxes(css(".numeral, .leaf")) == plain.bounding_boxes(css(".numeral, .leaf"))
+}
