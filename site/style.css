@@ -68,5 +68,6 @@ h2 { margin: 0; font-size: 1.15rem; font-variant: small-caps; letter-spacing: 0.
 
 @media print {
   html, body { background: none; padding: 0 }
+  .endpaper .zoomable-picture { translate: none !important; scale: none !important; transition: none }
   .endpaper button, .remarks button, .invitation, .legend p { display: none }
 }

@@ -20,4 +20,4 @@ path, .pin circle { stroke: #33240f; stroke-linecap: round; stroke-linejoin: rou
 
 .sapling { cursor: pointer; outline: none; transition: opacity 0.25s }
 .sapling:hover .crown, .sapling:focus-visible .crown { stroke-width: 3.2 }
-.dimmed { opacity: 0.35 }
+@media screen { .dimmed { opacity: 0.35 } }
