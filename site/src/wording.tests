@@ -44,3 +44,11 @@ test "times are given to the nearest quarter of an hour" {
   expect [100, 1100, 1500, 1900].map(load => time_taken(Round { ..round, load }))
     == ["15 minutes", "45 minutes", "1 hour", "1¼ hours"]
 }
+
+test "a leaf doesn't give equal parts as the reason why a load is unfair" {
+  // Ada has 1 hour in 41, which is 2.4%, and 540 can-paces in 28,477, which is 1.9%.
+  to_ben = [0, 1, 2, 3, 4, 6].map(tree => plan.Handover { tree, taker: :indigo })
+  summer = ada_and_ben(then: [:set_hours(:madder, 1), :set_hours(:indigo, 40), :swap(to_ben)])
+  expect comparisons(summer)[0].cut(';').0
+    == "Ada has 2.4% of the hours and 1.9% of the carrying, which is 22% less than a fair share"
+}
