@@ -1,4 +1,4 @@
-import ./samples { ada_and_ben }
+import ./samples { ada_and_ben, drawn_plan }
 
 expect initial("émile") == "É"
 expect carry(ada_and_ben(), 0) == "4 cans × 159 paces"
@@ -51,4 +51,26 @@ test "a leaf doesn't give equal parts as the reason why a load is unfair" {
   summer = ada_and_ben(then: [:set_hours(:madder, 1), :set_hours(:indigo, 40), :swap(to_ben)])
   expect comparisons(summer)[0].cut(';').0
     == "Ada has 2.4% of the hours and 1.9% of the carrying, which is 22% less than a fair share"
+}
+
+test "the figures in a comparison are true, and bear out its verdict" (seed: u32) {
+  set_time_limit(120s)
+  summer = drawn_plan(seed)
+  working = ledger.Ledger(summer).rounds.filter(round => round.share > 0)
+  (all_hours, all_loads) = (working.sum(it => Int(it.gardener.hours)), working.sum(it => it.load))
+  for round in working {
+    sentence = comparison(summer, round)
+    figures = sentence.words().list().filter_map(word => (try word.strip_suffix("%")).to_float())
+    (hours, carrying) = (figures[0], figures[1])
+    expect (hours - F64(100 * Int(round.gardener.hours)) / F64(all_hours)).abs() <= 0.5
+    expect (carrying - F64(100 * round.load) / F64(all_loads)).abs() <= 0.5
+    expect hours > 0.0 and (carrying > 0.0) == (round.load > 0)
+    if sentence.contains("more than a fair share") {
+      expect carrying > hours
+    } else if sentence.contains("less than a fair share") {
+      expect carrying < hours
+    } else {
+      expect (carrying - hours).abs() <= hours / 8.0
+    }
+  }
 }
