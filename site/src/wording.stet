@@ -48,6 +48,11 @@ pub fn verdict(round: Round) -> Text {
   if gap.abs() <= tolerance { "fair" } else if gap > 0 { "{gap}% over" } else { "{-gap}% under" }
 }
 
+// How much the shut taps have added to a load that has grown.
+pub fn growth(round: Round) -> Text {
+  if round.growth() == 0 { "less than 1%" } else { "{round.growth()}%" }
+}
+
 // As in "Ada, Ben and Cy".
 pub fn listed(names: [Text]) -> Text {
   last = names.last() else return ""
@@ -84,9 +89,27 @@ pub fn comparison(summer: Plan, round: Round) -> Text {
   }
 
   total = walks.labors(summer.shut).sum()
-  hours = percent(round.gardener.hours, crew.total_hours(summer.rota.staff))
-  parts = "{name} has {hours}% of the hours and {percent(round.load, total)}% of the carrying"
+  (hours, carrying) = side_by_side(
+    100.0 * F64(round.gardener.hours) / F64(crew.total_hours(summer.rota.staff)),
+    100.0 * F64(round.load) / F64(total),
+  )
+
+  parts = "{name} has {hours}% of the hours and {carrying}% of the carrying"
   "{parts}, which is {standing(round)}{heft(round, total)}."
+}
+
+// Two percentages, with as few decimals as will keep them in proportion. Whole numbers would make
+// 2.4 and 1.9 look equal.
+fn side_by_side(hours: F64, carrying: F64) -> (Text, Text) {
+  ratio = carrying / hours
+  for places, scale in [1.0, 10.0] {
+    (first, second) = ((hours * scale).round() / scale, (carrying * scale).round() / scale)
+    if first > 0.0 and (second / first - ratio).abs() <= ratio * F64(tolerance) / 100.0 {
+      return (first.to_fixed(places), second.to_fixed(places))
+    }
+  }
+
+  (hours.to_fixed(2), carrying.to_fixed(2))
 }
 
 fn standing(round: Round) -> Text {

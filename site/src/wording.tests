@@ -53,6 +53,12 @@ test "a leaf doesn't give equal parts as the reason why a load is unfair" {
     == "Ada has 2.4% of the hours and 1.9% of the carrying, which is 22% less than a fair share"
 }
 
+test "the smallest part of the hours that anyone can have isn't given as 0%" {
+  others = List.filled(6, plan.Change.hire("Cy", 40))
+  summer = ada_and_ben(then: others + [plan.Change.set_hours(:madder, 1), :set_hours(:indigo, 40)])
+  expect comparisons(summer)[0].starts_with("Ada has 0.36% of the hours and 11.52% of the carrying")
+}
+
 test "the figures in a comparison are true, and bear out its verdict" (seed: u32) {
   set_time_limit(120s)
   summer = drawn_plan(seed)

@@ -42,7 +42,7 @@ view Burdens() {
   <ul class="burdens">
     for round in burdened {
       <li style.border-color={round.badge.color}>
-        "{round.gardener.name}’s burden grows by " <strong>"{round.growth()}%"</strong>
+        "{round.gardener.name}’s burden grows by " <strong>{wording.growth(round)}</strong>
         ", or {round.extra.with_commas()} can-paces."
       </li>
     }

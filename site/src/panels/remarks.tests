@@ -18,6 +18,11 @@ test "shutting a tap shows whose burden grows, and opening it puts that right" {
   expect tab.count(css(".burdens li")) == 0
 }
 
+test "a burden that grows only a little isn't said to grow by 0%" {
+  tab = open_with(ada_and_ben(then: [:pin(15, :madder), :set_tap(:fountain, true)]))
+  expect tab.texts(css(".burdens li"))[1].starts_with("Ada’s burden grows by less than 1%, or ")
+}
+
 test "with every tap shut, all fifty trees are listed as uncovered" {
   tab = open_tab("/")
   for tap in Tap.all { tab.click(role(:switch, tap.label)) }
