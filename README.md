@@ -8,6 +8,13 @@ A page on which a head gardener shares fifty young trees among her staff by the 
 
 It's written in Stet, whose pages are experimental. It has been tried only in Chromium.
 
+## Questions for the owner
+
+1. **During an absence, should swaps move only loans?** Today they may also move other people's own trees, and those don't come back. In 35 of 300 drawn plans, taking the offer left fair rounds unfair after the return. With loans alone, some absences would stay uneven.
+2. **Or should a deal go further, and move own trees to even out the loans?** Today it doesn't, to spare the upheaval, and a few loans may not split evenly. One drawn plan with no pins leaves a gardener 36% over, where swaps reach 4%.
+3. **Should swaps keep closer to home, or end when the tap is back on?** Today they put the loads first, and last. Shut the Orchard Pump, and they take 43% to 4%, but send Noor across the park and leave 21% once it's on again. With ten times the weight on nearness, they reach only 22%.
+4. **Should a pin be able to take a tree from someone who's away?** Today it can, so that tree doesn't come home. It could wait for their return.
+
 ## Using it
 
 - Set each gardener's **hours**, and press **Deal the rounds**. A bar shows each load, with a mark at a fair share.
@@ -36,13 +43,14 @@ These are proved for every plan and every change to it, whatever the balancing p
 - Pinning a tree touches no other, and nothing else pins one. Unpinning takes out that pin, and moves nothing.
 - A newcomer takes no tree from anyone. Removing a gardener moves just the trees that they owned or had borrowed, and takes out just their own pins.
 - A swap gives each tree that it names to its taker, and touches no other. It's refused only for a taker who isn't here, or a pinned tree that isn't on loan.
+- A deal never widens the widest gap from a fair share, except within 5%. That's checked on every deal, and one that would is dropped. That a deal does any good is only tested, and so is working out the gaps.
 - Turning a tap, or changing someone's hours or name, moves no tree.
 - The taps, the staff, and each gardener's hours, name and absence change as she asks, and at no other time. A newcomer is refused only when the staff is full.
 
 **The figures** (`walks.nearest`, `Ledger.new` and `swaps.suggest`)
 
 - A load is the sum, over that gardener's list, of each tree's cans times the walk from its nearest working tap. The lengths of the walks are only tested.
-- At most three swaps are offered. If they're all made, the gap that the offer quotes falls to the figure that it quotes, and the widest gap doesn't grow. Working out the gaps is only tested, and so is finding any swap at all.
+- At most three swaps are offered. If they're all made, the gap that the offer quotes falls to the figure that it quotes, and the widest gap doesn't grow. That's checked on every offer, by trying it on a copy of the plan. Working out the gaps is only tested, and so is finding any swap at all.
 
 A saved plan is **checked each time it's read.** It's refused if a tree has no keeper while someone is here, a loan is to an absentee or from someone who's here, or a tree belongs to a stranger.
 
@@ -52,22 +60,25 @@ A *drawn plan* is made by lot, with up to eight gardeners, and with pins, absenc
 
 - **The leaves and the map.** On 40 drawn plans and six odd ones, the leaves send someone to each tree exactly once, or it's listed as uncovered. The map, the leaves' totals and the list of whose burden grows agree with them.
 - **The walks.** All 250 are followed pace by pace. They stay inside the wall and out of the mere, and cross the brook only by a bridge. No way by the same corners is shorter.
-- **How fair a deal is.** It's a search, which may miss the best division. Of 200 drawn plans, at least 180 come within 5% of the fairest loads that their pins and loans allow, and the rest miss by no more than a tree. Pins, very small shares or an absence can put 5% of a *share* out of reach, and the page then gives the real gap. A second deal changes nothing, on drawn plans too.
+- **How fair a deal is.** It's a search, which may miss the best division. Of 200 drawn plans, at least 180 come within 5% of the fairest loads that their pins and loans allow, and the rest miss by no more than a tree. Pins, very small shares or an absence can put 5% of a *share* out of reach, and the page then gives the real gap. On drawn plans, a second deal changes nothing, and if the rounds were dealt with everyone here, later absences and deals move only loans.
 - **Keeping neighbors together.** On those 200, a tree that's moved by a deal or a loan shares its new keeper with about three quarters of its neighbors. For a swap it's only a fifth, since a swap puts the loads first, and may hand over a distant tree.
-- **The swaps.** Each makes the loads more even by itself, and names no pinned tree. They're offered if a load is over 5% from fair, and handing over one tree would take more than a tenth off the widest gap.
-- Every share, percentage and sentence.
+- **The swaps.** Each makes the loads more even by itself, and names no pinned tree unless it's on loan. They're offered if a load is over 5% from fair, and handing over one tree would take more than a tenth off the widest gap.
+- Every share, percentage and sentence. On drawn plans, the figures in a leaf's sentence bear out its verdict, with decimals where they need them.
 - The rest of the page: its controls, saving, a second tab, and Undo and Start over, which put back a whole plan.
+- **Printing.** The whole map and every leaf are printed, however the map is zoomed.
 
-The printed layout was only looked at.
+Where the sheets break was only looked at. A leaf of more than about twenty trees takes two.
 
 ## Where the brief was silent
 
-- **Can a deal during an absence take the absentee's trees?** No. It deals the others' rounds and then the loans. So a few loans may not split evenly, and if hours changed meanwhile, the loads may be uneven after the return. The page then suggests swaps.
+- **Can a deal during an absence take the absentee's trees?** No. If the rounds would stand with everyone here, it deals just the loans. Otherwise, as after new hours, it deals the others' rounds first. So a few loans may not split evenly, and if hours changed meanwhile, the loads may be uneven after the return. The page then suggests swaps.
 - **What if a few swaps can't narrow the widest gap,** because it's due to pins or several people share it? They're still offered if they help someone else. The page says that they won't change that gap, and names the one that they'd narrow most.
 - **What if a borrower goes away too?** The trees that they borrowed are lent on, and still go home to their owner.
 - **Are hours a limit?** No, they set proportions. A round that would overrun them gets a warning, and its trees aren't dropped. The time is a guess, at 1,500 can-paces an hour.
 - New hours, a newcomer or a shut tap move nothing until she deals or accepts a swap, except that a newcomer takes every tree if nobody else is here. A swap lasts after the tap is turned back on, but one that moves a loan ends with the loan.
 - Removing a gardener gives their trees to the others for good, and takes out their pins. If nobody is here, the trees go to the first who comes.
+- If another tab has changed the plan, and this one hadn't shown that or had a question open, her next change isn't made. The page says so, and shows the newest plan.
+- Start over asks first, as removing a gardener does.
 - There can be eight gardeners, one for each color, with 1 to 40 whole hours each. A load within 5% of its share is called fair.
 
 ## The code
