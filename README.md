@@ -8,12 +8,20 @@ A page on which a head gardener shares fifty young trees among her staff by the 
 
 It's written in Stet, whose pages are experimental. It has been tried only in Chromium.
 
-## Questions for the owner
+## Cover ends when its cause does
 
-1. **During an absence, should swaps move only loans?** Today they may also move other people's own trees, and those don't come back. In 35 of 300 drawn plans, taking the offer left fair rounds unfair after the return. With loans alone, some absences would stay uneven.
-2. **Or should a deal go further, and move own trees to even out the loans?** Today it doesn't, to spare the upheaval, and a few loans may not split evenly. One drawn plan with no pins leaves a gardener 36% over, where swaps reach 4%.
-3. **Should swaps keep closer to home, or end when the tap is back on?** Today they put the loads first, and last. Shut the Orchard Pump, and they take 43% to 4%, but send Noor across the park and leave 21% once it's on again. With ten times the weight on nearness, they reach only 22%.
-4. **Should a pin be able to take a tree from someone who's away?** Today it can, so that tree doesn't come home. It could wait for their return.
+These are the owner's rules.
+
+1. **While someone is away and every tap is on, swaps move only loans.** That goes for both trees of an exchange. If no loan can help, the page gives the real gap, and says that only loans are swapped during an absence.
+2. **A deal doesn't move own trees to even out an absentee's loans.** The gaps that this leaves are accepted, and so are the few deals that miss 5%.
+3. **A swap made while a tap is shut only lends the tree.** Loads still come before nearness.
+   - The tree stays in its owner's round. The offer says that the swap lasts until the tap is back on, and the map, the index and both gardeners' leaves show the loan. A pinned tree is never lent for a tap.
+   - It comes home as soon as any tap that was shut when it was last swapped is turned on, and the page says how many came home. Turning on a tap that was shut later doesn't end it.
+   - It also comes home if it's swapped back to its owner, or if its borrower goes away or is removed.
+   - If its owner goes away, it stays with its borrower, and becomes an absentee's loan. An absentee's loan always lasts until their return, whatever the taps do. If its owner is removed, it's given out with their other trees.
+   - Pinning it ends the loan. A deal is for good, so it starts by giving these trees to their borrowers, and says so. A deal that's dropped changes nothing.
+   - With everyone here and every tap on, a swap is for good.
+4. **A pin may take an absentee's tree, but the page asks first,** and says that the tree won't come home to them. Pinning it to the absentee asks nothing.
 
 ## Using it
 
@@ -75,7 +83,7 @@ Where the sheets break was only looked at. A leaf of more than about twenty tree
 - **What if a few swaps can't narrow the widest gap,** because it's due to pins or several people share it? They're still offered if they help someone else. The page says that they won't change that gap, and names the one that they'd narrow most.
 - **What if a borrower goes away too?** The trees that they borrowed are lent on, and still go home to their owner.
 - **Are hours a limit?** No, they set proportions. A round that would overrun them gets a warning, and its trees aren't dropped. The time is a guess, at 1,500 can-paces an hour.
-- New hours, a newcomer or a shut tap move nothing until she deals or accepts a swap, except that a newcomer takes every tree if nobody else is here. A swap lasts after the tap is turned back on, but one that moves a loan ends with the loan.
+- New hours, a newcomer or a shut tap move nothing until she deals or accepts a swap, except that a newcomer takes every tree if nobody else is here.
 - Removing a gardener gives their trees to the others for good, and takes out their pins. If nobody is here, the trees go to the first who comes.
 - If another tab has changed the plan, and this one hadn't shown that or had a question open, her next change isn't made. The page says so, and shows the newest plan.
 - Start over asks first, as removing a gardener does.
