@@ -157,6 +157,12 @@ pub fn Plan.apply(edit self, change: Change) {
     }
   }
 
+  // No swap that's made during an absence, with every tap on, changes whose round a tree is in.
+  spec was_anyone_away = any badge: Badge { is_away(old @rota.staff, badge) }
+  claim if change is :swap(_) and was_anyone_away and (old @shut).is_empty() {
+    every tree in 0..tree_count { @rota.cares[tree].owner == old @rota.cares[tree].owner }
+  }
+
   // A deal never makes the widest gap from a fair share wider, unless it's still within 5%.
   claim if change is :deal { @widest_gap() <= max(5, old @widest_gap()) }
 
