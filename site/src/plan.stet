@@ -41,6 +41,16 @@ pub fn Plan.keeper(self, tree: TreeId) -> Badge? {
   if @has_water() { @rota.keeper(tree) } else { none }
 }
 
+// An absence is no reason to take a tree from the round of someone who's here.
+pub fn Plan.swaps_only_loans(self) -> Bool {
+  @shut.is_empty() and Badge.all.any(badge => is_away(@rota.staff, badge))
+}
+
+pub fn Plan.can_swap(self, tree: TreeId) -> Bool {
+  care = @rota.cares[tree]
+  if @swaps_only_loans() { care.borrower is not none } else { care.can_change_hands() }
+}
+
 pub fn Plan.apply(edit self, change: Change) {
   // A pin, an absence or a return is never refused to someone on the staff.
   claim if change is :pin(tree, planter) and (old @rota.staff).has(planter) {
@@ -144,11 +154,14 @@ pub fn Plan.apply(edit self, change: Change) {
   }
 
   // A swap gives each tree that it names to its taker, and touches no other. It's refused only for
-  // a taker who isn't here, or a pinned tree that isn't on loan.
+  // a taker who isn't here, or a tree at home if that's pinned or it's an absence with every tap
+  // on.
+  spec was_anyone_away = any badge: Badge { is_away(old @rota.staff, badge) }
   claim if change is :swap(handovers) {
     every tree in 0..tree_count {
       before = old @rota.cares[tree]
-      can_move = not before.is_pinned or before.borrower is not none
+      is_held = before.is_pinned or (was_anyone_away and (old @shut).is_empty())
+      can_move = not is_held or before.borrower is not none
       if taker_of(handovers, tree) is some(taker) and is_here(@rota.staff, taker) and can_move {
         @rota.keeper(tree) == taker
       } else {
@@ -158,7 +171,6 @@ pub fn Plan.apply(edit self, change: Change) {
   }
 
   // No swap that's made during an absence, with every tap on, changes whose round a tree is in.
-  spec was_anyone_away = any badge: Badge { is_away(old @rota.staff, badge) }
   claim if change is :swap(_) and was_anyone_away and (old @shut).is_empty() {
     every tree in 0..tree_count { @rota.cares[tree].owner == old @rota.cares[tree].owner }
   }
@@ -292,11 +304,14 @@ fn Plan.even_loans(self) -> Keepers {
 fn Plan.keepers_after(self, handovers: [Handover]) -> Keepers {
   claim every tree in 0..tree_count {
     taker = taker_of(handovers, tree)
-    result[tree] == if taker is none { @rota.keeper(tree) } else { taker }
+    result[tree] == if taker is none or not @can_swap(tree) { @rota.keeper(tree) } else { taker }
   }
 
   var keepers = @rota.keepers()
-  for handover in handovers { keepers[handover.tree] = handover.taker }
+  for handover in handovers {
+    if @can_swap(handover.tree) { keepers[handover.tree] = handover.taker }
+  }
+
   keepers
 }
 

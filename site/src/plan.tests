@@ -90,9 +90,37 @@ test "a deal while Mabel is away leaves the others the rounds that they were jus
   expect tree_ids.count(tree => since.keeper(tree) != before.keeper(tree)) == 0
 }
 
-test "a deal doesn't spoil loads that swaps have made fair during an absence" {
-  summer = drawn_plan(each(126, 293, 375))
-  swapped = changed(summer, swaps.change_for(swaps.suggest(summer)))
-  expect Ledger(swapped).widest_gap() <= 5
-  expect Ledger(changed(swapped, :deal)).widest_gap() <= 5
+test "a deal doesn't spoil loads that she has made fair during an absence" {
+  cases: List<(u32, List<(TreeId, Badge)>)> = [
+    (126, [(26, :plum), (19, :ochre), (43, :moss)]),
+    (293, [(8, :madder), (2, :moss)]),
+    (375, [(22, :madder), (0, :moss), (6, :ochre)]),
+  ]
+
+  (seed, moves) = cases[each(0..cases.size)]
+  var summer = drawn_plan(seed)
+  for (tree, taker) in moves {
+    if summer.rota.cares[tree].borrower is none {
+      summer.apply(:pin(tree, taker))
+      summer.apply(:unpin(tree))
+    } else {
+      summer.apply(:swap([Handover { tree, taker }]))
+    }
+  }
+
+  expect Ledger(summer).widest_gap() <= 5
+  expect Ledger(changed(summer, :deal)).widest_gap() <= 5
+}
+
+fn Plan.take_advice(edit self) { @apply(swaps.change_for(swaps.suggest(self))) }
+
+test "the advice for any two overlapping absences leaves no trace" {
+  (first, second) = (Badge.all[each(0..5)], Badge.all[each(0..5)])
+  var plan = copy example
+  for (badge, away) in [(first, true), (second, true), (first, false), (second, false)] {
+    plan.apply(:set_away(badge, away))
+    plan.take_advice()
+  }
+
+  expect plan == example
 }

@@ -80,7 +80,7 @@ pub fn suggest(summer: Plan) -> List<Swap> {
   for tree in tree_ids { now.give(tree, summer.keeper(tree)) }
 
   var later = copy now
-  var movable = tree_ids.filter(tree => summer.rota.cares[tree].can_change_hands())
+  var movable = tree_ids.filter(tree => summer.can_swap(tree))
   var swaps = List<Swap>()
   while swaps.size < most_swaps and gap_after(summer, swaps) > tolerance {
     helpful = helpful_swaps(summer, edit now, edit later, movable)

@@ -67,7 +67,12 @@ view Balance() {
     </p>
   } else if desk.suggestions.is_empty() {
     <p class="balance">
-      "Loads are up to {gap}% from fair, and no single swap would do much good. A new deal or fewer pins may."
+      "Loads are up to {gap}% from fair, and no single swap would do much good. "
+      if desk.summer.swaps_only_loans() {
+        "Only loans are swapped during an absence. A new deal may help."
+      } else {
+        "A new deal or fewer pins may."
+      }
     </p>
   } else {
     <Swaps gap={gap}/>

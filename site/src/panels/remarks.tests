@@ -41,6 +41,16 @@ test "the last one here is overworked, and when they go too the trees are uncove
 test "when pins stand in the way, the page says so" {
   tab = open_with(ada_and_ben(then: park.tree_ids[7..].map(tree => Change.pin(tree, :indigo))))
   expect tab.has_text(css(".balance"), "up to 42% from fair, and no single swap would do much good")
+  expect not tab.has_text(css(".balance"), "Only loans")
+}
+
+test "when no loan can help, the page gives the real gap, and says that only loans are swapped" {
+  // Cy has no trees to lend.
+  tab = open_with(ada_and_ben(then: [:hire("Cy", 5), :set_away(:ochre, true)]))
+  expect tab.texts(css(".balance, .swaps span")) == [
+    "Loads are up to 42% from fair, and no single swap would do much good. "
+      + "Only loans are swapped during an absence. A new deal may help.",
+  ]
 }
 
 fn with_bandstand_shut() -> BrowserTab {
