@@ -38,6 +38,10 @@ pub fn Plan.keeper(self, tree: TreeId) -> Badge? {
   claim (result is not none) == (is_anyone_here and is_any_tap_working)
   claim result is none or result == @rota.keeper(tree)
 
+  // No cover outlasts its cause: with everyone back and every tap on, a tree is with its owner.
+  spec is_anyone_away = any badge: Badge { is_away(@rota.staff, badge) }
+  claim if @shut.is_empty() and not is_anyone_away { result == @rota.cares[tree].owner }
+
   if @has_water() { @rota.keeper(tree) } else { none }
 }
 
@@ -170,8 +174,8 @@ pub fn Plan.apply(edit self, change: Change) {
     }
   }
 
-  // No swap that's made during an absence, with every tap on, changes whose round a tree is in.
-  claim if change is :swap(_) and was_anyone_away and (old @shut).is_empty() {
+  // No swap that's made while someone is away or a tap is shut changes whose round a tree is in.
+  claim if change is :swap(_) and (was_anyone_away or not (old @shut).is_empty()) {
     every tree in 0..tree_count { @rota.cares[tree].owner == old @rota.cares[tree].owner }
   }
 
