@@ -1,26 +1,47 @@
 // Who looks after one tree.
 import json { Json }
 import ./crew { Badge, Crew, is_away, is_deserted, is_here, someone_here }
+import ./park { Tap }
 
 // The owner is the gardener whose round the tree belongs to, and a pin holds it there. Lending a
 // tree leaves both as they are, which is how it finds its way home.
-pub data Care { owner: Badge? = none, is_pinned: Bool = false, borrower: Badge? = none }
+pub data Care {
+  owner: Badge? = none,
+  is_pinned: Bool = false,
+  borrower: Badge? = none,
+  // The taps that were shut when it was last swapped, any of which ends the loan by being turned
+  // on. An absentee's loan has none, since it lasts until their return.
+  lent_for: List<Tap> = [],
+}
+
 pub Care is Json
+
+pub fn Care.is_lent_for_tap(self) -> Bool { not @lent_for.is_empty() }
+
+pub fn Care.at_home(self) -> Care { Care { ..self, borrower: none, lent_for: [] } }
 
 // The one gardener who has the tree for now.
 pub fn Care.keeper(self, staff: Crew) -> Badge? {
-  if @owner is some(owner) and is_here(staff, owner) { owner } else { @borrower }
+  if @borrower is none and @owner is some(owner) and is_here(staff, owner) { return owner }
+  @borrower
 }
 
 // This isn't a spec function, since it also has to run, to refuse a damaged save.
 pub fn Care.is_sound(self, staff: Crew) -> Bool {
   has_real_owner = if @owner is some(owner) { staff.has(owner) } else { not @is_pinned }
 
-  // A tree is lent only by someone who's away, and only to someone who's here.
+  // A tree is lent only for a tap or an absence, and only to someone else who's here.
   is_fairly_lent = if @borrower is some(borrower) {
-    is_here(staff, borrower) and @owner is some(owner) and is_away(staff, owner)
+    owner = @owner else return false
+    has_cause = if @is_lent_for_tap() {
+      is_here(staff, owner) and not @is_pinned
+    } else {
+      is_away(staff, owner)
+    }
+
+    has_cause and borrower != owner and is_here(staff, borrower)
   } else {
-    true
+    not @is_lent_for_tap()
   }
 
   has_real_owner and is_fairly_lent and (@keeper(staff) is not none or is_deserted(staff))
@@ -32,11 +53,12 @@ pub fn Care.settled(self, staff: Crew, wish: Badge?) -> Care {
   claim result.is_sound(staff)
   claim if @is_sound(staff) { result == self }
 
+  if @is_sound(staff) { return self }
   match @owner {
-    some(owner) if is_here(staff, owner) => Care { ..self, borrower: none }
+    some(owner) if is_here(staff, owner) => @at_home()
     some(owner) if is_away(staff, owner) => {
-      if @borrower is some(borrower) and is_here(staff, borrower) { return self }
-      Care { ..self, borrower: someone_here(staff, wish) }
+      stays = @borrower is some(borrower) and is_here(staff, borrower)
+      Care { ..@at_home(), borrower: if stays { @borrower } else { someone_here(staff, wish) } }
     }
     else => Care { owner: someone_here(staff, wish) }
   }
@@ -45,9 +67,12 @@ pub fn Care.settled(self, staff: Crew, wish: Badge?) -> Care {
 // A pin holds a tree to its owner, and not to whoever has borrowed it.
 pub fn Care.can_change_hands(self) -> Bool { not @is_pinned or @borrower is not none }
 
-// Passes the tree on, if the rules allow. For a tree that's on loan, only the loan moves.
-pub fn Care.handed_to(self, staff: Crew, wish: Badge?) -> Care {
+// Passes the tree on, if the rules allow. For an absentee's tree, only the loan moves. Any other is
+// lent for the taps that are given, or if there are none, goes for good.
+pub fn Care.handed_to(self, staff: Crew, wish: Badge?, lent_for: [Tap]) -> Care {
   taker = wish else return self
   if not is_here(staff, taker) or not @can_change_hands() { return self }
-  if @borrower is none { Care { owner: taker } } else { Care { ..self, borrower: taker } }
+  if @owner is some(owner) and is_away(staff, owner) { return Care { ..self, borrower: taker } }
+  if lent_for.is_empty() or @owner == taker { return Care { owner: taker } }
+  Care { ..self, borrower: taker, lent_for }
 }

@@ -2,16 +2,18 @@
 // through the page, from the example.
 import test_tabs { BrowserTab, css, open_tab, role }
 import ./pages { tree_label }
-import ./park
+import ./park { Tap }
 
 with test_tabs
 
 // What the map says of all fifty trees.
 fn read_map(tab: BrowserTab) -> List<Text> { park.tree_ids.map(tree => tree_label(tab, tree + 1)) }
 
+fn on_loan(tab: BrowserTab) -> List<Text> { tab.texts(css(".sapling:has(.loan-tag) .numeral")) }
+
 fn make_all_swaps(tab: BrowserTab) { tab.click(css(".remarks button", showing: "Make all")) }
 
-fn turn(tab: BrowserTab, tap: park.Tap) { tab.click(role(:switch, tap.label)) }
+fn turn(tab: BrowserTab, tap: Tap) { tab.click(role(:switch, tap.label)) }
 
 test "the swaps for overlapping absences move only loans, and leave no trace" {
   tab = open_tab("/")
@@ -42,5 +44,60 @@ test "the swaps for a shut tap end when it's back on, even after a reload" {
 
   tab.click("Undo")
   expect not tab.is_checked(role(:switch, "Fountain Tap")) and read_map(tab) == swapped
-  expect tab.texts(css(".sapling:has(.loan-tag) .numeral")) == ["20", "23", "25"]
+  expect on_loan(tab) == ["20", "23", "25"]
+}
+
+test "a loan is ended by any tap that was shut when it was made, but not by a later one" {
+  tab = open_tab("/")
+  turn(tab, :fountain)
+  make_all_swaps(tab)
+  turn(tab, :orchard)
+  tab.click("Swap: Mabel gives Apple 1 to Wren")
+  expect on_loan(tab) == ["1", "20", "23", "25"]
+
+  turn(tab, :orchard)
+  expect on_loan(tab) == ["20", "23", "25"]
+  tab.click("Undo")
+  turn(tab, :fountain)
+  expect on_loan(tab).is_empty()
+}
+
+fn with_willow_lent() -> BrowserTab {
+  tab = open_tab("/")
+  turn(tab, :fountain)
+  tab.click("Swap: Noor gives Willow 25 to Wren")
+  tab
+}
+
+test "a tree that's lent for a tap goes home when its borrower goes away" {
+  tab = with_willow_lent()
+  before = read_map(tab)
+  tab.click("Wren is away")
+  after = read_map(tab)
+  expect after[24] == "Willow 25, in Noor’s round"
+  expect on_loan(tab) == ["35", "36", "37", "38", "39", "40", "41", "42", "43", "45"]
+  expect park.tree_ids.count(tree => after[tree] != before[tree]) == 11
+}
+
+test "if its owner goes away, it stays with its borrower until their return" {
+  tab = with_willow_lent()
+  tab.click("Noor is away")
+  turn(tab, :fountain)
+  expect tree_label(tab, 25) == "Willow 25, in Noor’s round, lent to Wren"
+  tab.click("Noor is away")
+  expect tab.is_visible("Noor is back, and 7 trees came home.") and on_loan(tab).is_empty()
+}
+
+test "a deal is for good, so it leaves nothing for the tap to bring home" {
+  tab = open_tab("/")
+  turn(tab, :fountain)
+  make_all_swaps(tab)
+  tab.type("Noor’s hours a week", "10")
+  tab.press("enter")
+  tab.click("Deal the rounds")
+  expect on_loan(tab).is_empty()
+
+  dealt = read_map(tab)
+  turn(tab, :fountain)
+  expect read_map(tab) == dealt
 }

@@ -9,6 +9,10 @@ import ./rota { Keepers, Rota }
 import ./walks
 
 pub type Plan { pub readonly rota: Rota, pub readonly shut: List<Tap> }
+  // A tree is lent only for taps that are still shut.
+  // allow(slow-guard): there are fifty trees and five taps.
+  claim every care in @rota.cares { care.lent_for.all(tap => @shut.has(tap)) }
+
 pub Plan is Json
 
 pub data Handover { tree: TreeId, taker: Badge }
@@ -88,10 +92,23 @@ pub fn Plan.apply(edit self, change: Change) {
     }
   }
 
-  // When someone leaves, only the trees that they were watering change hands.
+  // When someone leaves, only the trees that they were watering change hands. What they had lent
+  // for a tap stays with its borrower, and no longer waits for the tap.
   claim if change is :set_away(badge, true) {
     every tree in 0..tree_count {
-      old @rota.keeper(tree) == badge or @rota.cares[tree] == old @rota.cares[tree]
+      before = old @rota.cares[tree]
+      kept = if before.owner == badge { Care { ..before, lent_for: [] } } else { before }
+      old @rota.keeper(tree) == badge or @rota.cares[tree] == kept
+    }
+  }
+
+  // A tree that's lent for a tap comes home if its borrower goes away or is removed.
+  claim if change is :set_away(badge, true) | :dismiss(badge) {
+    every tree in 0..tree_count {
+      before = old @rota.cares[tree]
+      if before.is_lent_for_tap() and before.borrower == badge {
+        @rota.cares[tree] == Care { owner: before.owner }
+      }
     }
   }
 
@@ -106,8 +123,25 @@ pub fn Plan.apply(edit self, change: Change) {
     }
   }
 
-  // Turning a tap, or changing someone's hours or name, moves no tree.
-  claim if change is :set_tap(_, _) | :set_hours(_, _) | :rename(_, _) {
+  // Turning a tap on moves just the trees that were lent for it, and moves them home.
+  claim if change is :set_tap(tap, false) {
+    every tree in 0..tree_count {
+      before = old @rota.cares[tree]
+      @rota.cares[tree]
+        == if before.lent_for.has(tap) { Care { owner: before.owner } } else { before }
+    }
+  }
+
+  // An absentee's loan lasts, whatever the taps do.
+  claim if change is :set_tap(_, _) {
+    every tree in 0..tree_count {
+      before = old @rota.cares[tree]
+      if before.owner is some(owner) and is_away(@rota.staff, owner) { @rota.cares[tree] == before }
+    }
+  }
+
+  // Shutting a tap, or changing someone's hours or name, moves no tree.
+  claim if change is :set_tap(_, true) | :set_hours(_, _) | :rename(_, _) {
     every tree in 0..tree_count { @rota.cares[tree] == old @rota.cares[tree] }
   }
 
@@ -179,6 +213,24 @@ pub fn Plan.apply(edit self, change: Change) {
     every tree in 0..tree_count { @rota.cares[tree].owner == old @rota.cares[tree].owner }
   }
 
+  // A tree that's swapped out of the round of someone who's here is lent for just the taps that
+  // are shut. With everyone here and every tap on, it goes for good.
+  claim if change is :swap(_) {
+    every tree in 0..tree_count {
+      after = @rota.cares[tree]
+      if @rota.keeper(tree) != old @rota.keeper(tree)
+          and after.owner is some(owner)
+          and is_here(@rota.staff, owner) {
+        @rota.keeper(tree) == owner or (after.lent_for == @shut and not @shut.is_empty())
+      }
+    }
+  }
+
+  // A deal leaves no tree lent for a tap, unless it's dropped, and then it changes nothing.
+  claim if change is :deal {
+    identical(self, old self) or every care in @rota.cares { not care.is_lent_for_tap() }
+  }
+
   // A deal never makes the widest gap from a fair share wider, unless it's still within 5%.
   claim if change is :deal { @widest_gap() <= max(5, old @widest_gap()) }
 
@@ -198,10 +250,11 @@ pub fn Plan.apply(edit self, change: Change) {
 
   match change {
     :deal => @deal()
-    :swap(handovers) => @rota.reshuffle(@keepers_after(handovers))
+    :swap(handovers) => @rota.reshuffle(@takers(handovers), lent_for: @shut)
     :pin(tree, planter) => @rota.pin(tree, planter)
     :unpin(tree) => @rota.unpin(tree)
     :set_tap(tap, is_shut) => {
+      if not is_shut { @rota.end_loans_for(tap) }
       @shut = Tap.all.filter(other => if other == tap { is_shut } else { @shut.has(other) })
     }
     else => {
@@ -262,7 +315,15 @@ fn Plan.labors_to_share(self) -> List<Int> {
 
 // Who should take the trees whose keepers won't be here once the staff has changed.
 fn Plan.cover_for(self, staff: Crew) -> Keepers {
-  keepers = @rota.keepers()
+  var keepers = @rota.keepers()
+
+  // A loan for a tap ends if its borrower goes or its owner is removed, so it counts as at home.
+  for tree, care in @rota.cares {
+    if care.is_lent_for_tap() and (care.owner, care.borrower) is (some(owner), some(borrower)) {
+      if not is_here(staff, borrower) or not staff.has(owner) { keepers[tree] = owner }
+    }
+  }
+
   left = tree_ids.filter(tree => not (keepers[tree] is some(badge) and is_here(staff, badge)))
   balance.share_out(staff, @labors_to_share(), keepers, left)
 }
@@ -271,6 +332,10 @@ fn Plan.cover_for(self, staff: Crew) -> Keepers {
 // each other when the loans have gone home.
 fn Plan.deal(edit self) {
   var dealt = copy self
+
+  // A deal is for good, so it starts by giving the trees that are lent for a tap to their
+  // borrowers.
+  dealt.rota.reshuffle(@rota.keepers())
   dealt.rota.reshuffle(dealt.even_rounds())
   dealt.rota.reshuffle(dealt.even_loans())
 
@@ -305,18 +370,18 @@ fn Plan.even_loans(self) -> Keepers {
   balance.share_out(@rota.staff, @labors_to_share(), @rota.keepers(), lent)
 }
 
-fn Plan.keepers_after(self, handovers: [Handover]) -> Keepers {
+// Who each tree is handed to, if it's named and may be swapped.
+fn Plan.takers(self, handovers: [Handover]) -> Keepers {
   claim every tree in 0..tree_count {
-    taker = taker_of(handovers, tree)
-    result[tree] == if taker is none or not @can_swap(tree) { @rota.keeper(tree) } else { taker }
+    result[tree] == if @can_swap(tree) { taker_of(handovers, tree) } else { none }
   }
 
-  var keepers = @rota.keepers()
+  var takers: Keepers = List.filled(tree_count, none)
   for handover in handovers {
-    if @can_swap(handover.tree) { keepers[handover.tree] = handover.taker }
+    if @can_swap(handover.tree) { takers[handover.tree] = handover.taker }
   }
 
-  keepers
+  takers
 }
 
 // What a first visit shows. The rounds are those that a deal gives, written out to save the search.

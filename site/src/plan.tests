@@ -124,3 +124,59 @@ test "the advice for any two overlapping absences leaves no trace" {
 
   expect plan == example
 }
+
+test "the advice for any two shut taps and an absence leaves no trace" {
+  set_time_limit(120s)
+  (first, second, leaver) = (Tap.all[each(0..5)], Tap.all[each(0..5)], Badge.all[each(0..5)])
+  troubles: List<Change> = [
+    :set_tap(first, true), :set_away(leaver, true), :set_tap(second, true),
+    :set_tap(first, false), :set_away(leaver, false), :set_tap(second, false),
+  ]
+
+  var plan = copy example
+  for change in troubles {
+    plan.take_advice()
+    plan.apply(change)
+  }
+
+  expect plan == example
+}
+
+// Noor's Willow 25 is lent to Wren, for the Fountain Tap.
+const willow_lent: List<Change> = [
+  :set_tap(:fountain, true),
+  :swap([Handover { tree: 24, taker: :ochre }]),
+]
+
+test "if its borrower goes or its owner is removed, trees are shared as if it had never been lent" {
+  change = each(Change.set_away(:ochre, true), Change.dismiss(:ochre), Change.dismiss(:plum))
+  expect after(willow_lent + [change]) == after([:set_tap(:fountain, true), change])
+}
+
+test "a deal starts from the loans for a tap, as if they had been made for good" {
+  given: List<Change> = willow_lent.reversed()
+  expect after(willow_lent + [Change.deal]) == after(given + [Change.deal])
+}
+
+// The page wrote this before it lent trees for taps, so it has Willow 25 in Wren's round.
+const first_save: Str = embed "first_save.json"
+
+test "a plan that was saved by the first version opens as it was" {
+  expect json.try_decode<Plan>(first_save)
+    == after(willow_lent.reversed() + [Change.set_away(:madder, true)])
+}
+
+test "a save is refused if a loan for a tap breaks the rules" {
+  saved = json.encode(after(willow_lent))
+  expect json.try_decode<Plan>(saved) == after(willow_lent)
+
+  (sound, damaged) = each(
+    (`"shut":["fountain"]`, `"shut":["lodge"]`),
+    (`"lent_for":["fountain"]`, `"lent_for":[]`),
+    (`"borrower":"ochre"`, `"borrower":null`),
+    (`"borrower":"ochre"`, `"borrower":"plum"`),
+    (`false,"borrower"`, `true,"borrower"`),
+    (`"hours":3,"is_away":false`, `"hours":3,"is_away":true`),
+  )
+  expect json.try_decode<Plan>(saved.replace(sound, damaged)) is none
+}

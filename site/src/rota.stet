@@ -3,7 +3,7 @@
 import json { Json }
 import ./care { Care }
 import ./crew { Badge, Crew, Gardener, is_away, is_deserted, is_here }
-import ./park { TreeId, tree_count }
+import ./park { Tap, TreeId, tree_count }
 
 pub type Keepers = List<Badge?> where it.size == tree_count
 
@@ -49,7 +49,7 @@ pub fn Rota.restaff(edit self, take staff: Crew, wishes: Keepers) {
     }
   }
 
-  // A loan stands for as long as its owner is away and its borrower is here.
+  // A loan stands as it is until its owner or its borrower comes or goes.
   claim every tree in 0..tree_count {
     if old @cares[tree].is_sound(staff) { @cares[tree] == old @cares[tree] }
   }
@@ -58,8 +58,8 @@ pub fn Rota.restaff(edit self, take staff: Crew, wishes: Keepers) {
   @staff = staff
 }
 
-// Every deal and every swap comes through here.
-pub fn Rota.reshuffle(edit self, wishes: Keepers) {
+// Every deal and every swap comes through here. If taps are given, trees are only lent for them.
+pub fn Rota.reshuffle(edit self, wishes: Keepers, lent_for: [Tap] = []) {
   claim identical(@staff, old @staff)
 
   // Pins survive, and so does the round of anyone who's away.
@@ -83,7 +83,18 @@ pub fn Rota.reshuffle(edit self, wishes: Keepers) {
     }
   }
 
-  @cares = List.filled_by(tree_count, tree => @cares[tree].handed_to(@staff, wishes[tree]))
+  @cares =
+    List.filled_by(tree_count, tree => @cares[tree].handed_to(@staff, wishes[tree], lent_for))
+}
+
+pub fn Rota.end_loans_for(edit self, tap: Tap) {
+  claim identical(@staff, old @staff)
+  claim every tree in 0..tree_count {
+    before = old @cares[tree]
+    @cares[tree] == if before.lent_for.has(tap) { before.at_home() } else { before }
+  }
+
+  @cares = @cares.map(care => if care.lent_for.has(tap) { care.at_home() } else { care })
 }
 
 // If the planter is away, whoever has the tree goes on watering it, as a loan.
