@@ -36,6 +36,7 @@ test "the swaps for a shut tap end when it's back on, even after a reload" {
   swapped = read_map(tab)
   tab.reload()
   turn(tab, :fountain)
+  expect tab.is_visible("The Fountain Tap is back on, and 3 trees came home.")
   expect tab.texts(css(".gardeners .load")) == [
     "13 trees, 6,295 can-paces", "9 trees, 7,201 can-paces", "10 trees, 5,993 can-paces",
     "11 trees, 5,976 can-paces", "7 trees, 3,012 can-paces",
@@ -52,10 +53,11 @@ test "a loan is ended by any tap that was shut when it was made, but not by a la
   turn(tab, :fountain)
   make_all_swaps(tab)
   turn(tab, :orchard)
-  tab.click("Swap: Mabel gives Apple 1 to Wren")
+  tab.click("Swap: Mabel lends Apple 1 to Wren")
   expect on_loan(tab) == ["1", "20", "23", "25"]
 
   turn(tab, :orchard)
+  expect tab.is_visible("The Orchard Pump is back on, and 1 tree came home.")
   expect on_loan(tab) == ["20", "23", "25"]
   tab.click("Undo")
   turn(tab, :fountain)
@@ -65,7 +67,7 @@ test "a loan is ended by any tap that was shut when it was made, but not by a la
 fn with_willow_lent() -> BrowserTab {
   tab = open_tab("/")
   turn(tab, :fountain)
-  tab.click("Swap: Noor gives Willow 25 to Wren")
+  tab.click("Swap: Noor lends Willow 25 to Wren")
   tab
 }
 
@@ -73,6 +75,9 @@ test "a tree that's lent for a tap goes home when its borrower goes away" {
   tab = with_willow_lent()
   before = read_map(tab)
   tab.click("Wren is away")
+  expect tab.is_visible(
+    "Wren is away, with 10 trees lent out and 1 borrowed sent home. No other tree has moved."
+  )
   after = read_map(tab)
   expect after[24] == "Willow 25, in Noor’s round"
   expect on_loan(tab) == ["35", "36", "37", "38", "39", "40", "41", "42", "43", "45"]
@@ -95,6 +100,7 @@ test "a deal is for good, so it leaves nothing for the tap to bring home" {
   tab.type("Noor’s hours a week", "10")
   tab.press("enter")
   tab.click("Deal the rounds")
+  expect tab.has_text(css(".toast"), "giving 3 trees lent for a tap to their borrowers, for good.")
   expect on_loan(tab).is_empty()
 
   dealt = read_map(tab)

@@ -3,7 +3,7 @@ import unicode
 import ./crew { Badge }
 import ./geometry { rounded }
 import ./ledger { Round, percent, tolerance }
-import ./park { TreeId }
+import ./park { Tap, TreeId }
 import ./plan { Plan }
 import ./swaps { Gain, Swap }
 import ./walks
@@ -54,9 +54,13 @@ pub fn growth(round: Round) -> Text {
 }
 
 // As in "Ada, Ben and Cy".
-pub fn listed(names: [Text]) -> Text {
+pub fn listed(names: [Text], joiner: Str = "and") -> Text {
   last = names.last() else return ""
-  if names.size == 1 { last } else { "{names[..names.size - 1].join(", ")} and {last}" }
+  if names.size == 1 { last } else { "{names[..names.size - 1].join(", ")} {joiner} {last}" }
+}
+
+fn until_back_on(taps: [Tap]) -> Text {
+  "until the {listed(taps.map(tap => Text(tap.label)), joiner: "or")} is back on"
 }
 
 // What the suggested swaps would do. It follows a sentence that gives the widest gap.
@@ -68,13 +72,41 @@ pub fn promise(summer: Plan, count: Int, gain: Gain) -> Text {
 
 pub fn proposal(summer: Plan, swap: Swap) -> Text {
   (giver, taker) = (name_of(summer, swap.giver), name_of(summer, swap.taker))
-  gift = "{giver} gives {tree_or_loan(summer, swap.tree)} to {taker}"
-  if swap.in_return is some(tree) { "{gift} for {tree_or_loan(summer, tree)}" } else { gift }
+  (name, owner) = (park.tree_name(swap.tree), summer.rota.cares[swap.tree].owner)
+  gift = if owner == swap.taker {
+    "{giver} gives {name} back to {taker}"
+  } else if owner == swap.giver and not summer.shut.is_empty() {
+    "{giver} lends {name} to {taker}"
+  } else {
+    "{giver} gives {tree_or_loan(summer, swap.tree)} to {taker}"
+  }
+
+  other = swap.in_return else return gift
+  if summer.rota.cares[other].owner == swap.giver {
+    "{gift}, and gets {park.tree_name(other)} back"
+  } else {
+    "{gift} for {tree_or_loan(summer, other)}"
+  }
 }
 
 fn tree_or_loan(summer: Plan, tree: TreeId) -> Text {
   name = park.tree_name(tree)
-  if summer.rota.cares[tree].borrower is none { name } else { "the loan of {name}" }
+  is_for_good = summer.rota.cares[tree].borrower is none and summer.shut.is_empty()
+  if is_for_good { name } else { "the loan of {name}" }
+}
+
+// How long these swaps would last, if any of them would lend a tree for a tap.
+pub fn terms(summer: Plan, offered: [Swap]) -> Text? {
+  var swapped = copy summer
+  swapped.apply(swaps.change_for(offered))
+  cares = swapped.rota.cares
+  lent = offered.flat_map(swap => swap.trees()).filter(tree => cares[tree].borrower is not none)
+  for_absence = lent.filter(tree => not cares[tree].is_lent_for_tap())
+  if for_absence == lent { return none }
+
+  rule = "A swap lasts {until_back_on(summer.shut)}."
+  if for_absence.is_empty() { return rule }
+  "{rule} For {listed(for_absence.map(park.tree_name))}, it lasts until the owner is back."
 }
 
 // The sentence on a gardener's leaf, which explains how their load compares.

@@ -81,6 +81,7 @@ view Balance() {
 
 view Swaps(gap: Int) {
   live gain = swaps.gain_from(desk.summer, desk.suggestions)
+  live terms = wording.terms(desk.summer, desk.suggestions)
 
   count = desk.suggestions.size
 
@@ -91,6 +92,7 @@ view Swaps(gap: Int) {
   <ul class="swaps">
     for swap in desk.suggestions { <Suggestion swap={swap}/> }
   </ul>
+  if @terms is some(terms) { <p class="terms">{terms}</p> }
   <div class="row">
     if count > 1 {
       <button class="small" on.click={desk.make(swaps.change_for(desk.suggestions))}>

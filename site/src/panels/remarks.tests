@@ -61,11 +61,12 @@ fn with_bandstand_shut() -> BrowserTab {
 
 test "the suggested swaps are ringed on the map, and do what they promise" {
   tab = with_bandstand_shut()
-  expect tab.texts(css(".balance, .swaps span")) == [
+  expect tab.texts(css(".balance, .swaps span, .terms")) == [
     "Loads are up to 32% from fair. 3 swaps would make that 3%.",
-    "Wren gives Cherry 39 to Tobias",
-    "Wren gives Walnut 43 to Mabel",
-    "Idris gives Oak 31 to Noor",
+    "Wren lends Cherry 39 to Tobias",
+    "Wren lends Walnut 43 to Mabel",
+    "Idris lends Oak 31 to Noor",
+    "A swap lasts until the Bandstand Tap is back on.",
   ]
   expect tab.texts(css(".sapling .suggested ~ .numeral")) == ["31", "39", "43"]
   expect tab.attribute(css("#tree-31 .suggested"), "stroke") == "#85438a"
@@ -94,7 +95,7 @@ test "swaps that leave the widest gap as it is are offered for the gap that they
 
 test "a double click makes just one swap" {
   tab = with_bandstand_shut()
-  tab.double_click("Swap: Wren gives Cherry 39 to Tobias")
+  tab.double_click("Swap: Wren lends Cherry 39 to Tobias")
   expect tree_label(tab, 39) == "Cherry 39, in Wren’s round, lent to Tobias"
   tab.click("Undo")
   expect tree_label(tab, 39) == "Cherry 39, in Wren’s round" and tab.is_disabled("Undo")
