@@ -4,8 +4,8 @@ import test_tabs { BrowserTab, css }
 import ./crew { Badge }
 import ./pages { open_with }
 import ./park { Tap, TreeId, tree_ids, tree_name }
-import ./plan { Change, Plan }
-import ./samples { ada_and_ben, drawn_plan }
+import ./plan { Change, Handover, Plan }
+import ./samples { ada_and_ben, drawn_plan, drawn_plan_with_swaps }
 import ./walks
 
 with test_tabs
@@ -36,7 +36,7 @@ fn waterer(summer: Plan, tree: TreeId) -> Badge? {
   care = summer.rota.cares[tree]
   owner = try summer.rota.staff.get(try care.owner)
   if Tap.all.all(tap => summer.shut.has(tap)) { return none }
-  if owner.is_away { care.borrower } else { care.owner }
+  if owner.is_away or not care.lent_for.is_empty() { care.borrower } else { care.owner }
 }
 
 fn name(summer: Plan, badge: Badge) -> Text {
@@ -145,12 +145,21 @@ test "each tree is to be watered once or is uncovered, and the map agrees" {
   expect_agreement(drawn_plan(u32(each(0..40))))
 }
 
+test "the same holds when trees are lent for a tap" {
+  set_time_limit(120s)
+  expect_agreement(drawn_plan_with_swaps(u32(each(0..15))))
+}
+
 const all_taps_shut = Tap.all.map(tap => Change.set_tap(tap, true))
+const orchard_to_ben = Change.swap(tree_ids[..7].map(tree => Handover { tree, taker: :indigo }))
 
 const odd_summers: List<List<Change>> = [
   // A pinned tree is on loan, with one tap left, and then with none.
   all_taps_shut[1..] + [Change.pin(0, :madder), :set_away(:madder, true)],
   all_taps_shut + [Change.pin(0, :madder), :set_away(:madder, true)],
+  // A whole round is lent for a tap, with water and then with none.
+  [:set_tap(:orchard, true), orchard_to_ben],
+  [Change.set_tap(:orchard, true), orchard_to_ben] + all_taps_shut,
   // A newcomer has nothing but loans, some of which were lent on.
   [:set_away(:madder, true), :hire("Cy", 5), :set_away(:indigo, true)],
   // A newcomer has nothing at all.

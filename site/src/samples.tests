@@ -3,6 +3,7 @@ import random
 import ./crew { Badge, Hours }
 import ./park { Tap, tree_ids }
 import ./plan { Change, Handover, Plan }
+import ./swaps
 
 // Ada, with 6 hours, has the Orchard's seven trees. Ben, with 24, has the other 43.
 //
@@ -53,6 +54,12 @@ pub fn drawn_plan(seed: u32) -> Plan {
   rng.shuffle(edit changes)
   for change in changes { summer.apply(change) }
   summer
+}
+
+// A drawn plan in which a tap has been shut, and the swaps that were offered have been made.
+pub fn drawn_plan_with_swaps(seed: u32) -> Plan {
+  summer = changed(drawn_plan(seed), :set_tap(Tap.all[Int(seed) % Tap.all.size], true))
+  changed(summer, swaps.change_for(swaps.suggest(summer)))
 }
 
 pub fn changed(take summer: Plan, change: Change) -> Plan {

@@ -1,5 +1,5 @@
 import ./park { Tap }
-import ./samples { ada_and_ben, changed, drawn_plan }
+import ./samples { ada_and_ben, changed, drawn_plan, drawn_plan_with_swaps }
 
 expect suggest(plan.example).is_empty()
 expect suggest(Plan()).is_empty()
@@ -117,4 +117,11 @@ test "the loan of a pinned tree can be passed on, like any other" {
 
   home = Change.set_away(:madder, false)
   expect changed(swapped, home) == changed(summer, home)
+}
+
+test "a second offer is as good as the first, when trees are already lent for a tap" (seed: u32) {
+  set_time_limit(120s)
+  summer = drawn_plan_with_swaps(seed)
+  expect_nothing_missed(summer)
+  expect_good_swaps(summer)
 }

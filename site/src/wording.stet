@@ -27,7 +27,9 @@ pub fn keeping(summer: Plan, tree: TreeId) -> Text {
   owner = name_of(summer, care.owner else return "uncovered")
   belonging = if care.is_pinned { "pinned to {owner}" } else { "in {owner}’s round" }
   keeper = summer.keeper(tree) else return "{belonging}, but uncovered"
-  if keeper == care.owner { belonging } else { "{belonging}, lent to {name_of(summer, keeper)}" }
+  if keeper == care.owner { return belonging }
+  loan = "{belonging}, lent to {name_of(summer, keeper)}"
+  if care.is_lent_for_tap() { "{loan} {until_back_on(care.lent_for)}" } else { loan }
 }
 
 pub fn count_of_trees(count: Int) -> Text {

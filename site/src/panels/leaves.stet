@@ -25,12 +25,9 @@ view Leaf(round: Round) {
     </header>
     <p class="comparison">{wording.comparison(desk.summer, round)}</p>
     <RoundMap round={round}/>
-    if round.trees.is_empty() {
-      <Waiting round={round}/>
-    } else {
-      for tap in Tap.all { <FromTap round={round} tap={tap}/> }
-      <Totals round={round}/>
-    }
+    for tap in Tap.all { <FromTap round={round} tap={tap}/> }
+    <Waiting round={round}/>
+    if not round.trees.is_empty() { <Totals round={round}/> }
   </article>
 }
 
@@ -75,15 +72,17 @@ view TreeName(tree: TreeId, round: Round) {
   </span>
 }
 
-// The trees of a gardener who isn't watering them, because of an absence or a lack of water.
+// The trees of a gardener who isn't watering them, because they're lent out or uncovered.
 view Waiting(round: Round) {
-  owned = desk.summer.rota.owned_by(round.badge)
+  waiting = desk.summer.rota.owned_by(round.badge).filter(tree => not round.trees.has(tree))
+
+  if waiting.is_empty() and not round.trees.is_empty() { return }
 
   <h4>
-    if owned.is_empty() { "No trees yet" } else { "In the meantime" }
+    if waiting.is_empty() { "No trees yet" } else { "In the meantime" }
   </h4>
   <ul>
-    for tree in owned {
+    for tree in waiting {
       <li>
         <TreeName tree={tree} round={round}/>
         match desk.summer.keeper(tree) {

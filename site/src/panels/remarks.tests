@@ -71,7 +71,8 @@ test "the suggested swaps are ringed on the map, and do what they promise" {
   expect tab.texts(css(".sapling .suggested ~ .numeral")) == ["31", "39", "43"]
   expect tab.attribute(css("#tree-31 .suggested"), "stroke") == "#85438a"
   tab.click("Make all 3 swaps")
-  expect tree_label(tab, 31) == "Oak 31, in Idris’s round, lent to Noor"
+  expect tree_label(tab, 31)
+    == "Oak 31, in Idris’s round, lent to Noor until the Bandstand Tap is back on"
   expect tab.is_visible(
     "Every tree has a keeper, and every load is within about 3% of a fair share."
   )
@@ -96,7 +97,8 @@ test "swaps that leave the widest gap as it is are offered for the gap that they
 test "a double click makes just one swap" {
   tab = with_bandstand_shut()
   tab.double_click("Swap: Wren lends Cherry 39 to Tobias")
-  expect tree_label(tab, 39) == "Cherry 39, in Wren’s round, lent to Tobias"
+  expect tree_label(tab, 39)
+    == "Cherry 39, in Wren’s round, lent to Tobias until the Bandstand Tap is back on"
   tab.click("Undo")
   expect tree_label(tab, 39) == "Cherry 39, in Wren’s round" and tab.is_disabled("Undo")
 }

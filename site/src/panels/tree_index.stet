@@ -16,6 +16,7 @@ data Entry {
   paces: Int?,
   labor: Int,
   keeper: Text,
+  lender: Text?,
 }
 
 pub Entry is fields.Fields
@@ -23,6 +24,8 @@ pub Entry is fields.Fields
 fn entry_for(tree: TreeId) -> Entry {
   planted = park.trees[tree]
   walk = walks.nearest(tree, desk.summer.shut)
+  (keeper, owner) = (desk.summer.keeper(tree), desk.summer.rota.cares[tree].owner)
+  lender = if keeper is not none and keeper != owner { owner } else { none }
   Entry {
     number: tree + 1,
     species: planted.species.label,
@@ -31,17 +34,23 @@ fn entry_for(tree: TreeId) -> Entry {
     cans: planted.cans,
     paces: walk?.paces,
     labor: desk.labors[tree],
-    keeper: desk.summer.keeper(tree).map(badge => wording.name_of(desk.summer, badge))
-      else "Uncovered",
+    keeper: keeper.map(badge => wording.name_of(desk.summer, badge)) else "Uncovered",
+    lender: lender.map(badge => wording.name_of(desk.summer, badge)),
   }
 }
 
 pub view TreeIndex(on.close) {
   live entries = park.tree_ids.map(tree => entry_for(tree))
   live columns = [
-    column("number", "No."), column("species", "Tree"), column("grove", "Grove", filter: true),
-    column("tap", "Tap", filter: true), column("cans", "Cans"), column("paces", "Paces"),
-    column("labor", "Can-paces"), column("keeper", "Keeper", filter: true),
+    column("number", "No."),
+    column("species", "Tree"),
+    column("grove", "Grove", filter: true),
+    column("tap", "Tap", filter: true),
+    column("cans", "Cans"),
+    column("paces", "Paces"),
+    column("labor", "Can-paces"),
+    column("keeper", "Keeper", filter: true),
+    column("lender", "Lent by", filter: true),
   ]
   live table = data_table.table(@entries, entry => "{entry.number}", @columns)
 
