@@ -107,3 +107,13 @@ test "a deal is for good, so it leaves nothing for the tap to bring home" {
   turn(tab, :fountain)
   expect read_map(tab) == dealt
 }
+
+test "a pin ends a loan for a tap, and asks nothing" {
+  tab = with_willow_lent()
+  planter = each("Noor", "Wren", "Idris")
+  tab.click(css("#tree-25"))
+  tab.click("Pin to {planter}")
+  expect on_loan(tab).is_empty()
+  turn(tab, :fountain)
+  expect tree_label(tab, 25) == "Willow 25, pinned to {planter}"
+}

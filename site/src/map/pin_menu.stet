@@ -1,6 +1,8 @@
 // The menu that opens at a tree, to pin it to whoever planted it.
 import icons { Icon }
+import widgets/dialog
 import widgets/menus { ContextMenu, MenuItem, RadioItem }
+import ../crew { Badge }
 import ../desk
 import ../panels/gardeners { Seal }
 import ../park { TreeId }
@@ -26,7 +28,7 @@ pub view PinMenu(tree: TreeId, on.close) {
     for round in desk.figures.rounds {
       <RadioItem
         checked={care.is_pinned and care.owner == round.badge}
-        on.click={desk.make(:pin(tree, round.badge))}
+        on.click={pin(tree, round.badge)}
       >
         <Seal badge={round.badge}/>
         "Pin to {round.gardener.name}"
@@ -38,4 +40,26 @@ pub view PinMenu(tree: TreeId, on.close) {
       </MenuItem>
     }
   </ContextMenu>
+}
+
+// This is outside the view, since the menu closes while the question is still open.
+action pin(tree: TreeId, planter: Badge) {
+  skip if running
+
+  seen = copy desk.summer
+  if seen.rota.cares[tree].owner is some(owner)
+      and owner != planter
+      and crew.is_away(seen.rota.staff, owner) {
+    absentee = wording.name_of(seen, owner)
+    is_sure = await dialog.confirm(
+      "Pin {park.tree_name(tree)} to {wording.name_of(seen, planter)}?",
+      detail: "{absentee} is away, and this tree won’t come home to them.",
+      accept: "Pin it anyway",
+      is_destructive: true,
+    )
+
+    if not is_sure or not desk.check_is_current(seen) { return }
+  }
+
+  desk.make(:pin(tree, planter))
 }

@@ -1,4 +1,4 @@
-import test_tabs { css, open_tab }
+import test_tabs { BrowserTab, css, open_tab }
 import ../pages { tree_label }
 
 with test_tabs
@@ -25,4 +25,39 @@ test "the menu opens from the keyboard, and Escape leaves the tree as it was" {
   tab.press("escape")
   expect not tab.is_visible("Pin to Noor") and tab.is_focused(css("#tree-4"))
   expect tab.is_disabled("Undo")
+}
+
+fn pin_in_mabels_absence(number: Int, planter: Str) -> BrowserTab {
+  tab = open_tab("/")
+  for target in ["Mabel is away", css("#tree-{number}"), "Pin to {planter}"] { tab.click(target) }
+  tab
+}
+
+test "a pin takes an absentee's tree only if she agrees" {
+  tab = pin_in_mabels_absence(1, "Wren")
+  expect tab.is_visible("Pin Apple 1 to Wren?")
+  expect tab.is_visible("Mabel is away, and this tree won’t come home to them.")
+
+  (answer, keeping, count) = each(
+    ("Cancel", "in Mabel’s round, lent to Tobias", 13),
+    ("Pin it anyway", "pinned to Wren", 12),
+  )
+  tab.click(answer)
+  expect tree_label(tab, 1) == "Apple 1, {keeping}" and tab.is_focused(css("#tree-1"))
+  tab.click("Mabel is away")
+  expect tab.is_visible("Mabel is back, and {count} trees came home.")
+}
+
+test "a pin that takes nothing from an absentee asks nothing" {
+  (number, planter) = each((1, "Mabel"), (9, "Mabel"), (9, "Wren"))
+  tab = pin_in_mabels_absence(number, planter)
+  expect tree_label(tab, number).contains("pinned to {planter}")
+  expect not tab.is_visible("Pin it anyway")
+}
+
+test "agreeing to a pin does nothing if another tab has changed the plan meanwhile" {
+  tab = pin_in_mabels_absence(1, "Wren")
+  open_tab("/").click("Mabel is away")
+  tab.click("Pin it anyway")
+  expect tree_label(tab, 1) == "Apple 1, in Mabel’s round"
 }
