@@ -115,7 +115,7 @@ pub fn Plan.apply(edit self, change: Change) {
   // When they return, all of their trees come home, and nobody else's is taken from its keeper.
   claim if change is :set_away(badge, false) {
     every tree in 0..tree_count {
-      if old @rota.cares[tree].owner == badge {
+      if old @rota.cares[tree].owner == badge and is_away(old @rota.staff, badge) {
         @rota.keeper(tree) == badge
       } else {
         old @rota.keeper(tree) is none or @rota.keeper(tree) == old @rota.keeper(tree)

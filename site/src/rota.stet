@@ -54,6 +54,20 @@ pub fn Rota.restaff(edit self, take staff: Crew, wishes: Keepers) {
     if old @cares[tree].is_sound(staff) { @cares[tree] == old @cares[tree] }
   }
 
+  // Otherwise the tree goes home if its owner is here, or else stays with a borrower who is.
+  claim every tree in 0..tree_count {
+    (before, after) = (old @cares[tree], @cares[tree])
+    if not before.is_sound(staff) and before.owner is some(owner) and staff.has(owner) {
+      stays = before.borrower is some(borrower) and is_here(staff, borrower)
+      not after.is_lent_for_tap()
+        and if is_here(staff, owner) {
+          after.borrower is none
+        } else {
+          after.borrower == before.borrower or not stays
+        }
+    }
+  }
+
   @cares = List.filled_by(tree_count, tree => @cares[tree].settled(staff, wishes[tree]))
   @staff = staff
 }
@@ -81,6 +95,20 @@ pub fn Rota.reshuffle(edit self, wishes: Keepers, lent_for: [Tap] = []) {
     if wishes[tree] is some(taker) and is_here(@staff, taker) and not @cares[tree].is_pinned {
       @keeper(tree) == taker
     }
+  }
+
+  // A tree that's handed over is lent for the taps that are given, or for none.
+  claim every tree in 0..tree_count {
+    if wishes[tree] is some(taker) and is_here(@staff, taker) {
+      not @cares[tree].is_lent_for_tap() or @cares[tree].lent_for == lent_for
+    } else {
+      @cares[tree] == old @cares[tree]
+    }
+  }
+
+  // A tree that's only lent keeps its owner.
+  claim if not lent_for.is_empty() {
+    every tree in 0..tree_count { @cares[tree].owner == old @cares[tree].owner }
   }
 
   @cares =
