@@ -1,4 +1,4 @@
-import test_tabs { BrowserTab, css, wait }
+import test_tabs { BrowserTab, css, role, wait }
 import ../pages { open_with, tree_label }
 import ../samples { ada_and_ben }
 
@@ -36,6 +36,28 @@ test "resting on a name picks out that gardener's trees" {
   expect tab.texts(css(".dimmed .numeral")) == ["1", "2", "3", "4", "5", "6", "7"]
   tab.hover(css("h1"))
   expect tab.count(css(".dimmed")) == 0
+}
+
+test "a key that's held on the map does no more than its first press did" {
+  set_time_limit(120s)
+  tab = open_with(ada_and_ben(then: [:set_tap(:lodge, true), :set_away(:madder, true)]))
+  mark =
+    each(role(:switch, "Fountain Tap"), role(:switch, "Lodge Tap"), css("#tree-1"), css("#tree-9"))
+  key = each("enter", "space")
+  tab.focus(mark)
+
+  // On a tree, this goes on to "Pin to Ben", which asks first if the tree is Ada's.
+  if each(false, true) {
+    for step in [key, "end"] { tab.press(step) }
+  }
+
+  tab.key_down(key)
+  pressed = (tab.stored(:local, "summer"), tab.screen())
+  for _ in 0..3 {
+    wait(600ms)
+    tab.key_repeat(key)
+    expect (tab.stored(:local, "summer"), tab.screen()) == pressed
+  }
 }
 
 fn open_zoomed_in() -> BrowserTab {
