@@ -37,8 +37,8 @@ pub view Sapling(tree: TreeId, on.choose) {
     data-tip="{label}: {wording.carry(desk.summer, tree)}"
     on.pointerdown={park_map.keep_from_zooming(event)}
     on.click={on.choose()}
-    on.keydown.enter.prevent={on.choose()}
-    on.keydown.space.prevent={on.choose()}
+    on.keydown.enter.prevent={if not event.repeat { on.choose() }}
+    on.keydown.space.prevent={if not event.repeat { on.choose() }}
   >
     if suggested_keeper(tree) is some(taker) {
       <SwapRing color={taker.color}/>

@@ -18,8 +18,8 @@ pub view TapMark(tap: Tap) {
     aria-checked={not @is_shut}
     on.pointerdown={park_map.keep_from_zooming(event)}
     on.click={turn()}
-    on.keydown.enter={turn()}
-    on.keydown.space.prevent={turn()}
+    on.keydown.enter={if not event.repeat { turn() }}
+    on.keydown.space.prevent={if not event.repeat { turn() }}
   >
     // This makes the tap large enough for a finger.
     <rect x="-36" y="-28" width="72" height="64" fill="transparent"/>
