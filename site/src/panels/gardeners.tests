@@ -1,4 +1,4 @@
-import test_tabs { css }
+import test_tabs { css, open_tab }
 import ../pages { open_with, tree_label }
 import ../samples { ada_and_ben }
 
@@ -34,6 +34,14 @@ test "hours that make no sense are turned down" {
   tab.press("enter")
   tab.reload()
   expect tab.value("Ben’s hours a week") == "24" and tab.value("Ada’s hours a week") == "1"
+}
+
+test "when hours are turned down, the page gives the range" {
+  tab = open_tab("/")
+  tab.type("Wren’s hours a week", each("41", "0", "2.5"))
+  tab.press("enter")
+  expect tab.is_visible("Hours are a whole number from 1 to 40. Wren keeps 6.")
+  expect tab.value("Wren’s hours a week") == "6" and tab.is_disabled("Undo")
 }
 
 test "an absentee's trees are lent out, and come home even after a reload" {
