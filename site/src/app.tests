@@ -114,6 +114,40 @@ test "no button with a label of its own loses a gardener or a pin at one click" 
   expect tree_label(tab, 10) == "Lime 10, pinned to Ada"
 }
 
+test "wherever she types hours, they're either taken or she's given the range" {
+  set_time_limit(120s)
+  entries: List<(Text, Int?)> = [
+    ("1", 1),
+    ("40", 40),
+    (" 07 ", 7),
+    ("７", 7),
+    ("0", none),
+    ("41", none),
+    ("-3", none),
+    ("2.5", none),
+    ("lots", none),
+    ("", none),
+    ("9".repeat(30), none),
+  ]
+
+  (typed, hours) = entries[each(0..entries.size)]
+  tab = open_with(ada_and_ben())
+  name = each("Ada", "Cy")
+  if name == "Cy" {
+    tab.click("Change the staff")
+    tab.type("A new gardener", name)
+  }
+
+  tab.type(if name == "Cy" { "Hours" } else { "Ada’s hours a week" }, typed)
+  tab.press("enter")
+  expect tab.screen().contains("Hours are a whole number from 1 to 40.") == (hours is none)
+  tab.reload()
+  match hours {
+    some(taken) => expect tab.value("{name}’s hours a week") == "{taken}"
+    none => expect tab.stored(:local, "summer") == json.encode(ada_and_ben())
+  }
+}
+
 test "the page says so if the saved plan can't be read" {
   tab = open_tab("/")
   tab.store(:local, "summer", "not a plan")
