@@ -1,5 +1,6 @@
 // The gardeners.
 import json { Json }
+import unicode
 
 // Each gardener's round is tinted in one color on the map, and that color is their identity.
 pub table Badge | color: Literal {
@@ -18,6 +19,23 @@ pub Badge is Json
 pub const most_hours = 40
 
 pub type Hours = Int where 1 <= it <= most_hours, "Give a whole number of hours from 1 to 40."
+
+pub const hours_rule = "Hours are a whole number from 1 to {most_hours}."
+
+// A field that's tied to Hours refuses bad ones without giving the rule, so the page reads the text
+// itself. The digits may be of any script.
+pub fn read_hours(typed: Str) -> Hours? {
+  var plain = ""
+  for char in unicode.trim(typed).chars {
+    if unicode.digit_value(char) is some(digit) {
+      plain.add("{digit}")
+    } else {
+      plain.push_char(char)
+    }
+  }
+
+  Hours.of(try plain.to_int())
+}
 
 // `hours` is the time that they can give to watering in a week.
 pub data Gardener { name: Text, hours: Hours, is_away: Bool = false }

@@ -56,7 +56,6 @@ li > .seal { grid-row: span 2 }
   font-weight: 700;
   text-align: center;
 }
-.hours input:invalid { color: var(--red-ink) }
 
 .absence { display: flex; gap: 0.3rem; align-items: center; justify-self: end; font-size: 0.9rem; font-style: italic }
 

@@ -1,4 +1,5 @@
 // The list of gardeners, where their hours and absences are set and their loads are compared.
+import widgets/toasts
 import ../crew { Badge, Hours }
 import ../desk
 import ../ledger { Round, percent }
@@ -60,6 +61,13 @@ view Row(round: Round, longest: Int) {
 }
 
 view HoursField(name: Str, hours: Hours, on.change: Hours) {
+  fn enter(typed: Str) {
+    match crew.read_hours(typed) {
+      some(wanted) => on.change(wanted)
+      none => toasts.show("{crew.hours_rule} {name} keeps {hours}.")
+    }
+  }
+
   <span class="hours">
     <button
       class="plain"
@@ -72,8 +80,8 @@ view HoursField(name: Str, hours: Hours, on.change: Hours) {
     <input
       inputmode="numeric"
       aria-label="{name}’s hours a week"
-      value={hours}
-      on.change={on.change(value)}
+      value="{hours}"
+      on.change={enter(value)}
     />
     <span aria-hidden="true">"hrs"</span>
     <button

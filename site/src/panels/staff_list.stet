@@ -1,7 +1,7 @@
 // The dialog in which gardeners are taken on, renamed and let go.
 import unicode
 import widgets/dialog { Dialog }
-import ../crew { Badge, Hours }
+import ../crew { Badge }
 import ../desk
 import ../names
 import ./gardeners { Seal }
@@ -59,13 +59,14 @@ fn remove(badge: Badge, name: Str) {
 
 view Newcomer(on.verdict: Text?) {
   var name = ""
-  var hours: Hours = 5
+  var typed_hours = "5"
 
   fn hire() {
     wanted = Text(unicode.trim(@name))
     objection = names.objection(desk.summer.rota.staff, wanted)
     if objection is none {
-      desk.make(:hire(wanted, @hours))
+      hours = crew.read_hours(@typed_hours) else return on.verdict(crew.hours_rule)
+      desk.make(:hire(wanted, hours))
       @name = ""
     }
 
@@ -74,7 +75,7 @@ view Newcomer(on.verdict: Text?) {
 
   <form on.submit={hire()}>
     <label>"A new gardener" <input value={edit @name}/></label>
-    <label>"Hours" <input inputmode="numeric" required value={edit @hours}/></label>
+    <label>"Hours" <input inputmode="numeric" value={edit @typed_hours}/></label>
     <button class="primary">"Take on"</button>
   </form>
 }
