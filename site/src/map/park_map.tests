@@ -1,5 +1,6 @@
 import test_tabs { BrowserTab, css, role, wait }
 import ../pages { open_with, tree_label }
+import ../plan
 import ../samples { ada_and_ben }
 
 with test_tabs
@@ -81,6 +82,21 @@ test "the printed map has every tree, even if she has zoomed in" {
   expect count_in_frame(tab, ".sapling") < 50
   tab.set_printing(true)
   expect count_in_frame(tab, ".sapling") == 50
+}
+
+fn zoom_in(tab: BrowserTab, times: Int) {
+  for _ in 0..times {
+    tab.press_in(css(".zoomable-frame"), "+")
+    wait(1s)
+  }
+}
+
+test "Pear 2 comes into view when Tab reaches it on a zoomed map" {
+  tab = open_with(plan.example)
+  zoom_in(tab, 3)
+  tab.press_in(css("#tree-1"), "tab")
+  wait(1s)
+  expect tab.is_focused(css("#tree-2")) and count_in_frame(tab, "#tree-2") == 1
 }
 
 test "what's printed is the plan, whatever she was looking at" {
