@@ -99,6 +99,35 @@ test "Pear 2 comes into view when Tab reaches it on a zoomed map" {
   expect tab.is_focused(css("#tree-2")) and count_in_frame(tab, "#tree-2") == 1
 }
 
+test "every tap and tree is in the frame and in the window when Tab reaches it" {
+  set_time_limit(120s)
+  (width, height, zooms, start, key) = each(
+    (1280, 800, 6, css(".zoomable-frame"), "tab"),
+    (900, 400, 2, role(:button, "Zoom in"), "shift+tab"),
+  )
+
+  tab = open_with(plan.example)
+  tab.resize(width, height)
+  zoom_in(tab, zooms)
+  tab.focus(start)
+  for _ in 0..Tap.all.size + park.tree_count {
+    tab.press(key)
+    expect count_in_frame(tab, ":is(.tap, .sapling):focus") == 1
+
+    // The browser itself scrolls the page, and is content with a mark that's partly in the window.
+    mark = tab.bounding_box(css(":focus"))
+    expect -mark.height < mark.y < F64(height)
+  }
+}
+
+test "a click on a tree at the frame's edge doesn't move the map from under the pointer" {
+  tab = open_zoomed_in()
+  before = tab.bounding_box(css("#tree-41"))
+  tab.click(css("#tree-8"))
+  wait(1s)
+  expect tab.is_visible(role(:menu, "Pin Lime 8")) and tab.bounding_box(css("#tree-41")) == before
+}
+
 test "what's printed is the plan, whatever she was looking at" {
   set_time_limit(120s)
   (plain, tab) = (open_with(ada_and_ben()), open_with(ada_and_ben()))
