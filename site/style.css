@@ -63,6 +63,9 @@ h2 { margin: 0; font-size: 1.15rem; font-variant: small-caps; letter-spacing: 0.
 }
 .endpaper button:is(:disabled, [aria-disabled="true"]) { color: var(--rule); opacity: 1 }
 
+/* The page is scrolled to a mark that takes the focus, so that has to be in its place at once. */
+.endpaper .zoomable-picture:has(:focus-visible) { transition: none }
+
 /* One tree's tooltip lies over its neighbors, and mustn't take their clicks. */
 [role="tooltip"], .floating-panel:has([role="tooltip"]) { pointer-events: none }
 

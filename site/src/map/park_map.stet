@@ -1,7 +1,8 @@
 // The map, with each round washed in its keeper's color.
-import extra/zoomable { Zoomable }
+import extra/zoomable { Zoom, Zoomable }
 import ../desk
 import ../draft
+import ../geometry { Point }
 import ../ledger { Round }
 import ../park { Tap, TreeId }
 import ../walks
@@ -11,11 +12,36 @@ import ./saplings { Sapling }
 import ./scenery { Grounds, GroveNames, Scenery }
 import ./taps { TapMark }
 
+const map_width = 1000
+const map_height = 700
+
+// No tree or tap is drawn farther than this from its place.
+const mark_reach = 60
+
 pub view ParkMap() {
   var chosen: TreeId? = none
+  var zoom = Zoom.new()
 
-  <Zoomable label="Map of Larkmere Park" most={4.0} class="endpaper">
-    <svg viewBox="0 0 1000 700" role="group" aria-label="Trees and taps">
+  // A press gives a mark the focus too, and would lose its click if the map moved.
+  fn follow_keyboard(place: Point) {
+    [(id, _)] = Window.find("#map :focus-visible", "id") else return
+    moved = Zoom.new(
+      scale: @zoom.scale,
+      x: middle_to_show(place.x, map_width, @zoom.x, @zoom.scale),
+      y: middle_to_show(place.y, map_height, @zoom.y, @zoom.scale),
+    )
+
+    if moved == @zoom { return }
+    @zoom = moved
+
+    // Meanwhile the browser scrolls the page to where the mark was, which may be far off the map.
+    await next_draw()
+    Window.scroll_into_view("map")
+    Window.scroll_into_view(id)
+  }
+
+  <Zoomable id="map" label="Map of Larkmere Park" zoom={edit @zoom} most={4.0} class="endpaper">
+    <svg viewBox="0 0 {map_width} {map_height}" role="group" aria-label="Trees and taps">
       <filter id="watercolor" filterUnits="userSpaceOnUse" x="0" y="0" width="1000" height="700">
         <feTurbulence type="fractalNoise" baseFrequency="0.03" numOctaves="2"/>
         <feDisplacementMap in="SourceGraphic" scale="22" xChannelSelector="R" yChannelSelector="G"/>
@@ -29,11 +55,27 @@ pub view ParkMap() {
       </g>
       for round in desk.figures.rounds { <Footsteps round={round}/> }
       <GroveNames/>
-      for tap in Tap.all { <TapMark tap={tap}/> }
-      for tree in park.tree_ids { <Sapling tree={tree} on.choose={@chosen = tree}/> }
+      for tap in Tap.all {
+        <TapMark tap={tap} on.focus={await follow_keyboard(tap.place())}/>
+      }
+      for tree in park.tree_ids {
+        <Sapling
+          tree={tree}
+          on.choose={@chosen = tree}
+          on.focus={await follow_keyboard(park.trees[tree].place)}
+        />
+      }
     </svg>
   </Zoomable>
   if @chosen is some(tree) { <PinMenu tree={tree} on.close={@chosen = none}/> }
+}
+
+// Along one side of the map, the nearest point to `middle` that the frame can be centered on and
+// show all of a mark. Both are parts of that side's length.
+fn middle_to_show(place: Int, length: Int, middle: F64, scale: F64) -> F64 {
+  mark = F64(place) / F64(length)
+  leeway = 0.5 / scale - F64(mark_reach) / F64(length)
+  middle.clamp(mark - leeway, mark + leeway)
 }
 
 // A small map of just one round, for its leaf. An absentee's trees have their borrowers' colors.

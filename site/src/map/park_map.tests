@@ -113,10 +113,8 @@ test "every tap and tree is in the frame and in the window when Tab reaches it" 
   for _ in 0..Tap.all.size + park.tree_count {
     tab.press(key)
     expect count_in_frame(tab, ":is(.tap, .sapling):focus") == 1
-
-    // The browser itself scrolls the page, and is content with a mark that's partly in the window.
     mark = tab.bounding_box(css(":focus"))
-    expect -mark.height < mark.y < F64(height)
+    expect mark.y > -1.0 and mark.y + mark.height < F64(height + 1)
   }
 }
 

@@ -15,7 +15,7 @@ table crown(habit: Habit) -> Str {
   :conical   => "M0-42l8 13h-3l7 10h-2l6 11h-32l6-11h-2l7-10h-3z"
 }
 
-pub view Sapling(tree: TreeId, on.choose) {
+pub view Sapling(tree: TreeId, on.choose, on.focus) {
   planted = park.trees[tree]
   care = desk.summer.rota.cares[tree]
   keeper = desk.summer.keeper(tree)
@@ -36,6 +36,7 @@ pub view Sapling(tree: TreeId, on.choose) {
     aria-label={label}
     data-tip="{label}: {wording.carry(desk.summer, tree)}"
     on.pointerdown={park_map.keep_from_zooming(event)}
+    on.focus={on.focus()}
     on.click={on.choose()}
     on.keydown.enter.prevent={if not event.repeat { on.choose() }}
     on.keydown.space.prevent={if not event.repeat { on.choose() }}

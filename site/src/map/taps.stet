@@ -3,12 +3,13 @@ import ../park { Tap }
 import ./park_map
 
 // A tap on the map, which a click shuts off or turns back on.
-pub view TapMark(tap: Tap) {
+pub view TapMark(tap: Tap, on.focus) {
   live is_shut = desk.summer.shut.has(tap)
 
   fn turn() { desk.make(:set_tap(tap, not @is_shut)) }
 
   <g
+    id="tap-{tap.name}"
     class="tap"
     class.shut={@is_shut}
     transform="translate({tap.x} {tap.y})"
@@ -17,6 +18,7 @@ pub view TapMark(tap: Tap) {
     aria-label={tap.label}
     aria-checked={not @is_shut}
     on.pointerdown={park_map.keep_from_zooming(event)}
+    on.focus={on.focus()}
     on.click={turn()}
     on.keydown.enter={if not event.repeat { turn() }}
     on.keydown.space.prevent={if not event.repeat { turn() }}
