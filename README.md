@@ -28,7 +28,8 @@ These are the owner's rules.
 - Set each gardener's **hours**, and press **Deal the rounds**. A bar shows each load, with a mark at a fair share.
 - **Click a tree** to pin it to whoever planted it.
 - Switch someone to **away** to lend out their trees, and switch them back to bring the trees home.
-- **Click a tap** to shut it off. The page shows whose burden grows, and suggests up to three swaps.
+- **Click a tap** to shut it off. The page shows whose burden grows, and suggests up to three swaps, which last until the tap is back on.
+- **Tab** goes through the taps and trees, and brings each into view. Enter or Space works one once, however long it's held.
 - Below the map is a **leaf** for each gardener, ready to print, and an index of all the trees.
 
 Changes can be undone, until the page is reloaded. The plan is kept in the browser, and there's no server.
@@ -41,18 +42,22 @@ These are proved for every plan and every change to it, whatever the balancing p
 
 - **Every tree is in exactly one gardener's list, or else in the list of uncovered trees,** and no list names it twice.
 - Its keeper is its borrower if it's on loan, and otherwise its owner, and is never someone who's away. It's uncovered only when nobody is here or every tap is shut.
+- **Once everyone is back and every tap is on, every tree is with its owner.** A tree is lent for a tap only while that tap is shut, its owner is here and it has no pin.
 
 **What a change does** (`Plan.apply`)
 
 - **Pins survive** deals, swaps, absences and every other change, unless that tree is unpinned or pinned again, or its gardener is removed from the staff.
-- **When someone goes away, only the trees that they were watering change hands,** pinned ones included. They're only lent, and keep their owners.
+- **When someone goes away, only the trees that they were watering change hands,** pinned ones included. They all keep their owners. A tree that they had lent for a tap stays with its borrower, and no tap ends an absentee's loan.
 - **Their own trees stay theirs meanwhile,** with the same exceptions as for pins, and they're given no more except by a pin.
 - **They all come home on the gardener's return,** and no other tree is taken from its keeper.
 - Pinning a tree touches no other, and nothing else pins one. Unpinning takes out that pin, and moves nothing.
 - A newcomer takes no tree from anyone. Removing a gardener moves just the trees that they owned or had borrowed, and takes out just their own pins.
-- A swap gives each tree that it names to its taker, and touches no other. It's refused only for a taker who isn't here, or a pinned tree that isn't on loan.
+- A swap gives each tree that it names to its taker, and touches no other. It's refused only for a taker who isn't here, or for a tree that isn't on loan, if that's pinned or someone is away with every tap on.
+- **No swap made while someone is away or a tap is shut changes whose round a tree belongs to.** If it lends a tree whose owner is here, that's for just the taps that are shut then.
+- **Turning a tap on moves just the trees that were lent for it, and moves them home.** They also come home if their borrower goes away or is removed.
+- A deal leaves no tree lent for a tap, or else changes nothing at all. That it starts by giving them to their borrowers is only tested.
 - A deal never widens the widest gap from a fair share, except within 5%. That's checked on every deal, and one that would is dropped. That a deal does any good is only tested, and so is working out the gaps.
-- Turning a tap, or changing someone's hours or name, moves no tree.
+- Shutting a tap, or changing someone's hours or name, moves no tree.
 - The taps, the staff, and each gardener's hours, name and absence change as she asks, and at no other time. A newcomer is refused only when the staff is full.
 
 **The figures** (`walks.nearest`, `Ledger.new` and `swaps.suggest`)
@@ -60,19 +65,20 @@ These are proved for every plan and every change to it, whatever the balancing p
 - A load is the sum, over that gardener's list, of each tree's cans times the walk from its nearest working tap. The lengths of the walks are only tested.
 - At most three swaps are offered. If they're all made, the gap that the offer quotes falls to the figure that it quotes, and the widest gap doesn't grow. That's checked on every offer, by trying it on a copy of the plan. Working out the gaps is only tested, and so is finding any swap at all.
 
-A saved plan is **checked each time it's read.** It's refused if a tree has no keeper while someone is here, a loan is to an absentee or from someone who's here, or a tree belongs to a stranger.
+A saved plan is **checked each time it's read.** It's refused if a tree has no keeper while someone is here, a loan is to an absentee or has outlasted its absence or its tap, a pinned tree is lent for a tap, or a tree belongs to a stranger.
 
 ## What's only tested
 
 A *drawn plan* is made by lot, with up to eight gardeners, and with pins, absences and shut taps.
 
-- **The leaves and the map.** On 40 drawn plans and six odd ones, the leaves send someone to each tree exactly once, or it's listed as uncovered. The map, the leaves' totals and the list of whose burden grows agree with them.
+- **The owner's rules as a whole.** Drawn runs of swaps, taps, absences, pins and removals agree with a plain model of them. On the example, taking the page's advice for two absences, or for two taps and an absence, leaves no trace afterward.
+- **The leaves and the map.** On 55 drawn plans and eight odd ones, some with trees lent for a tap, the leaves send someone to each tree exactly once, or it's listed as uncovered. The map, the leaves' totals and the list of whose burden grows agree with them.
 - **The walks.** All 250 are followed pace by pace. They stay inside the wall and out of the mere, and cross the brook only by a bridge. No way by the same corners is shorter.
 - **How fair a deal is.** It's a search, which may miss the best division. Of 200 drawn plans, at least 180 come within 5% of the fairest loads that their pins and loans allow, and the rest miss by no more than a tree. Pins, very small shares or an absence can put 5% of a *share* out of reach, and the page then gives the real gap. On drawn plans, a second deal changes nothing, and if the rounds were dealt with everyone here, later absences and deals move only loans.
 - **Keeping neighbors together.** On those 200, a tree that's moved by a deal or a loan shares its new keeper with about three quarters of its neighbors. For a swap it's only a fifth, since a swap puts the loads first, and may hand over a distant tree.
-- **The swaps.** Each makes the loads more even by itself, and names no pinned tree unless it's on loan. They're offered if a load is over 5% from fair, and handing over one tree would take more than a tenth off the widest gap.
+- **The swaps.** Each makes the loads more even by itself, and names no pinned tree unless it's on loan. They're offered if a load is over 5% from fair, and handing over one tree that may be swapped would take more than a tenth off the widest gap.
 - Every share, percentage and sentence. On drawn plans, the figures in a leaf's sentence bear out its verdict, with decimals where they need them.
-- The rest of the page: its controls, saving, a second tab, and Undo and Start over, which put back a whole plan.
+- The rest of the page: its controls, keys and questions, saving, opening a plan from before there were loans for taps, a second tab, and Undo and Start over, which put back a whole plan.
 - **Printing.** The whole map and every leaf are printed, however the map is zoomed.
 
 Where the sheets break was only looked at. A leaf of more than about twenty trees takes two.
@@ -81,13 +87,16 @@ Where the sheets break was only looked at. A leaf of more than about twenty tree
 
 - **Can a deal during an absence take the absentee's trees?** No. If the rounds would stand with everyone here, it deals just the loans. Otherwise, as after new hours, it deals the others' rounds first. So a few loans may not split evenly, and if hours changed meanwhile, the loads may be uneven after the return. The page then suggests swaps.
 - **What if a few swaps can't narrow the widest gap,** because it's due to pins or several people share it? They're still offered if they help someone else. The page says that they won't change that gap, and names the one that they'd narrow most.
-- **What if a borrower goes away too?** The trees that they borrowed are lent on, and still go home to their owner.
+- **What if a borrower goes away too?** The trees that they borrowed from an absentee are lent on, and still go home to their owner.
+- **What if someone is away and a tap is shut?** A swap may pass on an absentee's loan, or lend anyone else's unpinned tree for the tap. If an offer has both, it says which trees wait for their owner.
+- **What if a tree that's lent for a tap is pinned to someone who's away?** Its borrower goes on watering it, as an absentee's loan.
 - **Are hours a limit?** No, they set proportions. A round that would overrun them gets a warning, and its trees aren't dropped. The time is a guess, at 1,500 can-paces an hour.
 - New hours, a newcomer or a shut tap move nothing until she deals or accepts a swap, except that a newcomer takes every tree if nobody else is here.
 - Removing a gardener gives their trees to the others for good, and takes out their pins. If nobody is here, the trees go to the first who comes.
 - If another tab has changed the plan, and this one hadn't shown that or had a question open, her next change isn't made. The page says so, and shows the newest plan.
+- A swap that was saved before there were loans for taps stays for good, since the plan has no record of it.
 - Start over asks first, as removing a gardener does.
-- There can be eight gardeners, one for each color, with 1 to 40 whole hours each. A load within 5% of its share is called fair.
+- There can be eight gardeners, one for each color, with 1 to 40 whole hours each. Other hours are turned down, and the page gives the range. A load within 5% of its share is called fair.
 
 ## The code
 
