@@ -1,8 +1,8 @@
 // Cover for an absence or a shut tap ends when its cause does. These tests follow the head gardener
 // through the page, from the example.
 import test_tabs { BrowserTab, css, open_tab, role }
-import ./pages { tree_label }
-import ./park { Tap }
+import ./pages { make_all_swaps, tree_label, turn }
+import ./park
 
 with test_tabs
 
@@ -10,10 +10,6 @@ with test_tabs
 fn read_map(tab: BrowserTab) -> List<Text> { park.tree_ids.map(tree => tree_label(tab, tree + 1)) }
 
 fn on_loan(tab: BrowserTab) -> List<Text> { tab.texts(css(".sapling:has(.loan-tag) .numeral")) }
-
-fn make_all_swaps(tab: BrowserTab) { tab.click(css(".remarks button", showing: "Make all")) }
-
-fn turn(tab: BrowserTab, tap: Tap) { tab.click(role(:switch, tap.label)) }
 
 test "the swaps for overlapping absences move only loans, and leave no trace" {
   tab = open_tab("/")

@@ -1,6 +1,7 @@
 // Helpers for the page's tests.
 import json
-import test_tabs { BrowserTab, css, open_blank_tab }
+import test_tabs { BrowserTab, css, open_blank_tab, role }
+import ./park { Tap }
 import ./plan { Plan }
 
 pub fn open_with(summer: Plan) -> BrowserTab {
@@ -14,3 +15,7 @@ pub fn open_with(summer: Plan) -> BrowserTab {
 pub fn tree_label(tab: BrowserTab, number: Int) -> Text {
   tab.attribute(css("#tree-{number}"), "aria-label") else panic("no such tree")
 }
+
+pub fn make_all_swaps(tab: BrowserTab) { tab.click(css(".remarks button", showing: "Make all")) }
+
+pub fn turn(tab: BrowserTab, tap: Tap) { tab.click(role(:switch, tap.label)) }
