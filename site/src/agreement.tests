@@ -2,7 +2,7 @@
 // and expect them to agree with each other and with the plan.
 import test_tabs { BrowserTab, css }
 import ./crew { Badge }
-import ./pages { open_with }
+import ./pages { can_paces_in, open_with, turn }
 import ./park { Tap, TreeId, tree_ids, tree_name }
 import ./plan { Change, Handover, Plan }
 import ./samples { ada_and_ben, drawn_plan, drawn_plan_with_swaps }
@@ -118,17 +118,48 @@ fn expect_leaf_to_add_up(tab: BrowserTab, summer: Plan, leaf: Badge) {
   expect tab.texts(css("#leaf-{leaf.name} .stop text")) == trees.map(tree => "{tree + 1}")
 }
 
-// Everyone whose walks are longer for a shut tap is named, with how much more they carry.
-fn expect_burdens_to_be_shown(tab: BrowserTab, summer: Plan) {
-  (labors, usual) = (walks.labors(summer.shut), walks.labors([]))
-  lines = tab.texts(css(".burdens li"))
-  for badge, gardener in summer.rota.staff {
-    trees = tree_ids.filter(tree => waterer(summer, tree) == badge)
-    extra = trees.sum(tree => labors[tree] - usual[tree])
-    theirs = lines.filter(line => line.starts_with("{gardener.name}’s burden grows"))
-    expect theirs.size == if extra > 0 { 1 } else { 0 }
-    expect theirs.all(line => line.ends_with(", or {extra.with_commas()} can-paces."))
+// What the list of gardeners says that each one carries, from lines such as "7 trees, 3,012
+// can-paces".
+fn read_loads(tab: BrowserTab) -> Map<Text, Int> {
+  var loads = Map<Text, Int>()
+  lines = tab.texts(css(".gardeners li:not(.away) .load"))
+  for at, who in tab.texts(css(".gardeners li:not(.away) .name")) {
+    loads[who] = can_paces_in(lines[at])
   }
+
+  loads
+}
+
+// This turns every tap on, and expects the page to have foretold just what that does to each load.
+fn expect_burdens_to_come_true(tab: BrowserTab, summer: Plan) {
+  (lines, heading) = (tab.texts(css(".burdens li")), tab.texts(css(".shut-taps")))
+  if summer.shut.is_empty() or waterer(summer, 0) is none {
+    expect lines.is_empty() and heading.is_empty()
+    return
+  }
+
+  now = read_loads(tab)
+  for tap in summer.shut { turn(tab, tap) }
+  usual = read_loads(tab)
+
+  var stated = Map<Text, Int>()
+  for line in lines {
+    stated[line.cut_text("’s burden").0] = can_paces_in(line)
+      * if line.contains("falls") { -1 } else { 1 }
+  }
+
+  expect lines.size == now.count((who, load) => load != usual[who])
+  for who, load in now { expect (stated.get(who) else 0) == load - usual[who] }
+
+  // The ratios are compared by multiplying across, so that a usual load of nothing comes first.
+  order = stated.keys()
+  for at in 1..order.size {
+    expect now[order[at - 1]] * usual[order[at]] >= now[order[at]] * usual[order[at - 1]]
+  }
+
+  extra = walks.labors(summer.shut).sum() - 28_477
+  expect stated.values().sum() == extra
+  expect heading[0].ends_with("there is {(F64(extra) / 284.77).to_fixed(0)}% more to carry.")
 }
 
 fn expect_agreement(summer: Plan) {
@@ -136,8 +167,8 @@ fn expect_agreement(summer: Plan) {
   entries = read_leaves(tab)
   expect_each_tree_once(tab, summer, entries)
   expect_map_to_agree(tab, summer, entries)
-  expect_burdens_to_be_shown(tab, summer)
   for leaf, _ in summer.rota.staff { expect_leaf_to_add_up(tab, summer, leaf) }
+  expect_burdens_to_come_true(tab, summer)
 }
 
 test "each tree is to be watered once or is uncovered, and the map agrees" {

@@ -1,7 +1,7 @@
 // Each load is compared with what that gardener would carry if every tap were turned on now. These
 // tests follow the head gardener through the page, from the example.
 import test_tabs { BrowserTab, css, open_tab }
-import ./pages { make_all_swaps, open_with, turn }
+import ./pages { can_paces_in, make_all_swaps, open_with, turn }
 import ./plan
 import ./samples { changed }
 
@@ -81,10 +81,8 @@ test "someone who would carry nothing comes first, with no percentage" {
   ]
 }
 
-// The can-paces of those who are here, from lines such as "7 trees, 3,012 can-paces".
 fn loads(tab: BrowserTab) -> List<Int> {
-  tab.texts(css(".gardeners li:not(.away) .load"))
-    .map(line => line.words().list()[2].replace(",", "").to_int() else panic("not a load"))
+  tab.texts(css(".gardeners li:not(.away) .load")).map(line => can_paces_in(line))
 }
 
 test "an absentee's loan counts for whoever has it now, since no tap would end it" {

@@ -1,7 +1,7 @@
 // The figures that the page shows, worked out from the plan.
 import ./crew { Badge, Gardener }
 import ./geometry { rounded }
-import ./park { TreeId, tree_count }
+import ./park { TreeId, tree_count, tree_ids }
 import ./plan { Plan }
 import ./walks { labor_of }
 
@@ -46,7 +46,12 @@ pub fn Ledger.new(summer: Plan) -> Ledger {
   // A load is the labor of just the trees that are listed, with the taps as they are.
   claim every round in result.rounds {
     round.load == round.trees.sum(tree => labor_of(tree, summer.shut))
-      and round.extra == round.trees.sum(tree => labor_of(tree, summer.shut) - labor_of(tree, []))
+  }
+
+  // A growth or a fall is the load now, less the load once every tap is turned on.
+  claim every round in result.rounds {
+    usual_trees = tree_ids.filter(tree => summer.keeper_with_taps_on(tree) == round.badge)
+    round.extra == round.load - usual_trees.sum(tree => labor_of(tree, []))
   }
 
   rounds = summer.rota.staff.map((badge, gardener) => round_of(summer, badge, gardener))

@@ -19,3 +19,9 @@ pub fn tree_label(tab: BrowserTab, number: Int) -> Text {
 pub fn make_all_swaps(tab: BrowserTab) { tab.click(css(".remarks button", showing: "Make all")) }
 
 pub fn turn(tab: BrowserTab, tap: Tap) { tab.click(role(:switch, tap.label)) }
+
+// The number that comes before "can-paces" in a line of the page.
+pub fn can_paces_in(line: Str) -> Int {
+  figure = line.cut_text(" can-paces").0.cut_last(' ').1 else panic("no can-paces")
+  figure.replace(",", "").to_int() else panic("not a number")
+}

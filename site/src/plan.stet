@@ -49,6 +49,15 @@ pub fn Plan.keeper(self, tree: TreeId) -> Badge? {
   if @has_water() { @rota.keeper(tree) } else { none }
 }
 
+// Who would water the tree if every tap were turned on now. It's the keeper once they're all on,
+// and `apply` claims that turning a tap doesn't change it.
+pub fn Plan.keeper_with_taps_on(self, tree: TreeId) -> Badge? {
+  claim if @shut.is_empty() { result == @keeper(tree) }
+
+  care = @rota.cares[tree]
+  if care.is_lent_for_tap() { care.owner } else { @rota.keeper(tree) }
+}
+
 // An absence is no reason to take a tree from the round of someone who's here.
 pub fn Plan.swaps_only_loans(self) -> Bool {
   @shut.is_empty() and Badge.all.any(badge => is_away(@rota.staff, badge))
@@ -138,6 +147,11 @@ pub fn Plan.apply(edit self, change: Change) {
       before = old @rota.cares[tree]
       if before.owner is some(owner) and is_away(@rota.staff, owner) { @rota.cares[tree] == before }
     }
+  }
+
+  // In whatever order the taps are turned on, each tree ends with the keeper that was foretold.
+  claim if change is :set_tap(_, _) {
+    every tree in 0..tree_count { @keeper_with_taps_on(tree) == old @keeper_with_taps_on(tree) }
   }
 
   // Shutting a tap, or changing someone's hours or name, moves no tree.
