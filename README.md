@@ -23,6 +23,15 @@ These are the owner's rules.
    - With everyone here and every tap on, a swap is for good.
 4. **A pin may take an absentee's tree, but the page asks first,** and says that the tree won't come home to them. Pinning it to the absentee asks nothing.
 
+## Whose burden grows
+
+These are the owner's rules too.
+
+- While a tap is shut, **each load is compared with what that gardener would carry if every tap were turned on now,** and the page says so. Trees lent for a tap would go home, and absentees' loans would stay.
+- Everyone whose load differs is listed, from the greatest growth in percent down. A lighter load is said to fall. Someone who would carry nothing comes first, with can-paces and no percentage.
+- The growths, less the falls, add up to the extra carrying for the whole park.
+- The hatched part of a bar is that same growth. A load that falls has none.
+
 ## Using it
 
 - Set each gardener's **hours**, and press **Deal the rounds**. A bar shows each load, with a mark at a fair share.

@@ -2,8 +2,9 @@
 // tests follow the head gardener through the page, from the example.
 import test_tabs { BrowserTab, css, open_tab }
 import ./pages { can_paces_in, make_all_swaps, open_with, turn }
+import ./park { Tap }
 import ./plan
-import ./samples { changed }
+import ./samples { ada_and_ben, changed }
 
 with test_tabs
 
@@ -34,6 +35,7 @@ test "swaps that relieve Noor are shown to relieve her" {
     "Mabel’s burden grows by 17%, or 1,071 can-paces.",
   ]
   expect tab.is_visible("With the Fountain Tap shut, there is 24% more to carry.")
+  expect tab.is_visible("Compared with what each would carry if you turned every tap on now:")
 
   // These are 3,012 and 678, beside Idris's 9,246.
   expect bar(tab, 5) == ["width: 33%;", "width: 7%;"]
@@ -64,9 +66,11 @@ test "a load that falls comes last, and has no hatching" {
     "Mabel’s burden falls by 23%, or 1,454 can-paces.",
   ]
 
-  // The 2,704 that's left after her fall is 9% of 28,477. She carries 4,841 to Idris's 8,599.
+  // The 2,704 that's left after her fall is 9% of 28,477.
   expect tab.is_visible("With the Glasshouse Tap shut, there is 9% more to carry.")
-  expect bar(tab, 1) == ["width: 56%;", "width: 0%;"]
+
+  // This is her 4,841, beside Idris's share of 8,731.
+  expect bar(tab, 1) == ["width: 55%;", "width: 0%;"]
 }
 
 test "someone who would carry nothing comes first, with no percentage" {
@@ -101,4 +105,9 @@ test "an absentee's loan counts for whoever has it now, since no tap would end i
   before = loads(tab)
   turn(tab, :fountain)
   expect loads(tab) == [before[0] - 2045, before[1] - 1722, before[2] - 1229, before[3] - 1830]
+}
+
+test "with every tap shut, no load is said to fall, and the bars are empty" {
+  tab = open_with(ada_and_ben(then: Tap.all.map(tap => plan.Change.set_tap(tap, true))))
+  expect burdens(tab).is_empty() and bar(tab, 1) == ["width: 0%;", "width: 0%;"]
 }

@@ -1,7 +1,7 @@
 // The figures that the page shows, worked out from the plan.
 import ./crew { Badge, Gardener }
 import ./geometry { rounded }
-import ./park { TreeId, tree_count, tree_ids }
+import ./park { Tap, TreeId, tree_count, tree_ids }
 import ./plan { Plan }
 import ./walks { labor_of }
 
@@ -18,7 +18,7 @@ pub data Round {
   trees: List<TreeId>,
   // This and the next two are in can-paces a week.
   load: Int,
-  // The part of the load that's only there because a tap is shut.
+  // What they'd be spared if every tap were turned on now. Lending trees can make it negative.
   extra: Int,
   share: Int,
 }
@@ -77,15 +77,23 @@ fn kept_by(summer: Plan, keeper: Badge?) -> List<TreeId> {
   kept
 }
 
+fn load_of(trees: [TreeId], shut: [Tap]) -> Int {
+  claim result == trees.sum(tree => labor_of(tree, shut))
+
+  labors = walks.labors(shut)
+  trees.sum(tree => labors[tree])
+}
+
 fn round_of(summer: Plan, badge: Badge, gardener: Gardener) -> Round {
   labors = walks.labors(summer.shut)
-  usual = walks.labors([])
   trees = kept_by(summer, badge)
+  usual_trees = tree_ids.filter(tree => summer.keeper_with_taps_on(tree) == badge)
+  load = load_of(trees, summer.shut)
   Round {
     badge,
     gardener,
-    load: trees.sum(tree => labors[tree]),
-    extra: trees.sum(tree => labors[tree] - usual[tree]),
+    load,
+    extra: load - load_of(usual_trees, []),
     share: rounded(crew.fair_share(summer.rota.staff, badge, labors.sum())),
     trees,
   }
@@ -98,8 +106,11 @@ pub fn percent(part: Int, whole: Int) -> Int {
 // How far the load is above its share, in percent. It's negative if it's below.
 pub fn Round.gap(self) -> Int { percent(@load - @share, @share) }
 
-// How much the shut taps have added to the load, in percent.
-pub fn Round.growth(self) -> Int { percent(@extra, @load - @extra) }
+// What they would carry if every tap were turned on now.
+pub fn Round.usual_load(self) -> Int { @load - @extra }
+
+// How much the shut taps have added to the load, in percent. It's negative if the load has fallen.
+pub fn Round.growth(self) -> Int { percent(@extra, @usual_load()) }
 
 pub fn Round.cans(self) -> Int { @trees.sum(tree => park.trees[tree].cans) }
 
@@ -111,6 +122,24 @@ pub fn Round.quarter_hours(self) -> Int {
 pub fn Round.is_overworked(self) -> Bool { @quarter_hours() > 4 * @gardener.hours }
 
 pub fn Ledger.total_load(self) -> Int { @rounds.sum(round => round.load) }
+
+// How much the shut taps have added to the whole park's carrying, in percent.
+pub fn Ledger.growth(self) -> Int {
+  extra = @rounds.sum(round => round.extra)
+  percent(extra, @total_load() - extra)
+}
+
+// The rounds whose loads would change if every tap were turned on. Those that would fall to nothing
+// come first, and then the rest from the greatest growth in percent down.
+pub fn Ledger.burdens(self) -> List<Round> {
+  claim is_permutation(result, @rounds.filter(round => round.extra != 0))
+
+  changed = @rounds.filter(round => round.extra != 0)
+  changed.sorted_by(round => {
+    (extra, usual) = (F64(round.extra), round.usual_load())
+    if usual == 0 { (0, -extra) } else { (1, -extra / F64(usual)) }
+  })
+}
 
 // The farthest that anyone is from their share, in percent.
 pub fn Ledger.widest_gap(self) -> Int {

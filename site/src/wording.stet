@@ -50,9 +50,9 @@ pub fn verdict(round: Round) -> Text {
   if gap.abs() <= tolerance { "fair" } else if gap > 0 { "{gap}% over" } else { "{-gap}% under" }
 }
 
-// How much the shut taps have added to a load that has grown.
+// How far the shut taps have moved a load, up or down.
 pub fn growth(round: Round) -> Text {
-  if round.growth() == 0 { "less than 1%" } else { "{round.growth()}%" }
+  if round.growth() == 0 { "less than 1%" } else { "{round.growth().abs()}%" }
 }
 
 // As in "Ada, Ben and Cy".

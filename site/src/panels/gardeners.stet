@@ -95,11 +95,13 @@ view HoursField(name: Str, hours: Hours, on.change: Hours) {
   </span>
 }
 
-// The hatched part is what shut taps have added, and the mark is at a fair share.
+// The hatched part is what shut taps have added, if anything, and the mark is at a fair share.
 view Bar(round: Round, longest: Int) {
+  added = max(round.extra, 0)
+
   <div class="bar" aria-hidden="true" style.color={round.badge.color}>
-    <span class="usual" style.width="{percent(round.load - round.extra, longest)}%"></span>
-    <span class="extra" style.width="{percent(round.extra, longest)}%"></span>
+    <span class="usual" style.width="{percent(round.load - added, longest)}%"></span>
+    <span class="extra" style.width="{percent(added, longest)}%"></span>
     <span class="share" style.left="{percent(round.share, longest)}%"></span>
   </div>
 }

@@ -13,7 +13,9 @@ h2, p, ul, li { margin: 0 }
 ul { padding: 0; list-style: none }
 strong, .overwork { color: var(--red-ink) }
 
+.yardstick { color: var(--faded-ink); font-style: italic }
 .burdens li { margin-bottom: 2px; padding-left: 0.5rem; border-left: 4px solid }
+.falls strong { color: var(--blue-ink) }
 
 .swaps li {
   display: flex;

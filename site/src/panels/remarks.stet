@@ -1,6 +1,6 @@
 // What the head gardener should know about the plan as it stands, and what she could do about it.
 import ../desk
-import ../ledger { percent, tolerance }
+import ../ledger { Round, tolerance }
 import ../park
 import ../spotlight
 import ../swaps { Swap }
@@ -31,22 +31,26 @@ view Uncovered() {
 }
 
 view Burdens() {
-  burdened =
-    desk.figures.rounds.filter(round => round.extra > 0).sorted_by(round => -round.growth())
-  extra = burdened.sum(round => round.extra)
-  growth = percent(extra, desk.figures.total_load() - extra)
-
   <p class="shut-taps">
-    "With the {listed(desk.summer.shut.map(tap => "{tap.label}"))} shut, there is {growth}% more to carry."
+    "With the {listed(desk.summer.shut.map(tap => "{tap.label}"))} shut, there is {desk.figures.growth()}% more to carry."
   </p>
+  <p class="yardstick">"Compared with what each would carry if you turned every tap on now:"</p>
   <ul class="burdens">
-    for round in burdened {
-      <li style.border-color={round.badge.color}>
-        "{round.gardener.name}’s burden grows by " <strong>{wording.growth(round)}</strong>
-        ", or {round.extra.with_commas()} can-paces."
-      </li>
-    }
+    for round in desk.figures.burdens() { <Burden round={round}/> }
   </ul>
+}
+
+view Burden(round: Round) {
+  amount = "{round.extra.abs().with_commas()} can-paces"
+
+  <li class.falls={round.extra < 0} style.border-color={round.badge.color}>
+    "{round.gardener.name}’s burden {if round.extra < 0 { "falls" } else { "grows" }} by "
+    if round.usual_load() == 0 {
+      <strong>{amount}</strong> ", from nothing."
+    } else {
+      <strong>{wording.growth(round)}</strong> ", or {amount}."
+    }
+  </li>
 }
 
 view Overwork() {
