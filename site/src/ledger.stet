@@ -27,7 +27,10 @@ pub data Ledger { rounds: List<Round>, uncovered: List<TreeId> }
 
 pub fn Ledger.new(summer: Plan) -> Ledger {
   // Each tree is in its keeper's round and in no other, or else it's listed as uncovered.
-  claim every round in result.rounds { round.trees == kept_by(summer, round.badge) }
+  claim every round in result.rounds {
+    round.trees == tree_ids.filter(tree => summer.keeper(tree) == round.badge)
+  }
+
   claim result.uncovered == kept_by(summer, none)
 
   // Each gardener has just one round.
@@ -69,12 +72,8 @@ fn kept_by(summer: Plan, keeper: Badge?) -> List<TreeId> {
   claim is_ascending(result)
   claim every tree in 0..tree_count { result.has(tree) == (summer.keeper(tree) == keeper) }
 
-  var kept = List<TreeId>()
-  for tree in 0..tree_count {
-    if summer.keeper(tree) == keeper { kept.push(tree) }
-  }
-
-  kept
+  prove every tree in 0..tree_count { tree_ids[tree] == tree }
+  tree_ids.filter(tree => summer.keeper(tree) == keeper)
 }
 
 fn load_of(trees: [TreeId], shut: [Tap]) -> Int {
@@ -155,4 +154,95 @@ pub fn Ledger.gap_of(self, badge: Badge) -> Int {
   } else {
     0
   }
+}
+
+// The growths, less the falls, add up to the extra carrying for the whole park.
+pub proof fn growths_add_up(summer: Plan) {
+  require summer.has_water() and not crew.is_deserted(summer.rota.staff)
+  claim if Ledger.new(summer) returns figures {
+    figures.rounds.sum(round => round.extra)
+      == labor_of_all(tree_ids, summer.shut) - labor_of_all(tree_ids, [])
+  }
+
+  if Ledger.new(summer) returns figures {
+    rounds = figures.rounds
+    extras_are_the_difference(rounds)
+    prove has_distinct_badges(rounds)
+    prove every badge: Badge {
+      if summer.rota.staff.has(badge) { rounds.any(round => round.badge == badge) }
+    }
+
+    prove every round in rounds { round.load == labor_of_all(round.trees, summer.shut) }
+    loads_add_up(rounds, tree_ids, tree => summer.keeper(tree), summer.shut, round => round.load)
+    loads_add_up(
+      rounds,
+      tree_ids,
+      tree => summer.keeper_with_taps_on(tree),
+      [],
+      round => round.load - round.extra,
+    )
+  }
+}
+
+spec fn labor_of_all(trees: [TreeId], shut: [Tap]) -> Int {
+  trees.sum(tree => labor_of(tree, shut))
+}
+
+spec fn has_distinct_badges(rounds: [Round]) -> Bool {
+  every later in 0..rounds.size {
+    every earlier in 0..later { rounds[earlier].badge != rounds[later].badge }
+  }
+}
+
+// If each tree's keeper has just one round, the rounds' loads add up to the labor of all the trees.
+proof fn loads_add_up(
+  rounds: [Round],
+  trees: [TreeId],
+  keeper: fn(TreeId) -> Badge?,
+  shut: [Tap],
+  load: fn(Round) -> Int,
+) {
+  require has_distinct_badges(rounds)
+  require every tree in trees { rounds.any(round => keeper(tree) == round.badge) }
+  require every round in rounds {
+    load(round) == labor_of_all(trees.filter(tree => keeper(tree) == round.badge), shut)
+  }
+
+  claim rounds.sum(load) == labor_of_all(trees, shut)
+
+  // Think of a table with a row for each round, and a column for each tree.
+  prove every round in rounds {
+    load(round)
+      == trees.sum(tree => if keeper(tree) == round.badge { labor_of(tree, shut) } else { 0 })
+  } by {
+    filter_sum(trees, tree => keeper(tree) == round.badge, tree => labor_of(tree, shut))
+  }
+
+  prove every tree in trees {
+    labor_of(tree, shut)
+      == rounds.sum(round => if keeper(tree) == round.badge { labor_of(tree, shut) } else { 0 })
+  } by {
+    if keeper(tree) is some(badge) { counted_once(rounds, badge, labor_of(tree, shut)) }
+  }
+
+  sum_by_rows_or_columns(
+    rounds,
+    trees,
+    (round, tree) => if keeper(tree) == round.badge { labor_of(tree, shut) } else { 0 },
+    load,
+    tree => labor_of(tree, shut),
+  )
+}
+
+proof fn counted_once(rounds: [Round], badge: Badge, labor: Int) {
+  require has_distinct_badges(rounds)
+  claim rounds.sum(round => if round.badge == badge { labor } else { 0 })
+    == if rounds.any(round => round.badge == badge) { labor } else { 0 }
+
+  if not rounds.is_empty() { counted_once(rounds[..rounds.size - 1], badge, labor) }
+}
+
+proof fn extras_are_the_difference(rounds: [Round]) {
+  claim rounds.sum(round => round.extra)
+    == rounds.sum(round => round.load) - rounds.sum(round => round.load - round.extra)
 }
