@@ -32,6 +32,14 @@ These are the owner's rules too.
 - The growths, less the falls, add up to the extra carrying for the whole park.
 - The hatched part of a bar is that same growth. A load that falls has none.
 
+## What else the owner asks of the page
+
+- While a tap is shut, an offer of a deal warns that a deal is for good.
+- How Things Stand counts the trees on loan, for each absentee and for the taps. It invites her to send someone away only if nobody is.
+- A leaf's sentence opens with its verdict in plain words, and has three figures at most. Its map names the taps that the round uses, in print too.
+- On a phone, the trees' numbers can be read and each tree can be touched without zooming, though she has to slide the map. No button covers the compass.
+- In the list of uncovered trees, no line breaks between a name and its number.
+
 ## Using it
 
 - Set each gardener's **hours**, and press **Deal the rounds**. A bar shows each load, with a mark at a fair share.
