@@ -73,5 +73,5 @@ dialog h2:has(+ p) { margin-bottom: 1rem }
 @media print {
   html, body { background: none; padding: 0 }
   .endpaper .zoomable-picture { translate: none !important; scale: none !important; transition: none }
-  .endpaper button, .remarks button, .invitation, .legend p { display: none }
+  .endpaper button, .remarks button, .deal-warning, .invitation, .legend p { display: none }
 }

@@ -11,7 +11,7 @@
 
 h2, p, ul, li { margin: 0 }
 ul { padding: 0; list-style: none }
-strong, .overwork { color: var(--red-ink) }
+strong, .overwork, .deal-warning { color: var(--red-ink) }
 
 .yardstick { color: var(--faded-ink); font-style: italic }
 .burdens li { margin-bottom: 2px; padding-left: 0.5rem; border-left: 4px solid }

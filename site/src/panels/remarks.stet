@@ -78,6 +78,7 @@ view Balance() {
         "A new deal or fewer pins may."
       }
     </p>
+    <DealWarning/>
   } else {
     <Swaps gap={gap}/>
   }
@@ -105,6 +106,18 @@ view Swaps(gap: Int) {
     }
     <button class="link" on.click={desk.make(:deal)}>"or deal afresh"</button>
   </div>
+  <DealWarning/>
+}
+
+// Rounds that are dealt for a shut tap may be far from fair once it's back on.
+view DealWarning() {
+  shut = desk.summer.shut.size
+
+  if shut == 0 { return }
+
+  <p class="deal-warning">
+    "A deal is for good, and won’t be undone when the {if shut == 1 { "tap is" } else { "taps are" }} back on."
+  </p>
 }
 
 view Suggestion(swap: Swap) {

@@ -1,5 +1,5 @@
 import test_tabs { BrowserTab, css, open_tab, role }
-import ../pages { open_with, tree_label }
+import ../pages { open_with, tree_label, turn }
 import ../park { Tap }
 import ../plan { Change }
 import ../samples { ada_and_ben }
@@ -108,4 +108,23 @@ test "the first screen says how unfair ten trees each could be" {
   // 1,182 + 1,176 + 1,104 + 952 + 864 + 848 + 828 + 800 + 791 + 750.
   expect open_tab("/")
     .has_text(css(".ten-each"), "to 2,868 can-paces, and the heaviest ten to 9,295.")
+}
+
+test "while a tap is shut, the offer warns that a deal is for good" {
+  tab = open_tab("/")
+  turn(tab, :fountain)
+  expect tab.texts(css(".terms, .remarks .link, .deal-warning")) == [
+    "A swap lasts until the Fountain Tap is back on.",
+    "or deal afresh",
+    "A deal is for good, and won’t be undone when the tap is back on.",
+  ]
+}
+
+test "it warns whether or not there are swaps to offer, but not with every tap on" {
+  pins = park.tree_ids[each(7, 50)..].map(tree => Change.pin(tree, :indigo))
+  tab = open_with(ada_and_ben(then: pins))
+  expect tab.has_text(css(".remarks"), "deal") and tab.count(css(".deal-warning")) == 0
+  for tap in [Tap.fountain, :bandstand] { turn(tab, tap) }
+  expect tab.is_visible("or deal afresh") == pins.is_empty()
+  expect tab.is_visible("A deal is for good, and won’t be undone when the taps are back on.")
 }
