@@ -118,6 +118,12 @@ fn expect_leaf_to_add_up(tab: BrowserTab, summer: Plan, leaf: Badge) {
   expect tab.texts(css("#leaf-{leaf.name} .stop text")) == trees.map(tree => "{tree + 1}")
 }
 
+fn expect_loans_to_be_counted(tab: BrowserTab) {
+  counts =
+    tab.texts(css(".loans")).flat_map(line => line.words().list().filter_map(word => word.to_int()))
+  expect counts.sum() == tab.count(css(".sapling .loan-tag"))
+}
+
 // What the list of gardeners says that each one carries, from lines such as "7 trees, 3,012
 // can-paces".
 fn read_loads(tab: BrowserTab) -> Map<Text, Int> {
@@ -168,6 +174,7 @@ fn expect_agreement(summer: Plan) {
   expect_each_tree_once(tab, summer, entries)
   expect_map_to_agree(tab, summer, entries)
   for leaf, _ in summer.rota.staff { expect_leaf_to_add_up(tab, summer, leaf) }
+  expect_loans_to_be_counted(tab)
   expect_burdens_to_come_true(tab, summer)
 }
 

@@ -65,6 +65,24 @@ fn until_back_on(taps: [Tap]) -> Text {
   "until the {listed(taps.map(tap => Text(tap.label)), joiner: "or")} is back on"
 }
 
+// How many trees are on loan, for each absentee and then for the taps. Each is counted once, with
+// the others that would come home when it does.
+pub fn loans(summer: Plan) -> List<Text> {
+  lent = summer.rota.cares.filter(care => care.borrower is not none)
+  var sentences = List<Text>()
+  for badge, gardener in summer.rota.staff {
+    if not gardener.is_away { continue }
+    count = lent.count(care => care.owner == badge)
+    sentences.push("{gardener.name} is away, with {count_of_trees(count)} on loan.")
+  }
+
+  for taps, cares in lent.filter(care => care.is_lent_for_tap()).group_by(care => care.lent_for) {
+    sentences.push("{cares.size.with_noun("tree is", "trees are")} lent {until_back_on(taps)}.")
+  }
+
+  sentences
+}
+
 // What the suggested swaps would do. It follows a sentence that gives the widest gap.
 pub fn promise(summer: Plan, count: Int, gain: Gain) -> Text {
   these = count.with_noun("swap", "swaps")

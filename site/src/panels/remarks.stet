@@ -11,6 +11,7 @@ pub view Remarks() {
     <h2>"How Things Stand"</h2>
     if desk.figures.uncovered.is_empty() {
       if not desk.summer.shut.is_empty() { <Burdens/> }
+      <Loans/>
       <Overwork/>
       <Balance/>
       if desk.summer.shut.is_empty() and desk.suggestions.is_empty() { <Invitation/> }
@@ -51,6 +52,10 @@ view Burden(round: Round) {
       <strong>{wording.growth(round)}</strong> ", or {amount}."
     }
   </li>
+}
+
+view Loans() {
+  for at, sentence in wording.loans(desk.summer) key at { <p class="loans">{sentence}</p> }
 }
 
 view Overwork() {

@@ -1,5 +1,5 @@
 import test_tabs { BrowserTab, css, open_tab, role }
-import ../pages { open_with, tree_label, turn }
+import ../pages { make_all_swaps, open_with, tree_label, turn }
 import ../park { Tap }
 import ../plan { Change }
 import ../samples { ada_and_ben }
@@ -127,4 +127,34 @@ test "it warns whether or not there are swaps to offer, but not with every tap o
   for tap in [Tap.fountain, :bandstand] { turn(tab, tap) }
   expect tab.is_visible("or deal afresh") == pins.is_empty()
   expect tab.is_visible("A deal is for good, and won’t be undone when the taps are back on.")
+}
+
+test "the trees that are lent for taps are counted by the taps that would bring them home" {
+  tab = open_tab("/")
+  turn(tab, :fountain)
+  expect tab.count(css(".loans")) == 0
+  make_all_swaps(tab)
+  expect tab.texts(css(".loans")) == ["3 trees are lent until the Fountain Tap is back on."]
+  turn(tab, :orchard)
+  tab.click("Swap: Mabel lends Apple 1 to Wren")
+  expect tab.texts(css(".loans")) == [
+    "1 tree is lent until the Orchard Pump or Fountain Tap is back on.",
+    "3 trees are lent until the Fountain Tap is back on.",
+  ]
+}
+
+test "each absentee's loans are counted, and one that's passed on isn't counted for the tap" {
+  tab = open_tab("/")
+  tab.click("Mabel is away")
+  expect tab.texts(css(".loans")) == ["Mabel is away, with 13 trees on loan."]
+  turn(tab, :fountain)
+  make_all_swaps(tab)
+  expect tab.texts(css(".loans")) == [
+    "Mabel is away, with 13 trees on loan.",
+    "2 trees are lent until the Fountain Tap is back on.",
+  ]
+  turn(tab, :fountain)
+  tab.click("Noor is away")
+  expect tab.texts(css(".loans"))
+    == ["Mabel is away, with 13 trees on loan.", "Noor is away, with 7 trees on loan."]
 }
