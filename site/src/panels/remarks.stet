@@ -106,7 +106,7 @@ view Swaps(gap: Int) {
   <div class="row">
     if count > 1 {
       <button class="small" on.click={desk.make(swaps.change_for(desk.suggestions))}>
-        "Make all {count} swaps"
+        if count == 2 { "Make both swaps" } else { "Make all {count} swaps" }
       </button>
     }
     <button class="link" on.click={desk.make(:deal)}>"or deal afresh"</button>
@@ -151,5 +151,12 @@ view Invitation() {
   <p class="ten-each">
     "Why not ten trees each? The lightest ten come to {lightest.with_commas()} can-paces, and the heaviest ten to {heaviest.with_commas()}."
   </p>
-  <p class="invitation">"Try shutting off a tap on the map, or sending someone away."</p>
+  <p class="invitation">
+    "Try shutting off a tap on the map"
+    if desk.figures.rounds.any(round => round.gardener.is_away) {
+      "."
+    } else {
+      ", or sending someone away."
+    }
+  </p>
 }

@@ -158,3 +158,18 @@ test "each absentee's loans are counted, and one that's passed on isn't counted 
   expect tab.texts(css(".loans"))
     == ["Mabel is away, with 13 trees on loan.", "Noor is away, with 7 trees on loan."]
 }
+
+test "she's invited to send someone away only if nobody is" {
+  tab = open_tab("/")
+  expect tab.texts(css(".invitation"))
+    == ["Try shutting off a tap on the map, or sending someone away."]
+  tab.click("Mabel is away")
+  expect tab.texts(css(".invitation")) == ["Try shutting off a tap on the map."]
+}
+
+test "two swaps are called both" {
+  tab = with_bandstand_shut()
+  tab.click("Swap: Wren lends Cherry 39 to Tobias")
+  tab.click("Make both swaps")
+  expect tab.is_visible("3 trees are lent until the Bandstand Tap is back on.")
+}
