@@ -129,7 +129,7 @@ pub fn terms(summer: Plan, offered: [Swap]) -> Text? {
   "{rule} For {listed(for_absence.map(park.tree_name))}, it lasts until the owner is back."
 }
 
-// The sentence on a gardener's leaf, which explains how their load compares.
+// The sentence on a gardener's leaf, which gives the verdict on their load, and then the reason.
 pub fn comparison(summer: Plan, round: Round) -> Text {
   name = round.gardener.name
   if round.gardener.is_away {
@@ -146,8 +146,8 @@ pub fn comparison(summer: Plan, round: Round) -> Text {
     100.0 * F64(round.load) / F64(total),
   )
 
-  parts = "{name} has {hours}% of the hours and {carrying}% of the carrying"
-  "{parts}, which is {standing(round)}{heft(round, total)}."
+  parts = "{carrying}% of the carrying for {hours}% of the hours"
+  "{name}’s load is {standing(round)}: {parts}{heft(round, total)}."
 }
 
 // Two percentages, with as few decimals as will keep them in proportion. Whole numbers would make
@@ -166,9 +166,7 @@ fn side_by_side(hours: F64, carrying: F64) -> (Text, Text) {
 
 fn standing(round: Round) -> Text {
   gap = round.gap()
-  if gap == 0 { return "a fair share" }
-  if gap.abs() <= tolerance { return "within about {gap.abs()}% of a fair share" }
-  if gap > 0 { "{gap}% more than a fair share" } else { "{-gap}% less than a fair share" }
+  if gap.abs() <= tolerance { "fair" } else if gap > 0 { "too heavy" } else { "too light" }
 }
 
 // This is why a fair round may have far fewer trees than another, or far more.
@@ -176,8 +174,7 @@ fn heft(round: Round, total: Int) -> Text {
   if round.trees.is_empty() { return "" }
   apiece = rounded(F64(round.load) / F64(round.trees.size))
   usual = rounded(F64(total) / F64(park.tree_count))
-  work = work_at(percent(apiece, usual))
-  "; these trees are {work} work, at {apiece.with_commas()} can-paces apiece to the park’s {usual.with_commas()}"
+  ", and tree for tree it’s {work_at(percent(apiece, usual))} work"
 }
 
 table work_at(percent_of_usual: Int) -> Str {

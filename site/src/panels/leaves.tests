@@ -19,8 +19,8 @@ test "a leaf lists its gardener's trees, adds them up and compares the load" {
     "About 2¼ hours a week, with 6 hours to give",
   ]
   expect tab.texts(css(".comparison"))[0]
-    == "Ada has 20% of the hours and 12% of the carrying, which is 42% less than a fair share; "
-      + "these trees are light work, at 469 can-paces apiece to the park’s 570."
+    == "Ada’s load is too light: 12% of the carrying for 20% of the hours, "
+      + "and tree for tree it’s light work."
   expect tab.texts(css("#leaf-madder .stop text")) == ["1", "2", "3", "4", "5", "6", "7"]
 }
 
