@@ -116,6 +116,8 @@ fn expect_leaf_to_add_up(tab: BrowserTab, summer: Plan, leaf: Badge) {
   expect total
     == ["{trees.size.with_noun("tree", "trees")}, {cans} cans {load.with_commas()} can-paces"]
   expect tab.texts(css("#leaf-{leaf.name} .stop text")) == trees.map(tree => "{tree + 1}")
+  expect tab.texts(css("#leaf-{leaf.name} .tap-name")).map(label => "From the {label}")
+    == tab.texts(css("#leaf-{leaf.name} h4")).filter(heading => heading != "In the meantime")
 }
 
 fn expect_loans_to_be_counted(tab: BrowserTab) {

@@ -10,4 +10,15 @@ path { fill: none; stroke-linecap: round; stroke-linejoin: round }
 .round-map { max-width: 21rem; margin-inline: auto }
 .small-walks .walk { stroke-width: 3.5; stroke-dasharray: 0.1 9 }
 .small-tap { fill: var(--fresh-paper); stroke: var(--blue-ink); stroke-width: 6 }
+.tap-name {
+  fill: var(--blue-ink);
+  stroke: #f1ebca;
+  stroke-width: 8;
+  stroke-linejoin: round;
+  paint-order: stroke;
+  font-size: 32px;
+  font-style: italic;
+  font-weight: 700;
+  text-anchor: middle;
+}
 .stop text { fill: #fffaea; font-size: 30px; font-weight: 700; text-anchor: middle }

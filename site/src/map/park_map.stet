@@ -81,6 +81,7 @@ fn middle_to_show(place: Int, length: Int, middle: F64, scale: F64) -> F64 {
 // A small map of just one round, for its leaf. An absentee's trees have their borrowers' colors.
 pub view RoundMap(round: Round) {
   trees = if round.trees.is_empty() { desk.summer.rota.owned_by(round.badge) } else { round.trees }
+  taps = Tap.all.filter(tap => trees.any(tree => walks.nearest(tree, desk.summer.shut)?.tap == tap))
 
   <svg
     class="round-map"
@@ -93,6 +94,10 @@ pub view RoundMap(round: Round) {
     for tap in Tap.all {
       if not desk.summer.shut.has(tap) { <circle class="small-tap" cx={tap.x} cy={tap.y} r="10"/> }
     }
+    for tap in taps {
+      place = name_place(tap)
+      <text class="tap-name" x={place.x} y={place.y}>{tap.label}</text>
+    }
     for tree in trees {
       place = park.trees[tree].place
       <g class="stop" transform="translate({place.x} {place.y})">
@@ -101,6 +106,15 @@ pub view RoundMap(round: Round) {
       </g>
     }
   </svg>
+}
+
+// Where a leaf's map letters each tap's name, so that it's clear of all fifty trees.
+table name_place(tap: Tap) -> Point {
+  :orchard => Point(305, 376)
+  :glasshouse => Point(372, 134)
+  :fountain => Point(795, 240)
+  :bandstand => Point(765, 552)
+  :lodge => Point(318, 515)
 }
 
 // Two quick clicks on a tree or a tap would zoom the map. A finger is let through, since a pinch

@@ -1,4 +1,4 @@
-import test_tabs { css }
+import test_tabs { css, open_tab }
 import ../pages { open_with }
 import ../samples { ada_and_ben }
 
@@ -39,4 +39,23 @@ test "a loan is on both leaves, and each names the other gardener" {
   expect tab.count(css(`.leaf [aria-label="pinned"]`)) == 2
   tab.click("Ben is away")
   expect tab.texts(css("#leaf-madder li"))[0] == "Apple 1 uncovered"
+}
+
+test "Mabel's leaf says first that her load is fair, and its map names her taps, in print too" {
+  tab = open_tab("/")
+  tab.set_printing(each(false, true))
+  expect tab.texts(css("#leaf-madder .comparison"))[0].starts_with("Mabel’s load is fair: ")
+  expect tab.texts(css("#leaf-madder .tap-name")) == ["Orchard Pump", "Lodge Tap"]
+}
+
+test "an absentee's map names the taps of the trees that it shows" {
+  tab = open_with(ada_and_ben(then: [:set_away(:madder, true)]))
+  expect tab.texts(css("#leaf-madder .tap-name")) == ["Orchard Pump"]
+}
+
+test "no tree covers a tap's name, even in a round of all fifty" {
+  tab = open_with(ada_and_ben(then: [:dismiss(:indigo)]))
+  (names, stops) = (tab.bounding_boxes(css(".tap-name")), tab.bounding_boxes(css(".stop")))
+  expect names.size == 5 and stops.size == 50
+  for name in names { expect not stops.any(stop => stop.overlaps(name)) }
 }
