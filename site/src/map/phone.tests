@@ -31,3 +31,12 @@ test "on a phone, no button covers the compass" {
   rose = compass(tab)
   expect buttons.size == 3 and not buttons.any(button => button.overlaps(rose))
 }
+
+// The map can be slid, so anything on it could come under a button that's over the frame.
+test "at any width, the buttons are clear of the map and its legend" {
+  tab = open_at(each(320, 390, 800, 1000, 1400), 800)
+  buttons = tab.bounding_boxes(css(".endpaper button"))
+  for part in tab.bounding_boxes(css(".zoomable-frame, .legend")) {
+    expect buttons.size == 3 and not buttons.any(button => button.overlaps(part))
+  }
+}
