@@ -60,9 +60,11 @@ dialog h2:has(+ p) { margin-bottom: 1rem }
   border: 1px solid var(--faded-ink);
   background: var(--fresh-paper);
   color: var(--ink);
-  translate: 0 0.45rem;
 }
 .endpaper button:is(:disabled, [aria-disabled="true"]) { color: var(--rule); opacity: 1 }
+
+/* The buttons go below the map, where they can't cover any of it. */
+.endpaper .zoomable-buttons { position: static; justify-content: end }
 
 /* The page is scrolled to a mark that takes the focus, so that has to be in its place at once. */
 .endpaper .zoomable-picture:has(:focus-visible) { transition: none }
@@ -73,5 +75,5 @@ dialog h2:has(+ p) { margin-bottom: 1rem }
 @media print {
   html, body { background: none; padding: 0 }
   .endpaper .zoomable-picture { translate: none !important; scale: none !important; transition: none }
-  .endpaper button, .remarks button, .deal-warning, .invitation, .legend p { display: none }
+  .endpaper .zoomable-buttons, .remarks button, .deal-warning, .invitation, .legend p { display: none }
 }

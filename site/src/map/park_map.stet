@@ -110,11 +110,11 @@ pub view RoundMap(round: Round) {
 
 // Where a leaf's map letters each tap's name, so that it's clear of all fifty trees.
 table name_place(tap: Tap) -> Point {
-  :orchard => Point(305, 376)
+  :orchard    => Point(305, 376)
   :glasshouse => Point(372, 134)
-  :fountain => Point(795, 240)
-  :bandstand => Point(765, 552)
-  :lodge => Point(318, 515)
+  :fountain   => Point(795, 240)
+  :bandstand  => Point(765, 552)
+  :lodge      => Point(318, 515)
 }
 
 // Two quick clicks on a tree or a tap would zoom the map. A finger is let through, since a pinch

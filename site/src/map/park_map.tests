@@ -70,7 +70,7 @@ fn open_zoomed_in() -> BrowserTab {
 
 // How many of the marks that match this selector are wholly inside the map's frame.
 fn count_in_frame(tab: BrowserTab, selector: Str) -> Int {
-  frame = tab.bounding_box(css(".endpaper"))
+  frame = tab.bounding_box(css(".zoomable-frame"))
   tab.bounding_boxes(css(selector)).count(mark => {
     frame.x <= mark.x <= frame.x + frame.width - mark.width
       and frame.y <= mark.y <= frame.y + frame.height - mark.height
