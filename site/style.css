@@ -64,7 +64,19 @@ dialog h2:has(+ p) { margin-bottom: 1rem }
 .endpaper button:is(:disabled, [aria-disabled="true"]) { color: var(--rule); opacity: 1 }
 
 /* The buttons go below the map, where they can't cover any of it. */
-.endpaper .zoomable-buttons { position: static; justify-content: end }
+.endpaper .zoomable-buttons { position: static; justify-content: end; margin-top: 0.25rem }
+
+/* On a phone the map starts close up, so it needs a taller frame. */
+@media screen and (width < 768px) {
+  .endpaper .zoomable-frame { min-height: min(27rem, 60svh) }
+  .endpaper button { width: 2.25rem; height: 2.25rem }
+
+  /* A finger slides a close-up map, so there has to be some page left to scroll by. */
+  .endpaper.zoomed .zoomable-frame { max-height: 70svh }
+
+  /* The frame grows again to show all, so the map has to go back to its middle. */
+  .endpaper:not(.zoomed) .zoomable-picture { translate: none !important }
+}
 
 /* The page is scrolled to a mark that takes the focus, so that has to be in its place at once. */
 .endpaper .zoomable-picture:has(:focus-visible) { transition: none }

@@ -12,3 +12,5 @@ ul { display: grid; grid-template-columns: auto auto; gap: 0 1rem; margin: 0; pa
 li { display: flex; gap: 0.4rem; align-items: center; margin: 0; font-style: italic }
 svg { width: 1.4rem; height: 1.2rem }
 .steps { stroke: var(--ink); stroke-width: 2; stroke-dasharray: 0.1 5; stroke-linecap: round }
+
+@media (width >= 768px) { .on-phone { display: none } }

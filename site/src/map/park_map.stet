@@ -1,4 +1,5 @@
 // The map, with each round washed in its keeper's color.
+import page
 import extra/zoomable { Zoom, Zoomable }
 import ../desk
 import ../draft
@@ -18,17 +19,45 @@ const map_height = 700
 // No tree or tap is drawn farther than this from its place.
 const mark_reach = 60
 
+// A narrower window counts as a phone's. style.css and legend.css have the same width.
+const phone_width = 768
+
+// On a phone, the map is drawn about as large as it would be across a window of this width.
+const legible_width = 1100
+
+const most_zoom = 4.0
+
+// A phone can't show the whole park legibly, so it starts close up, on the west side.
+fn opening_zoom(window_width: Int) -> Zoom {
+  if window_width >= phone_width { return Zoom.new() }
+  scale = min(F64(legible_width) / F64(window_width), most_zoom)
+  Zoom.new(scale: scale, x: 0.5 / scale, y: 0.55)
+}
+
 pub view ParkMap() {
   var chosen: TreeId? = none
-  var zoom = Zoom.new()
+  var opening = opening_zoom(Window.size().0)
+  var zoom = copy @opening
+
+  // A window that only changes height, as when a phone's bars slide away, keeps her place.
+  task follow_window {
+    loop {
+      await Window.wait_for(["resize"])
+      wanted = opening_zoom(Window.size().0)
+      if wanted != @opening { (@opening, @zoom) = (wanted, wanted) }
+    }
+  }
 
   // A press gives a mark the focus too, and would lose its click if the map moved.
   fn follow_keyboard(place: Point) {
     [(id, _)] = Window.find("#map :focus-visible", "id") else return
+    if @zoom.scale == 1.0 { return }
+    frame = page.rect("#map .zoomable-frame") else return
+    paces_across = F64(map_width) / @zoom.scale
     moved = Zoom.new(
       scale: @zoom.scale,
-      x: middle_to_show(place.x, map_width, @zoom.x, @zoom.scale),
-      y: middle_to_show(place.y, map_height, @zoom.y, @zoom.scale),
+      x: middle_to_show(place.x, map_width, @zoom.x, paces_across),
+      y: middle_to_show(place.y, map_height, @zoom.y, paces_across * frame.height / frame.width),
     )
 
     if moved == @zoom { return }
@@ -40,7 +69,13 @@ pub view ParkMap() {
     Window.scroll_into_view(id)
   }
 
-  <Zoomable id="map" label="Map of Larkmere Park" zoom={edit @zoom} most={4.0} class="endpaper">
+  <Zoomable
+    id="map"
+    label="Map of Larkmere Park"
+    zoom={edit @zoom}
+    most={most_zoom}
+    class="endpaper"
+  >
     <svg viewBox="0 0 {map_width} {map_height}" role="group" aria-label="Trees and taps">
       <filter id="watercolor" filterUnits="userSpaceOnUse" x="0" y="0" width="1000" height="700">
         <feTurbulence type="fractalNoise" baseFrequency="0.03" numOctaves="2"/>
@@ -72,9 +107,9 @@ pub view ParkMap() {
 
 // Along one side of the map, the nearest point to `middle` that the frame can be centered on and
 // show all of a mark. Both are parts of that side's length.
-fn middle_to_show(place: Int, length: Int, middle: F64, scale: F64) -> F64 {
+fn middle_to_show(place: Int, length: Int, middle: F64, paces_in_frame: F64) -> F64 {
   mark = F64(place) / F64(length)
-  leeway = 0.5 / scale - F64(mark_reach) / F64(length)
+  leeway = (paces_in_frame / 2.0 - F64(mark_reach)) / F64(length)
   middle.clamp(mark - leeway, mark + leeway)
 }
 

@@ -104,6 +104,7 @@ test "every tap and tree is in the frame and in the window when Tab reaches it" 
   (width, height, zooms, start, key) = each(
     (1280, 800, 6, css(".zoomable-frame"), "tab"),
     (900, 400, 2, role(:button, "Zoom in"), "shift+tab"),
+    (390, 800, 0, css(".zoomable-frame"), "tab"),
   )
 
   tab = open_with(plan.example)

@@ -41,6 +41,8 @@ pub view Sapling(tree: TreeId, on.choose, on.focus) {
     on.keydown.enter.prevent={if not event.repeat { on.choose() }}
     on.keydown.space.prevent={if not event.repeat { on.choose() }}
   >
+    // This makes the tree large enough for a finger.
+    <circle class="reach" cy="-19" r="21" fill="transparent"/>
     if suggested_keeper(tree) is some(taker) {
       <SwapRing color={taker.color}/>
     }
