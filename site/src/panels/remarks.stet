@@ -5,6 +5,7 @@ import ../park
 import ../spotlight
 import ../swaps { Swap }
 import ../wording { listed }
+import ./tree_names { WholeNames }
 
 pub view Remarks() {
   <section class="remarks" tabindex="-1">
@@ -27,7 +28,7 @@ view Uncovered() {
 
   <div class="uncovered-trees" role="alert">
     <strong>"{wording.count_of_trees(trees.size)} are uncovered, because {reason}."</strong>
-    <p>{trees.map(park.tree_name).join(", ")}</p>
+    <p><WholeNames text={trees.map(park.tree_name).join(", ")}/></p>
   </div>
 }
 
