@@ -6,6 +6,7 @@ import ../map/park_map { RoundMap }
 import ../park { Tap, TreeId }
 import ../walks
 import ../wording { name_of }
+import ./tree_names { WholeName }
 
 pub view Leaves() {
   <div class="leaves">
@@ -62,7 +63,7 @@ view TreeName(tree: TreeId, round: Round) {
   care = desk.summer.rota.cares[tree]
 
   <span class="tree">
-    {park.tree_name(tree)}
+    <WholeName name={park.tree_name(tree)}/>
     if care.is_pinned {
       <span role="img" aria-label="pinned"><Icon name={icons.pin}/></span>
     }

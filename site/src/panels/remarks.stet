@@ -103,7 +103,7 @@ view Swaps(gap: Int) {
   <ul class="swaps">
     for swap in desk.suggestions { <Suggestion swap={swap}/> }
   </ul>
-  if @terms is some(terms) { <p class="terms">{terms}</p> }
+  if @terms is some(terms) { <p class="terms"><WholeNames text={terms}/></p> }
   <div class="row">
     if count > 1 {
       <button class="small" on.click={desk.make(swaps.change_for(desk.suggestions))}>
@@ -133,7 +133,7 @@ view Suggestion(swap: Swap) {
     on.pointerenter={spotlight.shine_on(:swap(swap), event)}
     on.pointerleave={spotlight.turn_off()}
   >
-    <span>{proposal}</span>
+    <span><WholeNames text={proposal}/></span>
     <button
       class="small"
       aria-label="Swap: {proposal}"

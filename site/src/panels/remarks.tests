@@ -47,7 +47,7 @@ test "when pins stand in the way, the page says so" {
 test "when no loan can help, the page gives the real gap, and says that only loans are swapped" {
   // Cy has no trees to lend.
   tab = open_with(ada_and_ben(then: [:hire("Cy", 5), :set_away(:ochre, true)]))
-  expect tab.texts(css(".balance, .swaps span")) == [
+  expect tab.texts(css(".balance, .swaps li > span")) == [
     "Loads are up to 42% from fair, and no single swap would do much good. "
       + "Only loans are swapped during an absence. A new deal may help.",
   ]
@@ -61,7 +61,7 @@ fn with_bandstand_shut() -> BrowserTab {
 
 test "the suggested swaps are ringed on the map, and do what they promise" {
   tab = with_bandstand_shut()
-  expect tab.texts(css(".balance, .swaps span, .terms")) == [
+  expect tab.texts(css(".balance, .swaps li > span, .terms")) == [
     "Loads are up to 32% from fair. 3 swaps would make that 3%.",
     "Wren lends Cherry 39 to Tobias",
     "Wren lends Walnut 43 to Mabel",

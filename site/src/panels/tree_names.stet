@@ -1,9 +1,12 @@
 import ../park
 
-// Text in which no line breaks between a tree's name and its number.
+// No line breaks between a tree's name and its number.
+pub view WholeName(name: Str) { <span class="tree-name">{name}</span> }
+
+// The same, for each tree that a text mentions.
 pub view WholeNames(text: Str) {
   for at, piece in cut_at_names(text) key at {
-    if at % 2 == 1 { <span class="tree-name">{piece}</span> } else { {piece} }
+    if at % 2 == 1 { <WholeName name={piece}/> } else { {piece} }
   }
 }
 

@@ -23,3 +23,17 @@ test "each uncovered tree's name and number are on one line, at any width" {
   tab = open_with(ada_and_ben(then: Tap.all.map(tap => Change.set_tap(tap, true))))
   expect_whole_names(tab, ".uncovered-trees")
 }
+
+test "so are those in an offer of swaps, and on the leaves" {
+  set_time_limit(120s)
+  var summer = copy plan.example
+  for change in [
+    Change.rename(:madder, "W".repeat(24)),
+    :set_away(:madder, true),
+    :set_tap(:fountain, true),
+  ] {
+    summer.apply(change)
+  }
+
+  expect_whole_names(open_with(summer), ":is(.remarks, .leaves)")
+}
