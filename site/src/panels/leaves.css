@@ -4,7 +4,7 @@
   display: flex;
   flex-direction: column;
   width: min(100%, 23.5rem);
-  padding: 1.6rem 1.7rem 1.5rem;
+  padding: 1.6rem min(1.7rem, 6vw) 1.5rem;
   background: var(--fresh-paper);
   box-shadow: inset 0 0 2.5rem #c9a86a30, 0 1px 2px #46341f66, 0 6px 14px #46341f30;
   outline: 3px double var(--tint);

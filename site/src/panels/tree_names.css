@@ -1,0 +1,1 @@
+.tree-name { white-space: nowrap }
