@@ -57,7 +57,8 @@ pub fn Ledger.new(summer: Plan) -> Ledger {
     round.extra == round.load - usual_trees.sum(tree => labor_of(tree, []))
   }
 
-  rounds = summer.rota.staff.map((badge, gardener) => round_of(summer, badge, gardener))
+  total = walks.labors(summer.shut).sum()
+  rounds = summer.rota.staff.map((badge, gardener) => round_of(summer, badge, gardener, total))
   Ledger { rounds, uncovered: kept_by(summer, none) }
 }
 
@@ -83,8 +84,7 @@ fn load_of(trees: [TreeId], shut: [Tap]) -> Int {
   trees.sum(tree => labors[tree])
 }
 
-fn round_of(summer: Plan, badge: Badge, gardener: Gardener) -> Round {
-  labors = walks.labors(summer.shut)
+fn round_of(summer: Plan, badge: Badge, gardener: Gardener, total: Int) -> Round {
   trees = kept_by(summer, badge)
   usual_trees = tree_ids.filter(tree => summer.keeper_with_taps_on(tree) == badge)
   load = load_of(trees, summer.shut)
@@ -93,7 +93,7 @@ fn round_of(summer: Plan, badge: Badge, gardener: Gardener) -> Round {
     gardener,
     load,
     extra: load - load_of(usual_trees, []),
-    share: rounded(crew.fair_share(summer.rota.staff, badge, labors.sum())),
+    share: rounded(crew.fair_share(summer.rota.staff, badge, total)),
     trees,
   }
 }
@@ -128,8 +128,8 @@ pub fn Ledger.growth(self) -> Int {
   percent(extra, @total_load() - extra)
 }
 
-// The rounds whose loads would change if every tap were turned on. Those that would fall to nothing
-// come first, and then the rest from the greatest growth in percent down.
+// The rounds whose loads would change if every tap were turned on. Those that have grown from
+// nothing come first, and then the rest from the greatest growth in percent down.
 pub fn Ledger.burdens(self) -> List<Round> {
   claim is_permutation(result, @rounds.filter(round => round.extra != 0))
 
