@@ -4,7 +4,9 @@ import ./saplings { LoanTag, Pin, SwapRing }
 pub view Legend() {
   <div class="legend">
     <p>
-      <span class="on-phone"><strong>"Slide the map"</strong> " to see the rest of the park. "</span>
+      <span class="on-phone">
+        <strong>"Slide the map"</strong> " to see the rest of the park. "
+      </span>
       <strong>"Click a tree"</strong> " to pin it to its planter, or " <strong>"a tap"</strong>
       " to shut it off. Labor is counted in " <em>"can-paces"</em>
       ": the cans a tree needs each week, times the walk from its nearest working tap."
