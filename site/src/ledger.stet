@@ -85,7 +85,14 @@ fn load_of(trees: [TreeId], shut: [Tap]) -> Int {
 }
 
 fn round_of(summer: Plan, badge: Badge, gardener: Gardener, total: Int) -> Round {
+  claim result.trees == tree_ids.filter(tree => summer.keeper(tree) == result.badge)
+
   trees = kept_by(summer, badge)
+  proof filter_same(
+    tree_ids,
+    tree => summer.keeper(tree) == some(badge),
+    tree => summer.keeper(tree) == badge,
+  )
   usual_trees = tree_ids.filter(tree => summer.keeper_with_taps_on(tree) == badge)
   load = load_of(trees, summer.shut)
   Round {
@@ -214,15 +221,6 @@ proof fn loads_add_up(
   prove every round in rounds {
     load(round)
       == trees.sum(tree => if keeper(tree) == round.badge { labor_of(tree, shut) } else { 0 })
-  } by {
-    filter_sum(trees, tree => keeper(tree) == round.badge, tree => labor_of(tree, shut))
-  }
-
-  prove every tree in trees {
-    labor_of(tree, shut)
-      == rounds.sum(round => if keeper(tree) == round.badge { labor_of(tree, shut) } else { 0 })
-  } by {
-    if keeper(tree) is some(badge) { counted_once(rounds, badge, labor_of(tree, shut)) }
   }
 
   sum_by_rows_or_columns(
@@ -232,14 +230,6 @@ proof fn loads_add_up(
     load,
     tree => labor_of(tree, shut),
   )
-}
-
-proof fn counted_once(rounds: [Round], badge: Badge, labor: Int) {
-  require has_distinct_badges(rounds)
-  claim rounds.sum(round => if round.badge == badge { labor } else { 0 })
-    == if rounds.any(round => round.badge == badge) { labor } else { 0 }
-
-  if not rounds.is_empty() { counted_once(rounds[..rounds.size - 1], badge, labor) }
 }
 
 proof fn extras_are_the_difference(rounds: [Round]) {
