@@ -38,7 +38,7 @@ These are the owner's rules too.
 - How Things Stand counts the trees on loan, for each absentee and for the taps. It invites her to send someone away only if nobody is.
 - A leaf's sentence opens with its verdict in plain words, and has three figures at most. Its map names the taps that the round uses, in print too.
 - On a phone, the trees' numbers can be read and each tree can be touched without zooming, though she has to slide the map. No button covers the compass.
-- In the list of uncovered trees, no line breaks between a name and its number.
+- No line breaks between an uncovered tree's name and its number. The same goes for the offers and the leaves.
 
 ## Using it
 
@@ -46,6 +46,7 @@ These are the owner's rules too.
 - **Click a tree** to pin it to whoever planted it.
 - Switch someone to **away** to lend out their trees, and switch them back to bring the trees home.
 - **Click a tap** to shut it off. The page shows whose burden grows, and suggests up to three swaps, which last until the tap is back on.
+- **On a phone, slide the map** to reach the rest of the park. The buttons below it zoom, or show it all.
 - **Tab** goes through the taps and trees, and brings each into view. Enter or Space works one once, however long it's held.
 - Below the map is a **leaf** for each gardener, ready to print, and an index of all the trees.
 
@@ -77,9 +78,11 @@ These are proved for every plan and every change to it, whatever the balancing p
 - Shutting a tap, or changing someone's hours or name, moves no tree.
 - The taps, the staff, and each gardener's hours, name and absence change as she asks, and at no other time. A newcomer is refused only when the staff is full.
 
-**The figures** (`walks.nearest`, `Ledger.new` and `swaps.suggest`)
+**The figures** (`walks.nearest`, `Ledger.new`, `Ledger.burdens`, `growths_add_up` and `swaps.suggest`)
 
 - A load is the sum, over that gardener's list, of each tree's cans times the walk from its nearest working tap. The lengths of the walks are only tested.
+- **A growth or a fall is exactly that gardener's load now, less their load once every tap is turned on,** in any order. The list of burdens has everyone whose load would change, once each, and nobody else. Its order and its percentages are only tested.
+- **The growths, less the falls, add up to the extra carrying for the whole park,** while any tap works and anyone is here.
 - At most three swaps are offered. If they're all made, the gap that the offer quotes falls to the figure that it quotes, and the widest gap doesn't grow. That's checked on every offer, by trying it on a copy of the plan. Working out the gaps is only tested, and so is finding any swap at all.
 
 A saved plan is **checked each time it's read.** It's refused if a tree has no keeper while someone is here, a loan is to an absentee or has outlasted its absence or its tap, a pinned tree is lent for a tap, or a tree belongs to a stranger.
@@ -89,13 +92,14 @@ A saved plan is **checked each time it's read.** It's refused if a tree has no k
 A *drawn plan* is made by lot, with up to eight gardeners, and with pins, absences and shut taps.
 
 - **The owner's rules as a whole.** Drawn runs of swaps, taps, absences, pins and removals agree with a plain model of them. On the example, taking the page's advice for two absences, or for two taps and an absence, leaves no trace afterward.
-- **The leaves and the map.** On 55 drawn plans and eight odd ones, some with trees lent for a tap, the leaves send someone to each tree exactly once, or it's listed as uncovered. The map, the leaves' totals and the list of whose burden grows agree with them.
+- **The leaves and the map.** On 55 drawn plans and eight odd ones, some with trees lent for a tap, the leaves send someone to each tree exactly once, or it's listed as uncovered. The map, the leaves' totals, the taps that their maps name and the total of trees on loan agree with them. Turning every tap on then changes each load by just what the page had said.
 - **The walks.** All 250 are followed pace by pace. They stay inside the wall and out of the mere, and cross the brook only by a bridge. No way by the same corners is shorter.
 - **How fair a deal is.** It's a search, which may miss the best division. Of 200 drawn plans, at least 180 come within 5% of the fairest loads that their pins and loans allow, and the rest miss by no more than a tree. Pins, very small shares or an absence can put 5% of a *share* out of reach, and the page then gives the real gap. On drawn plans, a second deal changes nothing, and if the rounds were dealt with everyone here, later absences and deals move only loans.
 - **Keeping neighbors together.** On those 200, a tree that's moved by a deal or a loan shares its new keeper with about three quarters of its neighbors. For a swap it's only a fifth, since a swap puts the loads first, and may hand over a distant tree.
 - **The swaps.** Each makes the loads more even by itself, and names no pinned tree unless it's on loan. They're offered if a load is over 5% from fair, and handing over one tree that may be swapped would take more than a tenth off the widest gap.
 - Every share, percentage and sentence. On drawn plans, the figures in a leaf's sentence bear out its verdict, with decimals where they need them.
 - The rest of the page: its controls, keys and questions, saving, opening a plan from before there were loans for taps, a second tab, and Undo and Start over, which put back a whole plan.
+- **Phones.** In three windows from 320 to 667 pixels wide, every number is at least 12 pixels high, and every tree takes a touch over at least 36. The finger is Chromium's imitation, and no real phone has been tried.
 - **Printing.** The whole map and every leaf are printed, however the map is zoomed.
 
 Where the sheets break was only looked at. A leaf of more than about twenty trees takes two.
@@ -107,6 +111,9 @@ Where the sheets break was only looked at. A leaf of more than about twenty tree
 - **What if a borrower goes away too?** The trees that they borrowed from an absentee are lent on, and still go home to their owner.
 - **What if someone is away and a tap is shut?** A swap may pass on an absentee's loan, or lend anyone else's unpinned tree for the tap. If an offer has both, it says which trees wait for their owner.
 - **What if a tree that's lent for a tap is pinned to someone who's away?** Its borrower goes on watering it, as an absentee's loan.
+- **How are loans for several taps counted?** Each tree once, with the others that the same taps would bring home.
+- **What if every tap is shut, or nobody is here?** Nobody carries anything, so the page lists the uncovered trees, and no burdens or loans.
+- **What's a phone?** A window under 768 pixels wide. The map starts close up there, and again if that window's width changes.
 - **Are hours a limit?** No, they set proportions. A round that would overrun them gets a warning, and its trees aren't dropped. The time is a guess, at 1,500 can-paces an hour.
 - New hours, a newcomer or a shut tap move nothing until she deals or accepts a swap, except that a newcomer takes every tree if nobody else is here.
 - Removing a gardener gives their trees to the others for good, and takes out their pins. If nobody is here, the trees go to the first who comes.
