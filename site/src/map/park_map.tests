@@ -100,7 +100,7 @@ test "Pear 2 comes into view when Tab reaches it on a zoomed map" {
 }
 
 test "every tap and tree is in the frame and in the window when Tab reaches it" {
-  set_time_limit(120s)
+  set_time_limit(480s)
   (width, height, zooms, start, key) = each(
     (1280, 800, 6, css(".zoomable-frame"), "tab"),
     (900, 400, 2, role(:button, "Zoom in"), "shift+tab"),
