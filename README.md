@@ -32,9 +32,31 @@ These are the owner's rules too.
 - The growths, less the falls, add up to the extra carrying for the whole park.
 - The hatched part of a bar is that same growth. A load that falls has none.
 
+## The diary
+
+These are the owner's rules as well.
+
+- **A week is named by its Monday.** The example and old plans are in the week of 7 June 2027. She can set another Monday while nothing is booked. Only she moves on, and the clock never does.
+- **A booking** has a gardener away or a tap shut, from a first week to a last, within this week and the next nineteen. Anything else is refused, with the reason. It can be changed or canceled, and takes effect at once if it covers this week.
+  - Bookings for the same gardener or tap that overlap or touch become one.
+  - If a tap's booking is *with swaps*, the swaps that the page would offer as it begins are made, once.
+  - What she starts by hand lasts until she switches it back or gives it a last week, and no other booking ends it. Switching back, or canceling, ends a running booking now, and leaves later ones.
+  - Removing a gardener cancels their bookings.
+- **Moving on** does what she'd do by hand, in this order: taps on, taps shut, returns, departures, and booked swaps. Gardeners go in their listed order, and nothing is dealt. The page says what began and ended. It's one step of Undo, as is each change to the diary, and all of it is saved.
+- **Each of the twenty weeks shows** who's away, which taps are shut, the hours that the park needs and has, and who would overrun. One that needs more than it has is *short-handed*, and says by how much, unless it has uncovered trees and says that. How Things Stand names the next week of either kind.
+- **A week to come can be opened** and printed, and is marked as such. Meanwhile only bookings can be changed.
+- **The forecast follows every change.** With twenty bookings, a change still shows within about half a second. The diary may catch up afterward, and says so meanwhile.
+- **The printed map and each leaf give their week.** Except in the first week, a leaf says which trees were taken on and given up since the previous week ended, or that nothing has changed. A loan gives the Monday on which it's due home, if the bookings settle that.
+
+These must always hold:
+
+1. If she changes nothing meanwhile, each week arrives as it was foretold, with the same keeper for every tree. Looking ahead changes nothing.
+2. No booking or passing week takes a tree from its owner's round, or touches a pin. Once everyone is back and every tap is on, every tree is home.
+3. In every week shown, each tree has exactly one keeper, or is listed as uncovered.
+
 ## What else the owner asks of the page
 
-- While a tap is shut, an offer of a deal warns that a deal is for good.
+- While a tap is shut, "Deal the rounds" and an offer of a deal both warn that a deal is for good.
 - How Things Stand counts the trees on loan, for each absentee and for the taps. It invites her to send someone away only if nobody is.
 - A leaf's sentence opens with its verdict in plain words, and has three figures at most. Its map names the taps that the round uses, in print too.
 - On a phone, the trees' numbers can be read and each tree can be touched without zooming, though she has to slide the map. No button covers the compass.
