@@ -14,6 +14,10 @@ header { display: flex; flex-wrap: wrap; gap: 0.5rem 1rem; align-items: center; 
 .masthead { margin-bottom: 0.7rem }
 .masthead .row { --gap: 0.25rem }
 
+/* The warning fits beside the title, so that shutting a tap doesn't move the map. */
+.controls { display: grid; justify-items: end }
+#for-good { margin: 0; color: var(--red-ink); font-size: 0.85rem; line-height: 1.3 }
+
 .spread { display: grid; grid-template-columns: minmax(0, 1fr); gap: 1rem 1.5rem; align-items: start }
 .margin { display: grid; grid-template-columns: minmax(0, 1fr); gap: 0.6rem }
 
@@ -30,7 +34,7 @@ footer { margin-top: 2rem; color: var(--faded-ink); font-size: 0.9rem; font-styl
 @media print {
   .book { padding: 0; background: none; box-shadow: none; print-color-adjust: exact }
   .spread { display: block }
-  header button, .staffing { display: none }
+  header button, #for-good, .staffing { display: none }
   .back-matter { margin: 0; padding: 0; border: 0 }
   .back-matter > header, footer { display: none }
 }

@@ -13,6 +13,7 @@ import ./panels/remarks { Remarks }
 import ./panels/staff_list { StaffList }
 import ./panels/tree_index { TreeIndex }
 import ./plan
+import ./wording
 
 type Shortcut = undo | redo
 
@@ -54,19 +55,26 @@ view Page() {
 }
 
 view Masthead() {
+  warning = wording.deal_warning(desk.summer)
+
   <header class="masthead">
     <hgroup>
       <h1>"Sharing the Summer Watering"</h1>
       <p>"Ten saplings each sounds fair, until somebody gets the ten farthest from a tap."</p>
     </hgroup>
-    <div class="row">
-      <button class="ghost" disabled={not desk.can_undo} on.click={desk.step_back()}>
-        <Icon name={icons.undo_2}/>"Undo"
-      </button>
-      <button class="ghost" disabled={not desk.can_redo} on.click={desk.step_forward()}>
-        <Icon name={icons.redo_2}/>"Redo"
-      </button>
-      <button class="primary" on.click={desk.make(:deal)}>"Deal the rounds"</button>
+    <div class="controls">
+      <div class="row">
+        <button class="ghost" disabled={not desk.can_undo} on.click={desk.step_back()}>
+          <Icon name={icons.undo_2}/>"Undo"
+        </button>
+        <button class="ghost" disabled={not desk.can_redo} on.click={desk.step_forward()}>
+          <Icon name={icons.redo_2}/>"Redo"
+        </button>
+        <button class="primary" aria-describedby="for-good" on.click={desk.make(:deal)}>
+          "Deal the rounds"
+        </button>
+      </div>
+      <p id="for-good">{warning else ""}</p>
     </div>
   </header>
 }

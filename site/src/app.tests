@@ -1,6 +1,6 @@
 import json
 import test_tabs { css, open_tab, role }
-import ./pages { open_with, tree_label }
+import ./pages { open_with, tree_label, turn }
 import ./samples { ada_and_ben }
 
 with test_tabs
@@ -20,6 +20,15 @@ test "a change can be undone and redone, by button or by key" {
   expect tab.is_checked("Wren is away")
   tab.press("ctrl+z")
   expect not tab.is_checked("Wren is away")
+}
+
+test "while a tap is shut, Deal the rounds warns that a deal is for good" {
+  tab = open_tab("/")
+  expect not tab.has_text(css(".masthead"), "for good")
+  turn(tab, :fountain)
+  expect tab.attribute("Deal the rounds", "aria-describedby") == "for-good"
+  expect tab.texts(css("#for-good"))
+    == ["A deal is for good, and won’t be undone when the tap is back on."]
 }
 
 test "two tabs share one plan, and neither can undo the other's work" {

@@ -129,6 +129,13 @@ pub fn terms(summer: Plan, offered: [Swap]) -> Text? {
   "{rule} For {listed(for_absence.map(park.tree_name))}, it lasts until the owner is back."
 }
 
+// Rounds that are dealt for a shut tap may be far from fair once it's back on.
+pub fn deal_warning(summer: Plan) -> Text? {
+  if summer.shut.is_empty() { return none }
+  taps_are = if summer.shut.size == 1 { "tap is" } else { "taps are" }
+  "A deal is for good, and won’t be undone when the {taps_are} back on."
+}
+
 // The sentence on a gardener's leaf, which gives the verdict on their load, and then the reason.
 pub fn comparison(summer: Plan, round: Round) -> Text {
   name = round.gardener.name

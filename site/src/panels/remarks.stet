@@ -115,15 +115,8 @@ view Swaps(gap: Int) {
   <DealWarning/>
 }
 
-// Rounds that are dealt for a shut tap may be far from fair once it's back on.
 view DealWarning() {
-  shut = desk.summer.shut.size
-
-  if shut == 0 { return }
-
-  <p class="deal-warning">
-    "A deal is for good, and won’t be undone when the {if shut == 1 { "tap is" } else { "taps are" }} back on."
-  </p>
+  if wording.deal_warning(desk.summer) is some(warning) { <p class="deal-warning">{warning}</p> }
 }
 
 view Suggestion(swap: Swap) {
