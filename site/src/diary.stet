@@ -79,9 +79,7 @@ pub fn Diary.book(edit self, wanted: Booking) {
 
 pub fn Diary.cancel(edit self, booking: Booking) { @bookings.retain(it => it != booking) }
 
-pub fn Diary.cancel_all(edit self, subject: Subject) {
-  @bookings.retain(it => it.subject != subject)
-}
+pub fn Diary.retain(edit self, keeps: fn(Booking) -> Bool) { @bookings.retain(keeps) }
 
 pub fn Diary.turn_page(edit self) {
   week = @week + 1

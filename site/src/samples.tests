@@ -1,9 +1,12 @@
 // Plans for the tests: one that's simple enough to work out by hand, and others drawn by lot.
 import random
 import ./crew { Badge, Hours }
+import ./diary { Booking }
 import ./park { Tap, tree_ids }
 import ./plan { Change, Handover, Plan }
+import ./season { Season }
 import ./swaps
+import ./weeks
 
 // Ada, with 6 hours, has the Orchard's seven trees. Ben, with 24, has the other 43.
 //
@@ -65,4 +68,27 @@ pub fn drawn_plan_with_swaps(seed: u32) -> Plan {
 pub fn changed(take summer: Plan, change: Change) -> Plan {
   summer.apply(change)
   summer
+}
+
+pub const june_7 = weeks.opening_week
+
+// These two count their weeks from 7 June, so 1 is 14 June and 4 is 5 July.
+pub fn away(badge: Badge, first: Int, last: Int) -> Booking {
+  Booking { subject: :gardener(badge), first: june_7 + first, last: june_7 + last }
+}
+
+pub fn shut_off(tap: Tap, first: Int, last: Int, with_swaps: Bool = false) -> Booking {
+  Booking { subject: :tap(tap), first: june_7 + first, last: june_7 + last, with_swaps }
+}
+
+// The example, with these bookings.
+pub fn booked(bookings: [Booking]) -> Season {
+  var result = copy season.example
+  for booking in bookings { result.apply(:book(booking)) }
+  result
+}
+
+pub fn moved_on(take start: Season, times: Int) -> Season {
+  for _ in 0..times { start.apply(:move_on) }
+  start
 }

@@ -1,0 +1,156 @@
+// The plan and its diary, kept in step. The diary only ever changes the plan as she would by hand.
+import format { Flat }
+import json { Json }
+import ./crew { is_away }
+import ./diary { Booking, Diary, Subject }
+import ./park { Tap }
+import ./plan { Change, Plan }
+import ./swaps
+import ./weeks { Week }
+
+pub type Season {
+  // This is written inline, so a plan from before there was a diary reads as a season.
+  present: Flat<Plan>,
+  pub readonly diary: Diary = Diary(weeks.opening_week),
+  // Those that are out only because they're booked. Any other that's out was started by hand.
+  due_back: List<Subject> = [],
+}
+  // Only someone on the staff has a booking.
+  // allow(slow-guard): there are few bookings.
+  claim every it in @diary.bookings { is_known(@present.value, it.subject) }
+
+  // A booking that covers this week is in effect.
+  // allow(slow-guard): as above.
+  claim every it in @diary.bookings { it.first > @diary.week or is_out(@present.value, it.subject) }
+
+  // allow(slow-guard): as above.
+  claim every subject in @due_back { @diary.is_booked(subject, @diary.week) }
+
+pub Season is Json
+
+pub type Step =
+  | by_hand(Change)
+  | book(Booking)
+  | rebook(was: Booking, wanted: Booking)
+  | cancel(Booking)
+  // Makes a booking of what she started by hand, so that it has a last week.
+  | settle(Booking)
+  | move_on
+  | set_week(Week)
+
+pub fn Season.new(take summer: Plan) -> Season { Season { present: Flat(summer) } }
+
+pub const example = Season(plan.example)
+
+pub fn Season.plan(self) -> read Plan { @present.value }
+
+pub fn Season.week(self) -> Week { @diary.week }
+
+fn is_known(summer: Plan, subject: Subject) -> Bool {
+  if subject is :gardener(badge) { summer.rota.staff.has(badge) } else { true }
+}
+
+pub fn is_out(summer: Plan, subject: Subject) -> Bool {
+  match subject {
+    :gardener(badge) => is_away(summer.rota.staff, badge)
+    :tap(tap) => summer.shut.has(tap)
+  }
+}
+
+pub fn Season.is_out_by_hand(self, subject: Subject) -> Bool {
+  is_out(@plan(), subject) and not @due_back.has(subject)
+}
+
+fn taps() -> List<Subject> { Tap.all.map(tap => Subject.tap(tap)) }
+
+fn gardeners(summer: Plan) -> List<Subject> {
+  summer.rota.staff.keys().map(badge => Subject.gardener(badge))
+}
+
+// All that can be booked, with the gardeners in their listed order.
+pub fn Season.subjects(self) -> List<Subject> { gardeners(@plan()) + taps() }
+
+// A step that the rules refuse changes nothing.
+pub fn Season.apply(edit self, step: Step) {
+  var diary = copy @diary
+  var by_hand = @subjects().filter(subject => @is_out_by_hand(subject))
+  match step {
+    :by_hand(change) => return @change_by_hand(change)
+    :book(wanted) => {
+      if not @can_book(wanted, none) { return }
+      diary.book(wanted)
+    }
+    :rebook(was, wanted) => {
+      if not diary.bookings.has(was) or not @can_book(wanted, was) { return }
+
+      // Swaps that have been made can't be made again by unticking them and ticking them.
+      has_swapped = was.with_swaps and was.covers(diary.week) and wanted.covers(diary.week)
+      diary.cancel(was)
+      diary.book(Booking { ..wanted, with_swaps: wanted.with_swaps or has_swapped })
+    }
+    :cancel(booking) => diary.cancel(booking)
+    :settle(wanted) => {
+      if not @can_book(wanted, none) or wanted.first != diary.week { return }
+      diary.book(wanted)
+      by_hand.retain(subject => subject != wanted.subject)
+    }
+    :move_on => diary.turn_page()
+    :set_week(week) => if diary.bookings.is_empty() { diary = Diary(week) }
+  }
+
+  @follow(diary, by_hand)
+}
+
+fn Season.can_book(self, wanted: Booking, replacing: Booking?) -> Bool {
+  is_known(@plan(), wanted.subject) and @diary.refusal(wanted, replacing) is none
+}
+
+// Takes up a new diary, and brings the plan into line with its week.
+fn Season.follow(edit self, take diary: Diary, by_hand: [Subject]) {
+  booked = @subjects().filter(subject => diary.is_booked(subject, diary.week))
+  var summer = copy @plan()
+  for group in [taps(), gardeners(summer)] {
+    for goes_out in [false, true] {
+      for subject in group {
+        if (by_hand.has(subject) or booked.has(subject)) == goes_out {
+          turn(edit summer, subject, goes_out)
+        }
+      }
+    }
+  }
+
+  if begins_swaps(@diary, diary) { summer.apply(swaps.change_for(swaps.suggest(summer))) }
+  due_back = booked.filter(subject => not by_hand.has(subject))
+  self = Season { ..self, present: Flat(summer), diary, due_back }
+}
+
+fn turn(edit summer: Plan, subject: Subject, goes_out: Bool) {
+  if is_out(summer, subject) == goes_out { return }
+  match subject {
+    :gardener(badge) => summer.apply(:set_away(badge, goes_out))
+    :tap(tap) => summer.apply(:set_tap(tap, goes_out))
+  }
+}
+
+// Whether a tap's booking with swaps is running that wasn't before.
+pub fn begins_swaps(before: Diary, after: Diary) -> Bool {
+  Tap.all.any(tap => runs_with_swaps(after, tap) and not runs_with_swaps(before, tap))
+}
+
+fn runs_with_swaps(diary: Diary, tap: Tap) -> Bool {
+  diary.bookings.any(it => it.subject == :tap(tap) and it.with_swaps and it.covers(diary.week))
+}
+
+fn Season.change_by_hand(edit self, change: Change) {
+  var summer = copy @plan()
+  summer.apply(change)
+
+  // Switching back ends a running booking, and removing a gardener ends all of theirs.
+  var diary = copy @diary
+  diary.retain(it => {
+    is_known(summer, it.subject) and (it.first > @week() or is_out(summer, it.subject))
+  })
+
+  due_back = @due_back.filter(subject => is_out(summer, subject))
+  self = Season { ..self, present: Flat(summer), diary, due_back }
+}
