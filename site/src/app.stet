@@ -7,12 +7,13 @@ import ./desk
 import ./ledger
 import ./map/legend { Legend }
 import ./map/park_map { ParkMap }
+import ./panels/diary_section { DiarySection }
 import ./panels/gardeners { Gardeners }
 import ./panels/leaves { Leaves }
 import ./panels/remarks { Remarks }
 import ./panels/staff_list { StaffList }
 import ./panels/tree_index { TreeIndex }
-import ./plan
+import ./season
 import ./wording
 
 type Shortcut = undo | redo
@@ -46,6 +47,7 @@ view Page() {
         <Remarks/>
       </div>
     </div>
+    <DiarySection/>
     <LeavesSection/>
     <Colophon/>
     <dialog.ConfirmDialog/>
@@ -114,17 +116,17 @@ view Colophon() {
   <footer>
     "Larkmere Park is made up. Times assume {ledger.can_paces_an_hour.with_commas()} can-paces an hour. "
     "Your plan is kept in this browser. "
-    <button class="link" disabled={desk.summer == plan.example} on.click={await start_over()}>
+    <button class="link" disabled={desk.season == season.example} on.click={await start_over()}>
       "Start over"
     </button>
   </footer>
 }
 
 fn start_over() {
-  seen = copy desk.summer
+  seen = copy desk.season
   is_sure = await dialog.confirm(
     "Start over?",
-    detail: "The example takes the place of your staff, hours and pins. Undo can bring them back only until the page is closed or reloaded.",
+    detail: "The example takes the place of your staff, hours, pins and diary. Undo can bring them back only until the page is closed or reloaded.",
     accept: "Replace my plan",
     is_destructive: true,
   )

@@ -1,13 +1,10 @@
 // Cover for an absence or a shut tap ends when its cause does. These tests follow the head gardener
 // through the page, from the example.
 import test_tabs { BrowserTab, css, open_tab, role }
-import ./pages { make_all_swaps, tree_label, turn }
+import ./pages { make_all_swaps, read_map, tree_label, turn }
 import ./park
 
 with test_tabs
-
-// What the map says of all fifty trees.
-fn read_map(tab: BrowserTab) -> List<Text> { park.tree_ids.map(tree => tree_label(tab, tree + 1)) }
 
 fn on_loan(tab: BrowserTab) -> List<Text> { tab.texts(css(".sapling:has(.loan-tag) .numeral")) }
 

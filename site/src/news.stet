@@ -1,10 +1,69 @@
-// Says what a change did, for those changes that move trees in numbers.
+// Says what a change did, for those that move trees in numbers, and for the diary.
 import ./crew { Badge }
+import ./diary { Subject }
 import ./park { tree_ids }
 import ./plan { Change, Plan }
+import ./season { Season, Step, is_out }
+import ./weeks
 import ./wording { count_of_trees, listed, name_of }
 
-pub fn of(change: Change, before: Plan, after: Plan) -> Text? {
+// `swapped` is how many booked swaps the step made.
+pub fn of_step(step: Step, before: Season, after: Season, swapped: Int) -> Text? {
+  if step is :by_hand(change) { return of(change, before.plan(), after.plan()) }
+
+  var told = beginnings_and_endings(before, after)
+  if season.begins_swaps(before.diary, after.diary) {
+    told.push(
+      if swapped == 0 {
+        "There were no swaps to make."
+      } else {
+        "{swapped.with_noun("swap was", "swaps were")} made."
+      }
+    )
+  }
+
+  if step is :move_on {
+    if told.is_empty() { told.push("Nothing began or ended.") }
+    told.insert(0, "It’s now the week of {weeks.name(after.week())}.")
+  }
+
+  if told.is_empty() { none } else { told.join(" ") }
+}
+
+// These are in the order in which they happened.
+fn beginnings_and_endings(before: Season, after: Season) -> List<Text> {
+  var told = List<Text>()
+  for group in [season.taps(), season.gardeners(after.plan())] {
+    for goes_out in [false, true] {
+      for subject in group {
+        if is_out(after.plan(), subject) == goes_out
+            and is_out(before.plan(), subject) != goes_out {
+          told.push("{wording.called(after.plan(), subject)} is {state(subject, goes_out)}.")
+        }
+      }
+    }
+  }
+
+  for subject in after.subjects() {
+    has_ended = before.diary.is_booked(subject, before.week())
+      and not after.diary.is_booked(subject, after.week())
+    if has_ended and is_out(after.plan(), subject) {
+      name = wording.called(after.plan(), subject)
+      told.push("{name}’s booking has ended, but the switch still says {state(subject, true)}.")
+    }
+  }
+
+  told
+}
+
+table state(subject: Subject, is_gone: Bool) -> Str {
+  :gardener(_) | true  => "away"
+  :gardener(_) | false => "back"
+  :tap(_)      | true  => "shut"
+  :tap(_)      | false => "back on"
+}
+
+fn of(change: Change, before: Plan, after: Plan) -> Text? {
   match change {
     :deal => of_deal(before, after)
     :set_away(badge, true) => of_absence(badge, before, after)

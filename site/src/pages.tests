@@ -3,12 +3,32 @@ import json
 import test_tabs { BrowserTab, css, open_blank_tab, role }
 import ./park { Tap }
 import ./plan { Plan }
+import ./season { Season }
 
-pub fn open_with(summer: Plan) -> BrowserTab {
+// The plan is saved as it was before there was a diary.
+pub fn open_with(summer: Plan) -> BrowserTab { open_saved(json.encode(summer)) }
+
+pub fn open_season(saved: Season) -> BrowserTab { open_saved(json.encode(saved)) }
+
+fn open_saved(text: Str) -> BrowserTab {
   tab = open_blank_tab()
-  tab.store(:local, "summer", json.encode(summer))
+  tab.store(:local, "summer", text)
   tab.visit("/")
   tab
+}
+
+pub fn move_on(tab: BrowserTab, times: Int = 1) {
+  for _ in 0..times { tab.click(css("#diary button", showing: "Move on to ")) }
+}
+
+// What the map says of all fifty trees.
+pub fn read_map(tab: BrowserTab) -> List<Text> {
+  park.tree_ids.map(tree => tree_label(tab, tree + 1))
+}
+
+// The loads of those who are here, in their listed order.
+pub fn loads_shown(tab: BrowserTab) -> List<Int> {
+  tab.texts(css(".gardeners li:not(.away) .load")).map(line => can_paces_in(line))
 }
 
 // What the map says of the tree with this number.

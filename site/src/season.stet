@@ -5,7 +5,7 @@ import ./crew { is_away }
 import ./diary { Booking, Diary, Subject }
 import ./park { Tap }
 import ./plan { Change, Plan }
-import ./swaps
+import ./swaps { Swap }
 import ./weeks { Week }
 
 pub type Season {
@@ -61,27 +61,30 @@ pub fn Season.is_out_by_hand(self, subject: Subject) -> Bool {
   is_out(@plan(), subject) and not @due_back.has(subject)
 }
 
-fn taps() -> List<Subject> { Tap.all.map(tap => Subject.tap(tap)) }
+pub fn taps() -> List<Subject> { Tap.all.map(tap => Subject.tap(tap)) }
 
-fn gardeners(summer: Plan) -> List<Subject> {
+pub fn gardeners(summer: Plan) -> List<Subject> {
   summer.rota.staff.keys().map(badge => Subject.gardener(badge))
 }
 
 // All that can be booked, with the gardeners in their listed order.
 pub fn Season.subjects(self) -> List<Subject> { gardeners(@plan()) + taps() }
 
-// A step that the rules refuse changes nothing.
-pub fn Season.apply(edit self, step: Step) {
+// Returns the booked swaps that it made. A step that the rules refuse changes nothing.
+pub fn Season.apply(edit self, step: Step) -> ignorable List<Swap> {
   var diary = copy @diary
   var by_hand = @subjects().filter(subject => @is_out_by_hand(subject))
   match step {
-    :by_hand(change) => return @change_by_hand(change)
+    :by_hand(change) => {
+      @change_by_hand(change)
+      return []
+    }
     :book(wanted) => {
-      if not @can_book(wanted, none) { return }
+      if not @can_book(wanted, none) { return [] }
       diary.book(wanted)
     }
     :rebook(was, wanted) => {
-      if not diary.bookings.has(was) or not @can_book(wanted, was) { return }
+      if not diary.bookings.has(was) or not @can_book(wanted, was) { return [] }
 
       // Swaps that have been made can't be made again by unticking them and ticking them.
       has_swapped = was.with_swaps and was.covers(diary.week) and wanted.covers(diary.week)
@@ -90,7 +93,7 @@ pub fn Season.apply(edit self, step: Step) {
     }
     :cancel(booking) => diary.cancel(booking)
     :settle(wanted) => {
-      if not @can_book(wanted, none) or wanted.first != diary.week { return }
+      if not @can_book(wanted, none) or wanted.first != diary.week { return [] }
       diary.book(wanted)
       by_hand.retain(subject => subject != wanted.subject)
     }
@@ -106,7 +109,7 @@ fn Season.can_book(self, wanted: Booking, replacing: Booking?) -> Bool {
 }
 
 // Takes up a new diary, and brings the plan into line with its week.
-fn Season.follow(edit self, take diary: Diary, by_hand: [Subject]) {
+fn Season.follow(edit self, take diary: Diary, by_hand: [Subject]) -> List<Swap> {
   booked = @subjects().filter(subject => diary.is_booked(subject, diary.week))
   var summer = copy @plan()
   for group in [taps(), gardeners(summer)] {
@@ -119,9 +122,11 @@ fn Season.follow(edit self, take diary: Diary, by_hand: [Subject]) {
     }
   }
 
-  if begins_swaps(@diary, diary) { summer.apply(swaps.change_for(swaps.suggest(summer))) }
+  offered: List<Swap> = if begins_swaps(@diary, diary) { swaps.suggest(summer) } else { [] }
+  if not offered.is_empty() { summer.apply(swaps.change_for(offered)) }
   due_back = booked.filter(subject => not by_hand.has(subject))
   self = Season { ..self, present: Flat(summer), diary, due_back }
+  offered
 }
 
 fn turn(edit summer: Plan, subject: Subject, goes_out: Bool) {

@@ -125,6 +125,13 @@ test "a plan that was saved before there was a diary opens in the week of 7 June
   expect moved_on(season, 20).plan() == summer
 }
 
+const first_save: Str = embed "first_save.json"
+
+test "so does one that the first version saved, and a damaged one is still refused" {
+  expect json.decode_saved<Season>(first_save) == Season(json.decode<Plan>(first_save))
+  expect json.try_decode<Season>(first_save.replace(`"is_away":true`, `"is_away":false`)) is none
+}
+
 test "a save is refused if its diary doesn't fit its plan" {
   season = booked([away(:madder, 0, 1), away(:moss, 3, 4)])
   saved = json.encode(season)

@@ -20,9 +20,15 @@ const months = [
 
 const days = ["Monday", "Tuesday", "Wednesday", "Thursday", "Friday", "Saturday", "Sunday"]
 
-// The week that begins on this day, if it's a Monday.
-pub fn beginning(day: Date) -> Week? {
-  if day.weekday() == 1 { (day.day_number() + 3) / 7 } else { none }
+pub data NotAWeek { reason: Text }
+
+// The week that begins on the day that she entered, which has to be a Monday.
+pub fn named_by(entered: Date?) -> Week {
+  day = entered else fail NotAWeek { reason: "A week needs the whole date of its Monday." }
+  if day.weekday() == 1 { return (day.day_number() + 3) / 7 }
+  fail NotAWeek {
+    reason: "A week is named by its Monday, and {day_name(day)} {day.year} is a {days[day.weekday() - 1]}.",
+  }
 }
 
 pub fn monday(week: Week) -> Date? { Date.from_day_number(try time.DayNumber.of(7 * week - 3)) }
@@ -50,9 +56,4 @@ pub fn span(first: Week, last: Week) -> Text {
   } else {
     "{name(first)} to {name(last)}"
   }
-}
-
-// Why a day that isn't a Monday won't do.
-pub fn not_a_monday(day: Date) -> Text {
-  "A week is named by its Monday, and {day_name(day)} {day.year} is a {days[day.weekday() - 1]}."
 }

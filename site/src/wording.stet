@@ -1,6 +1,7 @@
 // Puts the plan into words.
 import unicode
 import ./crew { Badge }
+import ./diary { Subject }
 import ./geometry { rounded }
 import ./ledger { Round, percent, tolerance }
 import ./park { Tap, TreeId }
@@ -10,6 +11,14 @@ import ./walks
 
 pub fn name_of(summer: Plan, badge: Badge) -> Text {
   summer.rota.staff.get(badge)?.name else "nobody"
+}
+
+// What to call a gardener or a tap at the start of a sentence.
+pub fn called(summer: Plan, subject: Subject) -> Text {
+  match subject {
+    :gardener(badge) => name_of(summer, badge)
+    :tap(tap) => "The {tap.label}"
+  }
 }
 
 pub fn initial(name: Str) -> Text { unicode.upper(unicode.first_graphemes(name, 1)) }

@@ -46,13 +46,13 @@ pub view PinMenu(tree: TreeId, on.close) {
 action pin(tree: TreeId, planter: Badge) {
   skip if running
 
-  seen = copy desk.summer
-  if seen.rota.cares[tree].owner is some(owner)
+  (seen, summer) = (copy desk.season, copy desk.summer)
+  if summer.rota.cares[tree].owner is some(owner)
       and owner != planter
-      and crew.is_away(seen.rota.staff, owner) {
-    absentee = wording.name_of(seen, owner)
+      and crew.is_away(summer.rota.staff, owner) {
+    absentee = wording.name_of(summer, owner)
     is_sure = await dialog.confirm(
-      "Pin {park.tree_name(tree)} to {wording.name_of(seen, planter)}?",
+      "Pin {park.tree_name(tree)} to {wording.name_of(summer, planter)}?",
       detail: "{absentee} is away, and this tree won’t come home to them.",
       accept: "Pin it anyway",
       is_destructive: true,

@@ -46,7 +46,7 @@ view Member(badge: Badge, name: Str, on.verdict: Text?) {
 
 fn remove(badge: Badge, name: Str) {
   detail = "Their trees go to the others for good, and their pins come out. For a holiday, mark them as away instead."
-  seen = copy desk.summer
+  seen = copy desk.season
   is_sure = await dialog.confirm(
     "Remove {name}?",
     detail: detail,

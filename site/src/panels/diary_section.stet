@@ -1,0 +1,29 @@
+// The diary: which week it is, what's booked, and how the weeks to come look.
+import icons { Icon }
+import ../desk
+import ../weeks
+import ./monday_form { MondayForm }
+
+pub view DiarySection() {
+  var is_setting_monday = false
+
+  week = desk.season.week()
+
+  <section id="diary" class="diary" tabindex="-1">
+    <header>
+      <hgroup>
+        <h2>"The Diary"</h2>
+        <p class="this-week">"This is the week of {weeks.full_name(week)}."</p>
+      </hgroup>
+      <div class="row">
+        if desk.season.diary.bookings.is_empty() {
+          <button class="link" on.click={@is_setting_monday = true}>"Set another Monday"</button>
+        }
+        <button on.click={desk.take_step(:move_on)}>
+          "Move on to {weeks.name(week + 1)}"<Icon name={icons.arrow_right}/>
+        </button>
+      </div>
+    </header>
+    if @is_setting_monday { <MondayForm on.close={@is_setting_monday = false}/> }
+  </section>
+}
