@@ -1,11 +1,11 @@
 // Says what a change did, for those that move trees in numbers, and for the diary.
 import ./crew { Badge }
-import ./diary { Subject }
+import ./diary { Booking }
 import ./park { tree_ids }
 import ./plan { Change, Plan }
 import ./season { Season, Step, is_out }
 import ./weeks
-import ./wording { count_of_trees, listed, name_of }
+import ./wording { count_of_trees, listed, name_of, state }
 
 // `swapped` is how many booked swaps the step made.
 pub fn of_step(step: Step, before: Season, after: Season, swapped: Int) -> Text? {
@@ -22,12 +22,27 @@ pub fn of_step(step: Step, before: Season, after: Season, swapped: Int) -> Text?
     )
   }
 
-  if step is :move_on {
-    if told.is_empty() { told.push("Nothing began or ended.") }
-    told.insert(0, "It’s now the week of {weeks.name(after.week())}.")
+  match step {
+    :move_on => {
+      if told.is_empty() { told.push("Nothing began or ended.") }
+      told.insert(0, "It’s now the week of {weeks.name(after.week())}.")
+    }
+    :book(wanted) | :rebook(_, wanted) | :settle(wanted) => {
+      told.insert(0, try of_booking(wanted, after))
+    }
+    :cancel(_) => told.insert(0, "The booking is canceled.")
+    else => {}
   }
 
   if told.is_empty() { none } else { told.join(" ") }
+}
+
+fn of_booking(wanted: Booking, after: Season) -> Text? {
+  whole = try after.diary.booking_in(wanted.subject, wanted.last)
+  name = wording.called(after.plan(), whole.subject)
+  is_joined = (whole.first, whole.last) != (wanted.first, wanted.last)
+  joining = if is_joined { ", as one with another booking" } else { "" }
+  "{name} is booked {wording.booking_terms(whole)}{joining}."
 }
 
 // These are in the order in which they happened.
@@ -54,13 +69,6 @@ fn beginnings_and_endings(before: Season, after: Season) -> List<Text> {
   }
 
   told
-}
-
-table state(subject: Subject, is_gone: Bool) -> Str {
-  :gardener(_) | true  => "away"
-  :gardener(_) | false => "back"
-  :tap(_)      | true  => "shut"
-  :tap(_)      | false => "back on"
 }
 
 fn of(change: Change, before: Plan, after: Plan) -> Text? {

@@ -17,6 +17,18 @@ fn open_saved(text: Str) -> BrowserTab {
   tab
 }
 
+// Fills in the form for a new booking, such as "Mabel away", with dates such as "06-21" in 2027.
+pub fn book(tab: BrowserTab, what: Str, first: Str, last: Str, with_swaps: Bool = false) {
+  tab.click("Add a booking")
+  tab.type("Who or what", what)
+  tab.type("First week", "2027-{first}")
+  tab.type("Last week", "2027-{last}")
+  if with_swaps { tab.click("With swaps") }
+  tab.click("Book it")
+}
+
+pub fn bookings_shown(tab: BrowserTab) -> List<Text> { tab.texts(css(".bookings li p")) }
+
 pub fn move_on(tab: BrowserTab, times: Int = 1) {
   for _ in 0..times { tab.click(css("#diary button", showing: "Move on to ")) }
 }

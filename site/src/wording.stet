@@ -1,23 +1,49 @@
 // Puts the plan into words.
 import unicode
 import ./crew { Badge }
-import ./diary { Subject }
+import ./diary { Booking, Diary, Refusal, Subject }
 import ./geometry { rounded }
 import ./ledger { Round, percent, tolerance }
 import ./park { Tap, TreeId }
 import ./plan { Plan }
 import ./swaps { Gain, Swap }
 import ./walks
+import ./weeks
 
 pub fn name_of(summer: Plan, badge: Badge) -> Text {
   summer.rota.staff.get(badge)?.name else "nobody"
 }
 
-// What to call a gardener or a tap at the start of a sentence.
-pub fn called(summer: Plan, subject: Subject) -> Text {
+pub fn label(summer: Plan, subject: Subject) -> Text {
   match subject {
     :gardener(badge) => name_of(summer, badge)
-    :tap(tap) => "The {tap.label}"
+    :tap(tap) => tap.label
+  }
+}
+
+// What to call a gardener or a tap at the start of a sentence.
+pub fn called(summer: Plan, subject: Subject) -> Text {
+  if subject is :tap(tap) { "The {tap.label}" } else { label(summer, subject) }
+}
+
+pub table state(subject: Subject, is_out: Bool) -> Str {
+  :gardener(_) | true  => "away"
+  :gardener(_) | false => "back"
+  :tap(_)      | true  => "shut"
+  :tap(_)      | false => "back on"
+}
+
+// As in "shut with swaps, 14 to 21 June".
+pub fn booking_terms(booking: Booking) -> Text {
+  swapping = if booking.with_swaps { " with swaps" } else { "" }
+  "{state(booking.subject, true)}{swapping}, {weeks.span(booking.first, booking.last)}"
+}
+
+pub fn refusal(diary: Diary, reason: Refusal) -> Text {
+  match reason {
+    :backward => "The last week can’t come before the first."
+    :too_early => "Nothing can be booked before this week, {weeks.full_name(diary.week)}."
+    :too_late => "The diary reaches only twenty weeks, to {weeks.full_name(diary.last_week())}."
   }
 }
 

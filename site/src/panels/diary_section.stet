@@ -2,6 +2,7 @@
 import icons { Icon }
 import ../desk
 import ../weeks
+import ./bookings { Bookings }
 import ./monday_form { MondayForm }
 
 pub view DiarySection() {
@@ -24,6 +25,7 @@ pub view DiarySection() {
         </button>
       </div>
     </header>
+    <Bookings/>
     if @is_setting_monday { <MondayForm on.close={@is_setting_monday = false}/> }
   </section>
 }

@@ -33,6 +33,6 @@ pub view MondayForm(on.close) {
 }
 
 // The browser's calendar offers only Mondays, but any day can be typed, so the form has to check.
-pub view MondayField(label: Str, edit day: Date?) {
-  <label>{label} <input type="date" min="1970-01-05" step="7" value={edit @day}/></label>
+pub view MondayField(label: Str, edit day: Date?, ...input) {
+  <label>{label} <input type="date" min="1970-01-05" step="7" value={edit @day} .../></label>
 }
