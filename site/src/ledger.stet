@@ -121,9 +121,11 @@ pub fn Round.growth(self) -> Int { percent(@extra, @usual_load()) }
 pub fn Round.cans(self) -> Int { @trees.sum(tree => park.trees[tree].cans) }
 
 // To the nearest quarter of an hour, since the pace is only a guess.
-pub fn Round.quarter_hours(self) -> Int {
-  if @load == 0 { 0 } else { max(1, rounded(4.0 * F64(@load) / F64(can_paces_an_hour))) }
+pub fn quarter_hours(load: Int) -> Int {
+  if load == 0 { 0 } else { max(1, rounded(4.0 * F64(load) / F64(can_paces_an_hour))) }
 }
+
+pub fn Round.quarter_hours(self) -> Int { quarter_hours(@load) }
 
 pub fn Round.is_overworked(self) -> Bool { @quarter_hours() > 4 * @gardener.hours }
 

@@ -104,6 +104,12 @@ pub fn Season.apply(edit self, step: Step) -> ignorable List<Swap> {
   @follow(diary, by_hand)
 }
 
+pub fn Season.moved_on(self) -> Season {
+  var next = copy self
+  next.apply(:move_on)
+  next
+}
+
 fn Season.can_book(self, wanted: Booking, replacing: Booking?) -> Bool {
   is_known(@plan(), wanted.subject) and @diary.refusal(wanted, replacing) is none
 }
