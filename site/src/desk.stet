@@ -1,8 +1,9 @@
 // The page's state: the plan and its diary, which are saved in the browser, and what follows.
 import storage
+import worker
 import extra/undo { History }
 import widgets/toasts
-import ./ledger { Ledger }
+import ./forecast { Forecast, Outlook }
 import ./news
 import ./plan { Change }
 import ./season { Season, Step, example }
@@ -15,13 +16,33 @@ var history = History<Season>.new(max_steps: 200)
 live saved = storage.slot("summer", example, on.outside_change: @history.clear())
 
 pub live season = @saved.value
-pub live summer = @season.plan()
-pub live figures = Ledger(@summer)
+pub live outlook = Outlook(@season)
+pub live summer = @outlook.season.plan()
+pub live figures = @outlook.figures
 pub live labors = walks.labors(@summer.shut)
 pub live suggestions = swaps.suggest(@summer)
 pub live is_save_unreadable = @saved.is_unreadable
 pub live can_undo = @history.can_undo()
 pub live can_redo = @history.can_redo()
+
+// The last forecast that was finished, which is of an earlier plan while the next is worked out.
+pub var foretold: Forecast? = none
+
+pub live is_catching_up = not (@foretold is some(ahead) and ahead.is_of(@season))
+
+// Each booking costs a search, so a change is shown first, and they're made off the page's thread.
+task foretell {
+  restart on @season
+
+  now = copy @season
+  if not now.diary.bookings.is_empty() and await worker.run(() => Forecast(now)) is some(ahead) {
+    @foretold = ahead
+    return
+  }
+
+  // There's nothing to search for, or else no worker could be started.
+  @foretold = Forecast(now)
+}
 
 // Whether the plan that she was looking at is still the newest. If it isn't, she's told so. Another
 // tab may save while a question is open, and a tab that was frozen doesn't even hear of it.

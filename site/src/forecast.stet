@@ -8,11 +8,13 @@ import ./weeks { Week, weeks_shown }
 // One week, as it will be if she changes nothing meanwhile.
 pub data Outlook { season: Season, figures: Ledger }
 
+pub fn Outlook.new(season: Season) -> Outlook { Outlook { season, figures: Ledger(season.plan()) } }
+
 // This week comes first. There's one more than the diary shows, in which the last bookings end.
 pub type Forecast { pub readonly weeks: List<Outlook> } where weeks.size == weeks_shown + 1
 
 pub fn Forecast.new(now: Season) -> Forecast {
-  var ahead: List<Outlook> = [Outlook { season: now, figures: Ledger(now.plan()) }]
+  var ahead: List<Outlook> = [Outlook(now)]
   for at in 0..weeks_shown { ahead.push(ahead[at].next()) }
   Forecast { weeks: ahead }
 }
@@ -21,10 +23,7 @@ fn Outlook.next(self) -> Outlook {
   season = @season.moved_on()
 
   // Most weeks are like the one before.
-  Outlook {
-    figures: if season.plan() == @season.plan() { @figures } else { Ledger(season.plan()) },
-    season,
-  }
+  if season.plan() == @season.plan() { Outlook { ..self, season } } else { Outlook(season) }
 }
 
 pub fn Forecast.shown(self) -> [Outlook] { @weeks[..weeks_shown] }

@@ -1,6 +1,6 @@
 // Helpers for the page's tests.
 import json
-import test_tabs { BrowserTab, css, open_blank_tab, role }
+import test_tabs { BrowserTab, becomes_true, css, open_blank_tab, role }
 import ./park { Tap }
 import ./plan { Plan }
 import ./season { Season }
@@ -8,7 +8,20 @@ import ./season { Season }
 // The plan is saved as it was before there was a diary.
 pub fn open_with(summer: Plan) -> BrowserTab { open_saved(json.encode(summer)) }
 
-pub fn open_season(saved: Season) -> BrowserTab { open_saved(json.encode(saved)) }
+pub fn open_season(saved: Season) -> BrowserTab {
+  tab = open_saved(json.encode(saved))
+  catch_up(tab)
+  tab
+}
+
+pub fn catch_up(tab: BrowserTab) {
+  expect becomes_true(30s, () => not tab.is_visible("The diary is catching up…"))
+}
+
+// The cells of the diary's row for the week that's this many after the present one.
+pub fn diary_row(tab: BrowserTab, at: Int) -> List<Text> {
+  tab.texts(css("#diary tbody tr:nth-child({at + 1}) > *"))
+}
 
 fn open_saved(text: Str) -> BrowserTab {
   tab = open_blank_tab()

@@ -2,6 +2,7 @@
 import unicode
 import ./crew { Badge }
 import ./diary { Booking, Diary, Refusal, Subject }
+import ./forecast { Trouble }
 import ./geometry { rounded }
 import ./ledger { Round, percent, tolerance }
 import ./park { Tap, TreeId }
@@ -72,11 +73,29 @@ pub fn count_of_trees(count: Int) -> Text {
 }
 
 // How long a round takes, as in "4¼ hours".
-pub fn time_taken(round: Round) -> Text {
-  quarters = round.quarter_hours()
+pub fn time_taken(round: Round) -> Text { duration(round.quarter_hours()) }
+
+fn duration(quarters: Int) -> Text {
   if quarters < 4 { return "{15 * quarters} minutes" }
-  fraction = ["", "¼", "½", "¾"][quarters % 4]
-  if quarters == 4 { "1 hour" } else { "{quarters / 4}{fraction} hours" }
+  if quarters == 4 { "1 hour" } else { "{in_hours(quarters)} hours" }
+}
+
+pub fn in_hours(quarters: Int) -> Text { "{quarters / 4}{["", "¼", "½", "¾"][quarters % 4]}" }
+
+// What a row of the diary says of a bad week.
+pub fn trouble(what: Trouble) -> Text {
+  match what {
+    :uncovered(trees) => "{count_of_trees(trees)} uncovered"
+    :short_handed(quarters) => "Short-handed by {duration(quarters)}"
+  }
+}
+
+// The same, to follow the week's name in a sentence.
+pub fn has_trouble(what: Trouble) -> Text {
+  match what {
+    :uncovered(trees) => "has {count_of_trees(trees)} uncovered"
+    :short_handed(quarters) => "is short-handed by {duration(quarters)}"
+  }
 }
 
 // How a load stands to its share, in a word or two.

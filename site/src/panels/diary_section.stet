@@ -4,6 +4,7 @@ import ../desk
 import ../weeks
 import ./bookings { Bookings }
 import ./monday_form { MondayForm }
+import ./weeks_ahead { WeeksAhead }
 
 pub view DiarySection() {
   var is_setting_monday = false
@@ -25,7 +26,10 @@ pub view DiarySection() {
         </button>
       </div>
     </header>
-    <Bookings/>
+    <div class="opening">
+      <Bookings/>
+      <WeeksAhead/>
+    </div>
     if @is_setting_monday { <MondayForm on.close={@is_setting_monday = false}/> }
   </section>
 }

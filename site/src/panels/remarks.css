@@ -13,7 +13,9 @@ h2, p, ul, li { margin: 0 }
 ul { padding: 0; list-style: none }
 strong, .overwork, .deal-warning { color: var(--red-ink) }
 
-.yardstick { color: var(--faded-ink); font-style: italic }
+.trouble { padding: 0.3rem 0.6rem; border-left: 4px solid var(--red-ink); background: #8f2f2214 }
+
+.yardstick, .catching-up { color: var(--faded-ink); font-style: italic }
 .burdens li { margin-bottom: 2px; padding-left: 0.5rem; border-left: 4px solid }
 .falls strong { color: var(--blue-ink) }
 

@@ -4,6 +4,7 @@ import ../ledger { Round, tolerance }
 import ../park
 import ../spotlight
 import ../swaps { Swap }
+import ../weeks
 import ../wording { listed }
 import ./tree_names { WholeNames }
 
@@ -19,6 +20,7 @@ pub view Remarks() {
     } else {
       <Uncovered/>
     }
+    <TroubleAhead/>
   </section>
 }
 
@@ -60,11 +62,32 @@ view Loans() {
 }
 
 view Overwork() {
+  trouble = desk.outlook.trouble()
   names =
     desk.figures.rounds.filter(round => round.is_overworked()).map(round => round.gardener.name)
 
+  if trouble is some(lack) {
+    <p class="trouble">"This week {wording.has_trouble(lack)}."</p>
+  }
   if not names.is_empty() {
     <p class="overwork">"{listed(names)} will need more hours than they have."</p>
+  }
+}
+
+view TroubleAhead() {
+  if desk.is_catching_up {
+    <p class="catching-up">"The diary is catching up…"</p>
+    return
+  }
+
+  ahead = desk.foretold else return
+
+  if ahead.next_trouble(desk.season.week()) is some(outlook)
+      and outlook.trouble() is some(trouble) {
+    <p class="trouble">
+      "Looking ahead, the week of " <strong>{weeks.name(outlook.week())}</strong>
+      " {wording.has_trouble(trouble)}."
+    </p>
   }
 }
 
