@@ -81,6 +81,9 @@ dialog h2:has(+ p) { margin-bottom: 1rem }
 /* The page is scrolled to a mark that takes the focus, so that has to be in its place at once. */
 .endpaper .zoomable-picture:has(:focus-visible) { transition: none }
 
+/* The banner of a week to come mustn't cover whatever is scrolled to. */
+html:has(.ahead-banner) { --under-banner: 3rem; scroll-padding-top: var(--under-banner) }
+
 /* One tree's tooltip lies over its neighbors, and mustn't take their clicks. */
 [role="tooltip"], .floating-panel:has([role="tooltip"]) { pointer-events: none }
 

@@ -23,7 +23,7 @@ header { display: flex; flex-wrap: wrap; gap: 0.5rem 1rem; align-items: center; 
 
 @media (min-width: 62rem) {
   .spread { grid-template-columns: minmax(0, 1fr) 23.5rem }
-  .map-side { position: sticky; top: 0.5rem }
+  .map-side { position: sticky; top: var(--under-banner, 0.5rem) }
 }
 
 .back-matter { margin-top: 1.5rem; padding-top: 0.75rem; border-top: 3px double var(--ink) }

@@ -7,6 +7,7 @@ import ./desk
 import ./ledger
 import ./map/legend { Legend }
 import ./map/park_map { ParkMap }
+import ./panels/dateline { AheadBanner, Dateline }
 import ./panels/diary_section { DiarySection }
 import ./panels/gardeners { Gardeners }
 import ./panels/leaves { Leaves }
@@ -35,13 +36,14 @@ view Page() {
     }}
   >
     <Masthead/>
+    <AheadBanner/>
     if desk.is_save_unreadable {
       <p class="alert warning" role="alert">
         "Your saved plan couldn’t be read, so this is the example."
       </p>
     }
     <div class="spread">
-      <div class="map-side"><ParkMap/><Legend/></div>
+      <div class="map-side"><Dateline/><ParkMap/><Legend/></div>
       <div class="margin">
         <GardenersSection/>
         <Remarks/>
@@ -57,9 +59,9 @@ view Page() {
 }
 
 view Masthead() {
-  warning = wording.deal_warning(desk.summer)
+  warning = if desk.is_ahead { none } else { wording.deal_warning(desk.summer) }
 
-  <header class="masthead">
+  <header id="masthead" class="masthead">
     <hgroup>
       <h1>"Sharing the Summer Watering"</h1>
       <p>"Ten saplings each sounds fair, until somebody gets the ten farthest from a tap."</p>
@@ -72,7 +74,7 @@ view Masthead() {
         <button class="ghost" disabled={not desk.can_redo} on.click={desk.step_forward()}>
           <Icon name={icons.redo_2}/>"Redo"
         </button>
-        <button class="primary" aria-describedby="for-good" on.click={desk.make(:deal)}>
+        <button class="primary" aria-describedby="for-good" disabled={desk.is_ahead} on.click={desk.make(:deal)}>
           "Deal the rounds"
         </button>
       </div>
@@ -87,7 +89,7 @@ view GardenersSection() {
   <section class="staffing">
     <header>
       <h2>"The Gardeners"</h2>
-      <button class="link" on.click={@is_changing = true}>"Change the staff"</button>
+      <button class="link" disabled={desk.is_ahead} on.click={@is_changing = true}>"Change the staff"</button>
     </header>
     <Gardeners/>
     if @is_changing { <StaffList on.close={@is_changing = false}/> }
@@ -116,7 +118,7 @@ view Colophon() {
   <footer>
     "Larkmere Park is made up. Times assume {ledger.can_paces_an_hour.with_commas()} can-paces an hour. "
     "Your plan is kept in this browser. "
-    <button class="link" disabled={desk.season == season.example} on.click={await start_over()}>
+    <button class="link" disabled={desk.is_ahead or desk.season == season.example} on.click={await start_over()}>
       "Start over"
     </button>
   </footer>

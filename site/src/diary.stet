@@ -44,6 +44,8 @@ pub fn Diary.new(week: Week) -> Diary { Diary { week, bookings: [] } }
 
 pub fn Diary.last_week(self) -> Week { @week + weeks_shown - 1 }
 
+pub fn Diary.is_to_come(self, week: Week) -> Bool { @week < week <= @last_week() }
+
 pub fn Diary.is_booked(self, subject: Subject, week: Week) -> Bool {
   @bookings.any(it => it.subject == subject and it.covers(week))
 }

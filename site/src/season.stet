@@ -38,6 +38,8 @@ pub type Step =
   | move_on
   | set_week(Week)
 
+pub fn Step.is_booking(self) -> Bool { self is :book(_) | :rebook(_, _) | :cancel(_) | :settle(_) }
+
 pub fn Season.new(take summer: Plan) -> Season { Season { present: Flat(summer) } }
 
 pub const example = Season(plan.example)

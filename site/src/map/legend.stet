@@ -1,4 +1,5 @@
 import ../crew { Badge }
+import ../desk
 import ./saplings { LoanTag, Pin, SwapRing }
 
 pub view Legend() {
@@ -7,8 +8,11 @@ pub view Legend() {
       <span class="on-phone">
         <strong>"Slide the map"</strong> " to see the rest of the park. "
       </span>
-      <strong>"Click a tree"</strong> " to pin it to its planter, or " <strong>"a tap"</strong>
-      " to shut it off. Labor is counted in " <em>"can-paces"</em>
+      if not desk.is_ahead {
+        <strong>"Click a tree"</strong> " to pin it to its planter, or " <strong>"a tap"</strong>
+        " to shut it off. "
+      }
+      "Labor is counted in " <em>"can-paces"</em>
       ": the cans a tree needs each week, times the walk from its nearest working tap."
     </p>
     <ul>

@@ -28,6 +28,7 @@ pub view PinMenu(tree: TreeId, on.close) {
     for round in desk.figures.rounds {
       <RadioItem
         checked={care.is_pinned and care.owner == round.badge}
+        disabled={desk.is_ahead}
         on.click={pin(tree, round.badge)}
       >
         <Seal badge={round.badge}/>
@@ -35,7 +36,7 @@ pub view PinMenu(tree: TreeId, on.close) {
       </RadioItem>
     }
     if care.is_pinned {
-      <MenuItem on.click={desk.make(:unpin(tree))}>
+      <MenuItem disabled={desk.is_ahead} on.click={desk.make(:unpin(tree))}>
         <Icon name={icons.pin_off}/>"Take out the pin"
       </MenuItem>
     }

@@ -17,6 +17,7 @@ pub view TapMark(tap: Tap, on.focus) {
     tabindex="0"
     aria-label={tap.label}
     aria-checked={not @is_shut}
+    aria-readonly={desk.is_ahead}
     on.pointerdown={park_map.keep_from_zooming(event)}
     on.focus={on.focus()}
     on.click={turn()}

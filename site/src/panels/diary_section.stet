@@ -15,13 +15,15 @@ pub view DiarySection() {
     <header>
       <hgroup>
         <h2>"The Diary"</h2>
-        <p class="this-week">"This is the week of {weeks.full_name(week)}."</p>
+        <p class="this-week">"It’s now the week of {weeks.full_name(week)}."</p>
       </hgroup>
       <div class="row">
         if desk.season.diary.bookings.is_empty() {
-          <button class="link" on.click={@is_setting_monday = true}>"Set another Monday"</button>
+          <button class="link" disabled={desk.is_ahead} on.click={@is_setting_monday = true}>
+            "Set another Monday"
+          </button>
         }
-        <button on.click={desk.take_step(:move_on)}>
+        <button disabled={desk.is_ahead} on.click={desk.take_step(:move_on)}>
           "Move on to {weeks.name(week + 1)}"<Icon name={icons.arrow_right}/>
         </button>
       </div>

@@ -8,11 +8,11 @@ with test_tabs
 test "only she moves on, and the week is saved" {
   tab = open_tab("/")
   wait(200h)
-  expect tab.is_visible("This is the week of 7 June 2027.")
+  expect tab.is_visible("It’s now the week of 7 June 2027.")
   tab.click("Move on to 14 June")
   expect tab.is_visible("It’s now the week of 14 June. Nothing began or ended.")
   tab.reload()
-  expect tab.is_visible("This is the week of 14 June 2027.")
+  expect tab.is_visible("It’s now the week of 14 June 2027.")
 }
 
 test "moving on makes the booked swaps, and is one step of Undo" {
@@ -24,7 +24,7 @@ test "moving on makes the booked swaps, and is one step of Undo" {
   )
   expect loads_shown(tab)[4] == 3690
   tab.click("Undo")
-  expect tab.is_visible("This is the week of 7 June 2027.") and tab.is_disabled("Undo")
+  expect tab.is_visible("It’s now the week of 7 June 2027.") and tab.is_disabled("Undo")
   expect tab.is_checked(role(:switch, "Fountain Tap")) and read_map(tab) == at_first
   move_on(tab)
   expect loads_shown(tab)[4] == 3690
@@ -56,16 +56,16 @@ test "an old plan can be given another Monday, but not a Tuesday, and no tree mo
     changed(changed(plan.example, :set_away(:madder, true)), :set_tap(:fountain, true))
   )
   at_first = read_map(tab)
-  expect tab.is_visible("This is the week of 7 June 2027.")
+  expect tab.is_visible("It’s now the week of 7 June 2027.")
   tab.click("Set another Monday")
   tab.type("This week’s Monday", "2027-05-04")
   tab.click("Set the Monday")
   expect tab.is_visible("A week is named by its Monday, and 4 May 2027 is a Tuesday.")
   tab.type("This week’s Monday", "2027-05-03")
   tab.click("Set the Monday")
-  expect tab.is_visible("This is the week of 3 May 2027.") and read_map(tab) == at_first
+  expect tab.is_visible("It’s now the week of 3 May 2027.") and read_map(tab) == at_first
   tab.click("Undo")
-  expect tab.is_visible("This is the week of 7 June 2027.")
+  expect tab.is_visible("It’s now the week of 7 June 2027.")
 }
 
 test "no other Monday is offered while anything is booked" {

@@ -46,6 +46,7 @@ view Row(round: Round, longest: Int) {
         role="switch"
         aria-label="{name} is away"
         checked={round.gardener.is_away}
+        disabled={desk.is_ahead}
         on.change={desk.make(:set_away(round.badge, checked))}
       />
       "away"
@@ -72,7 +73,7 @@ view HoursField(name: Str, hours: Hours, on.change: Hours) {
     <button
       class="plain"
       aria-label="An hour less for {name}"
-      disabled={hours == 1}
+      disabled={desk.is_ahead or hours == 1}
       on.click={on.change(hours - 1)}
     >
       "−"
@@ -81,13 +82,14 @@ view HoursField(name: Str, hours: Hours, on.change: Hours) {
       inputmode="numeric"
       aria-label="{name}’s hours a week"
       value="{hours}"
+      disabled={desk.is_ahead}
       on.change={enter(value)}
     />
     <span aria-hidden="true">"hrs"</span>
     <button
       class="plain"
       aria-label="An hour more for {name}"
-      disabled={hours == crew.most_hours}
+      disabled={desk.is_ahead or hours == crew.most_hours}
       on.click={on.change(hours + 1)}
     >
       "+"

@@ -16,7 +16,9 @@ pub view Remarks() {
       <Loans/>
       <Overwork/>
       <Balance/>
-      if desk.summer.shut.is_empty() and desk.suggestions.is_empty() { <Invitation/> }
+      if desk.summer.shut.is_empty() and desk.suggestions.is_empty() and not desk.is_ahead {
+        <Invitation/>
+      }
     } else {
       <Uncovered/>
     }
@@ -63,11 +65,12 @@ view Loans() {
 
 view Overwork() {
   trouble = desk.outlook.trouble()
+  week = if desk.is_ahead { "The week of {weeks.name(desk.outlook.week())}" } else { "This week" }
   names =
     desk.figures.rounds.filter(round => round.is_overworked()).map(round => round.gardener.name)
 
   if trouble is some(lack) {
-    <p class="trouble">"This week {wording.has_trouble(lack)}."</p>
+    <p class="trouble">"{week} {wording.has_trouble(lack)}."</p>
   }
   if not names.is_empty() {
     <p class="overwork">"{listed(names)} will need more hours than they have."</p>
@@ -82,7 +85,7 @@ view TroubleAhead() {
 
   ahead = desk.foretold else return
 
-  if ahead.next_trouble(desk.season.week()) is some(outlook)
+  if ahead.next_trouble(desk.outlook.week()) is some(outlook)
       and outlook.trouble() is some(trouble) {
     <p class="trouble">
       "Looking ahead, the week of " <strong>{weeks.name(outlook.week())}</strong>
@@ -98,6 +101,8 @@ view Balance() {
     <p class="balance">
       "Every tree has a keeper, and every load is within about {max(gap, 1)}% of a fair share."
     </p>
+  } else if desk.is_ahead {
+    <p class="balance">"Loads are up to {gap}% from fair."</p>
   } else if desk.suggestions.is_empty() {
     <p class="balance">
       "Loads are up to {gap}% from fair, and no single swap would do much good. "

@@ -19,7 +19,9 @@
 .weeks-ahead :global(thead th) { color: var(--blue-ink); font-variant: small-caps; font-weight: 400; letter-spacing: 0.06em }
 .weeks-ahead :global(tr:has(.trouble)) { background: #8f2f221c }
 
-.week { white-space: nowrap }
+.week { color: inherit; font-size: inherit; text-decoration: underline dotted var(--faded-ink); white-space: nowrap }
+.week[aria-current="true"] { color: var(--blue-ink); font-weight: 700; text-decoration: none }
+.weeks-ahead :global(tr:has([aria-current="true"])) { box-shadow: inset 4px 0 var(--blue-ink) }
 
 .ribbon {
   display: inline-block;
@@ -58,7 +60,7 @@
     grid-template-columns: 6.3rem minmax(0, 1fr);
     align-items: center;
     height: auto;
-    padding: 0.2rem;
+    padding: 0.2rem 0.2rem 0.2rem 0.45rem;
     border-bottom: 1px solid var(--rule);
   }
   .weeks-ahead :global(tbody tr > *) { grid-column: 2; padding: 0; border: 0; box-shadow: none }
@@ -66,6 +68,7 @@
   .weeks-ahead :global(tbody tr > :nth-child(4)) { grid-area: 1 / 2 }
   .ribbon::after { content: " away" }
   .dry::after { content: " shut" }
+  .week { min-height: 2.25rem }
   .hours { min-height: 2.25rem; padding-right: 1px }
   .gauge { min-width: 1.5rem }
 }

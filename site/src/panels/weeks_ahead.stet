@@ -4,8 +4,9 @@ import extra/data_table { column }
 import ../desk
 import ../forecast { Outlook }
 import ../ledger { percent }
-import ../weeks
+import ../weeks { Week }
 import ../wording { listed }
+import ./dateline
 
 // `at` is the week's place in the forecast.
 data Line { at: Int }
@@ -32,14 +33,14 @@ pub view WeeksAhead() {
       if desk.is_catching_up {
         "The diary is catching up…"
       } else {
-        "Twenty weeks, as they’re booked"
+        "Open a week to see its map and leaves."
       }
     </p>
     <data_table.Table table={@table} label="The next twenty weeks" cards={false}>
       view cell(line, field) {
         outlook = @outlooks.get(line.at) else return
         match field {
-          "week" => <span class="week">{weeks.name(outlook.week())}</span>
+          "week" => <Opener week={outlook.week()}/>
           "away" => <Away outlook={outlook}/>
           "shut" => <Shut outlook={outlook}/>
           "hours" => <Hours outlook={outlook} longest={@longest}/>
@@ -52,6 +53,17 @@ pub view WeeksAhead() {
       "A load in brackets is in can-paces."
     </p>
   </div>
+}
+
+view Opener(week: Week) {
+  <button
+    class="link week"
+    aria-label="Open the week of {weeks.name(week)}"
+    aria-current={week == desk.outlook.week()}
+    on.click={await dateline.turn_to(week)}
+  >
+    {weeks.name(week)}
+  </button>
 }
 
 view Away(outlook: Outlook) {
