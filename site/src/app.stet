@@ -74,7 +74,12 @@ view Masthead() {
         <button class="ghost" disabled={not desk.can_redo} on.click={desk.step_forward()}>
           <Icon name={icons.redo_2}/>"Redo"
         </button>
-        <button class="primary" aria-describedby="for-good" disabled={desk.is_ahead} on.click={desk.make(:deal)}>
+        <button
+          class="primary"
+          aria-describedby="for-good"
+          disabled={desk.is_ahead}
+          on.click={desk.make(:deal)}
+        >
           "Deal the rounds"
         </button>
       </div>
@@ -89,7 +94,9 @@ view GardenersSection() {
   <section class="staffing">
     <header>
       <h2>"The Gardeners"</h2>
-      <button class="link" disabled={desk.is_ahead} on.click={@is_changing = true}>"Change the staff"</button>
+      <button class="link" disabled={desk.is_ahead} on.click={@is_changing = true}>
+        "Change the staff"
+      </button>
     </header>
     <Gardeners/>
     if @is_changing { <StaffList on.close={@is_changing = false}/> }
@@ -104,7 +111,7 @@ view LeavesSection() {
       <h2>"A Leaf for Each Gardener"</h2>
       <div class="row">
         <button on.click={@shows_index = true}><Icon name={icons.list}/>"Index of trees"</button>
-        <button on.click={Window.print()}>
+        <button disabled={desk.is_catching_up} on.click={Window.print()}>
           <Icon name={icons.printer}/>"Print the map and leaves"
         </button>
       </div>
@@ -118,7 +125,11 @@ view Colophon() {
   <footer>
     "Larkmere Park is made up. Times assume {ledger.can_paces_an_hour.with_commas()} can-paces an hour. "
     "Your plan is kept in this browser. "
-    <button class="link" disabled={desk.is_ahead or desk.season == season.example} on.click={await start_over()}>
+    <button
+      class="link"
+      disabled={desk.is_ahead or desk.season == season.example}
+      on.click={await start_over()}
+    >
       "Start over"
     </button>
   </footer>

@@ -5,6 +5,7 @@ import extra/undo { History }
 import widgets/toasts
 import ./forecast { Forecast, Outlook }
 import ./news
+import ./park
 import ./plan { Change }
 import ./season { Season, Step, example }
 import ./swaps { Swap }
@@ -27,7 +28,8 @@ live version = Version { season: @season, is_from_booking: @is_from_booking }
 var opened: Week? = none
 
 live week_to_come: Outlook? = match (@opened, @foretold) {
-  (some(week), some(ahead)) if @season.diary.is_to_come(week) => ahead.shown().first_where(it => it.week() == week)
+  (some(week), some(ahead)) if @season.diary.is_to_come(week) =>
+    ahead.shown().first_where(it => it.week() == week)
   else => none
 }
 
@@ -42,19 +44,30 @@ pub live suggestions: List<Swap> = if @is_ahead { [] } else { swaps.suggest(@sum
 
 pub live is_save_unreadable = @saved.is_unreadable
 pub live can_undo = @history.can_undo() and (@is_from_booking or not @is_ahead)
-pub live can_redo = @history.can_redo() and (not @is_ahead or would_redo_booking(@history, @version))
+
+pub live can_redo =
+  @history.can_redo() and (not @is_ahead or would_redo_booking(copy @history, @version))
 
 fn would_redo_booking(take trial: History<Version>, take next: Version) -> Bool {
   trial.redo(edit next) and next.is_from_booking
 }
 
 // Any week that isn't to come stands for this one.
-pub fn open(week: Week) { @opened = if @season.diary.is_to_come(week) { week } else { none } }
+pub fn open(week: Week) {
+  @opened = if @season.diary.is_to_come(week) { week } else { none }
+}
 
 // The last forecast that was finished, which is of an earlier plan while the next is worked out.
 pub var foretold: Forecast? = none
 
 pub live is_catching_up = not (@foretold is some(ahead) and ahead.is_of(@season))
+
+// The Monday on which each loan is due home. A week to come is all from one forecast, but this week
+// may be newer than that, and then gives no dates.
+pub live due_home: List<Week?> = park.tree_ids.map(tree => {
+  if @is_catching_up and not @is_ahead { return none }
+  (try @foretold).due_home(tree, @outlook)
+})
 
 // Each booking costs a search, so a change is shown first, and they're made off the page's thread.
 task foretell {

@@ -1,6 +1,7 @@
 // The weeks to come, found by moving a copy of the season on. So a week can't arrive any other way.
 import ./crew
 import ./ledger { Ledger }
+import ./park { TreeId }
 import ./season { Season }
 import ./walks
 import ./weeks { Week, weeks_shown }
@@ -50,4 +51,16 @@ pub fn Outlook.trouble(self) -> Trouble? {
 
 pub fn Forecast.next_trouble(self, after: Week) -> Outlook? {
   @shown().first_where(it => it.week() > after and it.trouble() is not none)
+}
+
+fn Outlook.is_home(self, tree: TreeId) -> Bool {
+  rota = @season.plan().rota
+  rota.keeper(tree) is some(keeper) and keeper == rota.cares[tree].owner
+}
+
+// For a tree that's on loan in this week, the first week in which its owner has it again. There's
+// none if it waits for something that she started by hand.
+pub fn Forecast.due_home(self, tree: TreeId, shown: Outlook) -> Week? {
+  if shown.season.plan().rota.cares[tree].borrower is none { return none }
+  @weeks.first_where(it => it.week() > shown.week() and it.is_home(tree))?.week()
 }

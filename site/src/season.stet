@@ -1,10 +1,11 @@
 // The plan and its diary, kept in step. The diary only ever changes the plan as she would by hand.
 import format { Flat }
 import json { Json }
-import ./crew { is_away }
+import ./crew { Badge, is_away }
 import ./diary { Booking, Diary, Subject }
-import ./park { Tap }
+import ./park { Tap, TreeId, tree_count, tree_ids }
 import ./plan { Change, Plan }
+import ./rota { Keepers }
 import ./swaps { Swap }
 import ./weeks { Week }
 
@@ -14,6 +15,8 @@ pub type Season {
   pub readonly diary: Diary = Diary(weeks.opening_week),
   // Those that are out only because they're booked. Any other that's out was started by hand.
   due_back: List<Subject> = [],
+  // Who was watering each tree as the week before ended. The first week has none before it.
+  pub readonly last_keepers: Keepers? = none,
 }
   // Only someone on the staff has a booking.
   // allow(slow-guard): there are few bookings.
@@ -99,8 +102,15 @@ pub fn Season.apply(edit self, step: Step) -> ignorable List<Swap> {
       diary.book(wanted)
       by_hand.retain(subject => subject != wanted.subject)
     }
-    :move_on => diary.turn_page()
-    :set_week(week) => if diary.bookings.is_empty() { diary = Diary(week) }
+    :move_on => {
+      diary.turn_page()
+      @last_keepers = List.filled_by(tree_count, tree => @plan().keeper(tree))
+    }
+    :set_week(week) => {
+      if not diary.bookings.is_empty() or week == diary.week { return [] }
+      diary = Diary(week)
+      @last_keepers = none
+    }
   }
 
   @follow(diary, by_hand)
@@ -166,4 +176,21 @@ fn Season.change_by_hand(edit self, change: Change) {
 
   due_back = @due_back.filter(subject => is_out(summer, subject))
   self = Season { ..self, present: Flat(summer), diary, due_back }
+
+  // A newcomer may be given the same color, and mustn't be told of what its last wearer had.
+  if change is :dismiss(badge) and @last_keepers is some(keepers) {
+    @last_keepers =
+      List.filled_by(tree_count, tree => if keepers[tree] == badge { none } else { keepers[tree] })
+  }
+}
+
+pub data Turnover { taken_on: List<TreeId>, given_up: List<TreeId> }
+
+// How a gardener's trees have changed since the week before ended, unless this is the first.
+pub fn Season.turnover(self, badge: Badge) -> Turnover? {
+  before = try @last_keepers
+  Turnover {
+    taken_on: tree_ids.filter(tree => @plan().keeper(tree) == badge and before[tree] != badge),
+    given_up: tree_ids.filter(tree => @plan().keeper(tree) != badge and before[tree] == badge),
+  }
 }

@@ -7,9 +7,10 @@ import ./geometry { rounded }
 import ./ledger { Round, percent, tolerance }
 import ./park { Tap, TreeId }
 import ./plan { Plan }
+import ./season { Turnover }
 import ./swaps { Gain, Swap }
 import ./walks
-import ./weeks
+import ./weeks { Week }
 
 pub fn name_of(summer: Plan, badge: Badge) -> Text {
   summer.rota.staff.get(badge)?.name else "nobody"
@@ -58,15 +59,18 @@ pub fn carry(summer: Plan, tree: TreeId) -> Text {
 }
 
 // Who has the tree, and on what terms.
-pub fn keeping(summer: Plan, tree: TreeId) -> Text {
+pub fn keeping(summer: Plan, tree: TreeId, due: Week? = none) -> Text {
   care = summer.rota.cares[tree]
   owner = name_of(summer, care.owner else return "uncovered")
   belonging = if care.is_pinned { "pinned to {owner}" } else { "in {owner}’s round" }
   keeper = summer.keeper(tree) else return "{belonging}, but uncovered"
   if keeper == care.owner { return belonging }
   loan = "{belonging}, lent to {name_of(summer, keeper)}"
+  if due is some(week) { return "{loan}, {due_home(week)}" }
   if care.is_lent_for_tap() { "{loan} {until_back_on(care.lent_for)}" } else { loan }
 }
+
+pub fn due_home(week: Week) -> Text { "due home on {weeks.name(week)}" }
 
 pub fn count_of_trees(count: Int) -> Text {
   if count == 0 { "no trees" } else { count.with_noun("tree", "trees") }
@@ -188,6 +192,28 @@ pub fn deal_warning(summer: Plan) -> Text? {
   if summer.shut.is_empty() { return none }
   taps_are = if summer.shut.size == 1 { "tap is" } else { "taps are" }
   "A deal is for good, and won’t be undone when the {taps_are} back on."
+}
+
+// What a leaf says of the trees that have come and gone. `due` has a date for each tree, or none.
+pub fn turnover(name: Str, change: Turnover, due: [Week?]) -> Text {
+  var parts = List<Text>()
+  if not change.given_up.is_empty() {
+    parts.push("given up {listed(change.given_up.map(park.tree_name))}")
+  }
+
+  // Trees with no date come last, so that they aren't taken to share the date of those that follow.
+  by_date = change.taken_on.sorted_by(tree => (due[tree] is none, due[tree] else 0))
+  groups = by_date.group_by(tree => due[tree]).map((date, trees) => {
+    names = listed(trees.map(park.tree_name))
+    if date is some(week) { "{names}, {due_home(week)}" } else { names }
+  })
+
+  if not groups.is_empty() { parts.push("taken on {groups.join("; and ")}") }
+  if parts.is_empty() {
+    return "Nothing has changed in {name}’s list since the week before."
+  }
+
+  "Since the week before, {name} has {parts.join(", and ")}."
 }
 
 // The sentence on a gardener's leaf, which gives the verdict on their load, and then the reason.

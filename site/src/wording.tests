@@ -125,3 +125,10 @@ test "a comparison opens with its verdict, and its few figures are true and bear
     }
   }
 }
+
+test "trees that are taken on are grouped by the Monday on which they're due home" {
+  due: List<Week?> = [none, weeks.opening_week + 2, weeks.opening_week + 1, weeks.opening_week + 2]
+  expect turnover("Ada", Turnover { taken_on: [0, 1, 2, 3], given_up: [] }, due)
+    == "Since the week before, Ada has taken on Apple 3, due home on 14 June; "
+      + "and Pear 2 and Quince 4, due home on 21 June; and Apple 1."
+}

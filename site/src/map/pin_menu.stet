@@ -19,7 +19,7 @@ pub view PinMenu(tree: TreeId, on.close) {
   >
     <div class="particulars">
       <h3>{park.tree_name(tree)}</h3>
-      <p><em>{wording.keeping(desk.summer, tree)}</em></p>
+      <p><em>{wording.keeping(desk.summer, tree, due: desk.due_home[tree])}</em></p>
       <p>
         {wording.carry(desk.summer, tree)}
         if walks.nearest(tree, desk.summer.shut) is some(walk) { " from the {walk.tap.label}" }

@@ -19,7 +19,10 @@ h3 small { display: block; color: var(--ink); font-size: 0.7rem; letter-spacing:
 .sprig { flex: none; width: 3.6rem; fill: var(--tint); fill-opacity: 0.35; stroke: var(--tint) }
 .sprig:last-child { scale: -1 1 }
 
-.comparison { margin: 0.8rem 0 0.3rem; font-size: 0.97rem; line-height: 1.35 }
+.week { margin: 0.2rem 0 0; color: var(--faded-ink); font-size: 0.85rem; font-style: italic; text-align: center }
+.turnover { margin: 0.2rem 0 0.4rem; padding-left: 0.5rem; border-left: 3px solid var(--tint); font-size: 0.9rem; line-height: 1.3 }
+
+.comparison { margin: 0.5rem 0 0.3rem; font-size: 0.97rem; line-height: 1.35 }
 .comparison::first-letter { margin-right: 0.15em; color: var(--tint); initial-letter: 2 }
 
 h4 {
@@ -41,6 +44,10 @@ li::before { content: ""; flex: 1; order: 1; border-bottom: 1px dotted var(--rul
 span.carry { flex: none }
 strong.carry, .overworked { color: var(--red-ink) }
 .labor { flex: none; order: 3; width: 2.6rem; font-variant-numeric: lining-nums tabular-nums; text-align: end }
+
+/* A borrowed tree's line is full, so its date goes below. */
+li:has(.due) { position: relative; padding-bottom: 0.85rem }
+.due { position: absolute; bottom: 0; left: 0.8rem; color: var(--faded-ink); font-size: 0.8rem }
 
 footer { margin-top: auto; padding-top: 0.5rem }
 footer p { margin: 0 }

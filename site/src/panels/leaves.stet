@@ -6,7 +6,8 @@ import ../map/park_map { RoundMap }
 import ../park { Tap, TreeId }
 import ../walks
 import ../wording { name_of }
-import ./tree_names { WholeName }
+import ./dateline { WeekShown }
+import ./tree_names { WholeName, WholeNames }
 
 pub view Leaves() {
   <div class="leaves">
@@ -24,7 +25,13 @@ view Leaf(round: Round) {
       <h3><small>"The round of "</small>{round.gardener.name}</h3>
       <Sprig/>
     </header>
+    <p class="week"><WeekShown/></p>
     <p class="comparison">{wording.comparison(desk.summer, round)}</p>
+    if desk.outlook.season.turnover(round.badge) is some(change) {
+      <p class="turnover">
+        <WholeNames text={wording.turnover(round.gardener.name, change, desk.due_home)}/>
+      </p>
+    }
     <RoundMap round={round}/>
     for tap in Tap.all { <FromTap round={round} tap={tap}/> }
     <Waiting round={round}/>
@@ -54,9 +61,14 @@ view FromTap(round: Round, tap: Tap) {
         <TreeName tree={tree} round={round}/>
         <span class="carry">" {wording.carry(desk.summer, tree)} "</span>
         <span class="labor">{desk.labors[tree].with_commas()}</span>
+        <Due tree={tree}/>
       </li>
     }
   </ul>
+}
+
+view Due(tree: TreeId) {
+  if desk.due_home[tree] is some(week) { <em class="due">" {wording.due_home(week)}"</em> }
 }
 
 view TreeName(tree: TreeId, round: Round) {
@@ -87,7 +99,10 @@ view Waiting(round: Round) {
       <li>
         <TreeName tree={tree} round={round}/>
         match desk.summer.keeper(tree) {
-          some(keeper) => <em class="carry">" lent to {name_of(desk.summer, keeper)}"</em>
+          some(keeper) => {
+            due = desk.due_home[tree].map(week => ", {wording.due_home(week)}") else ""
+            <em class="carry">" lent to {name_of(desk.summer, keeper)}{due}"</em>
+          }
           none => <strong class="carry">" uncovered"</strong>
         }
       </li>
