@@ -42,12 +42,18 @@ li::before { content: ""; flex: 1; order: 1; border-bottom: 1px dotted var(--rul
 .tree :global(svg) { width: 0.8em; height: 0.8em; margin-left: 0.2em; color: var(--red-ink); rotate: 30deg }
 .carry { order: 2; color: var(--faded-ink); font-size: 0.85rem }
 span.carry { flex: none }
+em.carry { text-align: end }
+.date { white-space: nowrap }
 strong.carry, .overworked { color: var(--red-ink) }
 .labor { flex: none; order: 3; width: 2.6rem; font-variant-numeric: lining-nums tabular-nums; text-align: end }
 
-/* A borrowed tree's line is full, so its date goes below. */
-li:has(.due) { position: relative; padding-bottom: 0.85rem }
-.due { position: absolute; bottom: 0; left: 0.8rem; color: var(--faded-ink); font-size: 0.8rem }
+.due { color: var(--faded-ink); font-size: 0.8rem }
+
+/* On screen a borrowed tree's line is full, so its date goes below. Paper has the width for it. */
+@media screen {
+  li:has(.due) { position: relative; padding-bottom: 0.85rem }
+  .due { position: absolute; bottom: 0; left: 0.8rem }
+}
 
 footer { margin-top: auto; padding-top: 0.5rem }
 footer p { margin: 0 }
@@ -56,5 +62,6 @@ footer p { margin: 0 }
 
 @media print {
   .leaves { display: block }
-  .leaf { width: 30rem; margin: auto; background: none; box-shadow: none; break-before: page }
+  .leaf { width: min(100%, 38rem); margin: auto; background: none; box-shadow: none; break-before: page }
+  li { line-height: 1.25 }
 }

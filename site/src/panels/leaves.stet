@@ -99,10 +99,12 @@ view Waiting(round: Round) {
       <li>
         <TreeName tree={tree} round={round}/>
         match desk.summer.keeper(tree) {
-          some(keeper) => {
-            due = desk.due_home[tree].map(week => ", {wording.due_home(week)}") else ""
-            <em class="carry">" lent to {name_of(desk.summer, keeper)}{due}"</em>
-          }
+          some(keeper) => <em class="carry">
+            " lent to {name_of(desk.summer, keeper)}"
+            if desk.due_home[tree] is some(week) {
+              ", " <span class="date">{wording.due_home(week)}</span>
+            }
+          </em>
           none => <strong class="carry">" uncovered"</strong>
         }
       </li>

@@ -69,6 +69,5 @@
   .ribbon::after { content: " away" }
   .dry::after { content: " shut" }
   .week { min-height: 2.25rem }
-  .hours { min-height: 2.25rem; padding-right: 1px }
-  .gauge { min-width: 1.5rem }
+  .hours { flex-wrap: wrap; gap: 0 0.5rem; align-content: center; min-height: 2.25rem; padding-right: 1px }
 }
