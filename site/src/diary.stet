@@ -13,16 +13,39 @@ pub fn Booking.covers(self, week: Week) -> Bool { @first <= week <= @last }
 
 // Whether the two are for the same gardener or tap, and overlap or touch.
 fn Booking.meets(self, other: Booking) -> Bool {
-  @subject == other.subject and @first <= other.last + 1 and other.first <= @last + 1
+  @subject == other.subject and not @is_clear_before(other) and not other.is_clear_before(self)
 }
 
-fn Booking.joined(self, other: Booking) -> Booking {
-  Booking {
-    subject: @subject,
-    first: min(@first, other.first),
-    last: max(@last, other.last),
-    with_swaps: @with_swaps or other.with_swaps,
+// Whether a whole week lies between them. This can't overflow, even for a damaged save.
+fn Booking.is_clear_before(self, later: Booking) -> Bool {
+  @last < later.first and @last + 1 < later.first
+}
+
+// The one booking that this makes with all those that it meets.
+fn Booking.joined_with(self, bookings: [Booking]) -> Booking {
+  claim result.is_span_of(self, bookings)
+
+  var whole = copy self
+  for at, other in bookings {
+    invariant whole.is_span_of(self, bookings[..at])
+
+    if not other.meets(self) { continue }
+    whole.first = min(whole.first, other.first)
+    whole.last = max(whole.last, other.last)
+    whole.with_swaps = whole.with_swaps or other.with_swaps
   }
+
+  whole
+}
+
+// It takes in `wanted` and each booking that meets that, and reaches no farther than they do.
+spec fn Booking.is_span_of(self, wanted: Booking, bookings: [Booking]) -> Bool {
+  @subject == wanted.subject
+    and @first <= wanted.first
+    and wanted.last <= @last
+    and bookings.all(it => not it.meets(wanted) or (@first <= it.first and it.last <= @last))
+    and (@first == wanted.first or bookings.any(it => it.meets(wanted) and it.first == @first))
+    and (@last == wanted.last or bookings.any(it => it.meets(wanted) and it.last == @last))
 }
 
 pub type Diary { pub readonly week: Week, pub readonly bookings: List<Booking> }
@@ -59,6 +82,10 @@ pub type Refusal = backward | too_early | too_late
 
 // A booking that's being changed may keep a first week that has passed.
 pub fn Diary.refusal(self, wanted: Booking, replacing: Booking?) -> Refusal? {
+  spec is_within = @week <= wanted.first <= wanted.last <= @week + 19
+  claim if replacing is none { (result is none) == is_within }
+  claim if is_within { result is none }
+
   if wanted.last < wanted.first { return :backward }
   keeps_first = replacing?.first == wanted.first
   if wanted.last < @week or (wanted.first < @week and not keeps_first) { return :too_early }
@@ -68,15 +95,31 @@ pub fn Diary.refusal(self, wanted: Booking, replacing: Booking?) -> Refusal? {
 
 pub fn Diary.book(edit self, wanted: Booking) {
   require wanted.first <= wanted.last and @week <= wanted.last < @week + weeks_shown
+  claim @week == old @week
 
-  var whole = copy wanted
-  var others = List<Booking>()
-  for booking in @bookings {
-    if booking.meets(wanted) { whole = whole.joined(booking) } else { others.push(booking) }
+  // Joining bookings books no week that she didn't ask for, and loses none that she did.
+  claim every subject: Subject {
+    every week: Int {
+      @is_booked(subject, week)
+        == (old @is_booked(subject, week) or (subject == wanted.subject and wanted.covers(week)))
+    }
   }
 
-  others.push(whole)
-  @bookings = others
+  whole = wanted.joined_with(@bookings)
+  others = @bookings.filter(it => not it.meets(wanted))
+  prove are_apart(others)
+  prove every other in others {
+    @bookings.all(it => not it.meets(wanted) or not it.meets(other))
+  }
+
+  prove every other in others { not other.meets(whole) }
+  @bookings = others + [whole]
+}
+
+spec fn are_apart(bookings: [Booking]) -> Bool {
+  every later in 0..bookings.size {
+    every earlier in 0..later { not bookings[earlier].meets(bookings[later]) }
+  }
 }
 
 pub fn Diary.cancel(edit self, booking: Booking) { @bookings.retain(it => it != booking) }

@@ -15,6 +15,12 @@ pub fn Outlook.new(season: Season) -> Outlook { Outlook { season, figures: Ledge
 pub type Forecast { pub readonly weeks: List<Outlook> } where weeks.size == weeks_shown + 1
 
 pub fn Forecast.new(now: Season) -> Forecast {
+  // Each week is what moving on from the one before will give.
+  claim result.weeks[0].season == now
+  claim every at in 0..weeks_shown {
+    result.weeks[at + 1].season == result.weeks[at].season.moved_on()
+  }
+
   var ahead: List<Outlook> = [Outlook(now)]
   for at in 0..weeks_shown { ahead.push(ahead[at].next()) }
   Forecast { weeks: ahead }

@@ -73,10 +73,44 @@ pub fn gardeners(summer: Plan) -> List<Subject> {
 }
 
 // All that can be booked, with the gardeners in their listed order.
-pub fn Season.subjects(self) -> List<Subject> { gardeners(@plan()) + taps() }
+pub fn Season.subjects(self) -> List<Subject> {
+  claim every subject: Subject { result.has(subject) == is_known(@plan(), subject) }
+
+  gardeners(@plan()) + taps()
+}
 
 // Returns the booked swaps that it made. A step that the rules refuse changes nothing.
 pub fn Season.apply(edit self, step: Step) -> ignorable List<Swap> {
+  // No booking or passing week takes a tree from its owner's round, or touches a pin.
+  claim step is :by_hand(_) or keeps_rounds(old @plan(), @plan())
+
+  // A booking within the twenty weeks is always taken, for a tap or for anyone on the staff.
+  claim if step is :book(wanted)
+      and is_known(old @plan(), wanted.subject)
+      and old @week() <= wanted.first <= wanted.last <= old @week() + 19 {
+    every week in wanted.first..=wanted.last { @diary.is_booked(wanted.subject, week) }
+  }
+
+  // Only she moves on, or sets another Monday, which she can do only while nothing is booked.
+  claim @week() == match step {
+    :move_on => old @week() + 1
+    :set_week(week) if (old @diary.bookings).is_empty() => week
+    else => old @week()
+  }
+
+  // In the new week, just those are out that are booked for it, or that she started by hand.
+  claim if step is :move_on {
+    every subject: Subject {
+      is_out(@plan(), subject)
+        == (old @is_out_by_hand(subject) or (old @diary).is_booked(subject, @week()))
+    }
+  }
+
+  // What she started by hand lasts until she switches it back or gives it a last week.
+  claim every subject: Subject {
+    if old @is_out_by_hand(subject) and not step.releases(subject) { @is_out_by_hand(subject) }
+  }
+
   var diary = copy @diary
   var by_hand = @subjects().filter(subject => @is_out_by_hand(subject))
   match step {
@@ -116,6 +150,27 @@ pub fn Season.apply(edit self, step: Step) -> ignorable List<Swap> {
   @follow(diary, by_hand)
 }
 
+// A tree that had no owner may come by one, when someone returns to a deserted park.
+spec fn keeps_rounds(before: Plan, after: Plan) -> Bool {
+  every tree in 0..tree_count {
+    (was, now) = (before.rota.cares[tree], after.rota.cares[tree])
+    now.is_pinned == was.is_pinned and (was.owner is none or now.owner == was.owner)
+  }
+}
+
+spec fn keeps_staff(before: Plan, after: Plan) -> Bool {
+  every badge: Badge { after.rota.staff.has(badge) == before.rota.staff.has(badge) }
+}
+
+spec fn Step.releases(self, subject: Subject) -> Bool {
+  match self {
+    :by_hand(:set_away(badge, false) | :dismiss(badge)) => subject == :gardener(badge)
+    :by_hand(:set_tap(tap, false)) => subject == :tap(tap)
+    :settle(booking) => subject == booking.subject
+    else => false
+  }
+}
+
 pub fn Season.moved_on(self) -> Season {
   var next = copy self
   next.apply(:move_on)
@@ -128,35 +183,84 @@ fn Season.can_book(self, wanted: Booking, replacing: Booking?) -> Bool {
 
 // Takes up a new diary, and brings the plan into line with its week.
 fn Season.follow(edit self, take diary: Diary, by_hand: [Subject]) -> List<Swap> {
-  booked = @subjects().filter(subject => diary.is_booked(subject, diary.week))
-  var summer = copy @plan()
-  for group in [taps(), gardeners(summer)] {
-    for goes_out in [false, true] {
-      for subject in group {
-        if (by_hand.has(subject) or booked.has(subject)) == goes_out {
-          turn(edit summer, subject, goes_out)
-        }
-      }
-    }
+  proved require every it in diary.bookings { is_known(@plan(), it.subject) }
+  proved require every subject in by_hand { is_known(@plan(), subject) }
+  claim @diary == old diary and keeps_rounds(old @plan(), @plan())
+  claim every subject: Subject {
+    is_out(@plan(), subject) == (by_hand.has(subject) or @diary.is_booked(subject, @week()))
   }
 
-  offered: List<Swap> = if begins_swaps(@diary, diary) { swaps.suggest(summer) } else { [] }
-  if not offered.is_empty() { summer.apply(swaps.change_for(offered)) }
+  claim every subject: Subject { @is_out_by_hand(subject) == by_hand.has(subject) }
+
+  booked = @subjects().filter(subject => diary.is_booked(subject, diary.week))
+  out = booked + by_hand
+  var summer = copy @plan()
+  turn_each(edit summer, taps(), out, false)
+  turn_each(edit summer, taps(), out, true)
+  turn_each(edit summer, gardeners(@plan()), out, false)
+  turn_each(edit summer, gardeners(@plan()), out, true)
+  prove every tap: Tap {
+    if diary.is_booked(:tap(tap), diary.week) { summer.shut.has(tap) }
+  }
+
+  offered: List<Swap> = if begins_swaps(@diary, diary) { lend_for_taps(edit summer) } else { [] }
   due_back = booked.filter(subject => not by_hand.has(subject))
   self = Season { ..self, present: Flat(summer), diary, due_back }
   offered
 }
 
-fn turn(edit summer: Plan, subject: Subject, goes_out: Bool) {
-  if is_out(summer, subject) == goes_out { return }
-  match subject {
+// Sends out each of the group that should be `out`, or else brings back each that shouldn't.
+fn turn_each(edit summer: Plan, group: [Subject], out: [Subject], goes_out: Bool) {
+  proved require every subject in group { is_known(summer, subject) }
+  claim keeps_rounds(old summer, summer) and keeps_staff(old summer, summer)
+  claim every subject: Subject {
+    is_turned = group.has(subject) and out.has(subject) == goes_out
+    is_out(summer, subject) == if is_turned { goes_out } else { is_out(old summer, subject) }
+  }
+
+  for at, next in group {
+    invariant keeps_rounds(old summer, summer) and keeps_staff(old summer, summer)
+    invariant every subject: Subject {
+      is_turned = group[..at].has(subject) and out.has(subject) == goes_out
+      is_out(summer, subject) == if is_turned { goes_out } else { is_out(old summer, subject) }
+    }
+
+    if out.has(next) == goes_out { turn(edit summer, next, goes_out) }
+  }
+}
+
+fn turn(edit summer: Plan, turned: Subject, goes_out: Bool) {
+  proved require is_known(summer, turned)
+  claim keeps_rounds(old summer, summer) and keeps_staff(old summer, summer)
+  claim every subject: Subject {
+    is_out(summer, subject)
+      == if subject == turned { goes_out } else { is_out(old summer, subject) }
+  }
+
+  if is_out(summer, turned) == goes_out { return }
+  match turned {
     :gardener(badge) => summer.apply(:set_away(badge, goes_out))
     :tap(tap) => summer.apply(:set_tap(tap, goes_out))
   }
 }
 
+// Makes the swaps that the page would offer. With a tap shut, they only lend.
+fn lend_for_taps(edit summer: Plan) -> List<Swap> {
+  proved require not summer.shut.is_empty()
+  claim keeps_rounds(old summer, summer) and keeps_staff(old summer, summer)
+  claim every subject: Subject { is_out(summer, subject) == is_out(old summer, subject) }
+
+  offered = swaps.suggest(summer)
+  summer.apply(swaps.change_for(offered))
+  offered
+}
+
 // Whether a tap's booking with swaps is running that wasn't before.
 pub fn begins_swaps(before: Diary, after: Diary) -> Bool {
+  claim if result {
+    any tap: Tap { after.is_booked(:tap(tap), after.week) }
+  }
+
   Tap.all.any(tap => runs_with_swaps(after, tap) and not runs_with_swaps(before, tap))
 }
 
