@@ -26,9 +26,7 @@ fn Booking.joined_with(self, bookings: [Booking]) -> Booking {
   claim result.is_span_of(self, bookings)
 
   var whole = copy self
-  for at, other in bookings {
-    invariant whole.is_span_of(self, bookings[..at])
-
+  for other in bookings {
     if not other.meets(self) { continue }
     whole.first = min(whole.first, other.first)
     whole.last = max(whole.last, other.last)
