@@ -114,7 +114,7 @@ pub fn take_step(step: Step) {
   sentence = news.of_step(step, before, after, swapped) else return
 
   // A new week may have a good deal to tell.
-  toasts.show(sentence, duration: if step is :move_on { 15s } else { 5s })
+  toasts.show(sentence, duration: if step is :move_on { 10s } else { 5s })
 }
 
 fn record(take before: Season, is_booking: Bool) {

@@ -47,7 +47,10 @@ pub view BookingForm(errand: Errand, on.close) {
   var objection = ""
 
   live subject = if errand is :book { @seen.subjects()[@chosen] } else { @draft.subject }
-  live has_swapped = @draft.with_swaps and @draft.covers(@seen.week())
+  live has_swapped = @draft.with_swaps
+    and @draft.covers(@seen.week())
+    and (@first, weeks.monday(@seen.week())) is (some(day), some(today))
+    and day <= today
 
   fn submit() {
     (first_week, last_week) = (weeks.named_by(@first), weeks.named_by(@last)) catch e {
@@ -98,7 +101,7 @@ pub view BookingForm(errand: Errand, on.close) {
         "Give each week’s Monday, from {weeks.name(@seen.week())} to {weeks.name(@seen.diary.last_week())}."
       </small>
       if @subject is :tap(_) {
-        <label><input type="checkbox" checked={edit @with_swaps}/>"With swaps"</label>
+        <label><input type="checkbox" checked={edit @with_swaps} disabled={@has_swapped}/>"With swaps"</label>
         <small>
           if @has_swapped {
             "Its swaps have been made, and stand for as long as it runs."

@@ -65,6 +65,15 @@ test "a booking that began in an earlier week can still be changed" {
   expect bookings_shown(tab) == ["Mabel away, 7 June to 5 July"]
 }
 
+test "swaps that have been made can't be unticked, unless the booking is put off" {
+  tab = open_season(booked([shut_off(:fountain, 0, 2, with_swaps: true)]))
+  tab.click("Change Fountain Tap shut with swaps, 7 to 21 June")
+  expect tab.is_disabled("With swaps")
+  tab.type("First week", "2027-06-14")
+  for target in ["With swaps", "Change it"] { tab.click(target) }
+  expect bookings_shown(tab) == ["Fountain Tap shut, 14 to 21 June"] and loads_shown(tab)[4] == 3012
+}
+
 test "any other booking is refused, with the reason" {
   (first, last, reason) = each(
     ("06-28", "06-21", "The last week can’t come before the first."),

@@ -23,7 +23,11 @@ pub view DiarySection() {
             "Set another Monday"
           </button>
         }
-        <button disabled={desk.is_ahead} on.click={desk.take_step(:move_on)}>
+        <button
+          disabled={desk.is_ahead}
+          on.click={desk.take_step(:move_on)}
+          on.keydown.enter={if event.repeat { event.prevent_default() }}
+        >
           "Move on to {weeks.name(week + 1)}"<Icon name={icons.arrow_right}/>
         </button>
       </div>

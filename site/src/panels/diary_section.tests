@@ -71,3 +71,12 @@ test "an old plan can be given another Monday, but not a Tuesday, and no tree mo
 test "no other Monday is offered while anything is booked" {
   expect not open_season(booked([away(:madder, 9, 9)])).is_visible("Set another Monday")
 }
+
+test "holding Enter moves on just one week" {
+  tab = open_tab("/")
+  tab.focus("Move on to 14 June")
+  tab.key_down("enter")
+  for _ in 0..3 { tab.key_repeat("enter") }
+  tab.key_up("enter")
+  expect tab.is_visible("It’s now the week of 14 June 2027.")
+}

@@ -45,7 +45,7 @@ view Member(badge: Badge, name: Str, on.verdict: Text?) {
 }
 
 fn remove(badge: Badge, name: Str) {
-  detail = "Their trees go to the others for good, and their pins come out. For a holiday, mark them as away instead."
+  detail = "Their trees go to the others for good, their pins come out, and their bookings are canceled. For a holiday, mark them as away instead."
   seen = copy desk.season
   is_sure = await dialog.confirm(
     "Remove {name}?",
