@@ -2,11 +2,14 @@
 // and expect them to agree with each other and with the plan.
 import test_tabs { BrowserTab, css }
 import ./crew { Badge }
-import ./pages { can_paces_in, open_with, turn }
+import ./pages { can_paces_in, open_season, open_with, turn }
 import ./park { Tap, TreeId, tree_ids, tree_name }
 import ./plan { Change, Handover, Plan }
-import ./samples { ada_and_ben, drawn_plan, drawn_plan_with_swaps }
+import ./samples {
+  ada_and_ben, away, booked, drawn_plan, drawn_plan_with_swaps, moved_on, shut_off,
+}
 import ./walks
+import ./weeks
 
 with test_tabs
 
@@ -212,4 +215,29 @@ const odd_summers: List<List<Change>> = [
 test "the same holds in the odd cases" {
   set_time_limit(120s)
   expect_agreement(ada_and_ben(then: odd_summers[each(0..odd_summers.size)]))
+}
+
+test "the same holds in a week to come, which shows the plan that moving on will give" {
+  set_time_limit(120s)
+  season = booked(
+    [
+      shut_off(:fountain, 1, 3, with_swaps: true),
+      away(:plum, 2, 4),
+      away(:ochre, 3, 5),
+      away(:madder, 3, 3),
+      shut_off(:orchard, 4, 6, with_swaps: true),
+    ] + Tap.all.map(tap => shut_off(tap, 5, 5))
+  )
+  later = moved_on(season, each(1..=7))
+  tab = open_season(season)
+  tab.click("Open the week of {weeks.name(later.week())}")
+
+  // The dates are read by the leaves' own tests.
+  entries = read_leaves(tab).map(it => {
+    Entry { ..it, text: it.text.cut_text(", due home").0.cut_text(" due home").0 }
+  })
+
+  expect_each_tree_once(tab, later.plan(), entries)
+  expect_map_to_agree(tab, later.plan(), entries)
+  for leaf, _ in later.plan().rota.staff { expect_leaf_to_add_up(tab, later.plan(), leaf) }
 }

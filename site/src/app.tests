@@ -72,6 +72,9 @@ test "no control changes a plan that this tab hasn't shown her" {
     [css(".swaps li:first-child button")],
     [css("#tree-9"), "Pin to Ada"],
     ["Change the staff", "Remove Ada", "Remove for good"],
+    ["Move on to 14 June"],
+    ["Set another Monday", "Set the Monday"],
+    ["Add a booking", "Book it"],
   ]
 
   tab = open_with(ada_and_ben())

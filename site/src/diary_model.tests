@@ -6,7 +6,7 @@ import ./crew { Badge }
 import ./diary { Booking, Subject }
 import ./forecast { Forecast }
 import ./ledger { Ledger }
-import ./park { Tap, tree_ids }
+import ./park { Tap, TreeId, tree_ids }
 import ./plan { Change, Plan }
 import ./samples { june_7 }
 import ./season { Season, Step, example }
@@ -178,5 +178,32 @@ test "each week arrives as it was foretold, across reloads, and in the end every
   for tree, (owner, is_pinned) in at_first {
     expect owner is none or season.plan().keeper(tree_ids[tree]) == owner
     expect season.plan().rota.cares[tree].is_pinned == is_pinned
+  }
+}
+
+test "each loan comes home on its date and not before, and has one unless she started something" {
+  set_time_limit(240s)
+  var rng = random.new(u32(each(200..230)))
+  var season = copy example
+  for _ in 0..20 { season.apply(drawn_step(season, edit rng)) }
+  ahead = Forecast(season)
+  is_all_booked = not season.subjects().any(subject => season.is_out_by_hand(subject))
+  var dates = Map<TreeId, Int?>()
+  for tree in tree_ids {
+    if season.plan().rota.cares[tree].borrower is not none {
+      dates[tree] = ahead.due_home(tree, ahead.weeks[0])
+    }
+  }
+
+  expect not is_all_booked or dates.all((_, date) => date is not none)
+  for _ in 0..22 {
+    season.apply(:move_on)
+    rota = season.plan().rota
+    for tree, date in dates {
+      is_home = rota.cares[tree].borrower is none and rota.keeper(tree) is not none
+      expect is_home == (date == season.week())
+    }
+
+    dates.retain((_, date) => date != season.week())
   }
 }

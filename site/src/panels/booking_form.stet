@@ -101,7 +101,9 @@ pub view BookingForm(errand: Errand, on.close) {
         "Give each week’s Monday, from {weeks.name(@seen.week())} to {weeks.name(@seen.diary.last_week())}."
       </small>
       if @subject is :tap(_) {
-        <label><input type="checkbox" checked={edit @with_swaps} disabled={@has_swapped}/>"With swaps"</label>
+        <label>
+          <input type="checkbox" checked={edit @with_swaps} disabled={@has_swapped}/>"With swaps"
+        </label>
         <small>
           if @has_swapped {
             "Its swaps have been made, and stand for as long as it runs."
