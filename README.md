@@ -70,7 +70,8 @@ These must always hold:
 - **Click a tap** to shut it off. The page shows whose burden grows, and suggests up to three swaps, which last until the tap is back on.
 - **On a phone, slide the map** to reach the rest of the park. The buttons below it zoom, or show it all.
 - **Tab** goes through the taps and trees, and brings each into view. Enter or Space works one once, however long it's held.
-- Below the map is a **leaf** for each gardener, ready to print, and an index of all the trees.
+- Below the map is **the diary**. **Add a booking** for a holiday or a repair, and the twenty weeks show what it does. Click a week to **open** it, and **Move on** when the next one comes.
+- Below that is a **leaf** for each gardener, ready to print, and an index of all the trees.
 
 Changes can be undone, until the page is reloaded. The plan is kept in the browser, and there's no server.
 
@@ -107,24 +108,37 @@ These are proved for every plan and every change to it, whatever the balancing p
 - **The growths, less the falls, add up to the extra carrying for the whole park,** while any tap works and anyone is here.
 - At most three swaps are offered. If they're all made, the gap that the offer quotes falls to the figure that it quotes, and the widest gap doesn't grow. That's checked on every offer, by trying it on a copy of the plan. Working out the gaps is only tested, and so is finding any swap at all.
 
-A saved plan is **checked each time it's read.** It's refused if a tree has no keeper while someone is here, a loan is to an absentee or has outlasted its absence or its tap, a pinned tree is lent for a tap, or a tree belongs to a stranger.
+**The diary** (`Diary.book`, `Season.apply` and `Forecast.new`)
+
+- **No booking or passing week takes a tree from its owner's round, or touches a pin.** That includes booked swaps. The rules under "Who waters what" hold for the plan of every week.
+- **Each week of a forecast is what moving on from the week before gives,** starting from the plan as it is. That the page shows the newest forecast, with the right figures for each week, is only tested, and so is that looking ahead changes nothing.
+- After moving on, just those gardeners and taps are out that are booked for the new week or were started by hand. The order of the changes, and which swaps are made, are only tested.
+- What she starts by hand lasts until she switches it back, gives it a last week, or removes that gardener.
+- A new booking within the twenty weeks is always taken, for a tap or anyone on the staff. No booking reaches past them, and one that covers this week is in effect. What changing or canceling does to the list is only tested.
+- No two bookings for one gardener or tap overlap or touch. Joining them books no week that she didn't ask for, and loses none. Nobody who's off the staff has a booking.
+- The week changes only when she moves on, or sets a Monday while nothing is booked.
+
+A saved plan is **checked each time it's read.** It's refused if a tree has no keeper while someone is here, a loan is to an absentee or has outlasted its absence or its tap, a pinned tree is lent for a tap, or a tree belongs to a stranger. So is one whose bookings are over, touch each other, or don't fit the plan.
 
 ## What's only tested
 
 A *drawn plan* is made by lot, with up to eight gardeners, and with pins, absences and shut taps.
 
 - **The owner's rules as a whole.** Drawn runs of swaps, taps, absences, pins and removals agree with a plain model of them. On the example, taking the page's advice for two absences, or for two taps and an absence, leaves no trace afterward.
-- **The leaves and the map.** On 55 drawn plans and eight odd ones, some with trees lent for a tap, the leaves send someone to each tree exactly once, or it's listed as uncovered. The map, the leaves' totals, the taps that their maps name and the total of trees on loan agree with them. Turning every tap on then changes each load by just what the page had said.
+- **The diary's rules as a whole.** Sixty drawn runs of bookings, switches and passing weeks agree with a plain model that works the switches as she would. In thirty more, each week arrives as foretold across reloads, and in another thirty each loan comes home on its date. The hours, the bad weeks, what a leaf says has changed, and what can't be changed from a week to come are tested on examples.
+- **The leaves and the map.** On 55 drawn plans and eight odd ones, some with trees lent for a tap, the leaves send someone to each tree exactly once, or it's listed as uncovered. The map, the leaves' totals, the taps that their maps name and the total of trees on loan agree with them. Turning every tap on then changes each load by just what the page had said. The leaves and the map also agree in seven weeks to come.
 - **The walks.** All 250 are followed pace by pace. They stay inside the wall and out of the mere, and cross the brook only by a bridge. No way by the same corners is shorter.
 - **How fair a deal is.** It's a search, which may miss the best division. Of 200 drawn plans, at least 180 come within 5% of the fairest loads that their pins and loans allow, and the rest miss by no more than a tree. Pins, very small shares or an absence can put 5% of a *share* out of reach, and the page then gives the real gap. On drawn plans, a second deal changes nothing, and if the rounds were dealt with everyone here, later absences and deals move only loans.
 - **Keeping neighbors together.** On those 200, a tree that's moved by a deal or a loan shares its new keeper with about three quarters of its neighbors. For a swap it's only a fifth, since a swap puts the loads first, and may hand over a distant tree.
 - **The swaps.** Each makes the loads more even by itself, and names no pinned tree unless it's on loan. They're offered if a load is over 5% from fair, and handing over one tree that may be swapped would take more than a tenth off the widest gap.
 - Every share, percentage and sentence. On drawn plans, the figures in a leaf's sentence bear out its verdict, with decimals where they need them.
-- The rest of the page: its controls, keys and questions, saving, opening a plan from before there were loans for taps, a second tab, and Undo and Start over, which put back a whole plan.
-- **Phones.** In three windows from 320 to 667 pixels wide, every number is at least 12 pixels high, and every tree takes a touch over at least 36. The finger is Chromium's imitation, and no real phone has been tried.
+- The rest of the page: its controls, keys and questions, saving, opening a plan from before there were loans for taps or a diary, a second tab, and Undo and Start over, which put back a whole plan.
+- **Phones.** In three windows from 320 to 667 pixels wide, every number is at least 12 pixels high, and every tree takes a touch over at least 36. The diary and its form fit windows from 320 pixels. The finger is Chromium's imitation, and no real phone has been tried.
 - **Printing.** The whole map and every leaf are printed, however the map is zoomed.
 
-Where the sheets break was only looked at. A leaf of more than about twenty trees takes two.
+Where the sheets break was only looked at. A leaf of more than about seventeen trees may take two.
+
+The speed was measured by hand, in Chromium on a desktop machine. With twenty bookings, a change showed within 0.16 seconds and the diary had caught up within 0.3. With a hundred, those were 0.2 and 0.5.
 
 ## Where the brief was silent
 
@@ -135,6 +149,16 @@ Where the sheets break was only looked at. A leaf of more than about twenty tree
 - **What if a tree that's lent for a tap is pinned to someone who's away?** Its borrower goes on watering it, as an absentee's loan.
 - **How are loans for several taps counted?** Each tree once, with the others that the same taps would bring home.
 - **What if every tap is shut, or nobody is here?** Nobody carries anything, so the page lists the uncovered trees, and no burdens or loans.
+- **What if two bookings with swaps begin in the same week?** The page's offer is made once, for both.
+- **What if bookings with and without swaps are joined?** The whole is with swaps. A running booking that gains swaps, that way or by a change, makes them at once. It never makes them twice, and they can't be unticked while it runs.
+- **What if she books something that she has already started by hand?** Both stand, and the switch outlasts the booking. When the booking ends, the page says so. "Give a last week" is what makes the switch a booking.
+- **Can a booking that began in an earlier week be changed?** Yes, and it may keep its first week. Putting that off to a later week ends it for now.
+- **When is a loan due home?** On the first Monday that its owner has it again, which may be the one after the twentieth week. The map gives the date too.
+- **Which bad week does How Things Stand name?** The first after the week that's shown. It also says if that week is itself short-handed. The hours are compared after rounding to the quarter hour, and with every tap shut the park needs none.
+- **What does a leaf say around a week of uncovered trees?** That they were all given up, and then taken on again.
+- **Does another Monday have a week before it?** No, it's a first week, so its leaves say nothing of changes.
+- **What works in a week to come?** Bookings, and Undo and Redo of bookings. It offers no swaps, and a reload goes back to this week.
+- While the diary is catching up, this week's loans give no dates, and the button to print waits.
 - **What's a phone?** A window under 768 pixels wide. The map starts close up there, and again if that window's width changes.
 - **Are hours a limit?** No, they set proportions. A round that would overrun them gets a warning, and its trees aren't dropped. The time is a guess, at 1,500 can-paces an hour.
 - New hours, a newcomer or a shut tap move nothing until she deals or accepts a swap, except that a newcomer takes every tree if nobody else is here.
@@ -152,9 +176,10 @@ It's all in site/src.
 |-|-|
 | geometry, park, walks | The park, and the shortest walk from each tap to each tree |
 | crew, care, rota, plan, ledger, names | The rules, and their claims |
+| weeks, diary, season, forecast | The diary's rules, and their claims. A `Season` is a plan with its diary, and is what's saved |
 | draft, balance, swaps | The searches, which only propose |
 | wording, news | The sentences |
 | desk, spotlight | The page's state |
 | app, map/, panels/ | The views |
 
-The page uses Stet's look, zoomable, data_table, undo, dialog, menus, toasts, tooltips, shortcuts and icons. A leaf's trees are a plain list and not a data_table, since a leaf is a sheet to print, with nothing to sort or select. The index is in a dialog and not in tabs, so that the leaves are always there to link to and print.
+The page uses Stet's look, zoomable, data_table, undo, dialog, menus, toasts, tooltips, shortcuts and icons. A leaf's trees are a plain list and not a data_table, since a leaf is a sheet to print, with nothing to sort or select. The index is in a dialog and not in tabs, so that the leaves are always there to link to and print. The diary's weeks are a data_table, with a phone's layout of its own, since twenty of the table's cards fill several screens. A booking's gardener or tap is picked in a plain select, since there are thirteen at most, and its weeks in the browser's date fields.
