@@ -66,6 +66,7 @@
   .weeks-ahead :global(tbody tr > *) { grid-column: 2; padding: 0; border: 0; box-shadow: none }
   .weeks-ahead :global(tbody tr > :first-child) { grid-area: 1 / 1 }
   .weeks-ahead :global(tbody tr > :nth-child(4)) { grid-area: 1 / 2 }
+  .weeks-ahead :global(tbody tr > :last-child) { grid-column: 1 / -1 }
   .ribbon::after { content: " away" }
   .dry::after { content: " shut" }
   .week { min-height: 2.25rem }
