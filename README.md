@@ -54,6 +54,27 @@ These must always hold:
 2. No booking or passing week takes a tree from its owner's round, or touches a pin. Once everyone is back and every tap is on, every tree is home.
 3. In every week shown, each tree has exactly one keeper, or is listed as uncovered.
 
+## Giving a tree
+
+The owner asked for this too.
+
+- **A tree's menu offers to give it to each gardener who's here,** except whoever is watering it now. It goes onto their list at once, and the map, bars, leaves, index and diary follow.
+- Nothing comes back in exchange, and nothing is dealt. It's done even if the loads become less fair, and a later swap or deal may move the tree again.
+- The page says what happened, with both new loads. It's one step of Undo, and it's saved.
+- The menu works by keyboard and on a phone, stays easy to read with eight gardeners, and keeps giving apart from pinning.
+
+These must always hold:
+
+1. Giving a tree moves no other tree.
+2. Giving a tree never puts in a pin.
+
+She didn't say what becomes of a pin or a loan, so her older rules decide:
+
+- **A pinned tree can't be given until its pin is out,** since pins survive. The menu says so.
+- **Giving a tree that's on loan passes on only the loan,** even if it's an absentee's pinned tree. It comes home when it would have, or at once if it's given to its owner.
+- **Any other tree is given for good,** as pinning and unpinning it would, even while someone is away or a tap is shut. A gift isn't a swap. While a tap is shut, the menu warns of that.
+- With every tap shut, a tree can still be given, and stays uncovered until one is back on.
+
 ## What else the owner asks of the page
 
 - While a tap is shut, "Deal the rounds" and an offer of a deal both warn that a deal is for good.
