@@ -115,7 +115,7 @@ fn drawn_step(season: Season, edit rng: random.Rng) -> Step {
   last = first + rng.below(3)
   wanted = Booking { subject, first, last, with_swaps: subject is :tap(_) and rng.below(2) == 0 }
   some_booking = bookings.get(rng.below(bookings.size + 1))
-  match (rng.below(20), subject, some_booking) {
+  match (rng.below(21), subject, some_booking) {
     (0..=4, _, _) => :move_on
     (5, _, some(booking)) => :cancel(booking)
     (6..=7, _, some(was)) => :rebook(was, Booking {
@@ -132,6 +132,7 @@ fn drawn_step(season: Season, edit rng: random.Rng) -> Step {
     (12, _, _) => :by_hand(:hire("Ada", 5))
     (13, :gardener(badge), _) => :by_hand(:pin(tree_ids[rng.below(50)], badge))
     (13, _, _) => :set_week(first)
+    (14, :gardener(badge), _) => :by_hand(:give(tree_ids[rng.below(50)], badge))
     else => :book(wanted)
   }
 }

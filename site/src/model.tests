@@ -30,10 +30,20 @@ fn Tree.swap(edit self, taker: Badge, troubles: Troubles) {
   }
 }
 
+fn Tree.give(edit self, taker: Badge, troubles: Troubles) {
+  if troubles.away.has(taker) { return }
+  match copy @loan {
+    :at_home => if not @is_pinned { @owner = taker }
+    :for_absence(_) => @loan = :for_absence(taker)
+    :for_taps(_, taps) => @loan = if taker == @owner { :at_home } else { :for_taps(taker, taps) }
+  }
+}
+
 // Where the rules leave a choice to the search, `chosen` is the keeper that it picked.
 fn Tree.follow(edit self, id: TreeId, change: Change, troubles: Troubles, chosen: Badge) {
   match change {
     :swap([handover]) if handover.tree == id => @swap(handover.taker, troubles)
+    :give(tree, taker) if tree == id => @give(taker, troubles)
     :set_tap(tap, false) => if @loan is :for_taps(_, taps) and taps.has(tap) { @loan = :at_home }
     :set_away(badge, false) if badge == @owner => if @loan is :for_absence(_) { @loan = :at_home }
     :set_away(badge, true) if badge == @owner => {
@@ -58,12 +68,13 @@ fn drawn_change(summer: Plan, edit rng: random.Rng) -> Change {
   team = summer.rota.staff.keys()
   badge = team[rng.below(team.size)]
   tree = tree_ids[[0, 3, 8, 24, 26, 40][rng.below(6)]]
-  match rng.below(40) {
+  match rng.below(48) {
     0 if badge != team[0] => :dismiss(badge)
     1..=10 if badge != team[0] => :set_away(badge, rng.below(3) == 0)
     11..=20 => :set_tap(Tap.all[rng.below(3)], rng.below(5) < 2)
     21..=22 => :pin(tree, badge)
     23..=25 => :unpin(tree)
+    26..=33 => :give(tree, badge)
     else => :swap([Handover { tree, taker: badge }])
   }
 }
@@ -76,7 +87,7 @@ test "whatever she does between deals, each tree is where the rules say" (seed: 
     Tree { owner: care.owner else panic("uncovered"), is_pinned: care.is_pinned }
   })
 
-  for _ in 0..60 {
+  for _ in 0..72 {
     change = drawn_change(summer, edit rng)
     away = Badge.all.filter(badge => summer.rota.staff.get(badge)?.is_away == true)
     troubles = Troubles { away, shut: summer.shut }

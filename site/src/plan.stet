@@ -20,6 +20,7 @@ pub data Handover { tree: TreeId, taker: Badge }
 pub type Change =
   | deal
   | swap(List<Handover>)
+  | give(tree: TreeId, taker: Badge)
   | pin(tree: TreeId, planter: Badge)
   | unpin(TreeId)
   | set_away(badge: Badge, is_away: Bool)
@@ -240,6 +241,36 @@ pub fn Plan.apply(edit self, change: Change) {
     }
   }
 
+  // A gift moves no other tree, and neither puts in a pin nor takes one out.
+  claim if change is :give(chosen, _) {
+    every tree in 0..tree_count {
+      (before, after) = (old @rota.cares[tree], @rota.cares[tree])
+      after.is_pinned == before.is_pinned and (tree == chosen or after == before)
+    }
+  }
+
+  // The tree goes to its taker, whatever that does to the loads. It's refused only for a taker who
+  // isn't here, or a pinned tree that's at home.
+  claim if change is :give(tree, taker) {
+    before = old @rota.cares[tree]
+    if is_here(@rota.staff, taker) and (not before.is_pinned or before.borrower is not none) {
+      @rota.keeper(tree) == taker
+    } else {
+      @rota.cares[tree] == before
+    }
+  }
+
+  // A tree that's at home is given for good. One that's on loan keeps its owner, and waits for the
+  // same taps as before, unless it's given to that owner.
+  claim if change is :give(tree, taker) {
+    (before, after) = (old @rota.cares[tree], @rota.cares[tree])
+    if before.borrower is none {
+      after.borrower is none
+    } else {
+      after.owner == before.owner and (after.owner == taker or after.lent_for == before.lent_for)
+    }
+  }
+
   // A deal leaves no tree lent for a tap, unless it's dropped, and then it changes nothing.
   claim if change is :deal {
     identical(self, old self) or every care in @rota.cares { not care.is_lent_for_tap() }
@@ -265,6 +296,7 @@ pub fn Plan.apply(edit self, change: Change) {
   match change {
     :deal => @deal()
     :swap(handovers) => @rota.reshuffle(@takers(handovers), lent_for: @shut)
+    :give(tree, taker) => @rota.give(tree, taker)
     :pin(tree, planter) => @rota.pin(tree, planter)
     :unpin(tree) => @rota.unpin(tree)
     :set_tap(tap, is_shut) => {

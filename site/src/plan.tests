@@ -158,6 +158,37 @@ test "a deal starts from the loans for a tap, as if they had been made for good"
   expect after(willow_lent + [Change.deal]) == after(given + [Change.deal])
 }
 
+test "a gift is what pinning and unpinning gives, even with someone away or a tap shut" {
+  trouble: List<Change> = each([], [:set_away(:plum, true)], [:set_tap(:lodge, true)])
+  given = after(trouble + [Change.give(43, :ochre)])
+  expect given == after(trouble + [Change.pin(43, :ochre), :unpin(43)])
+  expect given.keeper(43) == Badge.ochre
+}
+
+test "a pinned tree isn't given, and nothing is given to an absentee or a stranger" {
+  var plan = after([:set_away(:plum, true)])
+  plan.apply(each(Change.give(25, :ochre), Change.give(43, :plum), Change.give(43, :umber)))
+  expect plan == after([:set_away(:plum, true)])
+}
+
+test "an absentee's tree that's given still comes home, with any pin" {
+  tree: TreeId = each(3, 43)
+  var plan = after([:set_away(:madder, true), :give(tree, :plum)])
+  expect plan.keeper(tree) == Badge.plum
+  plan.apply(:set_away(:madder, false))
+  expect plan == example
+}
+
+test "a loan for a tap that's given on waits for that tap, and not for one that was shut later" {
+  var plan = after(willow_lent + [Change.set_tap(:lodge, true), :give(24, :moss)])
+  plan.apply(:set_tap(:lodge, false))
+  expect plan.keeper(24) == Badge.moss
+  plan.apply(:set_tap(:fountain, false))
+  expect plan == example
+}
+
+expect after(willow_lent + [Change.give(24, :plum)]) == after([:set_tap(:fountain, true)])
+
 // The page wrote this before it lent trees for taps, so it has Willow 25 in Wren's round.
 const first_save: Str = embed "first_save.json"
 

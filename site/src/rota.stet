@@ -125,6 +125,15 @@ pub fn Rota.end_loans_for(edit self, tap: Tap) {
   @cares = @cares.map(care => if care.lent_for.has(tap) { care.at_home() } else { care })
 }
 
+// A tree that's on loan is passed on with the same terms, and any other goes for good.
+pub fn Rota.give(edit self, tree: TreeId, taker: Badge) {
+  claim identical(@staff, old @staff)
+  claim every other in 0..tree_count { other == tree or @cares[other] == old @cares[other] }
+
+  care = @cares[tree]
+  @cares[tree] = care.handed_to(@staff, taker, care.lent_for)
+}
+
 // If the planter is away, whoever has the tree goes on watering it, as a loan.
 pub fn Rota.pin(edit self, tree: TreeId, planter: Badge) {
   claim identical(@staff, old @staff)
