@@ -1,7 +1,8 @@
-// Says what a change did, for those that move trees in numbers, and for the diary.
+// Says what a change did, for a gift, for those that move trees in numbers, and for the diary.
 import ./crew { Badge }
 import ./diary { Booking }
-import ./park { tree_ids }
+import ./ledger { Ledger }
+import ./park { TreeId, tree_ids }
 import ./plan { Change, Plan }
 import ./season { Season, Step, is_out }
 import ./weeks
@@ -74,6 +75,7 @@ fn beginnings_and_endings(before: Season, after: Season) -> List<Text> {
 fn of(change: Change, before: Plan, after: Plan) -> Text? {
   match change {
     :deal => of_deal(before, after)
+    :give(tree, _) => of_gift(tree, before, after)
     :set_away(badge, true) => of_absence(badge, before, after)
     :set_away(badge, false) => {
       owned = before.rota.owned_by(badge).size
@@ -103,6 +105,27 @@ fn of_deal(before: Plan, after: Plan) -> Text {
 
   if moved == 0 { return "No better deal was found, so nothing has moved." }
   "The rounds are dealt, and {count_of_trees(moved)} changed hands."
+}
+
+fn of_gift(tree: TreeId, before: Plan, after: Plan) -> Text? {
+  (giver, taker) = (try before.rota.keeper(tree), try after.rota.keeper(tree))
+  if giver == taker { return none }
+
+  (from, to) = (name_of(after, giver), name_of(after, taker))
+  rounds = Ledger(after).rounds
+  lighter = (try rounds.first_where(it => it.badge == giver)).load.with_commas()
+  heavier = (try rounds.first_where(it => it.badge == taker)).load.with_commas()
+  var told: List<Text> = [
+    "{park.tree_name(tree)} goes from {from} to {to}.",
+    "{from} now carries {lighter} can-paces, and {to} {heavier}.",
+  ]
+
+  if after.rota.cares[tree].owner is some(owner) and owner != taker {
+    told.push("It’s still on loan from {name_of(after, owner)}.")
+  }
+
+  if not after.has_water() { told.push("It’s uncovered until a tap is back on.") }
+  told.join(" ")
 }
 
 fn of_absence(badge: Badge, before: Plan, after: Plan) -> Text {

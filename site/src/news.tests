@@ -49,3 +49,23 @@ test "a deal that's dropped leaves the loans for a tap, and doesn't say that it 
 }
 
 expect told(ada_and_ben(then: [:set_tap(:lodge, true)]), :set_tap(:lodge, false)) is none
+
+test "a gift is told with both new loads, and one that's refused isn't told" {
+  expect told(plan.example, :give(43, :ochre))
+    == "Cedar 44 goes from Mabel to Wren. Mabel now carries 5,839 can-paces, and Wren 6,449."
+  expect told(plan.example, :give(3, :ochre)) is none
+}
+
+// With Mabel away, Idris carries 8,872 and Wren 7,801, and Cedar 44 is 456.
+test "a loan that's given is from its borrower, and is said to be a loan" {
+  expect told(changed(plan.example, :set_away(:madder, true)), :give(43, :ochre))
+    == "Cedar 44 goes from Idris to Wren. Idris now carries 8,416 can-paces, and Wren 8,257. "
+      + "It’s still on loan from Mabel."
+}
+
+test "a tree that's given with every tap shut is said to be uncovered" {
+  summer = ada_and_ben(then: park.Tap.all.map(tap => Change.set_tap(tap, true)))
+  expect told(summer, :give(0, :indigo))
+    == "Apple 1 goes from Ada to Ben. Ada now carries 0 can-paces, and Ben 0. "
+      + "It’s uncovered until a tap is back on."
+}
