@@ -8,7 +8,7 @@ import ../ledger { Round }
 import ../park { Tap, TreeId }
 import ../walks
 import ./curves
-import ./pin_menu { PinMenu }
+import ./tree_menu { TreeMenu }
 import ./saplings { Sapling }
 import ./scenery { Grounds, GroveNames, Scenery }
 import ./taps { TapMark }
@@ -102,7 +102,7 @@ pub view ParkMap() {
       }
     </svg>
   </Zoomable>
-  if @chosen is some(tree) { <PinMenu tree={tree} on.close={@chosen = none}/> }
+  if @chosen is some(tree) { <TreeMenu tree={tree} on.close={@chosen = none}/> }
 }
 
 // Along one side of the map, the nearest point to `middle` that the frame can be centered on and

@@ -9,7 +9,7 @@ import ../park { TreeId }
 import ../walks
 import ../wording
 
-pub view PinMenu(tree: TreeId, on.close) {
+pub view TreeMenu(tree: TreeId, on.close) {
   care = desk.summer.rota.cares[tree]
 
   <ContextMenu
