@@ -70,6 +70,7 @@ test "no control changes a plan that this tab hasn't shown her" {
     ["An hour more for Ada"],
     [role(:switch, "Lodge Tap")],
     [css(".swaps li:first-child button")],
+    [css("#tree-9"), "Give to Ada"],
     [css("#tree-9"), "Pin to Ada"],
     ["Change the staff", "Remove Ada", "Remove for good"],
     ["Move on to 14 June"],

@@ -61,6 +61,11 @@ pub fn tree_label(tab: BrowserTab, number: Int) -> Text {
   tab.attribute(css("#tree-{number}"), "aria-label") else panic("no such tree")
 }
 
+pub fn give(tab: BrowserTab, number: Int, taker: Str) {
+  tab.click(css("#tree-{number}"))
+  tab.click("Give to {taker}")
+}
+
 pub fn make_all_swaps(tab: BrowserTab) { tab.click(css(".remarks button", showing: "Make ")) }
 
 pub fn turn(tab: BrowserTab, tap: Tap) { tab.click(role(:switch, tap.label)) }

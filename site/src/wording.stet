@@ -188,10 +188,24 @@ pub fn terms(summer: Plan, offered: [Swap]) -> Text? {
 }
 
 // Rounds that are dealt for a shut tap may be far from fair once it's back on.
-pub fn deal_warning(summer: Plan) -> Text? {
+pub fn deal_warning(summer: Plan) -> Text? { for_good("A deal", summer) }
+
+fn for_good(what: Str, summer: Plan) -> Text? {
   if summer.shut.is_empty() { return none }
   taps_are = if summer.shut.size == 1 { "tap is" } else { "taps are" }
-  "A deal is for good, and won’t be undone when the {taps_are} back on."
+  "{what} is for good, and won’t be undone when the {taps_are} back on."
+}
+
+// What she should know before giving this tree, if there's anything that she mightn't expect.
+pub fn gift_terms(summer: Plan, tree: TreeId) -> Text? {
+  if crew.is_deserted(summer.rota.staff) { return none }
+  care = summer.rota.cares[tree]
+  if not care.can_change_hands() { return "Take out the pin before you give it away." }
+  if care.borrower is not none {
+    return "Giving it passes on the loan, and it still comes home to {name_of(summer, try care.owner)}."
+  }
+
+  for_good("A gift", summer)
 }
 
 // What a leaf says of the trees that have come and gone. `due` has a date for each tree, or none.

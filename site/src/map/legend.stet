@@ -9,7 +9,9 @@ pub view Legend() {
         <strong>"Slide the map"</strong> " to see the rest of the park. "
       </span>
       if not desk.is_ahead {
-        <strong>"Click a tree"</strong> " to pin it to its planter, or " <strong>"a tap"</strong>
+        <strong>"Click a tree"</strong>
+        " to give or pin it to a gardener, or "
+        <strong>"a tap"</strong>
         " to shut it off. "
       }
       "Labor is counted in " <em>"can-paces"</em>

@@ -124,7 +124,8 @@ test "a click on a tree at the frame's edge doesn't move the map from under the 
   before = tab.bounding_box(css("#tree-41"))
   tab.click(css("#tree-8"))
   wait(1s)
-  expect tab.is_visible(role(:menu, "Pin Lime 8")) and tab.bounding_box(css("#tree-41")) == before
+  expect tab.is_visible(role(:menu, "Give or pin Lime 8"))
+    and tab.bounding_box(css("#tree-41")) == before
 }
 
 test "what's printed is the plan, whatever she was looking at" {

@@ -80,7 +80,7 @@ test "a finger slides the map to the far side, even from a tap, and then touches
 
   expect tab.is_disabled("Undo") and tab.bounding_box(css("#tree-32")).overlaps(frame)
   tab.tap(css("#tree-32"))
-  expect tab.is_visible(role(:menu, "Pin Chestnut 32"))
+  expect tab.is_visible(role(:menu, "Give or pin Chestnut 32"))
 }
 
 fn shows_whole_park(tab: BrowserTab) -> Bool {

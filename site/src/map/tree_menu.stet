@@ -1,4 +1,4 @@
-// The menu that opens at a tree, to pin it to whoever planted it.
+// The menu that opens at a tree, to give it to another gardener, or pin it to whoever planted it.
 import icons { Icon }
 import widgets/dialog
 import widgets/menus { ContextMenu, MenuItem, RadioItem }
@@ -10,11 +10,11 @@ import ../walks
 import ../wording
 
 pub view TreeMenu(tree: TreeId, on.close) {
-  care = desk.summer.rota.cares[tree]
+  terms = if desk.is_ahead { none } else { wording.gift_terms(desk.summer, tree) }
 
   <ContextMenu
     anchor={:element("#tree-{tree + 1}")}
-    popup_label="Pin {park.tree_name(tree)}"
+    popup_label="Give or pin {park.tree_name(tree)}"
     on.close={on.close()}
   >
     <div class="particulars">
@@ -24,23 +24,62 @@ pub view TreeMenu(tree: TreeId, on.close) {
         {wording.carry(desk.summer, tree)}
         if walks.nearest(tree, desk.summer.shut) is some(walk) { " from the {walk.tap.label}" }
       </p>
+      <p id="gift-terms">{terms else ""}</p>
     </div>
+    <div class="choices"><Gifts tree={tree}/><Pins tree={tree}/></div>
+  </ContextMenu>
+}
+
+// Those who aren't offered the tree keep their line, so that each name is level with its pin.
+view Gifts(tree: TreeId) {
+  can_give = desk.summer.rota.cares[tree].can_change_hands() and not desk.is_ahead
+
+  <div class="gifts" role="group" aria-labelledby="who-waters" aria-describedby="gift-terms">
+    <h4 id="who-waters">"Who waters it"</h4>
+    for round in desk.figures.rounds {
+      name = round.gardener.name
+      if round.gardener.is_away {
+        <p class="passed-over">"{name} isn’t here"</p>
+      } else if desk.summer.rota.keeper(tree) == round.badge {
+        <p class="passed-over">"{name} has it now"</p>
+      } else {
+        <MenuItem
+          id="give-{round.badge.name}"
+          disabled={not can_give}
+          on.click={desk.make(:give(tree, round.badge))}
+          on.keydown.right.prevent={Window.focus("pin-{round.badge.name}")}
+        >
+          <Seal badge={round.badge}/>
+          <span class="entry">"Give to {name}"</span>
+        </MenuItem>
+      }
+    }
+  </div>
+}
+
+view Pins(tree: TreeId) {
+  care = desk.summer.rota.cares[tree]
+
+  <div class="pins" role="group" aria-labelledby="who-planted">
+    <h4 id="who-planted">"Who planted it"</h4>
     for round in desk.figures.rounds {
       <RadioItem
+        id="pin-{round.badge.name}"
         checked={care.is_pinned and care.owner == round.badge}
         disabled={desk.is_ahead}
         on.click={pin(tree, round.badge)}
+        on.keydown.left.prevent={Window.focus("give-{round.badge.name}")}
       >
-        <Seal badge={round.badge}/>
-        "Pin to {round.gardener.name}"
+        <span class="tack" style.color={round.badge.color}><Icon name={icons.pin}/></span>
+        <span class="entry">"Pin to {round.gardener.name}"</span>
       </RadioItem>
     }
     if care.is_pinned {
       <MenuItem disabled={desk.is_ahead} on.click={desk.make(:unpin(tree))}>
-        <Icon name={icons.pin_off}/>"Take out the pin"
+        <Icon name={icons.pin_off}/><span class="entry">"Take out the pin"</span>
       </MenuItem>
     }
-  </ContextMenu>
+  </div>
 }
 
 // This is outside the view, since the menu closes while the question is still open.

@@ -60,6 +60,9 @@ test "nothing but bookings can be changed from a week to come" {
   expect tab.is_visible("This is a week to come. Go back to this week to change that.")
   tab.click(css("#tree-4"))
   expect tab.is_disabled("Pin to Wren") and tab.is_disabled("Take out the pin")
+  tab.press("escape")
+  tab.click(css("#tree-44"))
+  expect tab.is_disabled("Give to Wren")
   expect tab.stored(:local, "summer") == saved
   tab.press("escape")
   tab.click("Back to this week")
