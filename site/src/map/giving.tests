@@ -143,7 +143,11 @@ test "a tree is given by keyboard, where left and right go between a gift and a 
   tab = open_tab("/")
   tab.press_in(css("#tree-44"), "enter")
   expect tab.is_focused("Give to Idris")
-  for key in ["down", "right"] { tab.press(key) }
+
+  // Mabel has the tree, so there's nothing to the left of her pin.
+  for key in ["right", "up", "left"] { tab.press(key) }
+  expect tab.is_focused("Pin to Mabel")
+  for key in ["home", "down", "right"] { tab.press(key) }
   expect tab.is_focused("Pin to Wren")
   for key in ["left", "enter"] { tab.press(key) }
   expect tree_label(tab, 44) == "Cedar 44, in Wren’s round" and tab.is_focused(css("#tree-44"))

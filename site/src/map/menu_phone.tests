@@ -1,0 +1,106 @@
+// A tree's menu with a full staff, in a narrow window.
+import json
+import test_tabs { BoundingBox, BrowserTab, css, open_blank_tab, role, wait }
+import ../pages { give, loads_shown, open_with, tree_label }
+import ../plan { Change }
+import ../samples { changed }
+
+with test_tabs
+
+fn is_within(inner: BoundingBox, outer: BoundingBox) -> Bool {
+  outer.x - 1.0 <= inner.x <= outer.x + outer.width - inner.width + 1.0
+    and outer.y - 1.0 <= inner.y <= outer.y + outer.height - inner.height + 1.0
+}
+
+// The last name is as wide as one can be.
+const names: List<Text> = [
+  "Mabel",
+  "Idris",
+  "Wren",
+  "Tobias",
+  "Noor",
+  "Ada",
+  "Bartholomew Featherstone",
+  "W".repeat(24),
+]
+
+// Apple 1 is Ada's.
+fn open_with_eight(width: Int, height: Int, then: [Change] = []) -> BrowserTab {
+  var summer = copy plan.example
+  for name in names[5..] { summer.apply(:hire(name, 2)) }
+  for change in [Change.give(0, :teal)] + then { summer.apply(change) }
+  tab = open_blank_tab()
+  tab.resize(width, height)
+  tab.add_touch_screen()
+  tab.store(:local, "summer", json.encode(summer))
+  tab.visit("/")
+  tab
+}
+
+test "a newcomer can be given her first tree" {
+  tab = open_with(changed(plan.example, :hire("Ada", 2)))
+  give(tab, 1, "Ada")
+  expect tab.texts(css("#leaf-teal li")) == ["Apple 1 4 cans × 159 paces 636"]
+  expect loads_shown(tab) == [5659, 7201, 5993, 5976, 3012, 636]
+}
+
+test "with eight gardeners, the arrows bring every entry wholly into view" {
+  set_time_limit(240s)
+  (width, height) = each((390, 800), (320, 570), (667, 375))
+  window = BoundingBox { x: 0.0, y: 0.0, width: F64(width), height: F64(height) }
+  tab = open_with_eight(width, height)
+  tab.press_in(css("#tree-1"), "enter")
+  wait(1s)
+
+  gifts = names.filter(name => name != "Ada").map(name => "Give to {name}")
+  for entry in gifts + names.map(name => "Pin to {name}") {
+    (menu, button) = (tab.bounding_box(role(:menu)), tab.bounding_box(entry))
+    expect tab.is_focused(entry) and button.height >= 36.0
+    expect is_within(tab.bounding_box(css(":focus .entry")), button)
+    expect is_within(button, menu) and is_within(menu, window)
+    expect not tab.overflows_horizontally(css(":focus .entry"))
+    tab.press("down")
+  }
+
+  expect not tab.overflows_horizontally(role(:menu))
+}
+
+// Without the pause, two touches of the tree would be a double tap, and zoom the map.
+fn touch_entry(tab: BrowserTab, entry: Str) {
+  tab.tap(css("#tree-1"))
+  wait(1s)
+  tab.tap(entry)
+}
+
+test "a finger can pick each of those entries" {
+  set_time_limit(480s)
+  tab = open_with_eight(390, 800)
+  for name in names {
+    touch_entry(tab, "Give to {name}")
+    expect tree_label(tab, 1) == "Apple 1, in {name}’s round"
+  }
+
+  for name in names {
+    touch_entry(tab, "Pin to {name}")
+    expect tree_label(tab, 1) == "Apple 1, pinned to {name}"
+  }
+}
+
+test "in a short window, a finger scrolls the menu to its last entry, and picks nothing meanwhile" {
+  set_time_limit(120s)
+  tab = open_with_eight(320, 570, then: [:pin(0, :teal)])
+  tab.tap(css("#tree-1"))
+  wait(1s)
+  menu = tab.bounding_box(role(:menu))
+  expect not is_within(tab.bounding_box("Take out the pin"), menu)
+  for _ in 0..3 {
+    tab.finger_down(role(:menu), 220.0, menu.height - 20.0)
+    for y in [menu.height - 60.0, 20.0] { tab.finger_move(role(:menu), 220.0, y) }
+    tab.finger_up()
+    wait(1s)
+  }
+
+  expect is_within(tab.bounding_box("Take out the pin"), menu) and tab.is_disabled("Undo")
+  tab.tap("Take out the pin")
+  expect tree_label(tab, 1) == "Apple 1, in Ada’s round"
+}
