@@ -86,7 +86,7 @@ She didn't say what becomes of a pin or a loan, so her older rules decide:
 ## Using it
 
 - Set each gardener's **hours**, and press **Deal the rounds**. A bar shows each load, with a mark at a fair share.
-- **Click a tree** to pin it to whoever planted it.
+- **Click a tree** to give it to another gardener, or to pin it to whoever planted it. Its menu has the gifts on the left and the pins on the right, and the arrow keys go through both.
 - Switch someone to **away** to lend out their trees, and switch them back to bring the trees home.
 - **Click a tap** to shut it off. The page shows whose burden grows, and suggests up to three swaps, which last until the tap is back on.
 - **On a phone, slide the map** to reach the rest of the park. The buttons below it zoom, or show it all.
@@ -117,6 +117,8 @@ These are proved for every plan and every change to it, whatever the balancing p
 - A swap gives each tree that it names to its taker, and touches no other. It's refused only for a taker who isn't here, or for a tree that isn't on loan, if that's pinned or someone is away with every tap on.
 - **No swap made while someone is away or a tap is shut changes whose round a tree belongs to.** If it lends a tree whose owner is here, that's for just the taps that are shut then.
 - **Turning a tap on moves just the trees that were lent for it, and moves them home.** They also come home if their borrower goes away or is removed.
+- **Giving a tree moves no other tree, and neither puts in a pin nor takes one out.** The tree goes to its taker, whatever the loads. It's refused only for a taker who isn't here, or a pinned tree that isn't on loan.
+- A tree that's at home is given for good. One that's on loan keeps its owner, and waits for the same taps unless it's given to that owner. Who the menu offers it to, and the sentence with the new loads, are only tested.
 - A deal leaves no tree lent for a tap, or else changes nothing at all. That it starts by giving them to their borrowers is only tested.
 - A deal never widens the widest gap from a fair share, except within 5%. That's checked on every deal, and one that would is dropped. That a deal does any good is only tested, and so is working out the gaps.
 - Shutting a tap, or changing someone's hours or name, moves no tree.
@@ -145,8 +147,8 @@ A saved plan is **checked each time it's read.** It's refused if a tree has no k
 
 A *drawn plan* is made by lot, with up to eight gardeners, and with pins, absences and shut taps.
 
-- **The owner's rules as a whole.** Drawn runs of swaps, taps, absences, pins and removals agree with a plain model of them. On the example, taking the page's advice for two absences, or for two taps and an absence, leaves no trace afterward.
-- **The diary's rules as a whole.** Sixty drawn runs of bookings, switches and passing weeks agree with a plain model that works the switches as she would. In thirty more, each week arrives as foretold across reloads, and in another thirty each loan comes home on its date. The hours, the bad weeks, what a leaf says has changed, and what can't be changed from a week to come are tested on examples.
+- **The owner's rules as a whole.** Drawn runs of swaps, gifts, taps, absences, pins and removals agree with a plain model of them. On the example, taking the page's advice for two absences, or for two taps and an absence, leaves no trace afterward.
+- **The diary's rules as a whole.** Sixty drawn runs of bookings, switches, gifts and passing weeks agree with a plain model that works the switches as she would. In thirty more, each week arrives as foretold across reloads, and in another thirty each loan comes home on its date. The hours, the bad weeks, what a leaf says has changed, and what can't be changed from a week to come are tested on examples.
 - **The leaves and the map.** On 55 drawn plans and eight odd ones, some with trees lent for a tap, the leaves send someone to each tree exactly once, or it's listed as uncovered. The map, the leaves' totals, the taps that their maps name and the total of trees on loan agree with them. Turning every tap on then changes each load by just what the page had said. The leaves and the map also agree in seven weeks to come.
 - **The walks.** All 250 are followed pace by pace. They stay inside the wall and out of the mere, and cross the brook only by a bridge. No way by the same corners is shorter.
 - **How fair a deal is.** It's a search, which may miss the best division. Of 200 drawn plans, at least 180 come within 5% of the fairest loads that their pins and loans allow, and the rest miss by no more than a tree. Pins, very small shares or an absence can put 5% of a *share* out of reach, and the page then gives the real gap. On drawn plans, a second deal changes nothing, and if the rounds were dealt with everyone here, later absences and deals move only loans.
@@ -154,7 +156,7 @@ A *drawn plan* is made by lot, with up to eight gardeners, and with pins, absenc
 - **The swaps.** Each makes the loads more even by itself, and names no pinned tree unless it's on loan. They're offered if a load is over 5% from fair, and handing over one tree that may be swapped would take more than a tenth off the widest gap.
 - Every share, percentage and sentence. On drawn plans, the figures in a leaf's sentence bear out its verdict, with decimals where they need them.
 - The rest of the page: its controls, keys and questions, saving, opening a plan from before there were loans for taps or a diary, a second tab, and Undo and Start over, which put back a whole plan.
-- **Phones.** In three windows from 320 to 667 pixels wide, every number is at least 12 pixels high, and every tree takes a touch over at least 36. The diary and its form fit windows from 320 pixels. The finger is Chromium's imitation, and no real phone has been tried.
+- **Phones.** In three windows from 320 to 667 pixels wide, every number is at least 12 pixels high, and every tree takes a touch over at least 36. The diary and its form fit windows from 320 pixels. With eight gardeners and the longest name, the arrow keys bring each entry of a tree's menu wholly into view in all three windows, and a finger picks each at 390. The menu scrolls if it's too tall. The finger is Chromium's imitation, and no real phone has been tried.
 - **Printing.** The whole map and every leaf are printed, however the map is zoomed.
 
 Where the sheets break was only looked at. A leaf of more than about seventeen trees may take two.
@@ -203,4 +205,4 @@ It's all in site/src.
 | desk, spotlight | The page's state |
 | app, map/, panels/ | The views |
 
-The page uses Stet's look, zoomable, data_table, undo, dialog, menus, toasts, tooltips, shortcuts and icons. A leaf's trees are a plain list and not a data_table, since a leaf is a sheet to print, with nothing to sort or select. The index is in a dialog and not in tabs, so that the leaves are always there to link to and print. The diary's weeks are a data_table, with a phone's layout of its own, since twenty of the table's cards fill several screens. A booking's gardener or tap is picked in a plain select, since there are thirteen at most, and its weeks in the browser's date fields.
+The page uses Stet's look, zoomable, data_table, undo, dialog, menus, toasts, tooltips, shortcuts and icons. A leaf's trees are a plain list and not a data_table, since a leaf is a sheet to print, with nothing to sort or select. A tree's menu has two columns and no submenus, so that a gift and a pin each take one step. The index is in a dialog and not in tabs, so that the leaves are always there to link to and print. The diary's weeks are a data_table, with a phone's layout of its own, since twenty of the table's cards fill several screens. A booking's gardener or tap is picked in a plain select, since there are thirteen at most, and its weeks in the browser's date fields.
