@@ -98,7 +98,11 @@ Changes can be undone, until the page is reloaded. The plan is kept in the brows
 
 ## The rules, and what's proved
 
-These are proved for every plan and every change to it, whatever the balancing proposes. The proofs cover calls that finish, and say nothing of what the views draw, or of which change a control asks for.
+These are proved for every plan, whatever the balancing proposes, except where a line says otherwise. They all share three limits:
+
+- It's only tested that a click or a key makes the change that she meant, and that the page shows and saves the result.
+- Undo, Redo and Start over put back a whole plan, so they can change anything, even pins and the week.
+- It isn't proved that a calculation finishes.
 
 **Who waters what** (`Ledger.new` and `Plan.keeper`)
 
@@ -106,23 +110,23 @@ These are proved for every plan and every change to it, whatever the balancing p
 - Its keeper is its borrower if it's on loan, and otherwise its owner, and is never someone who's away. It's uncovered only when nobody is here or every tap is shut.
 - **Once everyone is back and every tap is on, every tree is with its owner.** A tree is lent for a tap only while that tap is shut, its owner is here and it has no pin.
 
-**What a change does** (`Plan.apply`)
+**What a change by hand does** (`Plan.apply`)
 
 - **Pins survive** deals, swaps, absences and every other change, unless that tree is unpinned or pinned again, or its gardener is removed from the staff.
 - **When someone goes away, only the trees that they were watering change hands,** pinned ones included. They all keep their owners. A tree that they had lent for a tap stays with its borrower, and no tap ends an absentee's loan.
-- **Their own trees stay theirs meanwhile,** with the same exceptions as for pins, and they're given no more except by a pin.
+- **Their own trees stay theirs meanwhile,** unless she pins one to someone else, or removes them from the staff. They're given no more except by a pin.
 - **They all come home on the gardener's return,** and no other tree is taken from its keeper.
 - Pinning a tree touches no other, and nothing else pins one. Unpinning takes out that pin, and moves nothing.
 - A newcomer takes no tree from anyone. Removing a gardener moves just the trees that they owned or had borrowed, and takes out just their own pins.
-- A swap gives each tree that it names to its taker, and touches no other. It's refused only for a taker who isn't here, or for a tree that isn't on loan, if that's pinned or someone is away with every tap on.
+- A swap gives each tree that it names to its taker, and touches no other. A tree stays put only if its taker isn't here, or if it's at home and can't be swapped. That's so of a pinned tree, and of every tree at home while someone is away and every tap is on.
 - **No swap made while someone is away or a tap is shut changes whose round a tree belongs to.** If it lends a tree whose owner is here, that's for just the taps that are shut then.
 - **Turning a tap on moves just the trees that were lent for it, and moves them home.** They also come home if their borrower goes away or is removed.
 - **Giving a tree moves no other tree, and neither puts in a pin nor takes one out.** The tree goes to its taker, whatever the loads. It's refused only for a taker who isn't here, or a pinned tree that isn't on loan.
-- A tree that's at home is given for good. One that's on loan keeps its owner, and waits for the same taps unless it's given to that owner. Who the menu offers it to, and the sentence with the new loads, are only tested.
+- A tree that's at home is given for good. One that's on loan keeps its owner, and still waits for that owner's return or for the same taps. If it's given to its owner, it's home at once. Who the menu offers it to, and the sentence with the new loads, are only tested.
 - A deal leaves no tree lent for a tap, or else changes nothing at all. That it starts by giving them to their borrowers is only tested.
-- A deal never widens the widest gap from a fair share, except within 5%. That's checked on every deal, and one that would is dropped. That a deal does any good is only tested, and so is working out the gaps.
+- After a deal, the widest gap from a fair share is no wider than before, or else is within 5%. That's checked on every deal, and one that fails is dropped. That a deal does any good is only tested, and so is working out the gaps.
 - Shutting a tap, or changing someone's hours or name, moves no tree.
-- The taps, the staff, and each gardener's hours, name and absence change as she asks, and at no other time. A newcomer is refused only when the staff is full.
+- Taps, staff, hours, names and absences change just as she asks, and no other change by hand alters them. A newcomer is refused only when the staff is full.
 
 **The figures** (`walks.nearest`, `Ledger.new`, `Ledger.burdens`, `growths_add_up` and `swaps.suggest`)
 
@@ -134,14 +138,15 @@ These are proved for every plan and every change to it, whatever the balancing p
 **The diary** (`Diary.book`, `Season.apply` and `Forecast.new`)
 
 - **No booking or passing week takes a tree from its owner's round, or touches a pin.** That includes booked swaps. The rules under "Who waters what" hold for the plan of every week.
+- It's only tested that a booking does just what she'd do by hand. That includes lending only the absentee's trees, the order of a week's changes, and making swaps only when they're booked.
 - **Each week of a forecast is what moving on from the week before gives,** starting from the plan as it is. That the page shows the newest forecast, with the right figures for each week, is only tested, and so is that looking ahead changes nothing.
-- After moving on, just those gardeners and taps are out that are booked for the new week or were started by hand. The order of the changes, and which swaps are made, are only tested.
+- After moving on, the absences and shut taps are exactly those that are booked for the new week, and those that count as started by hand. It's only tested that a booking is never mistaken for something started by hand, which wouldn't end by itself.
 - What she starts by hand lasts until she switches it back, gives it a last week, or removes that gardener.
-- A new booking within the twenty weeks is always taken, for a tap or anyone on the staff. No booking reaches past them, and one that covers this week is in effect. What changing or canceling does to the list is only tested.
+- A new booking within the twenty weeks is always taken, for a tap or anyone on the staff. No booking reaches past them, and one that covers this week is in effect. It's only tested that a booking then stays in the diary until it's over, and that changing or canceling it does what she asked.
 - No two bookings for one gardener or tap overlap or touch. Joining them books no week that she didn't ask for, and loses none. Nobody who's off the staff has a booking.
 - The week changes only when she moves on, or sets a Monday while nothing is booked.
 
-A saved plan is **checked each time it's read.** It's refused if a tree has no keeper while someone is here, a loan is to an absentee or has outlasted its absence or its tap, a pinned tree is lent for a tap, or a tree belongs to a stranger. So is one whose bookings are over, touch each other, or don't fit the plan.
+A saved plan is **checked each time it's read.** It's refused if a tree has no keeper while someone is here, a loan is to an absentee or has outlasted its absence or its tap, a pinned tree is lent for a tap, or a tree belongs to a stranger. So is one whose bookings are over, touch each other, or don't fit the plan. The page then says so and shows the example, which takes that plan's place at her next change.
 
 ## What's only tested
 
