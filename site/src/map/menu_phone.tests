@@ -100,7 +100,10 @@ test "in a short window, a finger scrolls the menu to its last entry, and picks 
     wait(1s)
   }
 
-  expect is_within(tab.bounding_box("Take out the pin"), menu) and tab.is_disabled("Undo")
+  // A swipe past the menu's end may scroll the page, and then the menu follows its tree.
+  menu_now = tab.bounding_box(role(:menu))
+  expect is_within(menu_now, BoundingBox { x: 0.0, y: 0.0, width: 320.0, height: 570.0 })
+  expect is_within(tab.bounding_box("Take out the pin"), menu_now) and tab.is_disabled("Undo")
   tab.tap("Take out the pin")
   expect tree_label(tab, 1) == "Apple 1, in Ada’s round"
 }
