@@ -26,6 +26,7 @@ These follow the rules in README.md, but could hurt.
 - **Should a removed gardener's trees all go to the first who comes back?** Send the other four away, remove Mabel, and bring them back, Noor first. Noor keeps all thirteen of Mabel's trees, and is 140% over until a swap or a deal. Her notice says only that "7 trees came home".
 - **Should a gift let a deal during an absence move people's own trees?** Give Cedar 44 to Wren, send Tobias away, and deal. Five trees change rounds for good. On the untouched example, such a deal moves only loans.
 - **Should there be a way back to a save that can't be read?** The page shows the example with a warning, which goes at the next change. The old text stays in the browser as "summer.unread", but the page neither says so nor offers it.
+- **Should a swipe past the end of a tree's menu scroll the page?** In a window of 320 by 570, touch Apple 1 and swipe up in its menu twice. The second swipe scrolls the page, and the menu jumps from above the tree to below it. More swipes carry it off the screen, still open. Nothing gets picked. A test in menu_phone.tests took the menu to stay put, and so failed on some runs. It now measures the menu again.
 
 ### What the proofs permit
 
