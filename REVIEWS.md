@@ -37,3 +37,48 @@ In a scratch copy, I planted these five slips together, and all 121 claims were 
 - Swaps are made every week that a tap is shut, booked or not.
 - Moving on drops later bookings.
 - A deal turns a booked absence into one that was started by hand, so it never ends.
+
+## 8 January 2027, a second look, at e8c6eb4
+
+I drove the release build in Chromium, and looked where the review above didn't. I printed to PDF on A4 and Letter, upright and sideways, with weeks to come and long names. I tried dates typed key by key, fields that were left half edited, the index's search, the staff list on a phone, Ctrl+Z behind a dialog, over 200 steps of Undo, storage that's full or blocked, and a diary with no network. I also dealt twice on some seventy plans with random hours, absences and shut taps. No proved rule failed. I used no real printer or phone. The program hasn't changed, so the two bugs above are still open.
+
+### Bugs
+
+**3. After hours are typed, a click makes other swaps than the ones shown.**
+
+- **Input:** On the example, in a window of 1,400 by 900, type 2 for Noor's hours and press Enter. Type 4 for Wren's, and don't press Enter. The page offers "Noor gives Willow 25 to Tobias", "Noor gives Larch 23 to Wren for Rowan 35" and "Noor gives Pine 21 to Wren for Hazel 40". Click "Make all 3 swaps".
+- **Right answer:** Those three swaps are made, or else none is, and she's shown the new offer. She never agreed to any others.
+- **What it did:** It made none of the three. Willow 25 went to Idris, Mulberry 41 to Mabel, Willow 42 to Tobias and Cedar 44 to Wren. Those moves are for good, and were saved with no notice.
+- A single swap does it too, by mouse or by finger. On the example, shut the Fountain Tap, type 4 for Wren's hours, and press Swap beside "Noor lends Willow 25 to Wren". It's lent to Tobias.
+
+**4. A leaf that takes two sheets is printed with a tree struck out.**
+
+- **Input:** On the example, send Idris, Wren and Tobias away, in that order, and print on A4, upright.
+- **Right answer:** Mabel's leaf plainly lists all 33 of her trees. README.md allows it a second sheet.
+- **What it did:** On the second sheet, the frame's double red line runs through the middle of "Walnut 43 for Wren, 5 cans × 160 paces, 800". It looks crossed off, and no other leaf sends anyone to water it. That sheet has no name or week either.
+- The last line of a first sheet can be struck out as well. Book just Idris away for 14 June, open that week, and print on A4, sideways. Mabel's Chestnut 46 and Oak 47 are both struck out.
+
+The rest are minor.
+
+**5. Printed sideways, the map doesn't give its week.**
+
+- **Input:** Book Idris away for 14 June, open that week, and print on A4, sideways.
+- **Right answer:** The map's sheet says "The week of 14 June 2027, a week to come". The owner's rules are that the printed map gives its week, and that a week to come is marked as such.
+- **What it did:** Those words and the title are alone on the first sheet. The map is on the second, with no date or mark, so it passes for this week's. Letter parts them too.
+
+**6. On a phone, the staff list's buttons are cut off.**
+
+- **Input:** On the example, in a touch window 320 pixels wide, press "Change the staff".
+- **Right answer:** The dialog fits the window, as the index does.
+- **What it did:** Every Remove, Take on and Done is wholly out of sight, until she thinks to slide the dialog sideways. At 360 they read "Re", "Ta" and nothing, and at 390 they still run 20 pixels past its edge.
+
+**7. A name that's refused is dropped without her seeing why, if she clicks Done.**
+
+- **Input:** In "Change the staff", type "Margaret Featherstonehaugh" over Mabel, and click Done.
+- **Right answer:** She's told "A name can have up to 24 letters", as she is if she presses Enter.
+- **What it did:** The dialog closed as if all were well, and left no notice. The gardener was still Mabel. A name that's taken, such as "wren", goes the same way.
+
+### For the owner to decide
+
+- **Should Undo reach as far as the page says?** Start over says that Undo can bring her plan back "until the page is closed or reloaded", and README.md says the same of every change. But give Cedar 44 to Wren, start over, and change an hour in a second tab, and neither tab can bring that plan back. Undo also keeps only 200 steps. Both look deliberate, but neither is mentioned.
+- **Should a double click on "Move on" pass two weeks?** It goes from 7 to 21 June, though a held Enter moves on once, and a double click on Cancel or Swap acts once. The page does announce both weeks, and Undo goes back.
