@@ -1,8 +1,14 @@
 // A swap button makes just the swaps that it showed as she pressed it, or none.
 import json
-import test_tabs { BrowserTab, css, open_blank_tab }
+import random
+import test_tabs { BrowserTab, css, open_blank_tab, wait }
+import ../crew { Hours }
 import ../pages { loads_shown, read_map, turn }
 import ../plan { Plan }
+import ../samples { changed, drawn_plan }
+import ../season { Season }
+import ../swaps { Swap }
+import ../wording
 
 with test_tabs
 
@@ -69,4 +75,90 @@ test "once the hours are entered, one click makes the swaps" {
   tab = with_noor_on_two_hours()
   press(tab, "Make all 3 swaps", :mouse)
   expect loads_shown(tab)[2..] == [6131, 6767, 2083] and not tab.is_visible(notice)
+}
+
+fn saved_plan(tab: BrowserTab) -> Plan {
+  json.decode<Season>(tab.stored(:local, "summer") else panic("nothing is saved")).plan()
+}
+
+data Button { label: Text, shown: List<Swap> }
+
+fn buttons_for(summer: Plan) -> List<Button> {
+  offered = swaps.suggest(summer)
+  singles = offered.map(it => Button { label: "Swap: {wording.proposal(summer, it)}", shown: [it] })
+  if offered.size < 2 { return singles }
+  label = if offered.size == 2 { "Make both swaps" } else { "Make all 3 swaps" }
+  singles + [Button { label, shown: offered.sorted_by(it => it.tree) }]
+}
+
+// New hours may also move the button from under the pointer, or take the whole offer away.
+test "whatever hours are half entered, a button makes what it showed, or she's told why not" {
+  set_time_limit(480s)
+  var outcomes = Set<(Pointer, Bool)>()
+  for seed in 0..24 {
+    var rng = random.new(u32(seed))
+    summer = drawn_plan(u32(seed))
+    buttons = buttons_for(summer)
+    if buttons.is_empty() { continue }
+    button = buttons[rng.below(buttons.size)]
+    badge = summer.rota.staff.keys()[rng.below(summer.rota.staff.size)]
+    hours = Hours(1 + rng.below(12))
+    pointer = Pointer.all[rng.below(2)]
+
+    tab = open_wide(summer)
+    tab.type("{wording.name_of(summer, badge)}’s hours a week", "{hours}")
+    press(tab, button.label, pointer)
+
+    typed = changed(summer, :set_hours(badge, hours))
+    still_stands = buttons_for(typed).any(it => it.shown == button.shown)
+    expect saved_plan(tab)
+      == if still_stands { changed(typed, swaps.change_for(button.shown)) } else { typed }
+    expect tab.is_visible(notice) != still_stands
+    outcomes.add((pointer, still_stands))
+    tab.close()
+  }
+
+  expect outcomes.size == 4
+}
+
+// Three swaps aren't enough here, so a second offer takes the place of the first.
+const lopsided = changed(plan.example, :set_hours(:indigo, 40))
+
+test "a press that's held or doubled doesn't go on to make the next offer" {
+  set_time_limit(120s)
+  button = buttons_for(lopsided)[each(0, 3)]
+  tab = open_wide(lopsided)
+  match each("enter", "space", "double click") {
+    "double click" => tab.double_click(button.label)
+    key => {
+      tab.focus(button.label)
+      tab.key_down(key)
+      wait(600ms)
+      tab.key_repeat(key)
+      tab.key_up(key)
+    }
+  }
+
+  expect saved_plan(tab) == changed(lopsided, swaps.change_for(button.shown))
+  expect offer(tab).size == 3
+}
+
+test "if another tab changes the offer in the middle of a press, no swap is made" {
+  set_time_limit(120s)
+  summer = changed(plan.example, :set_tap(:fountain, true))
+  newer = changed(summer, :set_hours(:ochre, 4))
+  button = each("Swap: Noor lends Willow 25 to Wren", "Make all 3 swaps")
+  by_key = each(false, true)
+  tab = open_wide(summer)
+  if by_key {
+    tab.focus(button)
+    tab.key_down("space")
+  } else {
+    tab.hover(button)
+    tab.pointer_down()
+  }
+
+  tab.store(:local, "summer", json.encode(newer))
+  if by_key { tab.key_up("space") } else { tab.pointer_up() }
+  expect saved_plan(tab) == newer
 }
