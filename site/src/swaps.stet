@@ -29,6 +29,11 @@ pub fn Swap.handovers(self) -> List<Handover> {
 
 pub fn change_for(swaps: [Swap]) -> Change { :swap(swaps.flat_map(swap => swap.handovers())) }
 
+// An offer's swaps are made one at a time, or all together.
+pub fn is_on_offer(wanted: [Swap], offer: [Swap]) -> Bool {
+  wanted.all(swap => offer.has(swap)) and (wanted.size == 1 or wanted.size == offer.size)
+}
+
 // The figures that the page would show if these were all made.
 fn ledger_after(summer: Plan, swaps: [Swap]) -> Ledger {
   var swapped = copy summer

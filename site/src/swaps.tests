@@ -12,6 +12,12 @@ test "the swaps for a shut tap narrow the widest gap" {
   expect gap_after(summer, swaps) * 2 <= Ledger(summer).widest_gap()
 }
 
+test "an offer stands if it's only reordered, but two swaps of three aren't on offer together" {
+  offer = suggest(changed(plan.example, :set_tap(:fountain, true)))
+  expect is_on_offer(offer.reversed(), offer) and is_on_offer(offer[2..], offer)
+  expect not is_on_offer(offer[..2], offer) and not is_on_offer(offer, offer[..2])
+}
+
 test "nothing is suggested if only pinned trees could help" {
   expect suggest(ada_and_ben(then: tree_ids[7..].map(tree => Change.pin(tree, :indigo)))).is_empty()
 }

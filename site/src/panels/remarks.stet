@@ -1,4 +1,5 @@
 // What the head gardener should know about the plan as it stands, and what she could do about it.
+import widgets/toasts
 import ../desk
 import ../ledger { Round, tolerance }
 import ../park
@@ -134,9 +135,9 @@ view Swaps(gap: Int) {
   if @terms is some(terms) { <p class="terms"><WholeNames text={terms}/></p> }
   <div class="row">
     if count > 1 {
-      <button class="small" on.click={desk.make(swaps.change_for(desk.suggestions))}>
+      <SwapButton id="all-swaps" shown={desk.suggestions}>
         if count == 2 { "Make both swaps" } else { "Make all {count} swaps" }
-      </button>
+      </SwapButton>
     }
     <button class="link" on.click={desk.make(:deal)}>"or deal afresh"</button>
   </div>
@@ -155,14 +156,41 @@ view Suggestion(swap: Swap) {
     on.pointerleave={spotlight.turn_off()}
   >
     <span><WholeNames text={proposal}/></span>
-    <button
-      class="small"
-      aria-label="Swap: {proposal}"
-      on.click={desk.make(swaps.change_for([swap]))}
-    >
+    <SwapButton id="swap-{swap.tree + 1}" shown={[swap]} aria-label="Swap: {proposal}">
       "Swap"
-    </button>
+    </SwapButton>
   </li>
+}
+
+// Leaving a field of hours may redraw the offer, so the focus stays put until the press is over.
+// If the offer changes anyway, the key makes this another button, which that press can't work.
+view SwapButton(id: HtmlName, shown: [Swap], children: view(), ...button) {
+  <button
+    ...
+    key={shown.map(swap => wording.proposal(desk.summer, swap))}
+    id={id}
+    class="small"
+    on.mousedown={event.prevent_default()}
+    on.click={accept(id, shown)}
+  >
+    children()
+  </button>
+}
+
+// This is outside the view, since new hours may take the button away.
+action accept(button_id: HtmlName, shown: List<Swap>) {
+  skip if running
+
+  // The focus moves at the first draw, and any hours that she was typing are in by the second.
+  Window.focus(button_id)
+  await next_draw()
+  await next_draw()
+
+  if swaps.is_on_offer(shown, desk.suggestions) {
+    desk.make(swaps.change_for(shown))
+  } else {
+    toasts.show("The offer has changed, so no swap was made.")
+  }
 }
 
 // When there's nothing to mend, there's room to say what the page is for.
