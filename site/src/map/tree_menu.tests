@@ -1,5 +1,5 @@
-import test_tabs { BrowserTab, css, open_tab }
-import ../pages { tree_label }
+import test_tabs { BrowserTab, css, open_tab, role, wait }
+import ../pages { loads_shown, tree_label }
 
 with test_tabs
 
@@ -25,6 +25,32 @@ test "the menu opens from the keyboard, and Escape leaves the tree as it was" {
   tab.press("escape")
   expect not tab.is_visible("Pin to Noor") and tab.is_focused(css("#tree-4"))
   expect tab.is_disabled("Undo")
+}
+
+fn hold(tab: BrowserTab, key: Str) {
+  tab.key_down(key)
+  for _ in 0..3 {
+    wait(600ms)
+    tab.key_repeat(key)
+  }
+
+  tab.key_up(key)
+}
+
+test "holding Space on a tree only opens its menu, and a fresh press then picks" {
+  set_time_limit(120s)
+  tab = open_tab("/")
+  tab.focus(css("#tree-26"))
+  hold(tab, "space")
+  expect tree_label(tab, 26) == "Willow 26, pinned to Idris" and tab.is_disabled("Undo")
+  expect tab.is_visible(role(:menu, "Give or pin Willow 26"))
+  tab.press("escape")
+
+  tab.focus(css("#tree-44"))
+  hold(tab, "space")
+  expect tree_label(tab, 44) == "Cedar 44, in Mabel’s round" and tab.is_focused("Give to Idris")
+  if each(false, true) { hold(tab, "space") } else { tab.press("space") }
+  expect loads_shown(tab)[..2] == [5839, 7657] and not tab.is_visible(role(:menu))
 }
 
 fn pin_in_mabels_absence(number: Int, planter: Str) -> BrowserTab {
