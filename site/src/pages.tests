@@ -1,15 +1,15 @@
 // Helpers for the page's tests.
 import json
-import test_tabs { BrowserTab, becomes_true, css, open_blank_tab, role }
+import test_tabs { BrowserTab, becomes_true, css, open_blank_tab, role, wait }
 import ./park { Tap }
 import ./plan { Plan }
 import ./season { Season }
 
 // The plan is saved as it was before there was a diary.
-pub fn open_with(summer: Plan) -> BrowserTab { open_saved(json.encode(summer)) }
+pub fn open_with(summer: Plan) -> BrowserTab { open_saved(open_blank_tab(), json.encode(summer)) }
 
 pub fn open_season(saved: Season) -> BrowserTab {
-  tab = open_saved(json.encode(saved))
+  tab = open_saved(open_blank_tab(), json.encode(saved))
   catch_up(tab)
   tab
 }
@@ -23,8 +23,15 @@ pub fn diary_row(tab: BrowserTab, at: Int) -> List<Text> {
   tab.texts(css("#diary tbody tr:nth-child({at + 1}) > *"))
 }
 
-fn open_saved(text: Str) -> BrowserTab {
+// The window has a touch screen, and takes the mouse and keys too.
+pub fn open_in_window(summer: Plan, width: Int, height: Int) -> BrowserTab {
   tab = open_blank_tab()
+  tab.resize(width, height)
+  tab.add_touch_screen()
+  open_saved(tab, json.encode(summer))
+}
+
+fn open_saved(take tab: BrowserTab, text: Str) -> BrowserTab {
   tab.store(:local, "summer", text)
   tab.visit("/")
   tab
@@ -69,6 +76,17 @@ pub fn give(tab: BrowserTab, number: Int, taker: Str) {
 pub fn make_all_swaps(tab: BrowserTab) { tab.click(css(".remarks button", showing: "Make ")) }
 
 pub fn turn(tab: BrowserTab, tap: Tap) { tab.click(role(:switch, tap.label)) }
+
+// Holds a key until it has repeated, and lets go.
+pub fn hold(tab: BrowserTab, key: Str) {
+  tab.key_down(key)
+  for _ in 0..3 {
+    wait(600ms)
+    tab.key_repeat(key)
+  }
+
+  tab.key_up(key)
+}
 
 // The number that comes before "can-paces" in a line of the page.
 pub fn can_paces_in(line: Str) -> Int {

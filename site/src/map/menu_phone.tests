@@ -1,7 +1,6 @@
 // A tree's menu with a full staff, in a narrow window.
-import json
-import test_tabs { BoundingBox, BrowserTab, css, open_blank_tab, role, wait }
-import ../pages { give, loads_shown, open_with, tree_label }
+import test_tabs { BoundingBox, BrowserTab, css, role, wait }
+import ../pages { give, loads_shown, open_in_window, open_with, tree_label }
 import ../plan { Change }
 import ../samples { changed }
 
@@ -29,12 +28,7 @@ fn open_with_eight(width: Int, height: Int, then: [Change] = []) -> BrowserTab {
   var summer = copy plan.example
   for name in names[5..] { summer.apply(:hire(name, 2)) }
   for change in [Change.give(0, :teal)] + then { summer.apply(change) }
-  tab = open_blank_tab()
-  tab.resize(width, height)
-  tab.add_touch_screen()
-  tab.store(:local, "summer", json.encode(summer))
-  tab.visit("/")
-  tab
+  open_in_window(summer, width, height)
 }
 
 test "a newcomer can be given her first tree" {

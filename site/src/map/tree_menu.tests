@@ -1,5 +1,5 @@
-import test_tabs { BrowserTab, css, open_tab, role, wait }
-import ../pages { loads_shown, tree_label }
+import test_tabs { BrowserTab, css, open_tab, role }
+import ../pages { hold, loads_shown, tree_label }
 
 with test_tabs
 
@@ -25,16 +25,6 @@ test "the menu opens from the keyboard, and Escape leaves the tree as it was" {
   tab.press("escape")
   expect not tab.is_visible("Pin to Noor") and tab.is_focused(css("#tree-4"))
   expect tab.is_disabled("Undo")
-}
-
-fn hold(tab: BrowserTab, key: Str) {
-  tab.key_down(key)
-  for _ in 0..3 {
-    wait(600ms)
-    tab.key_repeat(key)
-  }
-
-  tab.key_up(key)
 }
 
 test "holding Space on a tree only opens its menu, and a fresh press then picks" {

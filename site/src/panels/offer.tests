@@ -1,9 +1,9 @@
 // A swap button makes just the swaps that it showed as she pressed it, or none.
 import json
 import random
-import test_tabs { BrowserTab, css, open_blank_tab, wait }
+import test_tabs { BrowserTab, css }
 import ../crew { Hours }
-import ../pages { loads_shown, read_map, turn }
+import ../pages { hold, loads_shown, open_in_window, read_map, turn }
 import ../plan { Plan }
 import ../samples { changed, drawn_plan }
 import ../season { Season }
@@ -14,14 +14,7 @@ with test_tabs
 
 const notice = "The offer has changed, so no swap was made."
 
-fn open_wide(summer: Plan) -> BrowserTab {
-  tab = open_blank_tab()
-  tab.resize(1400, 900)
-  tab.add_touch_screen()
-  tab.store(:local, "summer", json.encode(summer))
-  tab.visit("/")
-  tab
-}
+fn open_wide(summer: Plan) -> BrowserTab { open_in_window(summer, 1400, 900) }
 
 fn offer(tab: BrowserTab) -> List<Text> { tab.texts(css(".swaps li > span")) }
 
@@ -132,10 +125,7 @@ test "a press that's held or doubled doesn't go on to make the next offer" {
     "double click" => tab.double_click(button.label)
     key => {
       tab.focus(button.label)
-      tab.key_down(key)
-      wait(600ms)
-      tab.key_repeat(key)
-      tab.key_up(key)
+      hold(tab, key)
     }
   }
 
