@@ -82,6 +82,7 @@ She didn't say what becomes of a pin or a loan, so her older rules decide:
 - A leaf's sentence opens with its verdict in plain words, and has three figures at most. Its map names the taps that the round uses, in print too.
 - On a phone, the trees' numbers can be read and each tree can be touched without zooming, though she has to slide the map. No button covers the compass.
 - **A swap button makes just the swaps that it showed as she pressed it, or none.** Hours that she was still typing are kept. If they change what the button would do, no tree moves, and the page shows the new offer and says that it has changed.
+- **The press that opens a menu never picks from it.**
 - No line breaks between an uncovered tree's name and its number. The same goes for the offers and the leaves.
 
 ## Using it
@@ -161,6 +162,7 @@ A *drawn plan* is made by lot, with up to eight gardeners, and with pins, absenc
 - **Keeping neighbors together.** On those 200, a tree that's moved by a deal or a loan shares its new keeper with about three quarters of its neighbors. For a swap it's only a fifth, since a swap puts the loads first, and may hand over a distant tree.
 - **The swaps.** Each makes the loads more even by itself, and names no pinned tree unless it's on loan. They're offered if a load is over 5% from fair, and handing over one tree that may be swapped would take more than a tenth off the widest gap.
 - **The swap buttons.** On drawn plans with hours half typed, a mouse or a finger makes what the button showed, or else she's told that the offer has changed. A held key or a double click makes no second offer, and a press makes nothing if another tab changes its swaps meanwhile.
+- **The menus.** A held key, a held mouse or a finger only opens a tree's menu, or one of the index's.
 - Every share, percentage and sentence. On drawn plans, the figures in a leaf's sentence bear out its verdict, with decimals where they need them.
 - The rest of the page: its controls, keys and questions, saving, opening a plan from before there were loans for taps or a diary, a second tab, and Undo and Start over, which put back a whole plan.
 - **Phones.** In three windows from 320 to 667 pixels wide, every number is at least 12 pixels high, and every tree takes a touch over at least 36. The diary and its form fit windows from 320 pixels. With eight gardeners and the longest name, the arrow keys bring each entry of a tree's menu wholly into view in all three windows, and a finger picks each at 390. The menu scrolls if it's too tall. The finger is Chromium's imitation, and no real phone has been tried.

@@ -26,6 +26,9 @@ fn press_long(tab: BrowserTab, target: Str, press: Press) {
 
 // Each kind of press has to leave the page as a plain click does, with the menu open.
 fn expect_only_to_open(tab: BrowserTab, opener: Str) {
+  // On a phone, this slides the map to the tree.
+  tab.focus(opener)
+  wait(1s)
   closed = tab.screen()
   saved = tab.stored(:local, "summer")
   tab.click(opener)

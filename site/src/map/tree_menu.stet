@@ -26,7 +26,14 @@ pub view TreeMenu(tree: TreeId, on.close) {
       </p>
       <p id="gift-terms">{terms else ""}</p>
     </div>
-    <div class="choices"><Gifts tree={tree}/><Pins tree={tree}/></div>
+    // The Space that opened the menu may still be down, and its repeats mustn't press an entry.
+    <div
+      class="choices"
+      on.keydown={if event.repeat and event.key == " " { event.prevent_default() }}
+    >
+      <Gifts tree={tree}/>
+      <Pins tree={tree}/>
+    </div>
   </ContextMenu>
 }
 
