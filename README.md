@@ -4,6 +4,7 @@ A page on which a head gardener shares fifty young trees among her staff by the 
 
     stet run --watch    # serves the page, and prints its address
     stet test           # some of the tests need Chromium
+    stet test --scripts # also prints the page, which needs Python too
     stet release        # writes the site to site/dist
 
 It's written in Stet, whose pages are experimental. It has been tried only in Chromium.
@@ -83,6 +84,7 @@ She didn't say what becomes of a pin or a loan, so her older rules decide:
 - On a phone, the trees' numbers can be read and each tree can be touched without zooming, though she has to slide the map. No button covers the compass.
 - **A swap button makes just the swaps that it showed as she pressed it, or none.** Hours that she was still typing are kept. If they change what the button would do, no tree moves, and the page shows the new offer and says that it has changed.
 - **The press that opens a menu never picks from it.**
+- **Each printed leaf plainly lists all of its trees, however many sheets it takes.** On A4 and Letter, either way round, every tree's line is whole and clear of the frame. Every sheet of a leaf gives its gardener and week, and the map is whole on one sheet with its week. A week to come is marked on each of these.
 - No line breaks between an uncovered tree's name and its number. The same goes for the offers and the leaves.
 
 ## Using it
@@ -166,9 +168,7 @@ A *drawn plan* is made by lot, with up to eight gardeners, and with pins, absenc
 - Every share, percentage and sentence. On drawn plans, the figures in a leaf's sentence bear out its verdict, with decimals where they need them.
 - The rest of the page: its controls, keys and questions, saving, opening a plan from before there were loans for taps or a diary, a second tab, and Undo and Start over, which put back a whole plan.
 - **Phones.** In three windows from 320 to 667 pixels wide, every number is at least 12 pixels high, and every tree takes a touch over at least 36. The diary and its form fit windows from 320 pixels. With eight gardeners and the longest name, the arrow keys bring each entry of a tree's menu wholly into view in all three windows, and a finger picks each at 390. The menu scrolls if it's too tall. The finger is Chromium's imitation, and no real phone has been tried.
-- **Printing.** The whole map and every leaf are printed, however the map is zoomed.
-
-Where the sheets break was only looked at. A leaf of more than about seventeen trees may take two.
+- **Printing.** The whole map and every leaf are printed, however the map is zoomed. The scripts in test/ print to PDF and read the sheets back, for the example, a long leaf, a week to come and eight plans drawn by lot. They check the owner's rules for printing on A4 and Letter, either way round. No real printer has been tried.
 
 The speed was measured by hand, in Chromium on a desktop machine. With twenty bookings, a change showed within 0.16 seconds and the diary had caught up within 0.3. With a hundred, those were 0.2 and 0.5.
 

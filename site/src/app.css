@@ -34,6 +34,11 @@ footer { margin-top: 2rem; color: var(--faded-ink); font-size: 0.9rem; font-styl
 @media print {
   .book { padding: 0; background: none; box-shadow: none; print-color-adjust: exact }
   .spread { display: block }
+
+  /* The map is 10 by 7. It leaves room on its sheet for the title, its week and its legend. */
+  .map-side { position: static; max-width: calc((100vh - 11rem) * 10 / 7); margin-inline: auto }
+  .map-side, .margin { break-inside: avoid }
+
   header button, #for-good, .staffing { display: none }
   .back-matter { margin: 0; padding: 0; border: 0 }
   .back-matter > header, footer { display: none }

@@ -63,5 +63,18 @@ footer p { margin: 0 }
 @media print {
   .leaves { display: block }
   .leaf { width: min(100%, 38rem); margin: auto; background: none; box-shadow: none; break-before: page }
+
+  /* Each sheet has a frame of its own, with room inside it. An outline would be given no room. */
+  .leaf { padding: 0.8rem 1rem; border: 3px double var(--tint); outline: none; box-decoration-break: clone }
+
+  /* A table's heading is printed again on each sheet. */
+  .leaf { display: table; table-layout: fixed }
+  .heading { display: table-header-group }
+  .week { padding-bottom: 0.3rem }
+  .comparison { display: flow-root; margin-top: 0.2rem }
+
   li { line-height: 1.25 }
+  .heading, li, footer { break-inside: avoid }
+  h4 { break-after: avoid }
+  footer { break-before: avoid }
 }

@@ -20,12 +20,14 @@ pub view Leaves() {
 
 view Leaf(round: Round) {
   <article id="leaf-{round.badge.name}" class="leaf" style.--tint={round.badge.color}>
-    <header>
-      <Sprig/>
-      <h3><small>"The round of "</small>{round.gardener.name}</h3>
-      <Sprig/>
-    </header>
-    <p class="week"><WeekShown/></p>
+    <div class="heading">
+      <header>
+        <Sprig/>
+        <h3><small>"The round of "</small>{round.gardener.name}</h3>
+        <Sprig/>
+      </header>
+      <p class="week"><WeekShown/></p>
+    </div>
     <p class="comparison">{wording.comparison(desk.summer, round)}</p>
     if desk.outlook.season.turnover(round.badge) is some(change) {
       <p class="turnover">
