@@ -1,5 +1,5 @@
-import test_tabs { css }
-import ../pages { open_with, tree_label }
+import test_tabs { BrowserTab, css, wait }
+import ../pages { open_in_window, open_with, tree_label }
 import ../plan { Change }
 import ../samples { ada_and_ben }
 
@@ -57,4 +57,37 @@ test "a full staff takes nobody else" {
   tab.click("Change the staff")
   expect tab.is_visible("The map has colors for 8 gardeners, so the staff is full.")
   expect not tab.is_visible("Take on")
+}
+
+fn expect_staff_list_to_fit(tab: BrowserTab) {
+  dialog = tab.bounding_box(css("dialog"))
+  for control in tab.bounding_boxes(css("dialog :is(input, button)")) {
+    expect dialog.x <= control.x and control.x + control.width <= dialog.x + dialog.width
+    expect control.width >= 36.0 and control.height >= 36.0
+  }
+
+  // A field overflows if it's too narrow to show the name in it.
+  expect not tab.overflows_horizontally(css("dialog, dialog :is(input, button)"))
+}
+
+test "the staff list fits a phone, and still does as a finger fills it" {
+  set_time_limit(240s)
+  tab = open_in_window(plan.example, each(320, 360, 390), 640)
+  tab.tap("Change the staff")
+  wait(1s)
+  expect_staff_list_to_fit(tab)
+  for name in ["Ada", "Bartholomew Featherstone", "Cy"] {
+    tab.type("A new gardener", name)
+    tab.tap("Take on")
+    wait(1s)
+    expect_staff_list_to_fit(tab)
+  }
+
+  for button in ["Remove Bartholomew Featherstone", "Remove for good", "Done"] {
+    tab.tap(button)
+    wait(1s)
+  }
+
+  expect tab.texts(css(".gardeners .name"))[5..] == ["Ada", "Cy"]
+  expect not tab.is_visible("The Staff")
 }
