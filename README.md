@@ -85,6 +85,7 @@ She didn't say what becomes of a pin or a loan, so her older rules decide:
 - **A swap button makes just the swaps that it showed as she pressed it, or none.** Hours that she was still typing are kept. If they change what the button would do, no tree moves, and the page shows the new offer and says that it has changed.
 - **The press that opens a menu never picks from it.**
 - **Each printed leaf plainly lists all of its trees, however many sheets it takes.** On A4 and Letter, either way round, every tree's line is whole and clear of the frame. Every sheet of a leaf gives its gardener and week, and the map is whole on one sheet with its week. A week to come is marked on each of these.
+- The staff list fits a window from 320 pixels up, with no sliding sideways.
 - No line breaks between an uncovered tree's name and its number. The same goes for the offers and the leaves.
 
 ## Using it
@@ -167,7 +168,7 @@ A *drawn plan* is made by lot, with up to eight gardeners, and with pins, absenc
 - **The menus.** A held key, a held mouse or a finger only opens a tree's menu, or one of the index's.
 - Every share, percentage and sentence. On drawn plans, the figures in a leaf's sentence bear out its verdict, with decimals where they need them.
 - The rest of the page: its controls, keys and questions, saving, opening a plan from before there were loans for taps or a diary, a second tab, and Undo and Start over, which put back a whole plan.
-- **Phones.** In three windows from 320 to 667 pixels wide, every number is at least 12 pixels high, and every tree takes a touch over at least 36. The diary and its form fit windows from 320 pixels. With eight gardeners and the longest name, the arrow keys bring each entry of a tree's menu wholly into view in all three windows, and a finger picks each at 390. The menu scrolls if it's too tall. The finger is Chromium's imitation, and no real phone has been tried.
+- **Phones.** In three windows from 320 to 667 pixels wide, every number is at least 12 pixels high, and every tree takes a touch over at least 36. The diary and every dialog fit windows from 320 pixels, though the index's table scrolls. A finger works the staff list, with eight gardeners and a name of 24 letters. With eight gardeners and the longest name, the arrow keys bring each entry of a tree's menu wholly into view in all three windows, and a finger picks each at 390. The menu scrolls if it's too tall. The finger is Chromium's imitation, and no real phone has been tried.
 - **Printing.** The whole map and every leaf are printed, however the map is zoomed. The scripts in test/ print to PDF and read the sheets back, for the example, a long leaf, a week to come and eight plans drawn by lot. They check the owner's rules for printing on A4 and Letter, either way round. No real printer has been tried.
 
 The speed was measured by hand, in Chromium on a desktop machine. With twenty bookings, a change showed within 0.16 seconds and the diary had caught up within 0.3. With a hundred, those were 0.2 and 0.5.

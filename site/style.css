@@ -50,6 +50,7 @@ h2 { margin: 0; font-size: 1.15rem; font-variant: small-caps; letter-spacing: 0.
 .toasts { --toasts-inset: auto auto 1rem 1rem }
 .toast, .floating-panel { border: 1px solid var(--ink) }
 dialog h2:has(+ p) { margin-bottom: 1rem }
+dialog :is(h2, p) { overflow-wrap: anywhere }
 .floating-panel .seal { font-size: 0.7rem }
 .endpaper button {
   width: 1.5rem;
