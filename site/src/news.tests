@@ -1,4 +1,5 @@
-import ./samples { ada_and_ben, changed, drawn_plan }
+import ./park { Tap }
+import ./samples { ada_and_ben, changed, drawn_plan, drawn_plan_with_swaps }
 import ./swaps
 
 fn told(before: Plan, change: Change) -> Text? {
@@ -12,6 +13,26 @@ test "a borrower who leaves passes their loans on" {
     ada_and_ben(then: [:set_away(:madder, true), :hire("Cy", 5)]),
     :set_away(:indigo, true),
   ) == "Ben is away, with 43 trees lent out and 7 borrowed passed on. No other tree has moved."
+}
+
+test "an absence is said to lend just the trees that others now water, or else that none is watered" {
+  set_time_limit(120s)
+  var before = drawn_plan_with_swaps(u32(each(0..20)))
+  for tap in Tap.all[..each(0, Tap.all.size)] { before.apply(:set_tap(tap, true)) }
+  for badge, gardener in before.rota.staff {
+    if gardener.is_away { continue }
+    after = changed(before, :set_away(badge, true))
+    sentence = of(:set_away(badge, true), before, after) else panic("nothing is said")
+    opening = "{gardener.name} is away"
+    if Ledger(after).uncovered.is_empty() {
+      lent = after.rota.owned_by(badge).count(tree => after.keeper(tree) is not none)
+      expect sentence.starts_with("{opening}, with {count_of_trees(lent)} lent out")
+    } else if after.rota.staff.all((_, other) => other.is_away) {
+      expect sentence == "{opening}, and nobody is left to water."
+    } else {
+      expect sentence == "{opening}. Every tree is uncovered until a tap is back on."
+    }
+  }
 }
 
 test "trees that are inherited on a return aren't said to have come home" {
@@ -64,7 +85,7 @@ test "a loan that's given is from its borrower, and is said to be a loan" {
 }
 
 test "a tree that's given with every tap shut is said to be uncovered" {
-  summer = ada_and_ben(then: park.Tap.all.map(tap => Change.set_tap(tap, true)))
+  summer = ada_and_ben(then: Tap.all.map(tap => Change.set_tap(tap, true)))
   expect told(summer, :give(0, :indigo))
     == "Apple 1 goes from Ada to Ben. Ada now carries 0 can-paces, and Ben 0. "
       + "It’s uncovered until a tap is back on."
