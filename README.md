@@ -181,7 +181,7 @@ The speed was measured by hand, in Chromium on a desktop machine. With twenty bo
 - **What if someone is away and a tap is shut?** A swap may pass on an absentee's loan, or lend anyone else's unpinned tree for the tap. If an offer has both, it says which trees wait for their owner.
 - **What if a tree that's lent for a tap is pinned to someone who's away?** Its borrower goes on watering it, as an absentee's loan.
 - **How are loans for several taps counted?** Each tree once, with the others that the same taps would bring home.
-- **What if every tap is shut, or nobody is here?** Nobody carries anything, so the page lists the uncovered trees, and no burdens or loans.
+- **What if every tap is shut, or nobody is here?** Nobody carries anything, so the page lists the uncovered trees, and no burdens or loans. If someone is sent away with every tap shut, it says that every tree is uncovered until a tap is back on, or else that nobody is left to water.
 - **What if two bookings with swaps begin in the same week?** The page's offer is made once, for both.
 - **What if bookings with and without swaps are joined?** The whole is with swaps. A running booking that gains swaps, that way or by a change, makes them at once. It never makes them twice, and they can't be unticked while it runs.
 - **What if she books something that she has already started by hand?** Both stand, and the switch outlasts the booking. When the booking ends, the page says so. "Give a last week" is what makes the switch a booking.

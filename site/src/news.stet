@@ -131,6 +131,9 @@ fn of_gift(tree: TreeId, before: Plan, after: Plan) -> Text? {
 fn of_absence(badge: Badge, before: Plan, after: Plan) -> Text {
   name = name_of(after, badge)
   if crew.is_deserted(after.rota.staff) { return "{name} is away, and nobody is left to water." }
+  if not after.has_water() {
+    return "{name} is away. Every tree is uncovered until a tap is back on."
+  }
 
   borrowed = before.rota.cares.filter(care => care.borrower == badge)
   sent_home = borrowed.count(care => care.is_lent_for_tap())
