@@ -24,7 +24,7 @@ fn press_long(tab: BrowserTab, target: Str, press: Press) {
   wait(1s)
 }
 
-// Each kind of press has to leave the page as a plain click does, with the menu open.
+// Each kind of press has to leave the page as a plain click does, with the menu open and in sight.
 fn expect_only_to_open(tab: BrowserTab, opener: Str) {
   // On a phone, this slides the map to the tree.
   tab.focus(opener)
@@ -33,12 +33,13 @@ fn expect_only_to_open(tab: BrowserTab, opener: Str) {
   saved = tab.stored(:local, "summer")
   tab.click(opener)
   wait(1s)
-  opened = tab.screen()
+  (opened, place) = (tab.screen(), tab.bounding_box(opener))
   expect opened != closed
   for press in Press.all {
     tab.press("escape")
     press_long(tab, opener, press)
-    expect tab.screen() == opened and tab.stored(:local, "summer") == saved
+    expect tab.screen() == opened and tab.bounding_box(opener).overlaps(place)
+    expect tab.stored(:local, "summer") == saved
   }
 }
 
@@ -49,6 +50,13 @@ test "however a tree is pressed, its menu opens and stays open, and nothing chan
   (width, height) = each((1400, 900), (320, 570))
   tab = open_in_window(changed(plan.example, :set_away(:indigo, away)), width, height)
   expect_only_to_open(tab, css("#tree-{number}"))
+}
+
+test "the same goes for a week to come, where the menu has nothing to pick" {
+  set_time_limit(120s)
+  tab = open_in_window(plan.example, 1400, 900)
+  tab.click("Open the week of 14 June")
+  expect_only_to_open(tab, css("#tree-26"))
 }
 
 test "the same goes for the menus of the index" {

@@ -12,29 +12,26 @@ import ../wording
 pub view TreeMenu(tree: TreeId, on.close) {
   terms = if desk.is_ahead { none } else { wording.gift_terms(desk.summer, tree) }
 
-  <ContextMenu
-    anchor={:element("#tree-{tree + 1}")}
-    popup_label="Give or pin {park.tree_name(tree)}"
-    on.close={on.close()}
-  >
-    <div class="particulars">
-      <h3>{park.tree_name(tree)}</h3>
-      <p><em>{wording.keeping(desk.summer, tree, due: desk.due_home[tree])}</em></p>
-      <p>
-        {wording.carry(desk.summer, tree)}
-        if walks.nearest(tree, desk.summer.shut) is some(walk) { " from the {walk.tap.label}" }
-      </p>
-      <p id="gift-terms">{terms else ""}</p>
-    </div>
-    // The Space that opened the menu may still be down, and its repeats mustn't press an entry.
-    <div
-      class="choices"
-      on.keydown={if event.repeat and event.key == " " { event.prevent_default() }}
+  // The Space that opened the menu may still be down. Its repeats would press an entry, or scroll
+  // the page if there's none to press.
+  <div on.keydown={if event.repeat and event.key == " " { event.prevent_default() }}>
+    <ContextMenu
+      anchor={:element("#tree-{tree + 1}")}
+      popup_label="Give or pin {park.tree_name(tree)}"
+      on.close={on.close()}
     >
-      <Gifts tree={tree}/>
-      <Pins tree={tree}/>
-    </div>
-  </ContextMenu>
+      <div class="particulars">
+        <h3>{park.tree_name(tree)}</h3>
+        <p><em>{wording.keeping(desk.summer, tree, due: desk.due_home[tree])}</em></p>
+        <p>
+          {wording.carry(desk.summer, tree)}
+          if walks.nearest(tree, desk.summer.shut) is some(walk) { " from the {walk.tap.label}" }
+        </p>
+        <p id="gift-terms">{terms else ""}</p>
+      </div>
+      <div class="choices"><Gifts tree={tree}/><Pins tree={tree}/></div>
+    </ContextMenu>
+  </div>
 }
 
 // Those who aren't offered the tree keep their line, so that each name is level with its pin.
