@@ -69,7 +69,7 @@ These must always hold:
 1. Giving a tree moves no other tree.
 2. Giving a tree never puts in a pin.
 
-She didn't say what becomes of a pin or a loan, so her older rules decide:
+These four follow from her older rules, and she has let them stand:
 
 - **A pinned tree can't be given until its pin is out,** since pins survive. The menu says so.
 - **Giving a tree that's on loan passes on only the loan,** even if it's an absentee's pinned tree. It comes home when it would have, or at once if it's given to its owner.
@@ -99,7 +99,21 @@ She didn't say what becomes of a pin or a loan, so her older rules decide:
 - Below the map is **the diary**. **Add a booking** for a holiday or a repair, and the twenty weeks show what it does. Click a week to **open** it, and **Move on** when the next one comes.
 - Below that is a **leaf** for each gardener, ready to print, and an index of all the trees.
 
-Changes can be undone, until the page is reloaded. The plan is kept in the browser, and there's no server.
+Changes can be undone, until the page is reloaded. Undo keeps 200 steps, and is emptied by another tab's change. The plan is kept in the browser, and there's no server.
+
+## Known limits
+
+- With two right-to-left names, a gift's sentence can show them in each other's places. The plan itself is right.
+- If she types a name that's refused and then clicks Done, the name is dropped and she isn't told why. Enter gives the reason.
+- A name of very wide letters may not all show in its field on a phone.
+
+The owner has been asked about these, and is keeping them as they are:
+
+- After a week in which everyone was away, the first who's back borrows all the trees of anyone who's still away.
+- A gift can make a deal during an absence move people's own trees.
+- The page offers no way back to a save that can't be read.
+- A swipe past the end of a tree's menu scrolls the page.
+- A double click on "Move on" passes two weeks.
 
 ## The rules, and what's proved
 
@@ -192,6 +206,7 @@ The speed was measured by hand, in Chromium on a desktop machine. With twenty bo
 - **Does another Monday have a week before it?** No, it's a first week, so its leaves say nothing of changes.
 - **What works in a week to come?** Bookings, and Undo and Redo of bookings. It offers no swaps, and a reload goes back to this week.
 - While the diary is catching up, this week's loans give no dates, and the button to print waits.
+- **What if typed hours change the offer, but not the swap that she pressed?** That swap is made. "Make all" needs the whole offer to be the same, in any order.
 - **What's a phone?** A window under 768 pixels wide. The map starts close up there, and again if that window's width changes.
 - **Are hours a limit?** No, they set proportions. A round that would overrun them gets a warning, and its trees aren't dropped. The time is a guess, at 1,500 can-paces an hour.
 - New hours, a newcomer or a shut tap move nothing until she deals or accepts a swap, except that a newcomer takes every tree if nobody else is here.
@@ -203,7 +218,7 @@ The speed was measured by hand, in Chromium on a desktop machine. With twenty bo
 
 ## The code
 
-It's all in site/src.
+It's all in site/src, apart from the scripts in test/ that print the page.
 
 | Files | What they hold |
 |-|-|

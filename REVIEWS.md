@@ -1,5 +1,7 @@
 # Reviews
 
+Of the bugs below, 2 and 7 are known limits in README.md, and the rest are fixed. For all seven questions, the owner has kept the behavior that's described.
+
 ## 8 January 2027, at 511a314
 
 I drove the release build in Chromium by mouse, keys and imitation finger, from 320 to 1,400 pixels wide. I tried held keys, double clicks and taps, two tabs, Start over and Undo, a save that was cut short, odd names and Mondays, no staff, no water, and eight gardeners with 124 bookings, where a change and its diary took under a second. I also made 1,050 random changes through the page, and checked pins, owners, gifts, leaves, reloads and foretold weeks along the way. No proved rule failed. I didn't look at printed sheets.
