@@ -138,17 +138,22 @@ test "if another tab changes the offer in the middle of a press, no swap is made
   summer = changed(plan.example, :set_tap(:fountain, true))
   newer = changed(summer, :set_hours(:ochre, 4))
   button = each("Swap: Noor lends Willow 25 to Wren", "Make all 3 swaps")
-  by_key = each(false, true)
+  way = each("key", "mouse", "finger")
   tab = open_wide(summer)
-  if by_key {
-    tab.focus(button)
-    tab.key_down("space")
-  } else {
-    tab.hover(button)
-    tab.pointer_down()
+  tab.focus(button)
+  tab.hover(button)
+  match way {
+    "key" => tab.key_down("space")
+    "mouse" => tab.pointer_down()
+    else => tab.finger_down(button, 20.0, 12.0)
   }
 
   tab.store(:local, "summer", json.encode(newer))
-  if by_key { tab.key_up("space") } else { tab.pointer_up() }
+  match way {
+    "key" => tab.key_up("space")
+    "mouse" => tab.pointer_up()
+    else => tab.finger_up()
+  }
+
   expect saved_plan(tab) == newer
 }
