@@ -9,8 +9,11 @@ import ../weeks
 import ../wording { listed }
 import ./tree_names { WholeNames }
 
+// A tap goes to whatever is under the finger as it lifts, which may not be what she pressed.
+var offer_when_pressed: List<Swap> = []
+
 pub view Remarks() {
-  <section class="remarks" tabindex="-1">
+  <section class="remarks" tabindex="-1" on.pointerdown={@offer_when_pressed = desk.suggestions}>
     <h2>"How Things Stand"</h2>
     if desk.figures.uncovered.is_empty() {
       if not desk.summer.shut.is_empty() { <Burdens/> }
@@ -163,7 +166,8 @@ view Suggestion(swap: Swap) {
 }
 
 // Leaving a field of hours may redraw the offer, so the focus stays put until the press is over.
-// If the offer changes anyway, the key makes this another button, which that press can't work.
+// If the offer changes anyway, the key makes this another button, which a mouse or a key that's
+// already down can't work.
 view SwapButton(id: HtmlName, shown: [Swap], children: view(), ...button) {
   <button
     ...
@@ -171,14 +175,14 @@ view SwapButton(id: HtmlName, shown: [Swap], children: view(), ...button) {
     id={id}
     class="small"
     on.mousedown={event.prevent_default()}
-    on.click={accept(id, shown)}
+    on.click={accept(id, shown, event.touch)}
   >
     children()
   </button>
 }
 
 // This is outside the view, since new hours may take the button away.
-action accept(button_id: HtmlName, shown: List<Swap>) {
+action accept(button_id: HtmlName, shown: List<Swap>, by_finger: Bool) {
   skip if running
 
   // The focus moves at the first draw, and any hours that she was typing are in by the second.
@@ -186,7 +190,8 @@ action accept(button_id: HtmlName, shown: List<Swap>) {
   await next_draw()
   await next_draw()
 
-  if swaps.is_on_offer(shown, desk.suggestions) {
+  was_seen = not by_finger or swaps.is_on_offer(shown, @offer_when_pressed)
+  if was_seen and swaps.is_on_offer(shown, desk.suggestions) {
     desk.make(swaps.change_for(shown))
   } else {
     toasts.show("The offer has changed, so no swap was made.")
