@@ -106,10 +106,13 @@ Changes can be undone, until the page is reloaded. Undo keeps 200 steps, and is 
 - With two right-to-left names, a gift's sentence can show them in each other's places. The plan itself is right.
 - If she types a name that's refused and then clicks Done, the name is dropped and she isn't told why. Enter gives the reason.
 - A name of very wide letters may not all show in its field on a phone.
+- When a list runs on to a leaf's later sheet, that sheet doesn't repeat its "From the … Tap" heading.
 
 The owner has been asked about these, and is keeping them as they are:
 
 - After a week in which everyone was away, the first who's back borrows all the trees of anyone who's still away.
+- If a gardener is removed while nobody else is here, all of their trees go to the first who comes.
+- With every tap shut, a return still says that the trees "came home", and giving a borrowed tree says that it's "still on loan" as well as uncovered.
 - A gift can make a deal during an absence move people's own trees.
 - The page offers no way back to a save that can't be read.
 - A swipe past the end of a tree's menu scrolls the page.
