@@ -65,6 +65,18 @@ test "a booking that began in an earlier week can still be changed" {
   expect bookings_shown(tab) == ["Mabel away, 7 June to 5 July"]
 }
 
+test "Never mind leaves a booking as it was, and isn't a step of Undo" {
+  tab = open_tab("/")
+  book(tab, "Mabel away", "06-14", "06-14")
+  tab.click("Change Mabel away, 14 June")
+  tab.type("Last week", "2027-06-28")
+  expect tab.is_visible("Change a Booking")
+  tab.click("Never mind")
+  expect not tab.is_visible("Change a Booking") and bookings_shown(tab) == ["Mabel away, 14 June"]
+  tab.click("Undo")
+  expect bookings_shown(tab).is_empty() and tab.is_disabled("Undo")
+}
+
 test "swaps that have been made can't be unticked, unless the booking is put off" {
   tab = open_season(booked([shut_off(:fountain, 0, 2, with_swaps: true)]))
   tab.click("Change Fountain Tap shut with swaps, 7 to 21 June")

@@ -63,6 +63,24 @@ test "the same goes for a single swap, by mouse or by finger" {
   expect tab.value("Wren’s hours a week") == "4"
 }
 
+test "if they change the offer but leave the swap that she pressed, that one alone is made" {
+  set_time_limit(120s)
+  tab = open_wide(plan.example)
+  turn(tab, :fountain)
+  before = read_map(tab)
+  tab.type("Mabel’s hours a week", "5")
+  if each(false, true) {
+    press(tab, "Make all 3 swaps", :mouse)
+    expect read_map(tab) == before and tab.is_visible(notice)
+  } else {
+    press(tab, "Swap: Noor lends Willow 25 to Wren", :mouse)
+    expect tab.texts(css(".sapling:has(.loan-tag) .numeral")) == ["25"]
+    expect (loads_shown(tab)[2], loads_shown(tab)[4]) == (7715, 5913) and not tab.is_visible(notice)
+  }
+
+  expect saved_plan(tab).rota.staff.get(:madder)?.hours == 5
+}
+
 test "once the hours are entered, one click makes the swaps" {
   set_time_limit(120s)
   tab = with_noor_on_two_hours()
