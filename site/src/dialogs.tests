@@ -24,7 +24,7 @@ const errands: List<List<Text>> = [
 test "each dialog fits the window, and its fields and buttons fit it, even with the widest name" {
   set_time_limit(240s)
   errand = errands[each(0..errands.size)]
-  summer = changed(changed(plan.example, :rename(:madder, widest_name)), :set_away(:madder, true))
+  summer = changed(plan.example, [:rename(:madder, widest_name), :set_away(:madder, true)])
   tab = open_in_window(summer, 320, 640)
   for target in errand {
     if target == "Take on" { tab.type("A new gardener", widest_name) }

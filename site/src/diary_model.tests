@@ -8,7 +8,7 @@ import ./forecast { Forecast }
 import ./ledger { Ledger }
 import ./park { Tap, TreeId, tree_ids }
 import ./plan { Change, Plan }
-import ./samples { june_7 }
+import ./samples { changed, june_7 }
 import ./season { Season, Step, example }
 import ./swaps
 
@@ -101,7 +101,7 @@ fn Model.follow(edit self, step: Step) {
     + Tap.all.filter(it => @is_out(:tap(it))).map(it => Change.set_tap(it, true))
     + team.filter(it => not @is_out(:gardener(it))).map(it => Change.set_away(it, false))
     + team.filter(it => @is_out(:gardener(it))).map(it => Change.set_away(it, true))
-  for change in changes { @summer.apply(change) }
+  @summer = changed(@summer, changes)
   if @swapping().any(tap => not swapped.has(tap)) {
     @summer.apply(swaps.change_for(swaps.suggest(@summer)))
   }

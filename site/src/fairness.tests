@@ -2,7 +2,7 @@
 import ./crew { Badge }
 import ./park { TreeId, tree_ids, trees }
 import ./plan { Change, Plan }
-import ./samples { ada_and_ben, changed, drawn_plan }
+import ./samples { ada_and_ben, changed, drawn_plan, everyone_back }
 import ./swaps
 import ./walks
 
@@ -81,7 +81,7 @@ fn many_plans() -> List<Plan> { List.filled_by(200, seed => drawn_plan(u32(seed)
 
 test "a deal is nearly always within 5% of the fairest, and otherwise within one tree" {
   set_time_limit(120s)
-  dealt = many_plans().map(summer => changed(summer, :deal))
+  dealt = many_plans().map(summer => changed(summer, [:deal]))
   for summer in dealt {
     labors = walks.labors(summer.shut)
     expect miss_in_rounds(summer) <= labors.sum() / labors.size
@@ -94,8 +94,8 @@ test "a deal is nearly always within 5% of the fairest, and otherwise within one
 
 test "a second deal changes nothing" (seed: u32) {
   set_time_limit(120s)
-  dealt = changed(drawn_plan(seed), :deal)
-  expect changed(dealt, :deal) == dealt
+  dealt = changed(drawn_plan(seed), [:deal])
+  expect changed(dealt, [:deal]) == dealt
 }
 
 test "once the rounds are dealt, absences give a deal no cause to change them" (
@@ -103,10 +103,7 @@ test "once the rounds are dealt, absences give a deal no cause to change them" (
   comings_and_goings: [(Badge, Bool); 4],
 ) {
   set_time_limit(120s)
-  var dealt = drawn_plan(seed)
-  for badge in Badge.all { dealt.apply(:set_away(badge, false)) }
-  dealt.apply(:deal)
-
+  dealt = changed(drawn_plan(seed), everyone_back + [Change.deal])
   var summer = copy dealt
   for (badge, is_away) in comings_and_goings {
     summer.apply(:set_away(badge, is_away))
@@ -125,7 +122,7 @@ fn neighbors(tree: TreeId) -> List<TreeId> {
 fn percent_together(change_for: fn(Plan) -> Change) -> Int {
   var together = 0, pairs = 0
   for before in many_plans() {
-    after = changed(before, change_for(before))
+    after = changed(before, [change_for(before)])
     for tree in tree_ids.filter(it => after.keeper(it) != before.keeper(it)) {
       keeper = after.keeper(tree) else continue
       together += neighbors(tree).count(other => after.keeper(other) == keeper)

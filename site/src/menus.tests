@@ -48,7 +48,7 @@ test "however a tree is pressed, its menu opens and stays open, and nothing chan
   set_time_limit(240s)
   (away, number) = each((false, 44), (false, 26), (true, 30), (true, 26))
   (width, height) = each((1400, 900), (320, 570))
-  tab = open_in_window(changed(plan.example, :set_away(:indigo, away)), width, height)
+  tab = open_in_window(changed(plan.example, [:set_away(:indigo, away)]), width, height)
   expect_only_to_open(tab, css("#tree-{number}"))
 }
 

@@ -2,11 +2,7 @@ import ./park { Tap }
 import ./samples { ada_and_ben, changed, drawn_plan, drawn_plan_with_swaps }
 import ./swaps
 
-fn told(before: Plan, change: Change) -> Text? {
-  var after = copy before
-  after.apply(change)
-  of(change, before, after)
-}
+fn told(before: Plan, change: Change) -> Text? { of(change, before, changed(before, [change])) }
 
 test "a borrower who leaves passes their loans on" {
   expect told(
@@ -21,7 +17,7 @@ test "an absence is said to lend just the trees that others now water, or else t
   for tap in Tap.all[..each(0, Tap.all.size)] { before.apply(:set_tap(tap, true)) }
   for badge, gardener in before.rota.staff {
     if gardener.is_away { continue }
-    after = changed(before, :set_away(badge, true))
+    after = changed(before, [:set_away(badge, true)])
     sentence = of(:set_away(badge, true), before, after) else panic("nothing is said")
     opening = "{gardener.name} is away"
     if Ledger(after).uncovered.is_empty() {
@@ -43,29 +39,27 @@ test "trees that are inherited on a return aren't said to have come home" {
 }
 
 test "a deal counts the trees that moved" {
-  var summer = copy plan.example
-  summer.apply(:swap([plan.Handover { tree: 0, taker: :plum }]))
+  summer = changed(plan.example, [:swap([plan.Handover { tree: 0, taker: :plum }])])
   expect told(summer, :deal) == "The rounds are dealt, and 1 tree changed hands."
 }
 
 test "a deal that only makes a loan last says so, and not that nothing has moved" {
-  var summer = ada_and_ben(then: [:set_tap(:lodge, true), :deal])
+  summer = ada_and_ben(then: [:set_tap(:lodge, true), :deal])
   tree = summer.rota.owned_by(:madder)[0]
   lend: List<Change> = [
     :pin(tree, :indigo),
     :unpin(tree),
     :swap([plan.Handover { tree, taker: :madder }]),
   ]
-  for change in lend { summer.apply(change) }
-  expect told(summer, :deal)
+  expect told(changed(summer, lend), :deal)
     == "The deal began by giving 1 tree lent for a tap to its borrower, for good. "
       + "Then no trees changed hands."
 }
 
 test "a deal that's dropped leaves the loans for a tap, and doesn't say that it gave them away" {
-  summer = changed(drawn_plan(375), swaps.change_for(swaps.suggest(drawn_plan(375))))
+  summer = changed(drawn_plan(375), [swaps.change_for(swaps.suggest(drawn_plan(375)))])
   expect summer.rota.cares.any(care => care.is_lent_for_tap())
-  expect changed(summer, :deal) == summer
+  expect changed(summer, [:deal]) == summer
   expect told(summer, :deal) == "No better deal was found, so nothing has moved."
 }
 
@@ -79,7 +73,7 @@ test "a gift is told with both new loads, and one that's refused isn't told" {
 
 // With Mabel away, Idris carries 8,872 and Wren 7,801, and Cedar 44 is 456.
 test "a loan that's given is from its borrower, and is said to be a loan" {
-  expect told(changed(plan.example, :set_away(:madder, true)), :give(43, :ochre))
+  expect told(changed(plan.example, [:set_away(:madder, true)]), :give(43, :ochre))
     == "Cedar 44 goes from Idris to Wren. Idris now carries 8,416 can-paces, and Wren 8,257. "
       + "It’s still on loan from Mabel."
 }

@@ -1,18 +1,12 @@
-import ./samples { changed, drawn_plan }
+import ./samples { changed, drawn_plan, everyone_back }
 import ./swaps
-
-fn after(changes: [Change]) -> Plan {
-  var plan = copy example
-  for change in changes { plan.apply(change) }
-  plan
-}
 
 fn Plan.trees_of(self, badge: Badge) -> List<TreeId> {
   tree_ids.filter(tree => @keeper(tree) == badge)
 }
 
 test "an absence moves just the absentee's trees, and spreads them over several people" {
-  plan = after([:set_away(:madder, true)])
+  plan = changed(example, [:set_away(:madder, true)])
   moved = tree_ids.filter(tree => plan.keeper(tree) != example.keeper(tree))
   expect moved == example.trees_of(:madder) and moved.has(3)
   expect Set.of(moved.map(tree => plan.keeper(tree))).size == 4
@@ -21,13 +15,12 @@ test "an absence moves just the absentee's trees, and spreads them over several 
 test "however absences overlap, the plan is as it was once everyone is back" (
   comings_and_goings: [(Badge, Bool); 12],
 ) {
-  var plan = after(comings_and_goings.map(((badge, away)) => Change.set_away(badge, away)))
-  for badge in Badge.all { plan.apply(:set_away(badge, false)) }
-  expect plan == example
+  absences = comings_and_goings.map(((badge, away)) => Change.set_away(badge, away))
+  expect changed(example, absences + everyone_back) == example
 }
 
 test "a round comes home whole, even after a new deal and a departure" {
-  plan = after([
+  plan = changed(example, [
     :set_away(:indigo, true), :set_hours(:plum, 30), :deal, :dismiss(:moss),
     :set_away(:indigo, false),
   ])
@@ -37,47 +30,48 @@ test "a round comes home whole, even after a new deal and a departure" {
 
 test "a gardener with one hour keeps all their pins, and is dealt nothing more" {
   pins = tree_ids[24..29].map(tree => Change.pin(tree, :plum))
-  expect after(pins + [Change.set_hours(:plum, 1), :deal]).trees_of(:plum)
+  expect changed(example, pins + [Change.set_hours(:plum, 1), :deal]).trees_of(:plum)
     == [21, 24, 25, 26, 27, 28]
 }
 
 test "a tree that's pinned to an absentee stays with its keeper until they're back" {
   tree = example.trees_of(:moss)[0]
-  var plan = after([:set_away(:plum, true), :pin(tree, :plum)])
+  var plan = changed(example, [:set_away(:plum, true), :pin(tree, :plum)])
   expect plan.keeper(tree) == Badge.moss
   plan.apply(:set_away(:plum, false))
   expect plan.keeper(tree) == Badge.plum
 }
 
 test "a newcomer doesn't inherit the trees or pins of whoever had their color" {
-  plan = after([:dismiss(:madder), :hire("Ada", 5)])
+  plan = changed(example, [:dismiss(:madder), :hire("Ada", 5)])
   expect plan.rota.staff.get(:madder)?.name == "Ada"
   expect plan.trees_of(:madder).is_empty() and not plan.rota.cares[3].is_pinned
 }
 
-expect after(List.filled(5, Change.hire("Ada", 5))).rota.staff.size == 8
-expect after([:deal]) == example
+expect changed(example, List.filled(5, Change.hire("Ada", 5))).rota.staff.size == 8
+expect changed(example, [:deal]) == example
 
 test "a deal evens out what a shut tap has upset" {
   tap = Tap.all[each(0..Tap.all.size)]
-  expect Ledger(after([:set_tap(tap, true)])).widest_gap() > 15
-  expect Ledger(after([:set_tap(tap, true), :deal])).widest_gap() <= 5
+  expect Ledger(changed(example, [:set_tap(tap, true)])).widest_gap() > 15
+  expect Ledger(changed(example, [:set_tap(tap, true), :deal])).widest_gap() <= 5
 }
 
 test "a deal during an absence shares out the loans too" {
-  expect Ledger(after([:set_away(:indigo, true), :hire("Ada", 20), :deal])).widest_gap() <= 5
+  expect Ledger(changed(example, [:set_away(:indigo, true), :hire("Ada", 20), :deal])).widest_gap()
+    <= 5
 }
 
 test "loans that are made while every tap is shut are fair once the water is back" {
   shut = Tap.all.map(tap => Change.set_tap(tap, true))
   opened = Tap.all.map(tap => Change.set_tap(tap, false))
-  expect Ledger(after(shut + [Change.set_away(:ochre, true)] + opened)).widest_gap() <= 5
+  expect Ledger(changed(example, shut + [Change.set_away(:ochre, true)] + opened)).widest_gap() <= 5
 }
 
 test "loans are shared out by the taps that are working" {
   tap = Tap.all[each(0..Tap.all.size)]
   leaver = Badge.all[each(0..5)]
-  gap = Ledger(after([:set_tap(tap, true), :deal, :set_away(leaver, true)])).widest_gap()
+  gap = Ledger(changed(example, [:set_tap(tap, true), :deal, :set_away(leaver, true)])).widest_gap()
 
   // Noor has so few trees that they can't always be split evenly among four.
   expect gap <= if leaver == :plum { 10 } else { 5 }
@@ -86,7 +80,7 @@ test "loans are shared out by the taps that are working" {
 test "a deal while Mabel is away leaves the others the rounds that they were just dealt" {
   dealt: List<Change> = [:set_hours(:plum, 10), :deal]
   holiday: List<Change> = [:set_away(:madder, true), :deal, :set_away(:madder, false)]
-  (before, since) = (after(dealt), after(dealt + holiday))
+  (before, since) = (changed(example, dealt), changed(example, dealt + holiday))
   expect tree_ids.count(tree => since.keeper(tree) != before.keeper(tree)) == 0
 }
 
@@ -109,7 +103,7 @@ test "a deal doesn't spoil loads that she has made fair during an absence" {
   }
 
   expect Ledger(summer).widest_gap() <= 5
-  expect Ledger(changed(summer, :deal)).widest_gap() <= 5
+  expect Ledger(changed(summer, [:deal])).widest_gap() <= 5
 }
 
 fn Plan.take_advice(edit self) { @apply(swaps.change_for(swaps.suggest(self))) }
@@ -150,56 +144,58 @@ const willow_lent: List<Change> = [
 
 test "if its borrower goes or its owner is removed, trees are shared as if it had never been lent" {
   change = each(Change.set_away(:ochre, true), Change.dismiss(:ochre), Change.dismiss(:plum))
-  expect after(willow_lent + [change]) == after([:set_tap(:fountain, true), change])
+  expect changed(example, willow_lent + [change])
+    == changed(example, [:set_tap(:fountain, true), change])
 }
 
 test "a deal starts from the loans for a tap, as if they had been made for good" {
   given: List<Change> = willow_lent.reversed()
-  expect after(willow_lent + [Change.deal]) == after(given + [Change.deal])
+  expect changed(example, willow_lent + [Change.deal]) == changed(example, given + [Change.deal])
 }
 
 test "a gift is what pinning and unpinning gives, even with someone away or a tap shut" {
   trouble: List<Change> = each([], [:set_away(:plum, true)], [:set_tap(:lodge, true)])
-  given = after(trouble + [Change.give(43, :ochre)])
-  expect given == after(trouble + [Change.pin(43, :ochre), :unpin(43)])
+  given = changed(example, trouble + [Change.give(43, :ochre)])
+  expect given == changed(example, trouble + [Change.pin(43, :ochre), :unpin(43)])
   expect given.keeper(43) == Badge.ochre
 }
 
 test "a pinned tree isn't given, and nothing is given to an absentee or a stranger" {
-  var plan = after([:set_away(:plum, true)])
+  var plan = changed(example, [:set_away(:plum, true)])
   plan.apply(each(Change.give(25, :ochre), Change.give(43, :plum), Change.give(43, :umber)))
-  expect plan == after([:set_away(:plum, true)])
+  expect plan == changed(example, [:set_away(:plum, true)])
 }
 
 test "an absentee's tree that's given still comes home, with any pin" {
   tree: TreeId = each(3, 43)
-  var plan = after([:set_away(:madder, true), :give(tree, :plum)])
+  var plan = changed(example, [:set_away(:madder, true), :give(tree, :plum)])
   expect plan.keeper(tree) == Badge.plum
   plan.apply(:set_away(:madder, false))
   expect plan == example
 }
 
 test "a loan for a tap that's given on waits for that tap, and not for one that was shut later" {
-  var plan = after(willow_lent + [Change.set_tap(:lodge, true), :give(24, :moss)])
+  var plan = changed(example, willow_lent + [Change.set_tap(:lodge, true), :give(24, :moss)])
   plan.apply(:set_tap(:lodge, false))
   expect plan.keeper(24) == Badge.moss
   plan.apply(:set_tap(:fountain, false))
   expect plan == example
 }
 
-expect after(willow_lent + [Change.give(24, :plum)]) == after([:set_tap(:fountain, true)])
+expect changed(example, willow_lent + [Change.give(24, :plum)])
+  == changed(example, [:set_tap(:fountain, true)])
 
 // The page wrote this before it lent trees for taps, so it has Willow 25 in Wren's round.
 const first_save: Str = embed "first_save.json"
 
 test "a plan that was saved by the first version opens as it was" {
   expect json.try_decode<Plan>(first_save)
-    == after(willow_lent.reversed() + [Change.set_away(:madder, true)])
+    == changed(example, willow_lent.reversed() + [Change.set_away(:madder, true)])
 }
 
 test "a save is refused if a loan for a tap breaks the rules" {
-  saved = json.encode(after(willow_lent))
-  expect json.try_decode<Plan>(saved) == after(willow_lent)
+  saved = json.encode(changed(example, willow_lent))
+  expect json.try_decode<Plan>(saved) == changed(example, willow_lent)
 
   (sound, damaged) = each(
     (`"shut":["fountain"]`, `"shut":["lodge"]`),

@@ -4,21 +4,29 @@ import ./crew { Badge, Hours }
 import ./diary { Booking }
 import ./park { Tap, tree_ids }
 import ./plan { Change, Handover, Plan }
-import ./season { Season }
+import ./season { Season, Step }
 import ./swaps
 import ./weeks
+
+pub fn changed(take summer: Plan, changes: [Change]) -> Plan {
+  for change in changes { summer.apply(change) }
+  summer
+}
+
+pub fn with_steps(take start: Season, steps: [Step]) -> Season {
+  for step in steps { start.apply(step) }
+  start
+}
+
+pub const everyone_back = Badge.all.map(badge => Change.set_away(badge, false))
 
 // Ada, with 6 hours, has the Orchard's seven trees. Ben, with 24, has the other 43.
 //
 // Ada's trees need 4, 3, 4, 5, 3, 4 and 5 cans, and are 159, 123, 99, 135, 85, 135 and 82 paces
 // from the pump, which comes to 3,281 can-paces. The whole park comes to 28,477.
 pub fn ada_and_ben(then: [Change] = []) -> Plan {
-  var summer = Plan()
-  summer.apply(:hire("Ada", 6))
-  summer.apply(:hire("Ben", 24))
-  summer.apply(:swap(tree_ids[7..].map(tree => Handover { tree, taker: :indigo })))
-  for change in then { summer.apply(change) }
-  summer
+  to_ben = tree_ids[7..].map(tree => Handover { tree, taker: :indigo })
+  changed(Plan(), [Change.hire("Ada", 6), :hire("Ben", 24), :swap(to_ben)] + then)
 }
 
 // No two have the same initial, so the map tells them apart.
@@ -55,19 +63,13 @@ pub fn drawn_plan(seed: u32) -> Plan {
   }
 
   rng.shuffle(edit changes)
-  for change in changes { summer.apply(change) }
-  summer
+  changed(summer, changes)
 }
 
 // A drawn plan in which a tap has been shut, and the swaps that were offered have been made.
 pub fn drawn_plan_with_swaps(seed: u32) -> Plan {
-  summer = changed(drawn_plan(seed), :set_tap(Tap.all[Int(seed) % Tap.all.size], true))
-  changed(summer, swaps.change_for(swaps.suggest(summer)))
-}
-
-pub fn changed(take summer: Plan, change: Change) -> Plan {
-  summer.apply(change)
-  summer
+  summer = changed(drawn_plan(seed), [:set_tap(Tap.all[Int(seed) % Tap.all.size], true)])
+  changed(summer, [swaps.change_for(swaps.suggest(summer))])
 }
 
 pub const june_7 = weeks.opening_week
@@ -83,12 +85,9 @@ pub fn shut_off(tap: Tap, first: Int, last: Int, with_swaps: Bool = false) -> Bo
 
 // The example, with these bookings.
 pub fn booked(bookings: [Booking]) -> Season {
-  var result = copy season.example
-  for booking in bookings { result.apply(:book(booking)) }
-  result
+  with_steps(season.example, bookings.map(booking => Step.book(booking)))
 }
 
 pub fn moved_on(take start: Season, times: Int) -> Season {
-  for _ in 0..times { start.apply(:move_on) }
-  start
+  with_steps(start, List.filled(times, Step.move_on))
 }

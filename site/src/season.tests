@@ -1,16 +1,11 @@
 import ./crew { Badge }
 import ./ledger { Ledger }
 import ./park { TreeId, tree_ids }
-import ./samples { away, booked, june_7, moved_on, shut_off }
+import ./samples { away, booked, changed, june_7, moved_on, shut_off, with_steps }
 
 fn loads(season: Season) -> List<Int> { Ledger(season.plan()).rounds.map(round => round.load) }
 
 fn keepers(season: Season) -> List<Badge?> { tree_ids.map(tree => season.plan().keeper(tree)) }
-
-fn with_steps(take season: Season, steps: [Step]) -> Season {
-  for step in steps { season.apply(step) }
-  season
-}
 
 fn on_loan(season: Season) -> List<(TreeId, Badge)> {
   tree_ids.filter_map(tree => season.plan().rota.cares[tree].borrower.map(it => (tree, it)))
@@ -102,8 +97,8 @@ test "changing a running booking moves no tree, unless it no longer covers this 
 
 test "a newcomer doesn't inherit the bookings of whoever had their color" {
   season = booked([away(:plum, each(0, 1), 1), away(:plum, 5, 6), away(:moss, 1, 1)])
-  changed = with_steps(season, [:by_hand(:dismiss(:plum)), :by_hand(:hire("Ada", 3))])
-  expect changed.diary.bookings == [away(:moss, 1, 1)]
+  restaffed = with_steps(season, [:by_hand(:dismiss(:plum)), :by_hand(:hire("Ada", 3))])
+  expect restaffed.diary.bookings == [away(:moss, 1, 1)]
 }
 
 test "a booking that's refused, or is for a stranger, changes nothing" {
@@ -118,8 +113,7 @@ test "another Monday can be set only while nothing is booked, and moves no tree"
 }
 
 test "a plan that was saved before there was a diary opens in the week of 7 June, and stays" {
-  var summer = copy plan.example
-  for change in [Change.set_away(:madder, true), :set_tap(:fountain, true)] { summer.apply(change) }
+  summer = changed(plan.example, [:set_away(:madder, true), :set_tap(:fountain, true)])
   season = json.decode<Season>(json.encode(summer))
   expect season.week() == june_7 and season.plan() == summer
   expect moved_on(season, 20).plan() == summer

@@ -5,15 +5,14 @@ expect suggest(plan.example).is_empty()
 expect suggest(Plan()).is_empty()
 
 test "the swaps for a shut tap narrow the widest gap" {
-  var summer = copy plan.example
-  summer.apply(:set_tap(Tap.all[each(0..Tap.all.size)], true))
+  summer = changed(plan.example, [:set_tap(Tap.all[each(0..Tap.all.size)], true)])
   swaps = suggest(summer)
   expect 1 <= swaps.size <= 3
   expect gap_after(summer, swaps) * 2 <= Ledger(summer).widest_gap()
 }
 
 test "an offer stands if it's only reordered, but two swaps of three aren't on offer together" {
-  offer = suggest(changed(plan.example, :set_tap(:fountain, true)))
+  offer = suggest(changed(plan.example, [:set_tap(:fountain, true)]))
   expect is_on_offer(offer.reversed(), offer) and is_on_offer(offer[2..], offer)
   expect not is_on_offer(offer[..2], offer) and not is_on_offer(offer, offer[..2])
 }
@@ -35,8 +34,7 @@ fn expect_good_swaps(summer: Plan) {
   pinned = named.filter(tree => summer.rota.cares[tree].is_pinned)
   expect pinned.all(tree => summer.rota.cares[tree].borrower is not none)
   for swap in swaps {
-    var swapped = copy summer
-    swapped.apply(change_for([swap]))
+    swapped = changed(summer, [change_for([swap])])
     expect summer.keeper(swap.tree) == swap.giver and swapped.keeper(swap.tree) == swap.taker
     if swap.in_return is some(tree) {
       expect summer.keeper(tree) == swap.taker and swapped.keeper(tree) == swap.giver
@@ -49,7 +47,7 @@ fn expect_good_swaps(summer: Plan) {
 
   if swaps.is_empty() { return }
   gain = gain_from(summer, swaps) else panic("there's nothing to quote")
-  all_made = changed(summer, change_for(swaps))
+  all_made = changed(summer, [change_for(swaps)])
   expect (gain.from, gain.to) == (gap_in(summer, gain.whose), gap_in(all_made, gain.whose))
   expect (gain.whose is none) == (gap_in(all_made, none) != gap_in(summer, none))
 }
@@ -61,10 +59,7 @@ fn gap_in(summer: Plan, whose: Badge?) -> Int {
 }
 
 test "any swap that's suggested does what it says, and helps" (changes: [Change; 6], tap: Tap) {
-  var summer = copy plan.example
-  for change in changes { summer.apply(change) }
-  summer.apply(:set_tap(tap, true))
-  expect_good_swaps(summer)
+  expect_good_swaps(changed(plan.example, changes + [Change.set_tap(tap, true)]))
 }
 
 test "so it does with other staffs, and with pins and loans" (seed: u32) {
@@ -86,7 +81,7 @@ fn expect_nothing_missed(summer: Plan) {
   if gap <= 5 or not is_silent { return }
   for tree in tree_ids {
     for taker, _ in summer.rota.staff {
-      expect gap_in(changed(summer, :swap([Handover { tree, taker }])), none) * 10 >= gap * 9
+      expect gap_in(changed(summer, [:swap([Handover { tree, taker }])]), none) * 10 >= gap * 9
     }
   }
 }
@@ -104,11 +99,9 @@ test "that holds where pins stand in the way, and where the tidiest swaps do too
 
 test "it holds when every tree is pinned, and only loans can move" (seed: u32) {
   set_time_limit(120s)
-  var summer = drawn_plan(seed)
-  for tree in tree_ids {
-    summer.apply(:pin(tree, summer.rota.cares[tree].owner else continue))
-  }
-
+  drawn = drawn_plan(seed)
+  pins = tree_ids.filter_map(tree => drawn.rota.cares[tree].owner.map(it => Change.pin(tree, it)))
+  summer = changed(drawn, pins)
   expect_nothing_missed(summer)
   expect_good_swaps(summer)
 }
@@ -117,12 +110,12 @@ test "the loan of a pinned tree can be passed on, like any other" {
   // Ben has every tree, Ada's on loan, and Cy has none.
   pins = tree_ids.map(tree => Change.pin(tree, if tree < 7 { :madder } else { :indigo }))
   summer = ada_and_ben(then: pins + [Change.set_away(:madder, true), :hire("Cy", 1)])
-  swapped = changed(summer, change_for(suggest(summer)))
+  swapped = changed(summer, [change_for(suggest(summer))])
   expect gap_in(summer, none) == 100
   expect gap_in(swapped, none) <= 5
 
   home = Change.set_away(:madder, false)
-  expect changed(swapped, home) == changed(summer, home)
+  expect changed(swapped, [home]) == changed(summer, [home])
 }
 
 test "a second offer is as good as the first, when trees are already lent for a tap" (seed: u32) {

@@ -25,14 +25,13 @@ const names: List<Text> = [
 
 // Apple 1 is Ada's.
 fn open_with_eight(width: Int, height: Int, then: [Change] = []) -> BrowserTab {
-  var summer = copy plan.example
-  for name in names[5..] { summer.apply(:hire(name, 2)) }
-  for change in [Change.give(0, :teal)] + then { summer.apply(change) }
+  hires = names[5..].map(name => Change.hire(name, 2))
+  summer = changed(plan.example, hires + [Change.give(0, :teal)] + then)
   open_in_window(summer, width, height)
 }
 
 test "a newcomer can be given her first tree" {
-  tab = open_with(changed(plan.example, :hire("Ada", 2)))
+  tab = open_with(changed(plan.example, [:hire("Ada", 2)]))
   give(tab, 1, "Ada")
   expect tab.texts(css("#leaf-teal li")) == ["Apple 1 4 cans × 159 paces 636"]
   expect loads_shown(tab) == [5659, 7201, 5993, 5976, 3012, 636]

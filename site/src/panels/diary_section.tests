@@ -52,9 +52,7 @@ test "it says so if a booking ends while the switch that she set is still on" {
 }
 
 test "an old plan can be given another Monday, but not a Tuesday, and no tree moves" {
-  tab = open_with(
-    changed(changed(plan.example, :set_away(:madder, true)), :set_tap(:fountain, true))
-  )
+  tab = open_with(changed(plan.example, [:set_away(:madder, true), :set_tap(:fountain, true)]))
   at_first = read_map(tab)
   expect tab.is_visible("It’s now the week of 7 June 2027.")
   tab.click("Set another Monday")

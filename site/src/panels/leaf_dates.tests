@@ -3,7 +3,7 @@ import test_tabs { BrowserTab, css, open_tab }
 import ../crew { Badge }
 import ../pages { catch_up, move_on, open_season, tree_label }
 import ../park { Tap }
-import ../samples { away, booked, shut_off }
+import ../samples { away, booked, shut_off, with_steps }
 import ../season { Step }
 
 with test_tabs
@@ -94,11 +94,7 @@ test "what she changes during a week counts from the end of the one before" {
 }
 
 test "a newcomer isn't said to have given up the trees of whoever had their color" {
-  var season = booked([])
-  for step in [Step.move_on, :by_hand(:dismiss(:plum)), :by_hand(:hire("Ada", 3))] {
-    season.apply(step)
-  }
-
+  season = with_steps(booked([]), [:move_on, :by_hand(:dismiss(:plum)), :by_hand(:hire("Ada", 3))])
   expect turnover(open_season(season), :plum)
     == "Nothing has changed in Ada’s list since the week before."
 }

@@ -120,10 +120,10 @@ test "whatever hours are half entered, a button makes what it showed, or she's t
     tab.type("{wording.name_of(summer, badge)}’s hours a week", "{hours}")
     press(tab, button.label, pointer)
 
-    typed = changed(summer, :set_hours(badge, hours))
+    typed = changed(summer, [:set_hours(badge, hours)])
     still_stands = buttons_for(typed).any(it => it.shown == button.shown)
     expect saved_plan(tab)
-      == if still_stands { changed(typed, swaps.change_for(button.shown)) } else { typed }
+      == if still_stands { changed(typed, [swaps.change_for(button.shown)]) } else { typed }
     expect tab.is_visible(notice) != still_stands
     outcomes.add((pointer, still_stands))
     tab.close()
@@ -133,7 +133,7 @@ test "whatever hours are half entered, a button makes what it showed, or she's t
 }
 
 // Three swaps aren't enough here, so a second offer takes the place of the first.
-const lopsided = changed(plan.example, :set_hours(:indigo, 40))
+const lopsided = changed(plan.example, [:set_hours(:indigo, 40)])
 
 test "a press that's held or doubled doesn't go on to make the next offer" {
   set_time_limit(120s)
@@ -147,14 +147,14 @@ test "a press that's held or doubled doesn't go on to make the next offer" {
     }
   }
 
-  expect saved_plan(tab) == changed(lopsided, swaps.change_for(button.shown))
+  expect saved_plan(tab) == changed(lopsided, [swaps.change_for(button.shown)])
   expect offer(tab).size == 3
 }
 
 test "if another tab changes the offer in the middle of a press, no swap is made" {
   set_time_limit(120s)
-  summer = changed(plan.example, :set_tap(:fountain, true))
-  newer = changed(summer, :set_hours(:ochre, 4))
+  summer = changed(plan.example, [:set_tap(:fountain, true)])
+  newer = changed(summer, [:set_hours(:ochre, 4)])
   button = each("Swap: Noor lends Willow 25 to Wren", "Make all 3 swaps")
   way = each("key", "mouse", "finger")
   tab = open_wide(summer)

@@ -2,7 +2,7 @@ import test_tabs { BrowserTab, css, open_tab, role }
 import ../pages { make_all_swaps, open_with, tree_label, turn }
 import ../park { Tap }
 import ../plan { Change }
-import ../samples { ada_and_ben }
+import ../samples { ada_and_ben, changed }
 
 with test_tabs
 
@@ -54,9 +54,7 @@ test "when no loan can help, the page gives the real gap, and says that only loa
 }
 
 fn with_bandstand_shut() -> BrowserTab {
-  var summer = copy plan.example
-  summer.apply(:set_tap(:bandstand, true))
-  open_with(summer)
+  open_with(changed(plan.example, [:set_tap(:bandstand, true)]))
 }
 
 test "the suggested swaps are ringed on the map, and do what they promise" {

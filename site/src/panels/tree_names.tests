@@ -2,7 +2,7 @@ import test_tabs { BrowserTab, css }
 import ../pages { open_with }
 import ../park { Tap, tree_ids, tree_name }
 import ../plan { Change }
-import ../samples { ada_and_ben }
+import ../samples { ada_and_ben, changed }
 
 with test_tabs
 
@@ -26,14 +26,10 @@ test "each uncovered tree's name and number are on one line, at any width" {
 
 test "so are those in an offer of swaps, and on the leaves" {
   set_time_limit(120s)
-  var summer = copy plan.example
-  for change in [
-    Change.rename(:madder, "W".repeat(24)),
+  summer = changed(plan.example, [
+    :rename(:madder, "W".repeat(24)),
     :set_away(:madder, true),
     :set_tap(:fountain, true),
-  ] {
-    summer.apply(change)
-  }
-
+  ])
   expect_whole_names(open_with(summer), ":is(.remarks, .leaves)")
 }
