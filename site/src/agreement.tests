@@ -2,11 +2,12 @@
 // and expect them to agree with each other and with the plan.
 import test_tabs { BrowserTab, css }
 import ./crew { Badge }
-import ./pages { can_paces_in, open_season, open_with, turn }
+import ./pages { can_paces_in, loads_shown, open_season, open_with, turn }
 import ./park { Tap, TreeId, tree_ids, tree_name }
 import ./plan { Change, Handover, Plan }
 import ./samples {
-  ada_and_ben, away, booked, drawn_plan, drawn_plan_with_swaps, moved_on, shut_off,
+  ada_and_ben, away, booked, drawn_plan, drawn_plan_with_swaps, every_tap_shut, every_tap_shut_in,
+  moved_on, shut_off,
 }
 import ./walks
 import ./weeks
@@ -129,15 +130,11 @@ fn expect_loans_to_be_counted(tab: BrowserTab) {
   expect counts.sum() == tab.count(css(".sapling .loan-tag"))
 }
 
-// What the list of gardeners says that each one carries, from lines such as "7 trees, 3,012
-// can-paces".
+// What the list of gardeners says that each one carries, by name.
 fn read_loads(tab: BrowserTab) -> Map<Text, Int> {
   var loads = Map<Text, Int>()
-  lines = tab.texts(css(".gardeners li:not(.away) .load"))
-  for at, who in tab.texts(css(".gardeners li:not(.away) .name")) {
-    loads[who] = can_paces_in(lines[at])
-  }
-
+  figures = loads_shown(tab)
+  for at, who in tab.texts(css(".gardeners li:not(.away) .name")) { loads[who] = figures[at] }
   loads
 }
 
@@ -193,16 +190,15 @@ test "the same holds when trees are lent for a tap" {
   expect_agreement(drawn_plan_with_swaps(u32(each(0..15))))
 }
 
-const all_taps_shut = Tap.all.map(tap => Change.set_tap(tap, true))
 const orchard_to_ben = Change.swap(tree_ids[..7].map(tree => Handover { tree, taker: :indigo }))
 
 const odd_summers: List<List<Change>> = [
   // A pinned tree is on loan, with one tap left, and then with none.
-  all_taps_shut[1..] + [Change.pin(0, :madder), :set_away(:madder, true)],
-  all_taps_shut + [Change.pin(0, :madder), :set_away(:madder, true)],
+  every_tap_shut[1..] + [Change.pin(0, :madder), :set_away(:madder, true)],
+  every_tap_shut + [Change.pin(0, :madder), :set_away(:madder, true)],
   // A whole round is lent for a tap, with water and then with none.
   [:set_tap(:orchard, true), orchard_to_ben],
-  [Change.set_tap(:orchard, true), orchard_to_ben] + all_taps_shut,
+  [Change.set_tap(:orchard, true), orchard_to_ben] + every_tap_shut,
   // A newcomer has nothing but loans, some of which were lent on.
   [:set_away(:madder, true), :hire("Cy", 5), :set_away(:indigo, true)],
   // A newcomer has nothing at all.
@@ -226,7 +222,7 @@ test "the same holds in a week to come, which shows the plan that moving on will
       away(:ochre, 3, 5),
       away(:madder, 3, 3),
       shut_off(:orchard, 4, 6, with_swaps: true),
-    ] + Tap.all.map(tap => shut_off(tap, 5, 5))
+    ] + every_tap_shut_in(5)
   )
   later = moved_on(season, each(1..=7))
   tab = open_season(season)

@@ -1,10 +1,10 @@
 // Each load is compared with what that gardener would carry if every tap were turned on now. These
 // tests follow the head gardener through the page, from the example.
 import test_tabs { BrowserTab, css, open_tab }
-import ./pages { can_paces_in, make_all_swaps, open_with, turn }
+import ./pages { can_paces_in, loads_shown, make_all_swaps, open_with, turn }
 import ./park { Tap }
 import ./plan
-import ./samples { ada_and_ben, changed }
+import ./samples { ada_and_ben, changed, every_tap_shut }
 
 with test_tabs
 
@@ -85,10 +85,6 @@ test "someone who would carry nothing comes first, with no percentage" {
   ]
 }
 
-fn loads(tab: BrowserTab) -> List<Int> {
-  tab.texts(css(".gardeners li:not(.away) .load")).map(line => can_paces_in(line))
-}
-
 test "an absentee's loan counts for whoever has it now, since no tap would end it" {
   tab = open_tab("/")
   tab.click("Mabel is away")
@@ -102,12 +98,13 @@ test "an absentee's loan counts for whoever has it now, since no tap would end i
     "Tobias’s burden grows by 14%, or 1,229 can-paces.",
   ]
 
-  before = loads(tab)
+  before = loads_shown(tab)
   turn(tab, :fountain)
-  expect loads(tab) == [before[0] - 2045, before[1] - 1722, before[2] - 1229, before[3] - 1830]
+  expect loads_shown(tab)
+    == [before[0] - 2045, before[1] - 1722, before[2] - 1229, before[3] - 1830]
 }
 
 test "with every tap shut, no load is said to fall, and the bars are empty" {
-  tab = open_with(ada_and_ben(then: Tap.all.map(tap => plan.Change.set_tap(tap, true))))
+  tab = open_with(ada_and_ben(then: every_tap_shut))
   expect burdens(tab).is_empty() and bar(tab, 1) == ["width: 0%;", "width: 0%;"]
 }

@@ -1,6 +1,5 @@
 import ./crew { Badge }
-import ./park { Tap }
-import ./samples { away, booked, june_7, shut_off }
+import ./samples { away, booked, every_tap_shut_in, everyone_away_in, june_7, shut_off }
 
 fn overrunning(outlook: Outlook) -> List<(Badge, Int)> {
   outlook.figures.rounds.filter(it => it.is_overworked()).map(it => (it.badge, it.load))
@@ -36,11 +35,7 @@ test "a week that has just the hours that it needs isn't short-handed" {
 }
 
 test "a week with no water or nobody here has uncovered trees, and leaves no trace" {
-  ahead = Forecast(
-    booked(
-      each(Tap.all.map(tap => shut_off(tap, 2, 2)), Badge.all[..5].map(badge => away(badge, 2, 2)))
-    )
-  )
+  ahead = Forecast(booked(each(every_tap_shut_in(2), everyone_away_in(2))))
   expect ahead.weeks[2].trouble() == Trouble.uncovered(50)
   expect ahead.weeks[3].season.plan() == ahead.weeks[1].season.plan()
 }

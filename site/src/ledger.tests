@@ -1,6 +1,5 @@
 import ./park { Tap, tree_ids }
-import ./plan { Change }
-import ./samples { ada_and_ben }
+import ./samples { ada_and_ben, every_tap_shut }
 
 test "a round's figures" {
   ledger = Ledger(ada_and_ben())
@@ -23,7 +22,7 @@ test "someone who's away has no share, and whoever is left may be overworked" {
 }
 
 test "with no water or nobody here, every tree is uncovered" {
-  dry = ada_and_ben(then: Tap.all.map(tap => Change.set_tap(tap, true)))
+  dry = ada_and_ben(then: every_tap_shut)
   deserted = ada_and_ben(then: [:set_away(:madder, true), :set_away(:indigo, true)])
   expect Ledger(dry).uncovered == tree_ids and Ledger(deserted).uncovered == tree_ids
 }

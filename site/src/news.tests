@@ -1,5 +1,4 @@
-import ./park { Tap }
-import ./samples { ada_and_ben, changed, drawn_plan, drawn_plan_with_swaps }
+import ./samples { ada_and_ben, changed, drawn_plan, drawn_plan_with_swaps, every_tap_shut }
 import ./swaps
 
 fn told(before: Plan, change: Change) -> Text? { of(change, before, changed(before, [change])) }
@@ -13,8 +12,7 @@ test "a borrower who leaves passes their loans on" {
 
 test "an absence is said to lend just the trees that others now water, or else that none is watered" {
   set_time_limit(120s)
-  var before = drawn_plan_with_swaps(u32(each(0..20)))
-  for tap in Tap.all[..each(0, Tap.all.size)] { before.apply(:set_tap(tap, true)) }
+  before = changed(drawn_plan_with_swaps(u32(each(0..20))), each([], every_tap_shut))
   for badge, gardener in before.rota.staff {
     if gardener.is_away { continue }
     after = changed(before, [:set_away(badge, true)])
@@ -79,7 +77,7 @@ test "a loan that's given is from its borrower, and is said to be a loan" {
 }
 
 test "a tree that's given with every tap shut is said to be uncovered" {
-  summer = ada_and_ben(then: Tap.all.map(tap => Change.set_tap(tap, true)))
+  summer = ada_and_ben(then: every_tap_shut)
   expect told(summer, :give(0, :indigo))
     == "Apple 1 goes from Ada to Ben. Ada now carries 0 can-paces, and Ben 0. "
       + "It’s uncovered until a tap is back on."

@@ -77,6 +77,10 @@ pub fn make_all_swaps(tab: BrowserTab) { tab.click(css(".remarks button", showin
 
 pub fn turn(tab: BrowserTab, tap: Tap) { tab.click(role(:switch, tap.label)) }
 
+pub fn turn_every_tap(tab: BrowserTab) {
+  for tap in Tap.all { turn(tab, tap) }
+}
+
 // Holds a key until it has repeated, and lets go.
 pub fn hold(tab: BrowserTab, key: Str) {
   tab.key_down(key)

@@ -1,4 +1,4 @@
-import ./samples { changed, drawn_plan, everyone_back }
+import ./samples { changed, drawn_plan, every_tap_shut, everyone_back }
 import ./swaps
 
 fn Plan.trees_of(self, badge: Badge) -> List<TreeId> {
@@ -63,9 +63,10 @@ test "a deal during an absence shares out the loans too" {
 }
 
 test "loans that are made while every tap is shut are fair once the water is back" {
-  shut = Tap.all.map(tap => Change.set_tap(tap, true))
   opened = Tap.all.map(tap => Change.set_tap(tap, false))
-  expect Ledger(changed(example, shut + [Change.set_away(:ochre, true)] + opened)).widest_gap() <= 5
+  expect Ledger(changed(example, every_tap_shut + [Change.set_away(:ochre, true)] + opened))
+      .widest_gap()
+    <= 5
 }
 
 test "loans are shared out by the taps that are working" {

@@ -18,6 +18,7 @@ pub fn with_steps(take start: Season, steps: [Step]) -> Season {
   start
 }
 
+pub const every_tap_shut = Tap.all.map(tap => Change.set_tap(tap, true))
 pub const everyone_back = Badge.all.map(badge => Change.set_away(badge, false))
 
 // Ada, with 6 hours, has the Orchard's seven trees. Ben, with 24, has the other 43.
@@ -74,13 +75,22 @@ pub fn drawn_plan_with_swaps(seed: u32) -> Plan {
 
 pub const june_7 = weeks.opening_week
 
-// These two count their weeks from 7 June, so 1 is 14 June and 4 is 5 July.
+// These bookings count their weeks from 7 June, so 1 is 14 June and 4 is 5 July.
 pub fn away(badge: Badge, first: Int, last: Int) -> Booking {
   Booking { subject: :gardener(badge), first: june_7 + first, last: june_7 + last }
 }
 
 pub fn shut_off(tap: Tap, first: Int, last: Int, with_swaps: Bool = false) -> Booking {
   Booking { subject: :tap(tap), first: june_7 + first, last: june_7 + last, with_swaps }
+}
+
+pub fn every_tap_shut_in(week: Int) -> List<Booking> {
+  Tap.all.map(tap => shut_off(tap, week, week))
+}
+
+// This is for the example's five gardeners.
+pub fn everyone_away_in(week: Int) -> List<Booking> {
+  Badge.all[..5].map(badge => away(badge, week, week))
 }
 
 // The example, with these bookings.

@@ -1,7 +1,9 @@
 // Longer stories that cross several parts of the page. Each starts from the example, in the week of
 // 7 June.
 import test_tabs { css, open_tab }
-import ./pages { book, bookings_shown, give, loads_shown, move_on, tree_label, turn }
+import ./pages {
+  book, bookings_shown, give, loads_shown, move_on, tree_label, turn, turn_every_tap,
+}
 import ./park { Tap }
 
 with test_tabs
@@ -55,7 +57,7 @@ test "with every tap shut, a loan shows as uncovered, but it stands and can be p
   set_time_limit(120s)
   tab = open_tab("/")
   tab.click("Wren is away")
-  for tap in Tap.all { turn(tab, tap) }
+  turn_every_tap(tab)
   expect tree_label(tab, 35) == "Rowan 35, in Wren’s round, but uncovered"
   tab.click(css("#tree-35"))
   expect tab.is_visible("Noor has it now")
@@ -65,7 +67,7 @@ test "with every tap shut, a loan shows as uncovered, but it stands and can be p
       + "It’s still on loan from Wren. It’s uncovered until a tap is back on."
   )
   expect tab.count(css(".sapling .loan-tag")) == 0
-  for tap in Tap.all { turn(tab, tap) }
+  turn_every_tap(tab)
   expect tree_label(tab, 35) == "Rowan 35, in Wren’s round, lent to Mabel"
   expect tab.count(css(".sapling .loan-tag")) == 10
 }

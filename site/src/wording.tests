@@ -1,4 +1,4 @@
-import ./samples { ada_and_ben, drawn_plan }
+import ./samples { ada_and_ben, drawn_plan, every_tap_shut }
 
 expect initial("émile") == "É"
 expect carry(ada_and_ben(), 0) == "4 cans × 159 paces"
@@ -69,7 +69,7 @@ test "a comparison still makes sense with no trees, with all of them, or with no
     == "Cy’s load is too light: 0% of the carrying for 25% of the hours."
   expect comparisons(ada_and_ben(then: [:set_away(:indigo, true)]))[0]
     .starts_with("Ada’s load is fair: 100% of the carrying for 100% of the hours,")
-  expect comparisons(ada_and_ben(then: park.Tap.all.map(tap => plan.Change.set_tap(tap, true))))[0]
+  expect comparisons(ada_and_ben(then: every_tap_shut))[0]
     == "Ada has nothing to carry until a tap is turned back on."
 }
 

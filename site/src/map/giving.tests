@@ -2,9 +2,11 @@
 import test_tabs { BrowserTab, css, open_tab }
 import ../crew { Badge }
 import ../pages {
-  catch_up, diary_row, give, loads_shown, move_on, open_season, read_map, tree_label, turn,
+  catch_up, diary_row, give, loads_shown, move_on, open_season, open_with, read_map, tree_label,
+  turn,
 }
-import ../samples { away, booked, shut_off }
+import ../plan
+import ../samples { away, booked, changed, everyone_away_in, shut_off }
 
 with test_tabs
 
@@ -35,6 +37,13 @@ test "Cedar 44 goes to Wren with no pin, no other tree moves, and it's saved" {
   tab.click(css("dialog button", text: "2"))
   expect tab.texts(css("dialog tbody tr:nth-child(19) > *"))
     == ["44", "Cedar", "Lodge Green", "Lodge Tap", "4", "114", "456", "Wren", ""]
+}
+
+test "a newcomer can be given her first tree" {
+  tab = open_with(changed(plan.example, [:hire("Ada", 2)]))
+  give(tab, 1, "Ada")
+  expect tab.texts(css("#leaf-teal li")) == ["Apple 1 4 cans × 159 paces 636"]
+  expect loads_shown(tab) == [5659, 7201, 5993, 5976, 3012, 636]
 }
 
 test "each gift is one step of Undo" {
@@ -133,7 +142,7 @@ test "while a tap is shut, the menu warns that a gift is for good, and it is" {
 }
 
 test "with nobody here, nobody is offered a tree" {
-  tab = open_season(booked(Badge.all[..5].map(badge => away(badge, 0, 0))))
+  tab = open_season(booked(everyone_away_in(0)))
   tab.click(css("#tree-4"))
   expect offers(tab).is_empty() and tab.texts(css("#gift-terms")).join("") == ""
   expect tab.is_enabled("Pin to Wren")

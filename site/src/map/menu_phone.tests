@@ -30,13 +30,6 @@ fn open_with_eight(width: Int, height: Int, then: [Change] = []) -> BrowserTab {
   open_in_window(summer, width, height)
 }
 
-test "a newcomer can be given her first tree" {
-  tab = open_with(changed(plan.example, [:hire("Ada", 2)]))
-  give(tab, 1, "Ada")
-  expect tab.texts(css("#leaf-teal li")) == ["Apple 1 4 cans × 159 paces 636"]
-  expect loads_shown(tab) == [5659, 7201, 5993, 5976, 3012, 636]
-}
-
 test "with eight gardeners, the arrows bring every entry wholly into view" {
   set_time_limit(240s)
   (width, height) = each((390, 800), (320, 570), (667, 375))

@@ -1,8 +1,7 @@
 import json
 import test_tabs { BrowserTab, css, open_tab }
 import ../pages { book, bookings_shown, catch_up, loads_shown, open_season, read_map, turn }
-import ../park { Tap }
-import ../samples { away, booked, moved_on, shut_off }
+import ../samples { away, booked, every_tap_shut_in, moved_on, shut_off }
 
 with test_tabs
 
@@ -33,7 +32,7 @@ test "it has its burdens and its trouble, and no offer of swaps" {
 }
 
 test "a week with every tap shut lists all fifty trees, and the next is like the one before" {
-  tab = open_season(booked(Tap.all.map(tap => shut_off(tap, 2, 2))))
+  tab = open_season(booked(every_tap_shut_in(2)))
   tab.click("Open the week of 14 June")
   before = read_map(tab)
   tab.click("Open the week of 21 June")

@@ -1,6 +1,5 @@
 import test_tabs { css, open_tab }
-import ../pages { loads_shown, open_with, tree_label, turn }
-import ../park { Tap }
+import ../pages { loads_shown, open_with, tree_label, turn, turn_every_tap }
 import ../samples { ada_and_ben }
 
 with test_tabs
@@ -60,11 +59,11 @@ test "an absentee's trees are lent out, and come home even after a reload" {
 
 test "with every tap shut, an absentee's trees are called uncovered, and are lent once there's water" {
   tab = open_tab("/")
-  for tap in Tap.all { turn(tab, tap) }
+  turn_every_tap(tab)
   tab.click("Wren is away")
   expect tab.is_visible("Wren is away. Every tree is uncovered until a tap is back on.")
   expect tab.texts(css(".uncovered-trees .tree-name")).size == 50
-  for tap in Tap.all { turn(tab, tap) }
+  turn_every_tap(tab)
   expect tab.texts(css(".loans")) == ["Wren is away, with 10 trees on loan."]
   tab.click("Wren is away")
   expect tab.is_visible("Wren is back, and 10 trees came home.") and loads_shown(tab)[2] == 5993

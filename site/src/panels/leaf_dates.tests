@@ -3,7 +3,7 @@ import test_tabs { BrowserTab, css, open_tab }
 import ../crew { Badge }
 import ../pages { catch_up, move_on, open_season, tree_label }
 import ../park { Tap }
-import ../samples { away, booked, shut_off, with_steps }
+import ../samples { away, booked, every_tap_shut_in, shut_off, with_steps }
 import ../season { Step }
 
 with test_tabs
@@ -100,7 +100,7 @@ test "a newcomer isn't said to have given up the trees of whoever had their colo
 }
 
 test "after a week with no water, each gardener is told to take their trees on again" {
-  tab = open_season(booked(Tap.all.map(tap => shut_off(tap, 1, 1))))
+  tab = open_season(booked(every_tap_shut_in(1)))
   tab.click("Open the week of 21 June")
   expect turnover(tab, :plum).starts_with("Since the week before, Noor has taken on Pine 19, ")
 }

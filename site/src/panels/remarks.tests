@@ -1,5 +1,5 @@
 import test_tabs { BrowserTab, css, open_tab, role }
-import ../pages { make_all_swaps, open_with, tree_label, turn }
+import ../pages { make_all_swaps, open_with, tree_label, turn, turn_every_tap }
 import ../park { Tap }
 import ../plan { Change }
 import ../samples { ada_and_ben, changed }
@@ -25,7 +25,7 @@ test "a burden that grows only a little isn't said to grow by 0%" {
 
 test "with every tap shut, all fifty trees are listed as uncovered" {
   tab = open_tab("/")
-  for tap in Tap.all { tab.click(role(:switch, tap.label)) }
+  turn_every_tap(tab)
   expect tab.is_visible("50 trees are uncovered, because every tap is shut.")
   expect tab.texts(css(".uncovered-trees p"))[0].split(',').list().size == 50
   expect tab.count(css(".sapling.uncovered")) == 50

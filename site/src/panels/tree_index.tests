@@ -1,8 +1,7 @@
 import test_tabs { css }
 import ../pages { open_with }
-import ../park { Tap }
 import ../plan { Change }
-import ../samples { ada_and_ben }
+import ../samples { ada_and_ben, every_tap_shut }
 
 with test_tabs
 
@@ -14,7 +13,7 @@ test "the index gives a tree's present tap, labor, keeper and lender" {
 }
 
 test "with every tap shut, the index calls a tree uncovered, though it's still in a round" {
-  tab = open_with(ada_and_ben(then: Tap.all.map(tap => Change.set_tap(tap, true))))
+  tab = open_with(ada_and_ben(then: every_tap_shut))
   tab.click("Index of trees")
   expect tab.texts(css("dialog tbody tr:first-child > *"))[7..] == ["Uncovered", ""]
 }

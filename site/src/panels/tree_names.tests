@@ -2,7 +2,7 @@ import test_tabs { BrowserTab, css }
 import ../pages { open_with }
 import ../park { Tap, tree_ids, tree_name }
 import ../plan { Change }
-import ../samples { ada_and_ben, changed }
+import ../samples { ada_and_ben, changed, every_tap_shut }
 
 with test_tabs
 
@@ -20,7 +20,7 @@ fn expect_whole_names(tab: BrowserTab, part: Str) {
 
 test "each uncovered tree's name and number are on one line, at any width" {
   set_time_limit(120s)
-  tab = open_with(ada_and_ben(then: Tap.all.map(tap => Change.set_tap(tap, true))))
+  tab = open_with(ada_and_ben(then: every_tap_shut))
   expect_whole_names(tab, ".uncovered-trees")
 }
 

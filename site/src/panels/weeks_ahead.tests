@@ -1,8 +1,6 @@
 import test_tabs { css, open_tab }
-import ../crew { Badge }
 import ../pages { book, catch_up, diary_row, loads_shown, move_on, open_season }
-import ../park { Tap }
-import ../samples { away, booked, shut_off }
+import ../samples { away, booked, every_tap_shut_in, everyone_away_in, shut_off }
 
 with test_tabs
 
@@ -48,10 +46,8 @@ test "a short-handed week stands out, is named beforehand, and arrives as it was
 }
 
 test "a week with uncovered trees says that instead" {
-  (bookings, hours) = each(
-    (Tap.all.map(tap => shut_off(tap, 2, 2)), "0 hours of 28"),
-    (Badge.all[..5].map(badge => away(badge, 2, 2)), "19 hours of 0"),
-  )
+  (bookings, hours) =
+    each((every_tap_shut_in(2), "0 hours of 28"), (everyone_away_in(2), "19 hours of 0"))
   tab = open_season(booked(bookings))
   expect diary_row(tab, 2)[3..] == [hours, "50 trees uncovered."]
   expect tab.is_visible("Looking ahead, the week of 21 June has 50 trees uncovered.")
