@@ -1,5 +1,6 @@
 // Every dialog fits a phone, with no sliding sideways.
 import test_tabs { css, wait }
+import ./boxes { fits_across, window }
 import ./pages { open_in_window }
 import ./plan
 import ./samples { changed }
@@ -25,7 +26,7 @@ test "each dialog fits the window, and its fields and buttons fit it, even with 
   set_time_limit(240s)
   errand = errands[each(0..errands.size)]
   summer = changed(plan.example, [:rename(:madder, widest_name), :set_away(:madder, true)])
-  tab = open_in_window(summer, 320, 640)
+  tab = open_in_window(320, 640, saved: summer)
   for target in errand {
     if target == "Take on" { tab.type("A new gardener", widest_name) }
     tab.click(target)
@@ -36,7 +37,7 @@ test "each dialog fits the window, and its fields and buttons fit it, even with 
     wait(1s)
     expect not tab.overflows_horizontally(css("html, dialog"))
     for part in tab.bounding_boxes(css("dialog, dialog :is(input, select, button):not(table *)")) {
-      expect 0.0 <= part.x and part.x + part.width <= F64(width)
+      expect fits_across(part, window(width, 640))
     }
   }
 }

@@ -1,28 +1,11 @@
 // The press that opens a menu never picks from it.
 import test_tabs { BrowserTab, css, wait }
-import ./pages { hold, open_in_window }
+import ./pages { open_in_window }
 import ./plan
+import ./presses { Press, press_long }
 import ./samples { changed }
 
 with test_tabs
-
-type Press = enter | space | mouse | finger
-
-fn press_long(tab: BrowserTab, target: Str, press: Press) {
-  tab.focus(target)
-  match press {
-    :enter | :space => hold(tab, press.name)
-    :mouse => {
-      tab.hover(target)
-      tab.pointer_down()
-      wait(1s)
-      tab.pointer_up()
-    }
-    :finger => tab.tap(target)
-  }
-
-  wait(1s)
-}
 
 // Each kind of press has to leave the page as a plain click does, with the menu open and in sight.
 fn expect_only_to_open(tab: BrowserTab, opener: Str) {
@@ -35,9 +18,11 @@ fn expect_only_to_open(tab: BrowserTab, opener: Str) {
   wait(1s)
   (opened, place) = (tab.screen(), tab.bounding_box(opener))
   expect opened != closed
-  for press in Press.all {
+  for kind in Press.all {
     tab.press("escape")
-    press_long(tab, opener, press)
+    tab.focus(opener)
+    press_long(tab, opener, kind)
+    wait(1s)
     expect tab.screen() == opened and tab.bounding_box(opener).overlaps(place)
     expect tab.stored(:local, "summer") == saved
   }
@@ -48,20 +33,20 @@ test "however a tree is pressed, its menu opens and stays open, and nothing chan
   set_time_limit(240s)
   (away, number) = each((false, 44), (false, 26), (true, 30), (true, 26))
   (width, height) = each((1400, 900), (320, 570))
-  tab = open_in_window(changed(plan.example, [:set_away(:indigo, away)]), width, height)
+  tab = open_in_window(width, height, saved: changed(plan.example, [:set_away(:indigo, away)]))
   expect_only_to_open(tab, css("#tree-{number}"))
 }
 
 test "the same goes for a week to come, where the menu has nothing to pick" {
   set_time_limit(120s)
-  tab = open_in_window(plan.example, 1400, 900)
+  tab = open_in_window(1400, 900, saved: plan.example)
   tab.click("Open the week of 14 June")
   expect_only_to_open(tab, css("#tree-26"))
 }
 
 test "the same goes for the menus of the index" {
   set_time_limit(120s)
-  tab = open_in_window(plan.example, 1400, 900)
+  tab = open_in_window(1400, 900, saved: plan.example)
   tab.click("Index of trees")
   expect_only_to_open(tab, each("Filter by Keeper", "Columns"))
 }

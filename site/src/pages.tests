@@ -23,16 +23,17 @@ pub fn diary_row(tab: BrowserTab, at: Int) -> List<Text> {
   tab.texts(css("#diary tbody tr:nth-child({at + 1}) > *"))
 }
 
-// The window has a touch screen, and takes the mouse and keys too.
-pub fn open_in_window(summer: Plan, width: Int, height: Int) -> BrowserTab {
+// The window has a touch screen, and takes the mouse and keys too. With no plan, it's a first
+// visit.
+pub fn open_in_window(width: Int, height: Int, saved: Plan? = none) -> BrowserTab {
   tab = open_blank_tab()
   tab.resize(width, height)
   tab.add_touch_screen()
-  open_saved(tab, json.encode(summer))
+  open_saved(tab, saved.map(summer => json.encode(summer)))
 }
 
-fn open_saved(take tab: BrowserTab, text: Str) -> BrowserTab {
-  tab.store(:local, "summer", text)
+fn open_saved(take tab: BrowserTab, saved: Str?) -> BrowserTab {
+  if saved is some(text) { tab.store(:local, "summer", text) }
   tab.visit("/")
   tab
 }
@@ -79,17 +80,6 @@ pub fn turn(tab: BrowserTab, tap: Tap) { tab.click(role(:switch, tap.label)) }
 
 pub fn turn_every_tap(tab: BrowserTab) {
   for tap in Tap.all { turn(tab, tap) }
-}
-
-// Holds a key until it has repeated, and lets go.
-pub fn hold(tab: BrowserTab, key: Str) {
-  tab.key_down(key)
-  for _ in 0..3 {
-    wait(600ms)
-    tab.key_repeat(key)
-  }
-
-  tab.key_up(key)
 }
 
 // The number that comes before "can-paces" in a line of the page.

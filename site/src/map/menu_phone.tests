@@ -1,15 +1,11 @@
 // A tree's menu with a full staff, in a narrow window.
 import test_tabs { BoundingBox, BrowserTab, css, role, wait }
+import ../boxes { is_within, window }
 import ../pages { give, loads_shown, open_in_window, open_with, tree_label }
 import ../plan { Change }
 import ../samples { changed }
 
 with test_tabs
-
-fn is_within(inner: BoundingBox, outer: BoundingBox) -> Bool {
-  outer.x - 1.0 <= inner.x <= outer.x + outer.width - inner.width + 1.0
-    and outer.y - 1.0 <= inner.y <= outer.y + outer.height - inner.height + 1.0
-}
 
 // The last name is as wide as one can be.
 const names: List<Text> = [
@@ -27,13 +23,12 @@ const names: List<Text> = [
 fn open_with_eight(width: Int, height: Int, then: [Change] = []) -> BrowserTab {
   hires = names[5..].map(name => Change.hire(name, 2))
   summer = changed(plan.example, hires + [Change.give(0, :teal)] + then)
-  open_in_window(summer, width, height)
+  open_in_window(width, height, saved: summer)
 }
 
 test "with eight gardeners, the arrows bring every entry wholly into view" {
   set_time_limit(240s)
   (width, height) = each((390, 800), (320, 570), (667, 375))
-  window = BoundingBox { x: 0.0, y: 0.0, width: F64(width), height: F64(height) }
   tab = open_with_eight(width, height)
   tab.press_in(css("#tree-1"), "enter")
   wait(1s)
@@ -42,8 +37,9 @@ test "with eight gardeners, the arrows bring every entry wholly into view" {
   for entry in gifts + names.map(name => "Pin to {name}") {
     (menu, button) = (tab.bounding_box(role(:menu)), tab.bounding_box(entry))
     expect tab.is_focused(entry) and button.height >= 36.0
-    expect is_within(tab.bounding_box(css(":focus .entry")), button)
-    expect is_within(button, menu) and is_within(menu, window)
+    expect is_within(tab.bounding_box(css(":focus .entry")), button, slack: 1.0)
+    expect is_within(button, menu, slack: 1.0)
+      and is_within(menu, window(width, height), slack: 1.0)
     expect not tab.overflows_horizontally(css(":focus .entry"))
     tab.press("down")
   }
@@ -78,7 +74,7 @@ test "in a short window, a finger scrolls the menu to its last entry, and picks 
   tab.tap(css("#tree-1"))
   wait(1s)
   menu = tab.bounding_box(role(:menu))
-  expect not is_within(tab.bounding_box("Take out the pin"), menu)
+  expect not is_within(tab.bounding_box("Take out the pin"), menu, slack: 1.0)
   for _ in 0..3 {
     tab.finger_down(role(:menu), 220.0, menu.height - 20.0)
     for y in [menu.height - 60.0, 20.0] { tab.finger_move(role(:menu), 220.0, y) }
@@ -88,8 +84,9 @@ test "in a short window, a finger scrolls the menu to its last entry, and picks 
 
   // A swipe past the menu's end may scroll the page, and then the menu follows its tree.
   menu_now = tab.bounding_box(role(:menu))
-  expect is_within(menu_now, BoundingBox { x: 0.0, y: 0.0, width: 320.0, height: 570.0 })
-  expect is_within(tab.bounding_box("Take out the pin"), menu_now) and tab.is_disabled("Undo")
+  expect is_within(menu_now, window(320, 570), slack: 1.0)
+  expect is_within(tab.bounding_box("Take out the pin"), menu_now, slack: 1.0)
+    and tab.is_disabled("Undo")
   tab.tap("Take out the pin")
   expect tree_label(tab, 1) == "Apple 1, in Ada’s round"
 }

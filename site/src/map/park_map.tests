@@ -1,6 +1,8 @@
 import test_tabs { BrowserTab, css, role, wait }
+import ../boxes { is_within }
 import ../pages { open_with, tree_label }
 import ../plan
+import ../presses { Press }
 import ../samples { ada_and_ben }
 
 with test_tabs
@@ -44,7 +46,7 @@ test "a key that's held on the map does no more than its first press did" {
   tab = open_with(ada_and_ben(then: [:set_tap(:lodge, true), :set_away(:madder, true)]))
   mark =
     each(role(:switch, "Fountain Tap"), role(:switch, "Lodge Tap"), css("#tree-1"), css("#tree-9"))
-  key = each("enter", "space")
+  key = each(Press.enter, :space).name
   tab.focus(mark)
 
   // On a tree, this goes on to "Pin to Ben", which asks first if the tree is Ada's.
@@ -71,10 +73,7 @@ fn open_zoomed_in() -> BrowserTab {
 // How many of the marks that match this selector are wholly inside the map's frame.
 fn count_in_frame(tab: BrowserTab, selector: Str) -> Int {
   frame = tab.bounding_box(css(".zoomable-frame"))
-  tab.bounding_boxes(css(selector)).count(mark => {
-    frame.x <= mark.x <= frame.x + frame.width - mark.width
-      and frame.y <= mark.y <= frame.y + frame.height - mark.height
-  })
+  tab.bounding_boxes(css(selector)).count(mark => is_within(mark, frame))
 }
 
 test "the printed map has every tree, even if she has zoomed in" {

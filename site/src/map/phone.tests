@@ -1,15 +1,9 @@
 // The map in a narrow window, and under a finger.
 import test_tabs { BoundingBox, BrowserTab, css, open_blank_tab, role, wait }
+import ../boxes { is_within }
+import ../pages { open_in_window }
 
 with test_tabs
-
-fn open_at(width: Int, height: Int) -> BrowserTab {
-  tab = open_blank_tab()
-  tab.resize(width, height)
-  tab.add_touch_screen()
-  tab.visit("/")
-  tab
-}
 
 // The compass is part of a picture, in which it runs from (882, 564) to (962, 662).
 fn compass(tab: BrowserTab) -> BoundingBox {
@@ -25,7 +19,7 @@ fn compass(tab: BrowserTab) -> BoundingBox {
 
 test "on a phone, no button covers the compass" {
   set_time_limit(120s)
-  tab = open_at(390, 800)
+  tab = open_in_window(390, 800)
   tab.press_in(css(".zoomable-frame"), "0")
   wait(1s)
   buttons = tab.bounding_boxes(css(".endpaper button"))
@@ -36,7 +30,7 @@ test "on a phone, no button covers the compass" {
 // The map can be slid, so anything on it could come under a button that's over the frame.
 test "at any width, the buttons are clear of the map and its legend" {
   set_time_limit(120s)
-  tab = open_at(each(320, 390, 800, 1000, 1400), 800)
+  tab = open_in_window(each(320, 390, 800, 1000, 1400), 800)
   buttons = tab.bounding_boxes(css(".endpaper button"))
   for part in tab.bounding_boxes(css(".zoomable-frame, .legend")) {
     expect buttons.size == 3 and not buttons.any(button => button.overlaps(part))
@@ -46,7 +40,7 @@ test "at any width, the buttons are clear of the map and its legend" {
 test "on a phone, every number can be read and every tree touched without zooming" {
   set_time_limit(120s)
   (width, height) = each((390, 800), (320, 570), (667, 375))
-  tab = open_at(width, height)
+  tab = open_in_window(width, height)
   (numerals, trees) = (tab.bounding_boxes(css(".numeral")), tab.bounding_boxes(css(".reach")))
   expect numerals.size == 50 and numerals.all(numeral => numeral.height >= 12.0)
   expect trees.size == 50 and trees.all(tree => tree.width >= 36.0)
@@ -66,7 +60,7 @@ test "on a phone, every number can be read and every tree touched without zoomin
 
 test "a finger slides the map to the far side, even from a tap, and then touches a tree" {
   set_time_limit(120s)
-  tab = open_at(390, 800)
+  tab = open_in_window(390, 800)
   (frame, pump) = (tab.bounding_box(css("#map")), tab.bounding_box(css("#tap-orchard circle")))
   expect not tab.bounding_box(css("#tree-32")).overlaps(frame)
 
@@ -84,19 +78,18 @@ test "a finger slides the map to the far side, even from a tap, and then touches
 }
 
 fn shows_whole_park(tab: BrowserTab) -> Bool {
-  (frame, picture) =
-    (tab.bounding_box(css(".zoomable-frame")), tab.bounding_box(css(".zoomable-picture")))
-  picture.width <= frame.width + 1.0
-    and frame.y - 1.0 <= picture.y <= frame.y + frame.height - picture.height + 1.0
+  is_within(park_box(tab), tab.bounding_box(css(".zoomable-frame")), slack: 1.0)
 }
+
+fn park_box(tab: BrowserTab) -> BoundingBox { tab.bounding_box(css(".zoomable-picture")) }
 
 test "the map follows the window's width but not its height, and is printed whole" {
   set_time_limit(120s)
-  tab = open_at(1280, 800)
+  tab = open_in_window(1280, 800)
   expect shows_whole_park(tab) and not tab.is_visible("Slide the map")
   (width, height) = each((390, 800), (667, 375))
   tab.resize(width, height)
-  expect not shows_whole_park(tab)
+  expect park_box(tab).width > tab.bounding_box(css(".zoomable-frame")).width + 1.0
   tab.set_printing(true)
   expect shows_whole_park(tab)
   tab.set_printing(false)

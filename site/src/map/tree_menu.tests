@@ -1,5 +1,6 @@
 import test_tabs { BrowserTab, css, open_tab, role }
-import ../pages { hold, loads_shown, tree_label }
+import ../pages { loads_shown, tree_label }
+import ../presses { press_long }
 
 with test_tabs
 
@@ -30,16 +31,14 @@ test "the menu opens from the keyboard, and Escape leaves the tree as it was" {
 test "holding Space on a tree only opens its menu, and a fresh press then picks" {
   set_time_limit(120s)
   tab = open_tab("/")
-  tab.focus(css("#tree-26"))
-  hold(tab, "space")
+  press_long(tab, css("#tree-26"), :space)
   expect tree_label(tab, 26) == "Willow 26, pinned to Idris" and tab.is_disabled("Undo")
   expect tab.is_visible(role(:menu, "Give or pin Willow 26"))
   tab.press("escape")
 
-  tab.focus(css("#tree-44"))
-  hold(tab, "space")
+  press_long(tab, css("#tree-44"), :space)
   expect tree_label(tab, 44) == "Cedar 44, in Mabel’s round" and tab.is_focused("Give to Idris")
-  if each(false, true) { hold(tab, "space") } else { tab.press("space") }
+  if each(false, true) { press_long(tab, "Give to Idris", :space) } else { tab.press("space") }
   expect loads_shown(tab)[..2] == [5839, 7657] and not tab.is_visible(role(:menu))
 }
 

@@ -3,8 +3,9 @@ import json
 import random
 import test_tabs { BrowserTab, css }
 import ../crew { Hours }
-import ../pages { hold, loads_shown, open_in_window, read_map, turn }
+import ../pages { loads_shown, open_in_window, read_map, turn }
 import ../plan { Plan }
+import ../presses { Press, let_go, press, press_down, press_long }
 import ../samples { changed, drawn_plan }
 import ../season { Season }
 import ../swaps { Swap }
@@ -14,18 +15,9 @@ with test_tabs
 
 const notice = "The offer has changed, so no swap was made."
 
-fn open_wide(summer: Plan) -> BrowserTab { open_in_window(summer, 1400, 900) }
+fn open_wide(summer: Plan) -> BrowserTab { open_in_window(1400, 900, saved: summer) }
 
 fn offer(tab: BrowserTab) -> List<Text> { tab.texts(css(".swaps li > span")) }
-
-type Pointer = mouse | finger
-
-fn press(tab: BrowserTab, button: Str, pointer: Pointer) {
-  if pointer == :finger { return tab.tap(button) }
-  tab.hover(button)
-  tab.pointer_down()
-  tab.pointer_up()
-}
 
 fn with_noor_on_two_hours() -> BrowserTab {
   tab = open_wide(plan.example)
@@ -57,7 +49,7 @@ test "the same goes for a single swap, by mouse or by finger" {
   tab = open_wide(plan.example)
   turn(tab, :fountain)
   tab.type("Wren’s hours a week", "4")
-  press(tab, "Swap: Noor lends Willow 25 to Wren", each(Pointer.mouse, :finger))
+  press(tab, "Swap: Noor lends Willow 25 to Wren", each(Press.mouse, :finger))
   expect tab.count(css(".sapling .loan-tag")) == 0 and tab.is_visible(notice)
   tab.reload()
   expect tab.value("Wren’s hours a week") == "4"
@@ -105,7 +97,7 @@ fn buttons_for(summer: Plan) -> List<Button> {
 // New hours may also move the button from under the pointer, or take the whole offer away.
 test "whatever hours are half entered, a button makes what it showed, or she's told why not" {
   set_time_limit(480s)
-  var outcomes = Set<(Pointer, Bool)>()
+  var outcomes = Set<(Press, Bool)>()
   for seed in 0..24 {
     var rng = random.new(u32(seed))
     summer = drawn_plan(u32(seed))
@@ -114,18 +106,18 @@ test "whatever hours are half entered, a button makes what it showed, or she's t
     button = buttons[rng.below(buttons.size)]
     badge = summer.rota.staff.keys()[rng.below(summer.rota.staff.size)]
     hours = Hours(1 + rng.below(12))
-    pointer = Pointer.all[rng.below(2)]
+    kind = [Press.mouse, :finger][rng.below(2)]
 
     tab = open_wide(summer)
     tab.type("{wording.name_of(summer, badge)}’s hours a week", "{hours}")
-    press(tab, button.label, pointer)
+    press(tab, button.label, kind)
 
     typed = changed(summer, [:set_hours(badge, hours)])
     still_stands = buttons_for(typed).any(it => it.shown == button.shown)
     expect saved_plan(tab)
       == if still_stands { changed(typed, [swaps.change_for(button.shown)]) } else { typed }
     expect tab.is_visible(notice) != still_stands
-    outcomes.add((pointer, still_stands))
+    outcomes.add((kind, still_stands))
     tab.close()
   }
 
@@ -139,12 +131,10 @@ test "a press that's held or doubled doesn't go on to make the next offer" {
   set_time_limit(120s)
   button = buttons_for(lopsided)[each(0, 3)]
   tab = open_wide(lopsided)
-  match each("enter", "space", "double click") {
-    "double click" => tab.double_click(button.label)
-    key => {
-      tab.focus(button.label)
-      hold(tab, key)
-    }
+  if each(false, true) {
+    tab.double_click(button.label)
+  } else {
+    press_long(tab, button.label, each(Press.enter, :space))
   }
 
   expect saved_plan(tab) == changed(lopsided, [swaps.change_for(button.shown)])
@@ -156,22 +146,12 @@ test "if another tab changes the offer in the middle of a press, no swap is made
   summer = changed(plan.example, [:set_tap(:fountain, true)])
   newer = changed(summer, [:set_hours(:ochre, 4)])
   button = each("Swap: Noor lends Willow 25 to Wren", "Make all 3 swaps")
-  way = each("key", "mouse", "finger")
+  kind = each(Press.space, :mouse, :finger)
   tab = open_wide(summer)
   tab.focus(button)
   tab.hover(button)
-  match way {
-    "key" => tab.key_down("space")
-    "mouse" => tab.pointer_down()
-    else => tab.finger_down(button, 20.0, 12.0)
-  }
-
+  press_down(tab, button, kind)
   tab.store(:local, "summer", json.encode(newer))
-  match way {
-    "key" => tab.key_up("space")
-    "mouse" => tab.pointer_up()
-    else => tab.finger_up()
-  }
-
+  let_go(tab, kind)
   expect saved_plan(tab) == newer
 }

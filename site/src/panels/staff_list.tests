@@ -1,4 +1,5 @@
 import test_tabs { BrowserTab, css, wait }
+import ../boxes { fits_across }
 import ../pages { open_in_window, open_with, tree_label }
 import ../plan { Change }
 import ../samples { ada_and_ben }
@@ -62,7 +63,7 @@ test "a full staff takes nobody else" {
 fn expect_staff_list_to_fit(tab: BrowserTab) {
   dialog = tab.bounding_box(css("dialog"))
   for control in tab.bounding_boxes(css("dialog :is(input, button)")) {
-    expect dialog.x <= control.x and control.x + control.width <= dialog.x + dialog.width
+    expect fits_across(control, dialog)
     expect control.width >= 36.0 and control.height >= 36.0
   }
 
@@ -72,7 +73,7 @@ fn expect_staff_list_to_fit(tab: BrowserTab) {
 
 test "the staff list fits a phone, and still does as a finger fills it" {
   set_time_limit(240s)
-  tab = open_in_window(plan.example, each(320, 360, 390), 640)
+  tab = open_in_window(each(320, 360, 390), 640, saved: plan.example)
   tab.tap("Change the staff")
   wait(1s)
   expect_staff_list_to_fit(tab)
