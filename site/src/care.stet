@@ -16,12 +16,20 @@ pub data Care {
 
 pub Care is Json
 
+// A loan stands even while every tap is shut, and nobody is watering the tree.
+pub fn Care.is_on_loan(self) -> Bool { @borrower is not none }
+
+// The owner of a tree that's on loan.
+pub fn Care.lender(self) -> Badge? {
+  if @is_on_loan() { @owner } else { none }
+}
+
 pub fn Care.is_lent_for_tap(self) -> Bool { not @lent_for.is_empty() }
 
 pub fn Care.at_home(self) -> Care { Care { ..self, borrower: none, lent_for: [] } }
 
-// The one gardener who has the tree for now.
-pub fn Care.keeper(self, staff: Crew) -> Badge? {
+// The one gardener who has the tree for now, whether or not there's any water to carry to it.
+pub fn Care.holder(self, staff: Crew) -> Badge? {
   if @borrower is none and @owner is some(owner) and is_here(staff, owner) { return owner }
   @borrower
 }
@@ -44,11 +52,11 @@ pub fn Care.is_sound(self, staff: Crew) -> Bool {
     not @is_lent_for_tap()
   }
 
-  has_real_owner and is_fairly_lent and (@keeper(staff) is not none or is_deserted(staff))
+  has_real_owner and is_fairly_lent and (@holder(staff) is not none or is_deserted(staff))
 }
 
 // The tree's care after someone has come or gone. It changes as little as it can, and if it needs
-// a new keeper, `wish` says who that should be.
+// a new holder, `wish` says who that should be.
 pub fn Care.settled(self, staff: Crew, wish: Badge?) -> Care {
   claim result.is_sound(staff)
   claim if @is_sound(staff) { result == self }
@@ -65,14 +73,21 @@ pub fn Care.settled(self, staff: Crew, wish: Badge?) -> Care {
 }
 
 // A pin holds a tree to its owner, and not to whoever has borrowed it.
-pub fn Care.can_change_hands(self) -> Bool { not @is_pinned or @borrower is not none }
+pub fn Care.can_change_hands(self) -> Bool { not @is_pinned or @is_on_loan() }
 
-// Passes the tree on, if the rules allow. For an absentee's tree, only the loan moves. Any other is
-// lent for the taps that are given, or if there are none, goes for good.
-pub fn Care.handed_to(self, staff: Crew, wish: Badge?, lent_for: [Tap]) -> Care {
+pub type SomeTaps = List<Tap> where it.size > 0
+
+// How long a tree is handed over for. A loan for taps lasts until any one of them is turned on.
+pub type Tenure = for_good | for_taps(SomeTaps)
+
+// Passes the tree on, if the rules allow. For an absentee's tree, only the loan moves, whatever the
+// tenure. A tree that's handed to its owner is home.
+pub fn Care.handed_to(self, staff: Crew, wish: Badge?, tenure: Tenure) -> Care {
   taker = wish else return self
   if not is_here(staff, taker) or not @can_change_hands() { return self }
   if @owner is some(owner) and is_away(staff, owner) { return Care { ..self, borrower: taker } }
-  if lent_for.is_empty() or @owner == taker { return Care { owner: taker } }
-  Care { ..self, borrower: taker, lent_for }
+  match tenure {
+    :for_taps(taps) if @owner != taker => Care { ..self, borrower: taker, lent_for: taps }
+    else => Care { owner: taker }
+  }
 }

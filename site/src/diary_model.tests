@@ -201,7 +201,7 @@ test "each loan comes home on its date and not before, and has one unless she st
     season.apply(:move_on)
     rota = season.plan().rota
     for tree, date in dates {
-      is_home = rota.cares[tree].borrower is none and rota.keeper(tree) is not none
+      is_home = rota.cares[tree].borrower is none and rota.holder(tree) is not none
       expect is_home == (date == season.week())
     }
 

@@ -59,14 +59,15 @@ pub fn Forecast.next_trouble(self, after: Week) -> Outlook? {
   @shown().first_where(it => it.week() > after and it.trouble() is not none)
 }
 
+// A loan ends on its date even if every tap is shut that week, so this goes by the holder.
 fn Outlook.is_home(self, tree: TreeId) -> Bool {
   rota = @season.plan().rota
-  rota.keeper(tree) is some(keeper) and keeper == rota.cares[tree].owner
+  rota.holder(tree) is not none and not rota.cares[tree].is_on_loan()
 }
 
 // For a tree that's on loan in this week, the first week in which its owner has it again. There's
 // none if it waits for something that she started by hand.
 pub fn Forecast.due_home(self, tree: TreeId, shown: Outlook) -> Week? {
-  if shown.season.plan().rota.cares[tree].borrower is none { return none }
+  if not shown.season.plan().rota.cares[tree].is_on_loan() { return none }
   @weeks.first_where(it => it.week() > shown.week() and it.is_home(tree))?.week()
 }

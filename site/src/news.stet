@@ -88,8 +88,9 @@ fn of(change: Change, before: Plan, after: Plan) -> Text? {
   }
 }
 
+// Trees change hands even with every tap shut, so this and a gift go by their holders.
 fn count_moved(before: Plan, after: Plan) -> Int {
-  tree_ids.count(tree => before.rota.keeper(tree) != after.rota.keeper(tree))
+  tree_ids.count(tree => before.rota.holder(tree) != after.rota.holder(tree))
 }
 
 fn of_deal(before: Plan, after: Plan) -> Text {
@@ -108,7 +109,7 @@ fn of_deal(before: Plan, after: Plan) -> Text {
 }
 
 fn of_gift(tree: TreeId, before: Plan, after: Plan) -> Text? {
-  (giver, taker) = (try before.rota.keeper(tree), try after.rota.keeper(tree))
+  (giver, taker) = (try before.rota.holder(tree), try after.rota.holder(tree))
   if giver == taker { return none }
 
   (from, to) = (name_of(after, giver), name_of(after, taker))
@@ -120,8 +121,8 @@ fn of_gift(tree: TreeId, before: Plan, after: Plan) -> Text? {
     "{from} now carries {lighter} can-paces, and {to} {heavier}.",
   ]
 
-  if after.rota.cares[tree].owner is some(owner) and owner != taker {
-    told.push("It’s still on loan from {name_of(after, owner)}.")
+  if after.rota.cares[tree].lender() is some(lender) {
+    told.push("It’s still on loan from {name_of(after, lender)}.")
   }
 
   if not after.has_water() { told.push("It’s uncovered until a tap is back on.") }

@@ -1,7 +1,7 @@
 // The whole of the summer's plan, and every change that the head gardener can make to it.
 import json { Json }
 import ./balance
-import ./care { Care }
+import ./care { Care, Tenure }
 import ./crew { Badge, Crew, Gardener, Hours, is_away, is_here }
 import ./ledger { Ledger }
 import ./park { Tap, TreeId, tree_count, tree_ids }
@@ -34,20 +34,30 @@ pub fn Plan.new() -> Plan { Plan { rota: Rota(), shut: [] } }
 
 pub fn Plan.has_water(self) -> Bool { Tap.all.any(tap => not @shut.has(tap)) }
 
-// Who waters the tree this week. None means that it's uncovered.
+// Who waters the tree this week. That's its holder, except that with every tap shut nobody does.
+// None means that it's uncovered.
 pub fn Plan.keeper(self, tree: TreeId) -> Badge? {
   claim if result is some(badge) { is_here(@rota.staff, badge) }
 
   spec is_anyone_here = any badge: Badge { is_here(@rota.staff, badge) }
   spec is_any_tap_working = any tap: Tap { not @shut.has(tap) }
   claim (result is not none) == (is_anyone_here and is_any_tap_working)
-  claim result is none or result == @rota.keeper(tree)
+  claim result is none or result == @rota.holder(tree)
 
   // No cover outlasts its cause: with everyone back and every tap on, a tree is with its owner.
   spec is_anyone_away = any badge: Badge { is_away(@rota.staff, badge) }
   claim if @shut.is_empty() and not is_anyone_away { result == @rota.cares[tree].owner }
 
-  if @has_water() { @rota.keeper(tree) } else { none }
+  if @has_water() { @rota.holder(tree) } else { none }
+}
+
+// Whose loan the map, the leaves and the index show the tree as. One that's uncovered is shown as
+// just that, though its loan stands.
+pub fn Plan.lender_shown(self, tree: TreeId) -> Badge? {
+  spec owner = @rota.cares[tree].owner
+  claim result == if @keeper(tree) is not none and @keeper(tree) != owner { owner } else { none }
+
+  if @has_water() { @rota.cares[tree].lender() } else { none }
 }
 
 // Who would water the tree if every tap were turned on now. It's the keeper once they're all on,
@@ -56,7 +66,7 @@ pub fn Plan.keeper_with_taps_on(self, tree: TreeId) -> Badge? {
   claim if @shut.is_empty() { result == @keeper(tree) }
 
   care = @rota.cares[tree]
-  if care.is_lent_for_tap() { care.owner } else { @rota.keeper(tree) }
+  if care.is_lent_for_tap() { care.owner } else { @rota.holder(tree) }
 }
 
 // An absence is no reason to take a tree from the round of someone who's here.
@@ -66,7 +76,12 @@ pub fn Plan.swaps_only_loans(self) -> Bool {
 
 pub fn Plan.can_swap(self, tree: TreeId) -> Bool {
   care = @rota.cares[tree]
-  if @swaps_only_loans() { care.borrower is not none } else { care.can_change_hands() }
+  if @swaps_only_loans() { care.is_on_loan() } else { care.can_change_hands() }
+}
+
+// While a tap is shut, a swap only lends.
+fn Plan.swap_tenure(self) -> Tenure {
+  if @shut.is_empty() { :for_good } else { :for_taps(@shut) }
 }
 
 pub fn Plan.apply(edit self, change: Change) {
@@ -82,8 +97,9 @@ pub fn Plan.apply(edit self, change: Change) {
   // Pins survive, and someone who's away still owns their round, whatever else is done.
   claim every tree in 0..tree_count {
     (before, after) = (old @rota.cares[tree], @rota.cares[tree])
-    is_held = before.is_pinned or (before.owner is some(owner) and is_away(old @rota.staff, owner))
-    if is_held and not change.overrules(tree, before) {
+    is_reserved =
+      before.is_pinned or (before.owner is some(owner) and is_away(old @rota.staff, owner))
+    if is_reserved and not change.overrules(tree, before) {
       after.owner == before.owner and after.is_pinned == before.is_pinned
     }
   }
@@ -108,7 +124,7 @@ pub fn Plan.apply(edit self, change: Change) {
     every tree in 0..tree_count {
       before = old @rota.cares[tree]
       kept = if before.owner == badge { Care { ..before, lent_for: [] } } else { before }
-      old @rota.keeper(tree) == badge or @rota.cares[tree] == kept
+      old @rota.holder(tree) == badge or @rota.cares[tree] == kept
     }
   }
 
@@ -126,9 +142,9 @@ pub fn Plan.apply(edit self, change: Change) {
   claim if change is :set_away(badge, false) {
     every tree in 0..tree_count {
       if old @rota.cares[tree].owner == badge and is_away(old @rota.staff, badge) {
-        @rota.keeper(tree) == badge
+        @rota.holder(tree) == badge
       } else {
-        old @rota.keeper(tree) is none or @rota.keeper(tree) == old @rota.keeper(tree)
+        old @rota.holder(tree) is none or @rota.holder(tree) == old @rota.holder(tree)
       }
     }
   }
@@ -163,7 +179,7 @@ pub fn Plan.apply(edit self, change: Change) {
   // A newcomer takes no tree from anyone, and has only those that had no keeper.
   claim if change is :hire(_, _) {
     every tree in 0..tree_count {
-      old @rota.keeper(tree) is none or @rota.cares[tree] == old @rota.cares[tree]
+      old @rota.holder(tree) is none or @rota.cares[tree] == old @rota.cares[tree]
     }
   }
 
@@ -184,7 +200,7 @@ pub fn Plan.apply(edit self, change: Change) {
   claim if change is :pin(chosen, planter) {
     every tree in 0..tree_count {
       if tree == chosen and @rota.staff.has(planter) {
-        is_here(@rota.staff, planter) or @rota.keeper(tree) == old @rota.keeper(tree)
+        is_here(@rota.staff, planter) or @rota.holder(tree) == old @rota.holder(tree)
       } else {
         @rota.cares[tree] == old @rota.cares[tree]
       }
@@ -213,10 +229,10 @@ pub fn Plan.apply(edit self, change: Change) {
   claim if change is :swap(handovers) {
     every tree in 0..tree_count {
       before = old @rota.cares[tree]
-      is_held = before.is_pinned or (was_anyone_away and (old @shut).is_empty())
-      can_move = not is_held or before.borrower is not none
+      is_reserved = before.is_pinned or (was_anyone_away and (old @shut).is_empty())
+      can_move = not is_reserved or before.borrower is not none
       if taker_of(handovers, tree) is some(taker) and is_here(@rota.staff, taker) and can_move {
-        @rota.keeper(tree) == taker
+        @rota.holder(tree) == taker
       } else {
         @rota.cares[tree] == before
       }
@@ -233,10 +249,10 @@ pub fn Plan.apply(edit self, change: Change) {
   claim if change is :swap(_) {
     every tree in 0..tree_count {
       after = @rota.cares[tree]
-      if @rota.keeper(tree) != old @rota.keeper(tree)
+      if @rota.holder(tree) != old @rota.holder(tree)
           and after.owner is some(owner)
           and is_here(@rota.staff, owner) {
-        @rota.keeper(tree) == owner or (after.lent_for == @shut and not @shut.is_empty())
+        @rota.holder(tree) == owner or (after.lent_for == @shut and not @shut.is_empty())
       }
     }
   }
@@ -254,7 +270,7 @@ pub fn Plan.apply(edit self, change: Change) {
   claim if change is :give(tree, taker) {
     before = old @rota.cares[tree]
     if is_here(@rota.staff, taker) and (not before.is_pinned or before.borrower is not none) {
-      @rota.keeper(tree) == taker
+      @rota.holder(tree) == taker
     } else {
       @rota.cares[tree] == before
     }
@@ -295,7 +311,7 @@ pub fn Plan.apply(edit self, change: Change) {
 
   match change {
     :deal => @deal()
-    :swap(handovers) => @rota.reshuffle(@takers(handovers), lent_for: @shut)
+    :swap(handovers) => @rota.reshuffle(@takers(handovers), @swap_tenure())
     :give(tree, taker) => @rota.give(tree, taker)
     :pin(tree, planter) => @rota.pin(tree, planter)
     :unpin(tree) => @rota.unpin(tree)
@@ -359,19 +375,19 @@ fn Plan.labors_to_share(self) -> List<Int> {
   if @has_water() { walks.labors(@shut) } else { walks.labors([]) }
 }
 
-// Who should take the trees whose keepers won't be here once the staff has changed.
+// Who should take the trees whose holders won't be here once the staff has changed.
 fn Plan.cover_for(self, staff: Crew) -> Keepers {
-  var keepers = @rota.keepers()
+  var holders = @rota.holders()
 
   // A loan for a tap ends if its borrower goes or its owner is removed, so it counts as at home.
   for tree, care in @rota.cares {
     if care.is_lent_for_tap() and (care.owner, care.borrower) is (some(owner), some(borrower)) {
-      if not is_here(staff, borrower) or not staff.has(owner) { keepers[tree] = owner }
+      if not is_here(staff, borrower) or not staff.has(owner) { holders[tree] = owner }
     }
   }
 
-  left = tree_ids.filter(tree => not (keepers[tree] is some(badge) and is_here(staff, badge)))
-  balance.share_out(staff, @labors_to_share(), keepers, left)
+  left = tree_ids.filter(tree => not (holders[tree] is some(badge) and is_here(staff, badge)))
+  balance.share_out(staff, @labors_to_share(), holders, left)
 }
 
 // People's own rounds are dealt first, as if there were no loans, so that they're still even with
@@ -381,9 +397,9 @@ fn Plan.deal(edit self) {
 
   // A deal is for good, so it starts by giving the trees that are lent for a tap to their
   // borrowers.
-  dealt.rota.reshuffle(@rota.keepers())
-  dealt.rota.reshuffle(dealt.even_rounds())
-  dealt.rota.reshuffle(dealt.even_loans())
+  dealt.rota.reshuffle(@rota.holders(), :for_good)
+  dealt.rota.reshuffle(dealt.even_rounds(), :for_good)
+  dealt.rota.reshuffle(dealt.even_loans(), :for_good)
 
   // The two searches can each do their best, and still fall short of the plan as it stands.
   if dealt.widest_gap() <= max(ledger.tolerance, @widest_gap()) { self = dealt }
@@ -398,7 +414,7 @@ fn Plan.even_rounds(self) -> Keepers {
   for _, edit gardener in everyone { gardener.is_away = false }
 
   rounds = @rounds_among(everyone)
-  if rounds == @rota.cares.map(it => it.owner) { return @rota.keepers() }
+  if rounds == @rota.cares.map(it => it.owner) { return @rota.holders() }
   if everyone == @rota.staff { rounds } else { @rounds_among(@rota.staff) }
 }
 
@@ -412,8 +428,8 @@ fn Plan.rounds_among(self, staff: Crew) -> Keepers {
 }
 
 fn Plan.even_loans(self) -> Keepers {
-  lent = tree_ids.filter(tree => @rota.cares[tree].borrower is not none)
-  balance.share_out(@rota.staff, @labors_to_share(), @rota.keepers(), lent)
+  lent = tree_ids.filter(tree => @rota.cares[tree].is_on_loan())
+  balance.share_out(@rota.staff, @labors_to_share(), @rota.holders(), lent)
 }
 
 // Who each tree is handed to, if it's named and may be swapped.

@@ -1,7 +1,7 @@
 // The rota says who is on the staff and who has each tree. Its claims hold whatever the balancing
 // proposes, since that only reaches it as a list of wishes, with a keeper for each tree.
 import json { Json }
-import ./care { Care }
+import ./care { Care, Tenure }
 import ./crew { Badge, Crew, Gardener, is_away, is_deserted, is_here }
 import ./park { Tap, TreeId, tree_count }
 
@@ -17,18 +17,20 @@ pub fn Rota.new() -> Rota {
   Rota { staff: Map(), cares: List.filled(tree_count, Care {}) }
 }
 
-pub fn Rota.keeper(self, tree: TreeId) -> Badge? {
+// Who has the tree, even with every tap shut. Go by this to move a tree, and by `Plan.keeper` to
+// say who waters it.
+pub fn Rota.holder(self, tree: TreeId) -> Badge? {
   // A tree is never left to someone who isn't there, nor to nobody while someone is.
   claim if result is some(badge) { is_here(@staff, badge) } else { is_deserted(@staff) }
 
-  // Its keeper is its borrower if it's on loan, and otherwise its owner.
+  // Its holder is its borrower if it's on loan, and otherwise its owner.
   spec care = @cares[tree]
   claim result is none or result == if care.borrower is none { care.owner } else { care.borrower }
 
-  @cares[tree].keeper(@staff)
+  @cares[tree].holder(@staff)
 }
 
-pub fn Rota.keepers(self) -> Keepers { List.filled_by(tree_count, tree => @keeper(tree)) }
+pub fn Rota.holders(self) -> Keepers { List.filled_by(tree_count, tree => @holder(tree)) }
 
 // A gardener's own round, whether or not it's lent out.
 pub fn Rota.owned_by(self, badge: Badge) -> List<TreeId> {
@@ -72,15 +74,15 @@ pub fn Rota.restaff(edit self, take staff: Crew, wishes: Keepers) {
   @staff = staff
 }
 
-// Every deal and every swap comes through here. If taps are given, trees are only lent for them.
-pub fn Rota.reshuffle(edit self, wishes: Keepers, lent_for: [Tap] = []) {
+// Every deal and every swap comes through here.
+pub fn Rota.reshuffle(edit self, wishes: Keepers, tenure: Tenure) {
   claim identical(@staff, old @staff)
 
   // Pins survive, and so does the round of anyone who's away.
   claim every tree in 0..tree_count {
     (before, after) = (old @cares[tree], @cares[tree])
-    is_held = before.is_pinned or (before.owner is some(owner) and is_away(@staff, owner))
-    after.is_pinned == before.is_pinned and (after.owner == before.owner or not is_held)
+    is_reserved = before.is_pinned or (before.owner is some(owner) and is_away(@staff, owner))
+    after.is_pinned == before.is_pinned and (after.owner == before.owner or not is_reserved)
   }
 
   // Only someone who's here can come by a tree.
@@ -93,26 +95,26 @@ pub fn Rota.reshuffle(edit self, wishes: Keepers, lent_for: [Tap] = []) {
   // An unpinned tree goes to whoever was asked for, if they're here.
   claim every tree in 0..tree_count {
     if wishes[tree] is some(taker) and is_here(@staff, taker) and not @cares[tree].is_pinned {
-      @keeper(tree) == taker
+      @holder(tree) == taker
     }
   }
 
-  // A tree that's handed over is lent for the taps that are given, or for none.
+  // A tree that's handed over is lent for the taps of its tenure, or for none.
   claim every tree in 0..tree_count {
     if wishes[tree] is some(taker) and is_here(@staff, taker) {
-      not @cares[tree].is_lent_for_tap() or @cares[tree].lent_for == lent_for
+      not @cares[tree].is_lent_for_tap()
+        or (tenure is :for_taps(taps) and @cares[tree].lent_for == taps)
     } else {
       @cares[tree] == old @cares[tree]
     }
   }
 
   // A tree that's only lent keeps its owner.
-  claim if not lent_for.is_empty() {
+  claim if tenure is :for_taps(_) {
     every tree in 0..tree_count { @cares[tree].owner == old @cares[tree].owner }
   }
 
-  @cares =
-    List.filled_by(tree_count, tree => @cares[tree].handed_to(@staff, wishes[tree], lent_for))
+  @cares = List.filled_by(tree_count, tree => @cares[tree].handed_to(@staff, wishes[tree], tenure))
 }
 
 pub fn Rota.end_loans_for(edit self, tap: Tap) {
@@ -131,7 +133,8 @@ pub fn Rota.give(edit self, tree: TreeId, taker: Badge) {
   claim every other in 0..tree_count { other == tree or @cares[other] == old @cares[other] }
 
   care = @cares[tree]
-  @cares[tree] = care.handed_to(@staff, taker, care.lent_for)
+  tenure: Tenure = if care.is_lent_for_tap() { :for_taps(care.lent_for) } else { :for_good }
+  @cares[tree] = care.handed_to(@staff, taker, tenure)
 }
 
 // If the planter is away, whoever has the tree goes on watering it, as a loan.
@@ -141,7 +144,7 @@ pub fn Rota.pin(edit self, tree: TreeId, planter: Badge) {
   claim every other in 0..tree_count { other == tree or @cares[other] == old @cares[other] }
 
   if not @staff.has(planter) { return }
-  @cares[tree] = Care { owner: planter, is_pinned: true }.settled(@staff, @keeper(tree))
+  @cares[tree] = Care { owner: planter, is_pinned: true }.settled(@staff, @holder(tree))
 }
 
 pub fn Rota.unpin(edit self, tree: TreeId) {

@@ -17,25 +17,25 @@ fn sample() -> Rota {
   rota
 }
 
-fn first_keepers(rota: Rota) -> Text { rota.keepers()[..3].map(it => it?.name else "-").join(" ") }
+fn first_holders(rota: Rota) -> Text { rota.holders()[..3].map(it => it?.name else "-").join(" ") }
 
-expect first_keepers(Rota()) == "- - -"
+expect first_holders(Rota()) == "- - -"
 
 test "a reshuffle moves everything but the pinned tree" {
   var rota = sample()
-  rota.reshuffle(all_to(:ochre))
-  expect first_keepers(rota) == "madder ochre ochre"
+  rota.reshuffle(all_to(:ochre), :for_good)
+  expect first_holders(rota) == "madder ochre ochre"
   rota.unpin(0)
-  rota.reshuffle(all_to(:ochre))
-  expect first_keepers(rota) == "ochre ochre ochre"
+  rota.reshuffle(all_to(:ochre), :for_good)
+  expect first_holders(rota) == "ochre ochre ochre"
 }
 
 test "an absentee's trees are lent, pinned or not, and come home after a reshuffle" {
   var rota = sample()
   rota.restaff(three_gardeners(away: [:madder]), all_to(:ochre))
-  expect first_keepers(rota) == "ochre ochre indigo"
-  rota.reshuffle(all_to(:indigo))
-  expect first_keepers(rota) == "indigo indigo indigo"
+  expect first_holders(rota) == "ochre ochre indigo"
+  rota.reshuffle(all_to(:indigo), :for_good)
+  expect first_holders(rota) == "indigo indigo indigo"
   rota.restaff(three_gardeners(), all_to(:ochre))
   expect rota == sample()
 }
@@ -43,14 +43,14 @@ test "an absentee's trees are lent, pinned or not, and come home after a reshuff
 test "with everyone away nobody has a tree, and the first one back has them all" {
   var rota = sample()
   rota.restaff(three_gardeners(away: [:madder, :indigo, :ochre]), all_to(:ochre))
-  expect first_keepers(rota) == "- - -"
+  expect first_holders(rota) == "- - -"
   rota.restaff(three_gardeners(away: [:madder, :indigo]), all_to(:madder))
-  expect first_keepers(rota) == "ochre ochre ochre"
+  expect first_holders(rota) == "ochre ochre ochre"
 }
 
 test "a stranger is given nothing" {
   var rota = sample()
-  rota.reshuffle(all_to(:rose))
+  rota.reshuffle(all_to(:rose), :for_good)
   rota.pin(2, :rose)
   expect rota == sample()
 }

@@ -290,7 +290,8 @@ fn Season.change_by_hand(edit self, change: Change) {
 
 pub data Turnover { taken_on: List<TreeId>, given_up: List<TreeId> }
 
-// How a gardener's trees have changed since the week before ended, unless this is the first.
+// How a gardener's trees have changed since the week before ended, unless this is the first. This
+// goes by keepers and not holders, since a leaf lists nothing to water in a week with no water.
 pub fn Season.turnover(self, badge: Badge) -> Turnover? {
   before = try @last_keepers
   Turnover {

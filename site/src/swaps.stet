@@ -82,6 +82,8 @@ pub fn suggest(summer: Plan) -> List<Swap> {
   labors = walks.labors(summer.shut)
   var now = Draft(summer.rota.staff, labors, labors.sum())
   now.strictness = strictness
+
+  // An uncovered tree is nobody's load, so with every tap shut there's nothing to swap.
   for tree in tree_ids { now.give(tree, summer.keeper(tree)) }
 
   var later = copy now
@@ -127,7 +129,7 @@ fn helpful_swaps(
   for swap in possible_swaps(later, movable) {
     cost = cost_if_fairer(edit later, swap) else continue
     if cost_if_fairer(edit now, swap) is none { continue }
-    leaving_home = swap.trees().count(tree => summer.rota.cares[tree].borrower is none)
+    leaving_home = swap.trees().count(tree => not summer.rota.cares[tree].is_on_loan())
     helpful.push((swap, cost + cost_of_leaving_home * F64(leaving_home)))
   }
 

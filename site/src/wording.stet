@@ -64,7 +64,7 @@ pub fn keeping(summer: Plan, tree: TreeId, due: Week? = none) -> Text {
   owner = name_of(summer, care.owner else return "uncovered")
   belonging = if care.is_pinned { "pinned to {owner}" } else { "in {owner}’s round" }
   keeper = summer.keeper(tree) else return "{belonging}, but uncovered"
-  if keeper == care.owner { return belonging }
+  if not care.is_on_loan() { return belonging }
   loan = "{belonging}, lent to {name_of(summer, keeper)}"
   if due is some(week) { return "{loan}, {due_home(week)}" }
   if care.is_lent_for_tap() { "{loan} {until_back_on(care.lent_for)}" } else { loan }
@@ -126,7 +126,7 @@ fn until_back_on(taps: [Tap]) -> Text {
 // How many trees are on loan, for each absentee and then for the taps. Each is counted once, with
 // the others that would come home when it does.
 pub fn loans(summer: Plan) -> List<Text> {
-  lent = summer.rota.cares.filter(care => care.borrower is not none)
+  lent = summer.rota.cares.filter(care => care.is_on_loan())
   var sentences = List<Text>()
   for badge, gardener in summer.rota.staff {
     if not gardener.is_away { continue }
@@ -169,7 +169,7 @@ pub fn proposal(summer: Plan, swap: Swap) -> Text {
 
 fn tree_or_loan(summer: Plan, tree: TreeId) -> Text {
   name = park.tree_name(tree)
-  is_for_good = summer.rota.cares[tree].borrower is none and summer.shut.is_empty()
+  is_for_good = not summer.rota.cares[tree].is_on_loan() and summer.shut.is_empty()
   if is_for_good { name } else { "the loan of {name}" }
 }
 
@@ -178,7 +178,7 @@ pub fn terms(summer: Plan, offered: [Swap]) -> Text? {
   var swapped = copy summer
   swapped.apply(swaps.change_for(offered))
   cares = swapped.rota.cares
-  lent = offered.flat_map(swap => swap.trees()).filter(tree => cares[tree].borrower is not none)
+  lent = offered.flat_map(swap => swap.trees()).filter(tree => cares[tree].is_on_loan())
   for_absence = lent.filter(tree => not cares[tree].is_lent_for_tap())
   if for_absence == lent { return none }
 
@@ -201,8 +201,8 @@ pub fn gift_terms(summer: Plan, tree: TreeId) -> Text? {
   if crew.is_deserted(summer.rota.staff) { return none }
   care = summer.rota.cares[tree]
   if not care.can_change_hands() { return "Take out the pin before you give it away." }
-  if care.borrower is not none {
-    return "Giving it passes on the loan, and it still comes home to {name_of(summer, try care.owner)}."
+  if care.lender() is some(lender) {
+    return "Giving it passes on the loan, and it still comes home to {name_of(summer, lender)}."
   }
 
   for_good("A gift", summer)

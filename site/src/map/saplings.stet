@@ -54,10 +54,8 @@ pub view Sapling(tree: TreeId, on.choose, on.focus) {
         {wording.initial(wording.name_of(desk.summer, badge))}
       </text>
     }
-    if care.owner is some(owner) {
-      if care.is_pinned { <Pin color={owner.color}/> }
-      if keeper is not none and keeper != owner { <LoanTag color={owner.color}/> }
-    }
+    if care.is_pinned and care.owner is some(owner) { <Pin color={owner.color}/> }
+    if desk.summer.lender_shown(tree) is some(lender) { <LoanTag color={lender.color}/> }
   </g>
 }
 

@@ -34,7 +34,8 @@ pub view TreeMenu(tree: TreeId, on.close) {
   </div>
 }
 
-// Those who aren't offered the tree keep their line, so that each name is level with its pin.
+// Those who aren't offered the tree keep their line, so that each name is level with its pin. A
+// tree can be given with every tap shut, so this goes by its holder.
 view Gifts(tree: TreeId) {
   can_give = desk.summer.rota.cares[tree].can_change_hands() and not desk.is_ahead
 
@@ -44,7 +45,7 @@ view Gifts(tree: TreeId) {
       name = round.gardener.name
       if round.gardener.is_away {
         <p class="passed-over">"{name} isn’t here"</p>
-      } else if desk.summer.rota.keeper(tree) == round.badge {
+      } else if desk.summer.rota.holder(tree) == round.badge {
         <p class="passed-over">"{name} has it now"</p>
       } else {
         <MenuItem

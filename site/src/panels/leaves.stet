@@ -1,5 +1,6 @@
 // A leaf for each gardener to take away, with their trees and how their load compares.
 import icons { Icon }
+import ../crew { Badge }
 import ../desk
 import ../ledger { Round }
 import ../map/park_map { RoundMap }
@@ -60,7 +61,7 @@ view FromTap(round: Round, tap: Tap) {
   <ul>
     for tree in served {
       <li>
-        <TreeName tree={tree} round={round}/>
+        <TreeName tree={tree} lender={desk.summer.lender_shown(tree)}/>
         <span class="carry">" {wording.carry(desk.summer, tree)} "</span>
         <span class="labor">{desk.labors[tree].with_commas()}</span>
         <Due tree={tree}/>
@@ -73,17 +74,13 @@ view Due(tree: TreeId) {
   if desk.due_home[tree] is some(week) { <em class="due">" {wording.due_home(week)}"</em> }
 }
 
-view TreeName(tree: TreeId, round: Round) {
-  care = desk.summer.rota.cares[tree]
-
+view TreeName(tree: TreeId, lender: Badge? = none) {
   <span class="tree">
     <WholeName name={park.tree_name(tree)}/>
-    if care.is_pinned {
+    if desk.summer.rota.cares[tree].is_pinned {
       <span role="img" aria-label="pinned"><Icon name={icons.pin}/></span>
     }
-    if care.owner is some(owner) and owner != round.badge {
-      <em>" for {name_of(desk.summer, owner)}"</em>
-    }
+    if lender is some(badge) { <em>" for {name_of(desk.summer, badge)}"</em> }
   </span>
 }
 
@@ -99,7 +96,7 @@ view Waiting(round: Round) {
   <ul>
     for tree in waiting {
       <li>
-        <TreeName tree={tree} round={round}/>
+        <TreeName tree={tree}/>
         match desk.summer.keeper(tree) {
           some(keeper) => <em class="carry">
             " lent to {name_of(desk.summer, keeper)}"

@@ -24,8 +24,7 @@ pub Entry is fields.Fields
 fn entry_for(tree: TreeId) -> Entry {
   planted = park.trees[tree]
   walk = walks.nearest(tree, desk.summer.shut)
-  (keeper, owner) = (desk.summer.keeper(tree), desk.summer.rota.cares[tree].owner)
-  lender = if keeper is not none and keeper != owner { owner } else { none }
+  (keeper, lender) = (desk.summer.keeper(tree), desk.summer.lender_shown(tree))
   Entry {
     number: tree + 1,
     species: planted.species.label,
