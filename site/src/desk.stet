@@ -104,14 +104,14 @@ pub fn take_step(step: Step) {
   }
 
   if not check_is_current(@season) { return }
-  (before, after, swapped) = @saved.change(it => {
+  (before, after, upshot) = @saved.change(it => {
     unchanged = copy it
     made = it.apply(step)
-    (unchanged, copy it, made.size)
+    (unchanged, copy it, made)
   })
 
   if after != before { record(before, step.is_booking()) }
-  sentence = news.of_step(step, before, after, swapped) else return
+  sentence = news.of_step(step, before, after, upshot) else return
 
   // A new week may have a good deal to tell.
   toasts.show(sentence, duration: if step is :move_on { 10s } else { 5s })

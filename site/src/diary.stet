@@ -76,6 +76,12 @@ pub fn Diary.booking_in(self, subject: Subject, week: Week) -> Booking? {
   @bookings.first_where(it => it.subject == subject and it.covers(week))
 }
 
+// Whether a booking that's being changed has made its swaps, and would still be running with this
+// first week. If so they can't be unticked, or ticking them again would make more.
+pub fn Diary.must_keep_swaps(self, was: Booking, first: Week) -> Bool {
+  was.with_swaps and was.covers(@week) and first <= @week
+}
+
 pub type Refusal = backward | too_early | too_late
 
 // A booking that's being changed may keep a first week that has passed.

@@ -124,7 +124,7 @@ fn drawn_step(season: Season, edit rng: random.Rng) -> Step {
       last,
       with_swaps: was.subject is :tap(_) and rng.below(2) == 0,
     })
-    (8..=10, _, _) if season.is_out_by_hand(subject) =>
+    (8..=10, _, _) if season.is_open_ended(subject) =>
       :settle(Booking { ..wanted, first: season.week() })
     (8..=11, :gardener(badge), _) => :by_hand(:set_away(badge, rng.below(2) == 0))
     (8..=11, :tap(tap), _) => :by_hand(:set_tap(tap, rng.below(2) == 0))
@@ -148,7 +148,7 @@ test "whatever she books or switches, the plan is as she'd have made it by hand"
     model.follow(step)
     expect season.plan() == model.summer and season.week() == model.week
     for subject in season.subjects() {
-      expect season.is_out_by_hand(subject) == model.switched.has(subject)
+      expect season.is_open_ended(subject) == model.switched.has(subject)
       for week in model.week..model.week + 7 {
         booking = season.diary.booking_in(subject, week)
         expect booking?.last == model.run(subject, week).map(it => it.week).max()
@@ -188,7 +188,7 @@ test "each loan comes home on its date and not before, and has one unless she st
   var season = copy example
   for _ in 0..20 { season.apply(drawn_step(season, edit rng)) }
   ahead = Forecast(season)
-  is_all_booked = not season.subjects().any(subject => season.is_out_by_hand(subject))
+  is_all_booked = not season.subjects().any(subject => season.is_open_ended(subject))
   var dates = Map<TreeId, Int?>()
   for tree in tree_ids {
     if season.plan().rota.cares[tree].borrower is not none {

@@ -1,19 +1,19 @@
 // Says what a change did, for a gift, for those that move trees in numbers, and for the diary.
 import ./crew { Badge }
-import ./diary { Booking }
+import ./diary { Booking, Subject }
 import ./ledger { Ledger }
 import ./park { TreeId, tree_ids }
 import ./plan { Change, Plan }
-import ./season { Season, Step, is_out }
+import ./season { Season, Step, Upshot, is_out }
 import ./weeks
 import ./wording { count_of_trees, listed, name_of, state }
 
-// `swapped` is how many booked swaps the step made.
-pub fn of_step(step: Step, before: Season, after: Season, swapped: Int) -> Text? {
+pub fn of_step(step: Step, before: Season, after: Season, upshot: Upshot) -> Text? {
   if step is :by_hand(change) { return of(change, before.plan(), after.plan()) }
 
-  var told = beginnings_and_endings(before, after)
-  if season.begins_swaps(before.diary, after.diary) {
+  var told = upshot.turned.map(subject => of_turn(subject, after.plan()))
+  told.append(of_outlasted_bookings(before, after))
+  if upshot.swaps_made is some(swapped) {
     told.push(
       if swapped == 0 {
         "There were no swaps to make."
@@ -46,20 +46,12 @@ fn of_booking(wanted: Booking, after: Season) -> Text? {
   "{name} is booked {wording.booking_terms(whole)}{joining}."
 }
 
-// These are in the order in which they happened.
-fn beginnings_and_endings(before: Season, after: Season) -> List<Text> {
-  var told = List<Text>()
-  for group in [season.taps(), season.gardeners(after.plan())] {
-    for goes_out in [false, true] {
-      for subject in group {
-        if is_out(after.plan(), subject) == goes_out
-            and is_out(before.plan(), subject) != goes_out {
-          told.push("{wording.called(after.plan(), subject)} is {state(subject, goes_out)}.")
-        }
-      }
-    }
-  }
+fn of_turn(subject: Subject, after: Plan) -> Text {
+  "{wording.called(after, subject)} is {state(subject, is_out(after, subject))}."
+}
 
+fn of_outlasted_bookings(before: Season, after: Season) -> List<Text> {
+  var told = List<Text>()
   for subject in after.subjects() {
     has_ended = before.diary.is_booked(subject, before.week())
       and not after.diary.is_booked(subject, after.week())

@@ -6,14 +6,14 @@ import ./diary { Booking, Diary, Subject }
 import ./park { Tap, TreeId, tree_count, tree_ids }
 import ./plan { Change, Plan }
 import ./rota { Keepers }
-import ./swaps { Swap }
+import ./swaps
 import ./weeks { Week }
 
 pub type Season {
   // This is written inline, so a plan from before there was a diary reads as a season.
   present: Flat<Plan>,
   pub readonly diary: Diary = Diary(weeks.opening_week),
-  // Those that are out only because they're booked. Any other that's out was started by hand.
+  // Those that are out only because they're booked. Any other that's out is open-ended.
   due_back: List<Subject> = [],
   // Who was watering each tree as the week before ended. The first week has none before it.
   pub readonly last_keepers: Keepers? = none,
@@ -36,7 +36,7 @@ pub type Step =
   | book(Booking)
   | rebook(was: Booking, wanted: Booking)
   | cancel(Booking)
-  // Makes a booking of what she started by hand, so that it has a last week.
+  // Makes a booking of something open-ended, so that it has a last week.
   | settle(Booking)
   | move_on
   | set_week(Week)
@@ -62,25 +62,29 @@ pub fn is_out(summer: Plan, subject: Subject) -> Bool {
   }
 }
 
-pub fn Season.is_out_by_hand(self, subject: Subject) -> Bool {
+// Whether she switched it out herself, so that it stays out until she switches it back.
+pub fn Season.is_open_ended(self, subject: Subject) -> Bool {
   is_out(@plan(), subject) and not @due_back.has(subject)
-}
-
-pub fn taps() -> List<Subject> { Tap.all.map(tap => Subject.tap(tap)) }
-
-pub fn gardeners(summer: Plan) -> List<Subject> {
-  summer.rota.staff.keys().map(badge => Subject.gardener(badge))
 }
 
 // All that can be booked, with the gardeners in their listed order.
 pub fn Season.subjects(self) -> List<Subject> {
   claim every subject: Subject { result.has(subject) == is_known(@plan(), subject) }
 
-  gardeners(@plan()) + taps()
+  gardeners = @plan().rota.staff.keys().map(badge => Subject.gardener(badge))
+  gardeners + Tap.all.map(tap => Subject.tap(tap))
 }
 
-// Returns the booked swaps that it made. A step that the rules refuse changes nothing.
-pub fn Season.apply(edit self, step: Step) -> ignorable List<Swap> {
+// What the diary did to the plan during a step.
+pub data Upshot {
+  // Those that went out or came back, in the order in which they did.
+  turned: List<Subject> = [],
+  // This is none unless a booking with swaps began.
+  swaps_made: Int? = none,
+}
+
+// A step that the rules refuse changes nothing.
+pub fn Season.apply(edit self, step: Step) -> ignorable Upshot {
   // No booking or passing week takes a tree from its owner's round, or touches a pin.
   claim step is :by_hand(_) or keeps_rounds(old @plan(), @plan())
 
@@ -102,52 +106,49 @@ pub fn Season.apply(edit self, step: Step) -> ignorable List<Swap> {
   claim if step is :move_on {
     every subject: Subject {
       is_out(@plan(), subject)
-        == (old @is_out_by_hand(subject) or (old @diary).is_booked(subject, @week()))
+        == (old @is_open_ended(subject) or (old @diary).is_booked(subject, @week()))
     }
   }
 
   // What she started by hand lasts until she switches it back or gives it a last week.
   claim every subject: Subject {
-    if old @is_out_by_hand(subject) and not step.releases(subject) { @is_out_by_hand(subject) }
+    if old @is_open_ended(subject) and not step.releases(subject) { @is_open_ended(subject) }
   }
 
   var diary = copy @diary
-  var by_hand = @subjects().filter(subject => @is_out_by_hand(subject))
   match step {
     :by_hand(change) => {
       @change_by_hand(change)
-      return []
+      return Upshot {}
     }
     :book(wanted) => {
-      if not @can_book(wanted, none) { return [] }
+      if not @can_book(wanted, none) { return Upshot {} }
       diary.book(wanted)
     }
     :rebook(was, wanted) => {
-      if not diary.bookings.has(was) or not @can_book(wanted, was) { return [] }
-
-      // Swaps that have been made can't be made again by unticking them and ticking them.
-      has_swapped = was.with_swaps and was.covers(diary.week) and wanted.covers(diary.week)
+      if not diary.bookings.has(was) or not @can_book(wanted, was) { return Upshot {} }
+      with_swaps = wanted.with_swaps or diary.must_keep_swaps(was, wanted.first)
       diary.cancel(was)
-      diary.book(Booking { ..wanted, with_swaps: wanted.with_swaps or has_swapped })
+      diary.book(Booking { ..wanted, with_swaps })
     }
     :cancel(booking) => diary.cancel(booking)
     :settle(wanted) => {
-      if not @can_book(wanted, none) or wanted.first != diary.week { return [] }
+      if not @can_book(wanted, none) or wanted.first != diary.week { return Upshot {} }
       diary.book(wanted)
-      by_hand.retain(subject => subject != wanted.subject)
+      return @follow(diary, settled: wanted.subject)
     }
     :move_on => {
       diary.turn_page()
       @last_keepers = List.filled_by(tree_count, tree => @plan().keeper(tree))
     }
     :set_week(week) => {
-      if not diary.bookings.is_empty() or week == diary.week { return [] }
+      if not diary.bookings.is_empty() or week == diary.week { return Upshot {} }
       diary = Diary(week)
       @last_keepers = none
     }
   }
 
-  @follow(diary, by_hand)
+  @follow(diary)
 }
 
 // A tree that had no owner may come by one, when someone returns to a deserted park.
@@ -181,51 +182,73 @@ fn Season.can_book(self, wanted: Booking, replacing: Booking?) -> Bool {
   is_known(@plan(), wanted.subject) and @diary.refusal(wanted, replacing) is none
 }
 
-// Takes up a new diary, and brings the plan into line with its week.
-fn Season.follow(edit self, take diary: Diary, by_hand: [Subject]) -> List<Swap> {
+// Takes up a new diary, and brings the plan into line with its week. `settled` has just been given
+// a last week, and so stops being open-ended.
+fn Season.follow(edit self, take diary: Diary, settled: Subject? = none) -> Upshot {
   proved require every it in diary.bookings { is_known(@plan(), it.subject) }
-  proved require every subject in by_hand { is_known(@plan(), subject) }
+  proved require if settled is some(subject) { diary.is_booked(subject, diary.week) }
   claim @diary == old diary and keeps_rounds(old @plan(), @plan())
   claim every subject: Subject {
-    is_out(@plan(), subject) == (by_hand.has(subject) or @diary.is_booked(subject, @week()))
+    is_out(@plan(), subject) == (old @is_open_ended(subject) or @diary.is_booked(subject, @week()))
   }
 
-  claim every subject: Subject { @is_out_by_hand(subject) == by_hand.has(subject) }
+  claim every subject: Subject {
+    @is_open_ended(subject) == (old @is_open_ended(subject) and subject != settled)
+  }
 
-  booked = @subjects().filter(subject => diary.is_booked(subject, diary.week))
-  out = booked + by_hand
+  out = @subjects().filter(it => diary.is_booked(it, diary.week) or @is_open_ended(it))
+  due_back = out.filter(it => it == settled or not @is_open_ended(it))
+  turned = @turns_to_reach(out)
   var summer = copy @plan()
-  turn_each(edit summer, taps(), out, false)
-  turn_each(edit summer, taps(), out, true)
-  turn_each(edit summer, gardeners(@plan()), out, false)
-  turn_each(edit summer, gardeners(@plan()), out, true)
+  turn_each(edit summer, turned, out)
   prove every tap: Tap {
     if diary.is_booked(:tap(tap), diary.week) { summer.shut.has(tap) }
   }
 
-  offered: List<Swap> = if begins_swaps(@diary, diary) { lend_for_taps(edit summer) } else { [] }
-  due_back = booked.filter(subject => not by_hand.has(subject))
+  swaps_made: Int? = if begins_swaps(@diary, diary) { lend_for_taps(edit summer) } else { none }
   self = Season { ..self, present: Flat(summer), diary, due_back }
-  offered
+  Upshot { turned, swaps_made }
 }
 
-// Sends out each of the group that should be `out`, or else brings back each that shouldn't.
-fn turn_each(edit summer: Plan, group: [Subject], out: [Subject], goes_out: Bool) {
+// A week's switches are worked in this order, and any booked swaps come after them.
+type Stage = taps_on | taps_shut | returns | departures
+
+table stage_of(subject: Subject, goes_out: Bool) -> Stage {
+  :tap(_)      | false => :taps_on
+  :tap(_)      | true  => :taps_shut
+  :gardener(_) | false => :returns
+  :gardener(_) | true  => :departures
+}
+
+// Those whose switches have to be turned, so that just these are out. The sort is stable, so within
+// a stage they keep their listed order.
+fn Season.turns_to_reach(self, out: [Subject]) -> List<Subject> {
+  claim every subject: Subject {
+    result.has(subject)
+      == (is_known(@plan(), subject) and is_out(@plan(), subject) != out.has(subject))
+  }
+
+  wrong = @subjects().filter(subject => is_out(@plan(), subject) != out.has(subject))
+  wrong.sorted_by(subject => Int(stage_of(subject, out.has(subject))))
+}
+
+// Sends out each of the group that should be `out`, and brings back the others.
+fn turn_each(edit summer: Plan, group: [Subject], out: [Subject]) {
   proved require every subject in group { is_known(summer, subject) }
   claim keeps_rounds(old summer, summer) and keeps_staff(old summer, summer)
   claim every subject: Subject {
-    is_turned = group.has(subject) and out.has(subject) == goes_out
-    is_out(summer, subject) == if is_turned { goes_out } else { is_out(old summer, subject) }
+    is_out(summer, subject)
+      == if group.has(subject) { out.has(subject) } else { is_out(old summer, subject) }
   }
 
   for at, next in group {
     invariant keeps_rounds(old summer, summer) and keeps_staff(old summer, summer)
     invariant every subject: Subject {
-      is_turned = group[..at].has(subject) and out.has(subject) == goes_out
-      is_out(summer, subject) == if is_turned { goes_out } else { is_out(old summer, subject) }
+      is_out(summer, subject)
+        == if group[..at].has(subject) { out.has(subject) } else { is_out(old summer, subject) }
     }
 
-    if out.has(next) == goes_out { turn(edit summer, next, goes_out) }
+    turn(edit summer, next, out.has(next))
   }
 }
 
@@ -237,26 +260,25 @@ fn turn(edit summer: Plan, turned: Subject, goes_out: Bool) {
       == if subject == turned { goes_out } else { is_out(old summer, subject) }
   }
 
-  if is_out(summer, turned) == goes_out { return }
   match turned {
     :gardener(badge) => summer.apply(:set_away(badge, goes_out))
     :tap(tap) => summer.apply(:set_tap(tap, goes_out))
   }
 }
 
-// Makes the swaps that the page would offer. With a tap shut, they only lend.
-fn lend_for_taps(edit summer: Plan) -> List<Swap> {
+// Makes the swaps that the page would offer, and counts them. With a tap shut, they only lend.
+fn lend_for_taps(edit summer: Plan) -> Int {
   proved require not summer.shut.is_empty()
   claim keeps_rounds(old summer, summer) and keeps_staff(old summer, summer)
   claim every subject: Subject { is_out(summer, subject) == is_out(old summer, subject) }
 
   offered = swaps.suggest(summer)
   summer.apply(swaps.change_for(offered))
-  offered
+  offered.size
 }
 
 // Whether a tap's booking with swaps is running that wasn't before.
-pub fn begins_swaps(before: Diary, after: Diary) -> Bool {
+fn begins_swaps(before: Diary, after: Diary) -> Bool {
   claim if result {
     any tap: Tap { after.is_booked(:tap(tap), after.week) }
   }

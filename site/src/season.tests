@@ -79,7 +79,7 @@ test "what's started by hand is ended by no other booking, whether that runs out
   first = each(0, 1)
   season = with_steps(example, [:by_hand(:set_away(:ochre, true)), :book(away(:ochre, first, 2))])
   expect moved_on(season, 5).plan() == season.plan()
-  expect with_steps(season, [:move_on, :cancel(away(:ochre, first, 2))]).is_out_by_hand(wren)
+  expect with_steps(season, [:move_on, :cancel(away(:ochre, first, 2))]).is_open_ended(wren)
 }
 
 test "given a last week, it ends then" {

@@ -4,12 +4,12 @@ import ./desk
 import ./park { TreeId }
 import ./swaps { Swap }
 
-pub type Subject = round(Badge) | swap(Swap)
+pub type Target = round(Badge) | swap(Swap)
 
-var subject: Subject? = none
+var target: Target? = none
 
 // A swap that's made goes without the pointer leaving it, so it mustn't stay lit.
-live lit: List<TreeId> = match @subject {
+live lit: List<TreeId> = match @target {
   some(:round(badge)) => park.tree_ids.filter(tree => {
     care = desk.summer.rota.cares[tree]
     care.owner == badge or care.borrower == badge
@@ -19,10 +19,10 @@ live lit: List<TreeId> = match @subject {
 }
 
 // A finger can't rest on something without pressing it, so it lights nothing.
-pub fn shine_on(chosen: Subject, pointer: PointerEvent) {
-  if not pointer.touch { @subject = chosen }
+pub fn shine_on(chosen: Target, pointer: PointerEvent) {
+  if not pointer.touch { @target = chosen }
 }
 
-pub fn turn_off() { @subject = none }
+pub fn turn_off() { @target = none }
 
 pub fn is_dimmed(tree: TreeId) -> Bool { not @lit.is_empty() and not @lit.has(tree) }

@@ -25,11 +25,14 @@ pub data NotAWeek { reason: Text }
 // The week that begins on the day that she entered, which has to be a Monday.
 pub fn named_by(entered: Date?) -> Week {
   day = entered else fail NotAWeek { reason: "A week needs the whole date of its Monday." }
-  if day.weekday() == 1 { return (day.day_number() + 3) / 7 }
+  if day.weekday() == 1 { return first_from(day) }
   fail NotAWeek {
     reason: "A week is named by its Monday, and {day_name(day)} {day.year} is a {days[day.weekday() - 1]}.",
   }
 }
+
+// The first week that begins on this day or after it.
+pub fn first_from(day: Date) -> Week { (day.day_number() + 3).ceil_div(7) }
 
 pub fn monday(week: Week) -> Date? { Date.from_day_number(try time.DayNumber.of(7 * week - 3)) }
 

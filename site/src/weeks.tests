@@ -7,6 +7,11 @@ expect span(opening_week, opening_week) == "7 June"
 expect span(opening_week + 1, opening_week + 2) == "14 to 21 June"
 expect span(opening_week + 3, opening_week + 4) == "28 June to 5 July"
 
+test "a day that isn't a Monday counts from the next one" {
+  (day, week) = each(("06-06", 0), ("06-07", 0), ("06-08", 1), ("06-13", 1))
+  expect Date.parse("2027-{day}").map(first_from) == opening_week + week
+}
+
 expect named_by(Date.parse("2027-05-04")) fails NotAWeek {
   reason: "A week is named by its Monday, and 4 May 2027 is a Tuesday.",
 }

@@ -47,10 +47,8 @@ pub view BookingForm(errand: Errand, on.close) {
   var objection = ""
 
   live subject = if errand is :book { @seen.subjects()[@chosen] } else { @draft.subject }
-  live has_swapped = @draft.with_swaps
-    and @draft.covers(@seen.week())
-    and (@first, weeks.monday(@seen.week())) is (some(day), some(today))
-    and day <= today
+  live keeps_swaps =
+    @first is some(day) and @seen.diary.must_keep_swaps(@draft, weeks.first_from(day))
 
   fn submit() {
     (first_week, last_week) = (weeks.named_by(@first), weeks.named_by(@last)) catch e {
@@ -102,10 +100,10 @@ pub view BookingForm(errand: Errand, on.close) {
       </small>
       if @subject is :tap(_) {
         <label>
-          <input type="checkbox" checked={edit @with_swaps} disabled={@has_swapped}/>"With swaps"
+          <input type="checkbox" checked={edit @with_swaps} disabled={@keeps_swaps}/>"With swaps"
         </label>
         <small>
-          if @has_swapped {
+          if @keeps_swaps {
             "Its swaps have been made, and stand for as long as it runs."
           } else {
             "As it begins, the swaps that the page would then offer are made, once."

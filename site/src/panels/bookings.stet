@@ -9,7 +9,7 @@ import ./gardeners { Seal }
 pub view Bookings() {
   var errand: Errand? = none
 
-  live by_hand = desk.season.subjects().filter(subject => desk.season.is_out_by_hand(subject))
+  live open_ended = desk.season.subjects().filter(subject => desk.season.is_open_ended(subject))
   live bookings = desk.season.diary.bookings.sorted_by(it => (it.first, it.last))
 
   <div class="bookings" tabindex="-1">
@@ -20,14 +20,14 @@ pub view Bookings() {
       </button>
     </header>
     <ul>
-      for subject in @by_hand key subject {
+      for subject in @open_ended key subject {
         <OpenEnded subject={subject} on.settle={@errand = :settle(subject)}/>
       }
       for booking in @bookings key (booking.subject, booking.first) {
         <Entry booking={booking} on.change={@errand = :change(booking)}/>
       }
     </ul>
-    if @by_hand.is_empty() and @bookings.is_empty() {
+    if @open_ended.is_empty() and @bookings.is_empty() {
       <p class="nothing">
         "Nothing is booked. Book a gardener away or a tap shut, and see what it does to the weeks ahead."
       </p>
