@@ -4,6 +4,8 @@ import widgets/shortcuts { Command }
 import widgets/toasts
 import widgets/tooltips
 import ./desk
+import ./edits
+import ./foresight
 import ./ledger
 import ./map/legend { Legend }
 import ./map/park_map { ParkMap }
@@ -14,6 +16,7 @@ import ./panels/leaves { Leaves }
 import ./panels/remarks { Remarks }
 import ./panels/staff_list { StaffList }
 import ./panels/tree_index { TreeIndex }
+import ./saving
 import ./season
 import ./wording
 
@@ -30,14 +33,14 @@ view Page() {
   <main
     class="book light"
     on.keydown={match @listener.press(event, commands) {
-      some(:undo) => desk.step_back()
-      some(:redo) => desk.step_forward()
+      some(:undo) => edits.step_back()
+      some(:redo) => edits.step_forward()
       none => {}
     }}
   >
     <Masthead/>
     <AheadBanner/>
-    if desk.is_save_unreadable {
+    if saving.is_unreadable {
       <p class="alert warning" role="alert">
         "Your saved plan couldn’t be read, so this is the example."
       </p>
@@ -68,17 +71,17 @@ view Masthead() {
     </hgroup>
     <div class="controls">
       <div class="row">
-        <button class="ghost" disabled={not desk.can_undo} on.click={desk.step_back()}>
+        <button class="ghost" disabled={not edits.can_undo} on.click={edits.step_back()}>
           <Icon name={icons.undo_2}/>"Undo"
         </button>
-        <button class="ghost" disabled={not desk.can_redo} on.click={desk.step_forward()}>
+        <button class="ghost" disabled={not edits.can_redo} on.click={edits.step_forward()}>
           <Icon name={icons.redo_2}/>"Redo"
         </button>
         <button
           class="primary"
           aria-describedby="for-good"
           disabled={desk.is_ahead}
-          on.click={desk.make(:deal)}
+          on.click={edits.make(:deal)}
         >
           "Deal the rounds"
         </button>
@@ -111,7 +114,7 @@ view LeavesSection() {
       <h2>"A Leaf for Each Gardener"</h2>
       <div class="row">
         <button on.click={@shows_index = true}><Icon name={icons.list}/>"Index of trees"</button>
-        <button disabled={desk.is_catching_up} on.click={Window.print()}>
+        <button disabled={foresight.is_catching_up} on.click={Window.print()}>
           <Icon name={icons.printer}/>"Print the map and leaves"
         </button>
       </div>
@@ -127,7 +130,7 @@ view Colophon() {
     "Your plan is kept in this browser. "
     <button
       class="link"
-      disabled={desk.is_ahead or desk.season == season.example}
+      disabled={desk.is_ahead or saving.season == season.example}
       on.click={await start_over()}
     >
       "Start over"
@@ -136,7 +139,7 @@ view Colophon() {
 }
 
 fn start_over() {
-  seen = copy desk.season
+  seen = copy saving.season
   is_sure = await dialog.confirm(
     "Start over?",
     detail: "The example takes the place of your staff, hours, pins and diary. Undo can bring them back only until the page is closed or reloaded.",
@@ -144,5 +147,5 @@ fn start_over() {
     is_destructive: true,
   )
 
-  if is_sure and desk.check_is_current(seen) { desk.start_over() }
+  if is_sure and saving.check_is_current(seen) { edits.start_over() }
 }

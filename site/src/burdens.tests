@@ -1,7 +1,7 @@
 // Each load is compared with what that gardener would carry if every tap were turned on now. These
 // tests follow the head gardener through the page, from the example.
 import test_tabs { BrowserTab, css, open_tab }
-import ./pages { can_paces_in, loads_shown, make_all_swaps, open_with, turn }
+import ./pages { loads_shown, make_all_swaps, open_with, turn }
 import ./park { Tap }
 import ./plan
 import ./samples { ada_and_ben, changed, every_tap_shut }

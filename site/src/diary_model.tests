@@ -2,7 +2,6 @@
 // that someone or something is booked, and it works the switches as she would by hand.
 import json
 import random
-import ./crew { Badge }
 import ./diary { Booking, Subject }
 import ./forecast { Forecast }
 import ./ledger { Ledger }

@@ -1,4 +1,4 @@
-import ./park { Tap, tree_ids }
+import ./park { tree_ids }
 import ./samples { ada_and_ben, every_tap_shut }
 
 test "a round's figures" {

@@ -1,6 +1,6 @@
 // Helpers for the page's tests.
 import json
-import test_tabs { BrowserTab, becomes_true, css, open_blank_tab, role, wait }
+import test_tabs { BrowserTab, becomes_true, css, open_blank_tab, role }
 import ./park { Tap }
 import ./plan { Plan }
 import ./season { Season }

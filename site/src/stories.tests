@@ -1,9 +1,7 @@
 // Longer stories that cross several parts of the page. Each starts from the example, in the week of
 // 7 June.
 import test_tabs { css, open_tab }
-import ./pages {
-  book, bookings_shown, give, loads_shown, move_on, tree_label, turn, turn_every_tap,
-}
+import ./pages { book, bookings_shown, give, loads_shown, move_on, tree_label, turn_every_tap }
 import ./park { Tap }
 
 with test_tabs

@@ -1,6 +1,5 @@
 // Giving a tree to another gardener, from its menu.
 import test_tabs { BrowserTab, css, open_tab }
-import ../crew { Badge }
 import ../pages {
   catch_up, diary_row, give, loads_shown, move_on, open_season, open_with, read_map, tree_label,
   turn,

@@ -1,7 +1,7 @@
 // A tree's menu with a full staff, in a narrow window.
-import test_tabs { BoundingBox, BrowserTab, css, role, wait }
+import test_tabs { BrowserTab, css, role, wait }
 import ../boxes { is_within, window }
-import ../pages { give, loads_shown, open_in_window, open_with, tree_label }
+import ../pages { open_in_window, tree_label }
 import ../plan { Change }
 import ../samples { changed }
 

@@ -1,5 +1,5 @@
 // The map in a narrow window, and under a finger.
-import test_tabs { BoundingBox, BrowserTab, css, open_blank_tab, role, wait }
+import test_tabs { BoundingBox, BrowserTab, css, role, wait }
 import ../boxes { is_within }
 import ../pages { open_in_window }
 

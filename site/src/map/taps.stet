@@ -1,4 +1,5 @@
 import ../desk
+import ../edits
 import ../park { Tap }
 import ./park_map
 
@@ -6,7 +7,7 @@ import ./park_map
 pub view TapMark(tap: Tap, on.focus) {
   live is_shut = desk.summer.shut.has(tap)
 
-  fn turn() { desk.make(:set_tap(tap, not @is_shut)) }
+  fn turn() { edits.make(:set_tap(tap, not @is_shut)) }
 
   <g
     id="tap-{tap.name}"

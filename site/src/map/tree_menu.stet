@@ -4,8 +4,10 @@ import widgets/dialog
 import widgets/menus { ContextMenu, MenuItem, RadioItem }
 import ../crew { Badge }
 import ../desk
+import ../edits
 import ../panels/gardeners { Seal }
 import ../park { TreeId }
+import ../saving
 import ../walks
 import ../wording
 
@@ -51,7 +53,7 @@ view Gifts(tree: TreeId) {
         <MenuItem
           id="give-{round.badge.name}"
           disabled={not can_give}
-          on.click={desk.make(:give(tree, round.badge))}
+          on.click={edits.make(:give(tree, round.badge))}
           on.keydown.right.prevent={Window.focus("pin-{round.badge.name}")}
         >
           <Seal badge={round.badge}/>
@@ -80,7 +82,7 @@ view Pins(tree: TreeId) {
       </RadioItem>
     }
     if care.is_pinned {
-      <MenuItem disabled={desk.is_ahead} on.click={desk.make(:unpin(tree))}>
+      <MenuItem disabled={desk.is_ahead} on.click={edits.make(:unpin(tree))}>
         <Icon name={icons.pin_off}/><span class="entry">"Take out the pin"</span>
       </MenuItem>
     }
@@ -91,7 +93,7 @@ view Pins(tree: TreeId) {
 action pin(tree: TreeId, planter: Badge) {
   skip if running
 
-  (seen, summer) = (copy desk.season, copy desk.summer)
+  (seen, summer) = (copy saving.season, copy desk.summer)
   if summer.rota.cares[tree].owner is some(owner)
       and owner != planter
       and crew.is_away(summer.rota.staff, owner) {
@@ -103,8 +105,8 @@ action pin(tree: TreeId, planter: Badge) {
       is_destructive: true,
     )
 
-    if not is_sure or not desk.check_is_current(seen) { return }
+    if not is_sure or not saving.check_is_current(seen) { return }
   }
 
-  desk.make(:pin(tree, planter))
+  edits.make(:pin(tree, planter))
 }

@@ -1,7 +1,8 @@
 // The dialog in which a booking is made or changed.
 import widgets/dialog { Dialog }
-import ../desk
 import ../diary { Booking, Subject }
+import ../edits
+import ../saving
 import ../season { Season, Step }
 import ../weeks
 import ../wording
@@ -37,7 +38,7 @@ fn Errand.step(self, wanted: Booking) -> Step {
 pub view BookingForm(errand: Errand, on.close) {
   // The form keeps to the plan that it opened with, since another tab may give a color to someone
   // else meanwhile.
-  var seen = copy desk.season
+  var seen = copy saving.season
   var draft = errand.draft(@seen)
   var chosen = 0
   var first = weeks.monday(@draft.first)
@@ -64,7 +65,7 @@ pub view BookingForm(errand: Errand, on.close) {
       return
     }
 
-    if desk.check_is_current(@seen) { desk.take_step(errand.step(wanted)) }
+    if saving.check_is_current(@seen) { edits.take_step(errand.step(wanted)) }
     on.close()
   }
 

@@ -2,6 +2,8 @@
 import icons { Icon }
 import ../desk
 import ../diary { Booking, Subject }
+import ../edits
+import ../saving
 import ../wording
 import ./booking_form { BookingForm, Errand }
 import ./gardeners { Seal }
@@ -9,8 +11,8 @@ import ./gardeners { Seal }
 pub view Bookings() {
   var errand: Errand? = none
 
-  live open_ended = desk.season.subjects().filter(subject => desk.season.is_open_ended(subject))
-  live bookings = desk.season.diary.bookings.sorted_by(it => (it.first, it.last))
+  live open_ended = saving.season.subjects().filter(subject => saving.season.is_open_ended(subject))
+  live bookings = saving.season.diary.bookings.sorted_by(it => (it.first, it.last))
 
   <div class="bookings" tabindex="-1">
     <header>
@@ -40,7 +42,7 @@ view Entry(booking: Booking, on.change) {
   name = wording.label(desk.summer, booking.subject)
   terms = wording.booking_terms(booking)
 
-  <li class="booking" class.running={booking.covers(desk.season.week())}>
+  <li class="booking" class.running={booking.covers(saving.season.week())}>
     <Emblem subject={booking.subject}/>
     <p><strong>{name}</strong> " " <span>{terms}</span></p>
     <div class="actions">
@@ -50,7 +52,7 @@ view Entry(booking: Booking, on.change) {
       <button
         class="link"
         aria-label="Cancel {name} {terms}"
-        on.click={desk.take_step(:cancel(booking))}
+        on.click={edits.take_step(:cancel(booking))}
       >
         "Cancel"
       </button>

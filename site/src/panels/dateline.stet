@@ -1,6 +1,8 @@
 // Says which week the page is showing, and takes her to another.
 import icons { Icon }
 import ../desk
+import ../foresight
+import ../saving
 import ../weeks { Week }
 
 // Shows that week from the top of the page, and tells a screen reader of it.
@@ -24,7 +26,7 @@ pub view WeekShown() {
   if desk.is_ahead {
     ", "
     <strong class="to-come">
-      if desk.is_catching_up { "a week to come, still catching up" } else { "a week to come" }
+      if foresight.is_catching_up { "a week to come, still catching up" } else { "a week to come" }
     </strong>
   }
 }
@@ -38,7 +40,7 @@ pub view AheadBanner() {
       <strong>"A week to come: {weeks.name(desk.outlook.week())}."</strong>
       <span class="wide-only">" Only bookings can be changed from here."</span>
     </p>
-    <button class="small" on.click={await turn_to(desk.season.week())}>
+    <button class="small" on.click={await turn_to(saving.season.week())}>
       <Icon name={icons.arrow_left}/>"Back to this week"
     </button>
   </div>

@@ -84,6 +84,23 @@ test "a booking can be made and undone from there, and the week follows it" {
   expect bookings_shown(tab) == ["Mabel away, 21 to 28 June"]
 }
 
+test "from there, Undo and Redo go through bookings, and stop at any other step" {
+  tab = open_tab("/")
+  book(tab, "Mabel away", "06-21", "06-21")
+  tab.click("An hour more for Noor")
+  book(tab, "Wren away", "06-28", "06-28")
+  for target in ["Open the week of 14 June", "Undo"] { tab.click(target) }
+  expect bookings_shown(tab) == ["Mabel away, 21 June"] and tab.is_disabled("Undo")
+  for target in ["Back to this week", "Undo", "Undo", "Open the week of 14 June"] {
+    tab.click(target)
+  }
+
+  expect bookings_shown(tab).is_empty()
+  tab.click("Redo")
+  expect bookings_shown(tab) == ["Mabel away, 21 June"]
+  expect tab.is_disabled("Redo") and tab.is_enabled("Undo")
+}
+
 test "if another tab moves on to the week that's open, it's this week from then on" {
   tab = open_tab("/")
   tab.click("Open the week of 14 June")

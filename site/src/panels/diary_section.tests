@@ -1,4 +1,4 @@
-import test_tabs { css, open_tab, role, wait }
+import test_tabs { open_tab, role, wait }
 import ../pages { loads_shown, move_on, open_season, open_with, read_map }
 import ../plan
 import ../samples { away, booked, changed, shut_off }

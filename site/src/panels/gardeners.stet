@@ -2,6 +2,7 @@
 import widgets/toasts
 import ../crew { Badge, Hours }
 import ../desk
+import ../edits
 import ../ledger { Round, percent }
 import ../spotlight
 import ../wording
@@ -38,7 +39,7 @@ view Row(round: Round, longest: Int) {
     <HoursField
       name={name}
       hours={round.gardener.hours}
-      on.change={desk.make(:set_hours(round.badge, value))}
+      on.change={edits.make(:set_hours(round.badge, value))}
     />
     <label class="absence">
       <input
@@ -47,7 +48,7 @@ view Row(round: Round, longest: Int) {
         aria-label="{name} is away"
         checked={round.gardener.is_away}
         disabled={desk.is_ahead}
-        on.change={desk.make(:set_away(round.badge, checked))}
+        on.change={edits.make(:set_away(round.badge, checked))}
       />
       "away"
     </label>

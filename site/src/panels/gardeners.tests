@@ -1,5 +1,5 @@
 import test_tabs { css, open_tab }
-import ../pages { loads_shown, open_with, tree_label, turn, turn_every_tap }
+import ../pages { loads_shown, open_with, tree_label, turn_every_tap }
 import ../samples { ada_and_ben }
 
 with test_tabs

@@ -2,9 +2,7 @@
 import test_tabs { BrowserTab, css, open_tab }
 import ../crew { Badge }
 import ../pages { catch_up, move_on, open_season, tree_label }
-import ../park { Tap }
 import ../samples { away, booked, every_tap_shut_in, shut_off, with_steps }
-import ../season { Step }
 
 with test_tabs
 

@@ -1,12 +1,13 @@
 // The dialog in which she says which week it is, and a field for a week.
 import time { Date }
 import widgets/dialog { Dialog }
-import ../desk
+import ../edits
+import ../saving
 import ../weeks { Week }
 
 pub view MondayForm(on.close) {
-  var seen = copy desk.season
-  var day = weeks.monday(desk.season.week())
+  var seen = copy saving.season
+  var day = weeks.monday(saving.season.week())
   var objection = ""
 
   fn submit() {
@@ -15,7 +16,7 @@ pub view MondayForm(on.close) {
       return
     }
 
-    if desk.check_is_current(@seen) { desk.take_step(:set_week(week)) }
+    if saving.check_is_current(@seen) { edits.take_step(:set_week(week)) }
     on.close()
   }
 

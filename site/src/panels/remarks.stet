@@ -1,6 +1,8 @@
 // What the head gardener should know about the plan as it stands, and what she could do about it.
 import widgets/toasts
 import ../desk
+import ../edits
+import ../foresight
 import ../ledger { Round, tolerance }
 import ../park
 import ../spotlight
@@ -82,12 +84,12 @@ view Overwork() {
 }
 
 view TroubleAhead() {
-  if desk.is_catching_up {
+  if foresight.is_catching_up {
     <p class="catching-up">"The diary is catching up…"</p>
     return
   }
 
-  ahead = desk.foretold else return
+  ahead = foresight.foretold else return
 
   if ahead.next_trouble(desk.outlook.week()) is some(outlook)
       and outlook.trouble() is some(trouble) {
@@ -142,7 +144,7 @@ view Swaps(gap: Int) {
         if count == 2 { "Make both swaps" } else { "Make all {count} swaps" }
       </SwapButton>
     }
-    <button class="link" on.click={desk.make(:deal)}>"or deal afresh"</button>
+    <button class="link" on.click={edits.make(:deal)}>"or deal afresh"</button>
   </div>
   <DealWarning/>
 }
@@ -192,7 +194,7 @@ action accept(button_id: HtmlName, shown: List<Swap>, by_finger: Bool) {
 
   was_seen = not by_finger or swaps.is_on_offer(shown, @offer_when_pressed)
   if was_seen and swaps.is_on_offer(shown, desk.suggestions) {
-    desk.make(swaps.change_for(shown))
+    edits.make(swaps.change_for(shown))
   } else {
     toasts.show("The offer has changed, so no swap was made.")
   }

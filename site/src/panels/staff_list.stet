@@ -3,7 +3,9 @@ import unicode
 import widgets/dialog { Dialog }
 import ../crew { Badge }
 import ../desk
+import ../edits
 import ../names
+import ../saving
 import ./gardeners { Seal }
 
 pub view StaffList(on.close) {
@@ -31,7 +33,7 @@ pub view StaffList(on.close) {
 view Member(badge: Badge, name: Str, on.verdict: Text?) {
   fn rename(wanted: Str) {
     objection = names.objection(desk.summer.rota.staff, wanted, renaming: badge)
-    if objection is none { desk.make(:rename(badge, wanted)) }
+    if objection is none { edits.make(:rename(badge, wanted)) }
     on.verdict(objection)
   }
 
@@ -46,7 +48,7 @@ view Member(badge: Badge, name: Str, on.verdict: Text?) {
 
 fn remove(badge: Badge, name: Str) {
   detail = "Their trees go to the others for good, their pins come out, and their bookings are canceled. For a holiday, mark them as away instead."
-  seen = copy desk.season
+  seen = copy saving.season
   is_sure = await dialog.confirm(
     "Remove {name}?",
     detail: detail,
@@ -54,7 +56,7 @@ fn remove(badge: Badge, name: Str) {
     is_destructive: true,
   )
 
-  if is_sure and desk.check_is_current(seen) { desk.make(:dismiss(badge)) }
+  if is_sure and saving.check_is_current(seen) { edits.make(:dismiss(badge)) }
 }
 
 view Newcomer(on.verdict: Text?) {
@@ -66,7 +68,7 @@ view Newcomer(on.verdict: Text?) {
     objection = names.objection(desk.summer.rota.staff, wanted)
     if objection is none {
       hours = crew.read_hours(@typed_hours) else return on.verdict(crew.hours_rule)
-      desk.make(:hire(wanted, hours))
+      edits.make(:hire(wanted, hours))
       @name = ""
     }
 

@@ -1,7 +1,7 @@
 import test_tabs { BrowserTab, css }
 import ../pages { open_with }
-import ../park { Tap, tree_ids, tree_name }
-import ../plan { Change }
+import ../park { tree_ids, tree_name }
+import ../plan
 import ../samples { ada_and_ben, changed, every_tap_shut }
 
 with test_tabs

@@ -3,6 +3,7 @@ import fields
 import extra/data_table { column }
 import ../desk
 import ../forecast { Outlook }
+import ../foresight
 import ../ledger { percent }
 import ../weeks { Week }
 import ../wording { listed }
@@ -14,8 +15,8 @@ data Line { at: Int }
 pub Line is fields.Fields
 
 pub view WeeksAhead() {
-  live outlooks: List<Outlook> = if desk.foretold is some(ahead) { ahead.shown() } else { [] }
-  live lines = desk.foretold.map(_ => List.filled_by(weeks.weeks_shown, at => Line { at }))
+  live outlooks: List<Outlook> = if foresight.foretold is some(ahead) { ahead.shown() } else { [] }
+  live lines = foresight.foretold.map(_ => List.filled_by(weeks.weeks_shown, at => Line { at }))
   live columns = [
     column("week", "Week", sortable: false, has_data: false),
     column("away", "Away", sortable: false, has_data: false),
@@ -28,9 +29,9 @@ pub view WeeksAhead() {
   // Every gauge is drawn to the same scale, in quarter hours.
   live longest = @outlooks.map(it => max(it.quarter_hours(), 4 * it.hours())).max() else 0
 
-  <div class="weeks-ahead" class.stale={desk.is_catching_up}>
+  <div class="weeks-ahead" class.stale={foresight.is_catching_up}>
     <p class="status-line" role="status">
-      if desk.is_catching_up {
+      if foresight.is_catching_up {
         "The diary is catching up…"
       } else {
         "Open a week to see its map and leaves."
