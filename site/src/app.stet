@@ -139,13 +139,11 @@ view Colophon() {
 }
 
 fn start_over() {
-  seen = copy saving.season
-  is_sure = await dialog.confirm(
+  is_sure = await edits.confirm(
     "Start over?",
-    detail: "The example takes the place of your staff, hours, pins and diary. Undo can bring them back only until the page is closed or reloaded.",
-    accept: "Replace my plan",
-    is_destructive: true,
+    "The example takes the place of your staff, hours, pins and diary. Undo can bring them back only until the page is closed or reloaded.",
+    "Replace my plan",
   )
 
-  if is_sure and saving.check_is_current(seen) { edits.start_over() }
+  if is_sure { edits.start_over() }
 }

@@ -1,5 +1,6 @@
 // Every way in which the page changes the plan. None changes a plan that she hasn't seen, and only
 // a booking can be changed from a week to come.
+import widgets/dialog
 import widgets/toasts
 import ./desk
 import ./history { Kind }
@@ -26,6 +27,24 @@ pub fn take_step(step: Step) {
 
   // A new week may have a good deal to tell.
   toasts.show(sentence, duration: if step is :move_on { 10s } else { 5s })
+}
+
+// Asks whether she's sure. It's true only if she is, and the plan is still the one that she was
+// asked about.
+pub fn confirm(question: Str, detail: Str, accept: Str) -> Bool {
+  seen = copy saving.season
+  is_sure = await dialog.confirm(question, detail: detail, accept: accept, is_destructive: true)
+  is_sure and check_is_current(seen)
+}
+
+// A form keeps to the plan that it opened with, since another tab may give a color to someone else
+// meanwhile. Its step is taken only if that plan is still the newest.
+pub helper form() {
+  pub var seen = copy saving.season
+
+  pub fn submit(step: Step) {
+    if check_is_current(@seen) { take_step(step) }
+  }
 }
 
 pub fn start_over() {

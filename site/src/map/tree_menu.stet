@@ -1,13 +1,11 @@
 // The menu that opens at a tree, to give it to another gardener, or pin it to whoever planted it.
 import icons { Icon }
-import widgets/dialog
 import widgets/menus { ContextMenu, MenuItem, RadioItem }
 import ../crew { Badge }
 import ../desk
 import ../edits
 import ../panels/gardeners { Seal }
 import ../park { TreeId }
-import ../saving
 import ../walks
 import ../wording
 
@@ -93,19 +91,18 @@ view Pins(tree: TreeId) {
 action pin(tree: TreeId, planter: Badge) {
   skip if running
 
-  (seen, summer) = (copy saving.season, copy desk.summer)
+  summer = copy desk.summer
   if summer.rota.cares[tree].owner is some(owner)
       and owner != planter
       and crew.is_away(summer.rota.staff, owner) {
     absentee = wording.name_of(summer, owner)
-    is_sure = await dialog.confirm(
+    is_sure = await edits.confirm(
       "Pin {park.tree_name(tree)} to {wording.name_of(summer, planter)}?",
-      detail: "{absentee} is away, and this tree won’t come home to them.",
-      accept: "Pin it anyway",
-      is_destructive: true,
+      "{absentee} is away, and this tree won’t come home to them.",
+      "Pin it anyway",
     )
 
-    if not is_sure or not saving.check_is_current(seen) { return }
+    if not is_sure { return }
   }
 
   edits.make(:pin(tree, planter))

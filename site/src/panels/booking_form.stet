@@ -2,7 +2,6 @@
 import widgets/dialog { Dialog }
 import ../diary { Booking, Subject }
 import ../edits
-import ../saving
 import ../season { Season, Step }
 import ../weeks
 import ../wording
@@ -36,10 +35,8 @@ fn Errand.step(self, wanted: Booking) -> Step {
 }
 
 pub view BookingForm(errand: Errand, on.close) {
-  // The form keeps to the plan that it opened with, since another tab may give a color to someone
-  // else meanwhile.
-  var seen = copy saving.season
-  var draft = errand.draft(@seen)
+  live form = edits.form()
+  var draft = errand.draft(@form.seen)
   var chosen = 0
   var first = weeks.monday(@draft.first)
   var last = weeks.monday(@draft.last)
@@ -47,9 +44,9 @@ pub view BookingForm(errand: Errand, on.close) {
   var has_own_last = errand is not :book
   var objection = ""
 
-  live subject = if errand is :book { @seen.subjects()[@chosen] } else { @draft.subject }
+  live subject = if errand is :book { @form.seen.subjects()[@chosen] } else { @draft.subject }
   live keeps_swaps =
-    @first is some(day) and @seen.diary.must_keep_swaps(@draft, weeks.first_from(day))
+    @first is some(day) and @form.seen.diary.must_keep_swaps(@draft, weeks.first_from(day))
 
   fn submit() {
     (first_week, last_week) = (weeks.named_by(@first), weeks.named_by(@last)) catch e {
@@ -60,12 +57,12 @@ pub view BookingForm(errand: Errand, on.close) {
     swaps = @with_swaps and @subject is :tap(_)
     wanted = Booking { subject: @subject, first: first_week, last: last_week, with_swaps: swaps }
     replacing = if errand is :change(was) { some(was) } else { none }
-    if @seen.diary.refusal(wanted, replacing) is some(refusal) {
-      @objection = wording.refusal(@seen.diary, refusal)
+    if @form.seen.diary.refusal(wanted, replacing) is some(refusal) {
+      @objection = wording.refusal(@form.seen.diary, refusal)
       return
     }
 
-    if saving.check_is_current(@seen) { edits.take_step(errand.step(wanted)) }
+    @form.submit(errand.step(wanted))
     on.close()
   }
 
@@ -78,13 +75,13 @@ pub view BookingForm(errand: Errand, on.close) {
         <label>
           "Who or what"
           <select value={edit @chosen}>
-            for at, choice in @seen.subjects() key at {
-              <option value="{at}">{named(@seen, choice)}</option>
+            for at, choice in @form.seen.subjects() key at {
+              <option value="{at}">{named(@form.seen, choice)}</option>
             }
           </select>
         </label>
       } else {
-        <p class="subject">{named(@seen, @subject)}</p>
+        <p class="subject">{named(@form.seen, @subject)}</p>
       }
       <div class="weeks">
         if errand is not :settle(_) {
@@ -97,7 +94,7 @@ pub view BookingForm(errand: Errand, on.close) {
         <MondayField label="Last week" day={edit @last} on.input={@has_own_last = true}/>
       </div>
       <small>
-        "Give each week’s Monday, from {weeks.name(@seen.week())} to {weeks.name(@seen.diary.last_week())}."
+        "Give each week’s Monday, from {weeks.name(@form.seen.week())} to {weeks.name(@form.seen.diary.last_week())}."
       </small>
       if @subject is :tap(_) {
         <label>

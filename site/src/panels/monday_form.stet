@@ -2,12 +2,11 @@
 import time { Date }
 import widgets/dialog { Dialog }
 import ../edits
-import ../saving
 import ../weeks { Week }
 
 pub view MondayForm(on.close) {
-  var seen = copy saving.season
-  var day = weeks.monday(saving.season.week())
+  live form = edits.form()
+  var day = weeks.monday(@form.seen.week())
   var objection = ""
 
   fn submit() {
@@ -16,7 +15,7 @@ pub view MondayForm(on.close) {
       return
     }
 
-    if saving.check_is_current(@seen) { edits.take_step(:set_week(week)) }
+    @form.submit(:set_week(week))
     on.close()
   }
 

@@ -5,7 +5,6 @@ import ../crew { Badge }
 import ../desk
 import ../edits
 import ../names
-import ../saving
 import ./gardeners { Seal }
 
 pub view StaffList(on.close) {
@@ -48,15 +47,8 @@ view Member(badge: Badge, name: Str, on.verdict: Text?) {
 
 fn remove(badge: Badge, name: Str) {
   detail = "Their trees go to the others for good, their pins come out, and their bookings are canceled. For a holiday, mark them as away instead."
-  seen = copy saving.season
-  is_sure = await dialog.confirm(
-    "Remove {name}?",
-    detail: detail,
-    accept: "Remove for good",
-    is_destructive: true,
-  )
-
-  if is_sure and saving.check_is_current(seen) { edits.make(:dismiss(badge)) }
+  is_sure = await edits.confirm("Remove {name}?", detail, "Remove for good")
+  if is_sure { edits.make(:dismiss(badge)) }
 }
 
 view Newcomer(on.verdict: Text?) {
