@@ -28,7 +28,7 @@ strong, .overwork, .deal-warning { color: var(--red-ink) }
   border-bottom: 1px dotted var(--rule);
 }
 .swaps span { font-style: italic }
-.swaps button { flex: none }
+.swaps :global(button) { flex: none }
 
 .uncovered-trees { padding: 0.6rem 0.8rem; border: 1px solid var(--red-ink); background: var(--fresh-paper) }
 .uncovered-trees p { margin-top: 0.3rem; font-size: 0.85rem }

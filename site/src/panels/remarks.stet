@@ -1,5 +1,4 @@
 // What the head gardener should know about the plan as it stands, and what she could do about it.
-import widgets/toasts
 import ../desk
 import ../edits
 import ../foresight
@@ -9,17 +8,16 @@ import ../spotlight
 import ../swaps { Swap }
 import ../weeks
 import ../wording { listed }
+import ./swap_button { OfferSection, SwapButton }
 import ./tree_names { WholeNames }
 
-// A tap goes to whatever is under the finger as it lifts, which may not be what she pressed.
-var offer_when_pressed: List<Swap> = []
-
 pub view Remarks() {
-  <section class="remarks" tabindex="-1" on.pointerdown={@offer_when_pressed = desk.suggestions}>
+  <OfferSection class="remarks" tabindex="-1">
     <h2>"How Things Stand"</h2>
     if desk.figures.uncovered.is_empty() {
       if not desk.summer.shut.is_empty() { <Burdens/> }
       <Loans/>
+      <ShortHanded/>
       <Overwork/>
       <Balance/>
       if desk.summer.shut.is_empty() and desk.suggestions.is_empty() and not desk.is_ahead {
@@ -29,7 +27,7 @@ pub view Remarks() {
       <Uncovered/>
     }
     <TroubleAhead/>
-  </section>
+  </OfferSection>
 }
 
 view Uncovered() {
@@ -69,15 +67,17 @@ view Loans() {
   for at, sentence in wording.loans(desk.summer) key at { <p class="loans">{sentence}</p> }
 }
 
-view Overwork() {
-  trouble = desk.outlook.trouble()
+view ShortHanded() {
+  lack = desk.outlook.trouble() else return
   week = if desk.is_ahead { "The week of {weeks.name(desk.outlook.week())}" } else { "This week" }
+
+  <p class="trouble">"{week} {wording.has_trouble(lack)}."</p>
+}
+
+view Overwork() {
   names =
     desk.figures.rounds.filter(round => round.is_overworked()).map(round => round.gardener.name)
 
-  if trouble is some(lack) {
-    <p class="trouble">"{week} {wording.has_trouble(lack)}."</p>
-  }
   if not names.is_empty() {
     <p class="overwork">"{listed(names)} will need more hours than they have."</p>
   }
@@ -165,39 +165,6 @@ view Suggestion(swap: Swap) {
       "Swap"
     </SwapButton>
   </li>
-}
-
-// Leaving a field of hours may redraw the offer, so the focus stays put until the press is over.
-// If the offer changes anyway, the key makes this another button, which a mouse or a key that's
-// already down can't work.
-view SwapButton(id: HtmlName, shown: [Swap], children: view(), ...button) {
-  <button
-    ...
-    key={shown.map(swap => wording.proposal(desk.summer, swap))}
-    id={id}
-    class="small"
-    on.mousedown={event.prevent_default()}
-    on.click={accept(id, shown, event.touch)}
-  >
-    children()
-  </button>
-}
-
-// This is outside the view, since new hours may take the button away.
-action accept(button_id: HtmlName, shown: List<Swap>, by_finger: Bool) {
-  skip if running
-
-  // The focus moves at the first draw, and any hours that she was typing are in by the second.
-  Window.focus(button_id)
-  await next_draw()
-  await next_draw()
-
-  was_seen = not by_finger or swaps.is_on_offer(shown, @offer_when_pressed)
-  if was_seen and swaps.is_on_offer(shown, desk.suggestions) {
-    edits.make(swaps.change_for(shown))
-  } else {
-    toasts.show("The offer has changed, so no swap was made.")
-  }
 }
 
 // When there's nothing to mend, there's room to say what the page is for.

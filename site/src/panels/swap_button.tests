@@ -1,4 +1,3 @@
-// A swap button makes just the swaps that it showed as she pressed it, or none.
 import json
 import random
 import test_tabs { BrowserTab, css }
@@ -8,8 +7,6 @@ import ../plan { Plan }
 import ../presses { Press, let_go, press, press_down, press_long }
 import ../samples { changed, drawn_plan }
 import ../season { Season }
-import ../swaps { Swap }
-import ../wording
 
 with test_tabs
 
