@@ -152,12 +152,6 @@ table name_place(tap: Tap) -> Point {
   :lodge      => Point(318, 515)
 }
 
-// Two quick clicks on a tree or a tap would zoom the map. A finger is let through, since a pinch
-// may well begin on one.
-pub fn keep_from_zooming(press: PointerEvent) {
-  if not press.touch { press.stop_propagation() }
-}
-
 // A dab of a very wide brush at each tree, and a stroke from it to each neighbor in the same round.
 fn patch_under(trees: [TreeId]) -> Text {
   strokes = trees.flat_map(tree => {

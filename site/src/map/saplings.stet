@@ -4,7 +4,7 @@ import ../desk
 import ../park { Habit, TreeId }
 import ../spotlight
 import ../wording
-import ./park_map
+import ./mark { Mark }
 
 // Each crown is drawn round the point (0, -20), and its trunk stands on (0, 0).
 table crown(habit: Habit) -> Str {
@@ -24,22 +24,17 @@ pub view Sapling(tree: TreeId, on.choose, on.focus) {
   // A thirstier tree is drawn larger.
   scale = 0.84 + 0.045 * F64(planted.cans)
 
-  <g
+  <Mark
     id="tree-{tree + 1}"
     class="sapling"
     class.dimmed={spotlight.is_dimmed(tree)}
     class.uncovered={keeper is none}
     transform="translate({planted.place.x} {planted.place.y}) scale({scale})"
-    role="button"
-    tabindex="0"
     aria-haspopup="menu"
     aria-label={label}
     data-tip="{label}: {wording.carry(desk.summer, tree)}"
-    on.pointerdown={park_map.keep_from_zooming(event)}
     on.focus={on.focus()}
-    on.click={on.choose()}
-    on.keydown.enter.prevent={if not event.repeat { on.choose() }}
-    on.keydown.space.prevent={if not event.repeat { on.choose() }}
+    on.press={on.choose()}
   >
     // This makes the tree large enough for a finger.
     <circle class="reach" cy="-19" r="21" fill="transparent"/>
@@ -56,7 +51,7 @@ pub view Sapling(tree: TreeId, on.choose, on.focus) {
     }
     if care.is_pinned and care.owner is some(owner) { <Pin color={owner.color}/> }
     if desk.summer.lender_shown(tree) is some(lender) { <LoanTag color={lender.color}/> }
-  </g>
+  </Mark>
 }
 
 fn suggested_keeper(tree: TreeId) -> Badge? {

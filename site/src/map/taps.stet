@@ -1,29 +1,23 @@
 import ../desk
 import ../edits
 import ../park { Tap }
-import ./park_map
+import ./mark { Mark }
 
 // A tap on the map, which a click shuts off or turns back on.
 pub view TapMark(tap: Tap, on.focus) {
   live is_shut = desk.summer.shut.has(tap)
 
-  fn turn() { edits.make(:set_tap(tap, not @is_shut)) }
-
-  <g
+  <Mark
     id="tap-{tap.name}"
     class="tap"
     class.shut={@is_shut}
     transform="translate({tap.x} {tap.y})"
     role="switch"
-    tabindex="0"
     aria-label={tap.label}
     aria-checked={not @is_shut}
     aria-readonly={desk.is_ahead}
-    on.pointerdown={park_map.keep_from_zooming(event)}
     on.focus={on.focus()}
-    on.click={turn()}
-    on.keydown.enter={if not event.repeat { turn() }}
-    on.keydown.space.prevent={if not event.repeat { turn() }}
+    on.press={edits.make(:set_tap(tap, not @is_shut))}
   >
     // This makes the tap large enough for a finger.
     <rect x="-36" y="-28" width="72" height="64" fill="transparent"/>
@@ -36,5 +30,5 @@ pub view TapMark(tap: Tap, on.focus) {
       <path class="drop" d="M5 6q4 5 0 5t0-5"/>
     }
     <text y="30">{tap.label}</text>
-  </g>
+  </Mark>
 }
