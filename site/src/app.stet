@@ -18,7 +18,7 @@ import ./panels/staff_list { StaffList }
 import ./panels/tree_index { TreeIndex }
 import ./saving
 import ./season
-import ./wording
+import ./wording/about_swaps
 
 type Shortcut = undo | redo
 
@@ -62,7 +62,7 @@ view Page() {
 }
 
 view Masthead() {
-  warning = if desk.is_ahead { none } else { wording.deal_warning(desk.summer) }
+  warning = if desk.is_ahead { none } else { about_swaps.deal_warning(desk.summer) }
 
   <header id="masthead" class="masthead">
     <hgroup>

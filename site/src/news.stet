@@ -6,7 +6,8 @@ import ./park { TreeId, tree_ids }
 import ./plan { Change, Plan }
 import ./season { Season, Step, Upshot, is_out }
 import ./weeks
-import ./wording { count_of_trees, listed, name_of, state }
+import ./wording { count_of_trees, listed, name_of }
+import ./wording/about_diary
 
 pub fn of_step(step: Step, before: Season, after: Season, upshot: Upshot) -> Text? {
   if step is :by_hand(change) { return of(change, before.plan(), after.plan()) }
@@ -40,14 +41,14 @@ pub fn of_step(step: Step, before: Season, after: Season, upshot: Upshot) -> Tex
 
 fn of_booking(wanted: Booking, after: Season) -> Text? {
   whole = try after.diary.booking_in(wanted.subject, wanted.last)
-  name = wording.called(after.plan(), whole.subject)
+  name = about_diary.called(after.plan(), whole.subject)
   is_joined = (whole.first, whole.last) != (wanted.first, wanted.last)
   joining = if is_joined { ", as one with another booking" } else { "" }
-  "{name} is booked {wording.booking_terms(whole)}{joining}."
+  "{name} is booked {about_diary.booking_terms(whole)}{joining}."
 }
 
 fn of_turn(subject: Subject, after: Plan) -> Text {
-  "{wording.called(after, subject)} is {state(subject, is_out(after, subject))}."
+  "{about_diary.called(after, subject)} is {about_diary.state(subject, is_out(after, subject))}."
 }
 
 fn of_outlasted_bookings(before: Season, after: Season) -> List<Text> {
@@ -56,8 +57,10 @@ fn of_outlasted_bookings(before: Season, after: Season) -> List<Text> {
     has_ended = before.diary.is_booked(subject, before.week())
       and not after.diary.is_booked(subject, after.week())
     if has_ended and is_out(after.plan(), subject) {
-      name = wording.called(after.plan(), subject)
-      told.push("{name}’s booking has ended, but the switch still says {state(subject, true)}.")
+      name = about_diary.called(after.plan(), subject)
+      told.push(
+        "{name}’s booking has ended, but the switch still says {about_diary.state(subject, true)}."
+      )
     }
   }
 

@@ -4,6 +4,7 @@ import ../desk
 import ../park { Habit, TreeId }
 import ../spotlight
 import ../wording
+import ../wording/about_trees
 import ./mark { Mark }
 
 // Each crown is drawn round the point (0, -20), and its trunk stands on (0, 0).
@@ -19,7 +20,7 @@ pub view Sapling(tree: TreeId, on.choose, on.focus) {
   planted = park.trees[tree]
   care = desk.summer.rota.cares[tree]
   keeper = desk.summer.keeper(tree)
-  label = "{park.tree_name(tree)}, {wording.keeping(desk.summer, tree, due: desk.due_home[tree])}"
+  label = "{park.tree_name(tree)}, {about_trees.keeping(desk.summer, tree, due: desk.due_home[tree])}"
 
   // A thirstier tree is drawn larger.
   scale = 0.84 + 0.045 * F64(planted.cans)
@@ -32,7 +33,7 @@ pub view Sapling(tree: TreeId, on.choose, on.focus) {
     transform="translate({planted.place.x} {planted.place.y}) scale({scale})"
     aria-haspopup="menu"
     aria-label={label}
-    data-tip="{label}: {wording.carry(desk.summer, tree)}"
+    data-tip="{label}: {about_trees.carry(desk.summer, tree)}"
     on.focus={on.focus()}
     on.press={on.choose()}
   >

@@ -8,9 +8,10 @@ import ../panels/gardeners { Seal }
 import ../park { TreeId }
 import ../walks
 import ../wording
+import ../wording/about_trees
 
 pub view TreeMenu(tree: TreeId, on.close) {
-  terms = if desk.is_ahead { none } else { wording.gift_terms(desk.summer, tree) }
+  terms = if desk.is_ahead { none } else { about_trees.gift_terms(desk.summer, tree) }
 
   // The Space that opened the menu may still be down. Its repeats would press an entry, or scroll
   // the page if there's none to press.
@@ -22,9 +23,9 @@ pub view TreeMenu(tree: TreeId, on.close) {
     >
       <div class="particulars">
         <h3>{park.tree_name(tree)}</h3>
-        <p><em>{wording.keeping(desk.summer, tree, due: desk.due_home[tree])}</em></p>
+        <p><em>{about_trees.keeping(desk.summer, tree, due: desk.due_home[tree])}</em></p>
         <p>
-          {wording.carry(desk.summer, tree)}
+          {about_trees.carry(desk.summer, tree)}
           if walks.nearest(tree, desk.summer.shut) is some(walk) { " from the {walk.tap.label}" }
         </p>
         <p id="gift-terms">{terms else ""}</p>

@@ -4,7 +4,7 @@ import ../diary { Booking, Subject }
 import ../edits
 import ../season { Season, Step }
 import ../weeks
-import ../wording
+import ../wording/about_diary
 import ./monday_form { MondayField }
 
 // To settle is to give a last week to something that she started by hand.
@@ -58,7 +58,7 @@ pub view BookingForm(errand: Errand, on.close) {
     wanted = Booking { subject: @subject, first: first_week, last: last_week, with_swaps: swaps }
     replacing = if errand is :change(was) { some(was) } else { none }
     if @form.seen.diary.refusal(wanted, replacing) is some(refusal) {
-      @objection = wording.refusal(@form.seen.diary, refusal)
+      @objection = about_diary.refusal(@form.seen.diary, refusal)
       return
     }
 
@@ -118,5 +118,5 @@ pub view BookingForm(errand: Errand, on.close) {
 }
 
 fn named(seen: Season, subject: Subject) -> Text {
-  "{wording.label(seen.plan(), subject)} {wording.state(subject, true)}"
+  "{about_diary.label(seen.plan(), subject)} {about_diary.state(subject, true)}"
 }

@@ -4,7 +4,7 @@ import ../desk
 import ../diary { Booking, Subject }
 import ../edits
 import ../saving
-import ../wording
+import ../wording/about_diary
 import ./booking_form { BookingForm, Errand }
 import ./gardeners { Seal }
 
@@ -39,8 +39,8 @@ pub view Bookings() {
 }
 
 view Entry(booking: Booking, on.change) {
-  name = wording.label(desk.summer, booking.subject)
-  terms = wording.booking_terms(booking)
+  name = about_diary.label(desk.summer, booking.subject)
+  terms = about_diary.booking_terms(booking)
 
   <li class="booking" class.running={booking.covers(saving.season.week())}>
     <Emblem subject={booking.subject}/>
@@ -61,12 +61,12 @@ view Entry(booking: Booking, on.change) {
 }
 
 view OpenEnded(subject: Subject, on.settle) {
-  name = wording.label(desk.summer, subject)
+  name = about_diary.label(desk.summer, subject)
 
   <li class="running">
     <Emblem subject={subject}/>
     <p>
-      <strong>{name}</strong> " " <span>"{wording.state(subject, true)} until switched back"</span>
+      <strong>{name}</strong> " " <span>"{about_diary.state(subject, true)} until switched back"</span>
     </p>
     <div class="actions">
       <button class="link" aria-label="Give a last week to {name}" on.click={on.settle()}>

@@ -6,6 +6,7 @@ import ../edits
 import ../ledger { Round, percent }
 import ../spotlight
 import ../wording
+import ../wording/about_rounds
 
 pub view Gardeners() {
   // Every bar is drawn to the same scale.
@@ -114,6 +115,6 @@ view Load(round: Round) {
     "{wording.count_of_trees(round.trees.size)}, {round.load.with_commas()} can-paces"
   </p>
   if desk.summer.has_water() {
-    <p class="verdict" class.over={round.gap() > ledger.tolerance}>{wording.verdict(round)}</p>
+    <p class="verdict" class.over={round.gap() > ledger.tolerance}>{about_rounds.verdict(round)}</p>
   }
 }

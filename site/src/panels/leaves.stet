@@ -7,6 +7,8 @@ import ../map/park_map { RoundMap }
 import ../park { Tap, TreeId }
 import ../walks
 import ../wording { name_of }
+import ../wording/about_rounds
+import ../wording/about_trees
 import ./dateline { WeekShown }
 import ./tree_names { WholeName, WholeNames }
 
@@ -29,10 +31,10 @@ view Leaf(round: Round) {
       </header>
       <p class="week"><WeekShown/></p>
     </div>
-    <p class="comparison">{wording.comparison(desk.summer, round)}</p>
+    <p class="comparison">{about_rounds.comparison(desk.summer, round)}</p>
     if desk.outlook.season.turnover(round.badge) is some(change) {
       <p class="turnover">
-        <WholeNames text={wording.turnover(round.gardener.name, change, desk.due_home)}/>
+        <WholeNames text={about_rounds.turnover(round.gardener.name, change, desk.due_home)}/>
       </p>
     }
     <RoundMap round={round}/>
@@ -62,7 +64,7 @@ view FromTap(round: Round, tap: Tap) {
     for tree in served {
       <li>
         <TreeName tree={tree} lender={desk.summer.lender_shown(tree)}/>
-        <span class="carry">" {wording.carry(desk.summer, tree)} "</span>
+        <span class="carry">" {about_trees.carry(desk.summer, tree)} "</span>
         <span class="labor">{desk.labors[tree].with_commas()}</span>
         <Due tree={tree}/>
       </li>
@@ -118,7 +120,7 @@ view Totals(round: Round) {
       <span>"{round.load.with_commas()} can-paces"</span>
     </p>
     <p class="time" class.overworked={round.is_overworked()}>
-      "About {wording.time_taken(round)} a week, with {round.gardener.hours.with_noun("hour", "hours")} to give"
+      "About {about_rounds.time_taken(round)} a week, with {round.gardener.hours.with_noun("hour", "hours")} to give"
     </p>
   </footer>
 }

@@ -8,6 +8,10 @@ import ../spotlight
 import ../swaps { Swap }
 import ../weeks
 import ../wording { listed }
+import ../wording/about_diary
+import ../wording/about_rounds
+import ../wording/about_swaps
+import ../wording/about_trees
 import ./swap_button { OfferSection, SwapButton }
 import ./tree_names { WholeNames }
 
@@ -58,20 +62,20 @@ view Burden(round: Round) {
     if round.usual_load() == 0 {
       <strong>{amount}</strong> ", from nothing."
     } else {
-      <strong>{wording.growth(round)}</strong> ", or {amount}."
+      <strong>{about_rounds.growth(round)}</strong> ", or {amount}."
     }
   </li>
 }
 
 view Loans() {
-  for at, sentence in wording.loans(desk.summer) key at { <p class="loans">{sentence}</p> }
+  for at, sentence in about_trees.loans(desk.summer) key at { <p class="loans">{sentence}</p> }
 }
 
 view ShortHanded() {
   lack = desk.outlook.trouble() else return
   week = if desk.is_ahead { "The week of {weeks.name(desk.outlook.week())}" } else { "This week" }
 
-  <p class="trouble">"{week} {wording.has_trouble(lack)}."</p>
+  <p class="trouble">"{week} {about_diary.has_trouble(lack)}."</p>
 }
 
 view Overwork() {
@@ -95,7 +99,7 @@ view TroubleAhead() {
       and outlook.trouble() is some(trouble) {
     <p class="trouble">
       "Looking ahead, the week of " <strong>{weeks.name(outlook.week())}</strong>
-      " {wording.has_trouble(trouble)}."
+      " {about_diary.has_trouble(trouble)}."
     </p>
   }
 }
@@ -126,13 +130,13 @@ view Balance() {
 
 view Swaps(gap: Int) {
   live gain = swaps.gain_from(desk.summer, desk.suggestions)
-  live terms = wording.terms(desk.summer, desk.suggestions)
+  live terms = about_swaps.terms(desk.summer, desk.suggestions)
 
   count = desk.suggestions.size
 
   <p class="balance">
     "Loads are up to {gap}% from fair. "
-    if @gain is some(gain) { {wording.promise(desk.summer, count, gain)} }
+    if @gain is some(gain) { {about_swaps.promise(desk.summer, count, gain)} }
   </p>
   <ul class="swaps">
     for swap in desk.suggestions { <Suggestion swap={swap}/> }
@@ -150,11 +154,11 @@ view Swaps(gap: Int) {
 }
 
 view DealWarning() {
-  if wording.deal_warning(desk.summer) is some(warning) { <p class="deal-warning">{warning}</p> }
+  if about_swaps.deal_warning(desk.summer) is some(warning) { <p class="deal-warning">{warning}</p> }
 }
 
 view Suggestion(swap: Swap) {
-  proposal = wording.proposal(desk.summer, swap)
+  proposal = about_swaps.proposal(desk.summer, swap)
 
   <li
     on.pointerenter={spotlight.shine_on(:swap(swap), event)}

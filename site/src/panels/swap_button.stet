@@ -12,6 +12,7 @@ import ../desk
 import ../edits
 import ../swaps { Swap, is_on_offer }
 import ../wording
+import ../wording/about_swaps
 
 var offer_when_pressed: List<Swap> = []
 
@@ -24,7 +25,7 @@ pub view OfferSection(children: view(), ...section) {
 pub view SwapButton(id: HtmlName, shown: [Swap], children: view(), ...button) {
   <button
     ...
-    key={shown.map(swap => wording.proposal(desk.summer, swap))}
+    key={shown.map(swap => about_swaps.proposal(desk.summer, swap))}
     id={id}
     class="small"
     on.mousedown={event.prevent_default()}

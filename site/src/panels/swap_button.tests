@@ -7,6 +7,7 @@ import ../plan { Plan }
 import ../presses { Press, let_go, press, press_down, press_long }
 import ../samples { changed, drawn_plan }
 import ../season { Season }
+import ../wording/about_swaps
 
 with test_tabs
 
@@ -85,7 +86,7 @@ data Button { label: Text, shown: List<Swap> }
 
 fn buttons_for(summer: Plan) -> List<Button> {
   offered = swaps.suggest(summer)
-  singles = offered.map(it => Button { label: "Swap: {wording.proposal(summer, it)}", shown: [it] })
+  singles = offered.map(it => Button { label: "Swap: {about_swaps.proposal(summer, it)}", shown: [it] })
   if offered.size < 2 { return singles }
   label = if offered.size == 2 { "Make both swaps" } else { "Make all 3 swaps" }
   singles + [Button { label, shown: offered.sorted_by(it => it.tree) }]

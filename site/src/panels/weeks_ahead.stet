@@ -7,6 +7,7 @@ import ../foresight
 import ../ledger { percent }
 import ../weeks { Week }
 import ../wording { listed }
+import ../wording/about_diary
 import ./dateline
 
 // `at` is the week's place in the forecast.
@@ -99,7 +100,7 @@ view Verdict(outlook: Outlook) {
     .map(round => "{round.gardener.name} ({round.load.with_commas()})")
 
   if outlook.trouble() is some(trouble) {
-    <strong class="trouble">"{wording.trouble(trouble)}. "</strong>
+    <strong class="trouble">"{about_diary.trouble(trouble)}. "</strong>
   }
   if not overruns.is_empty() {
     <span class="overruns">"{listed(overruns)} would overrun."</span>
