@@ -112,6 +112,13 @@ pub fn percent(part: Int, whole: Int) -> Int {
 // How far the load is above its share, in percent. It's negative if it's below.
 pub fn Round.gap(self) -> Int { percent(@load - @share, @share) }
 
+pub type Standing = fair | over | under
+
+pub fn Round.standing(self) -> Standing {
+  gap = @gap()
+  if gap.abs() <= tolerance { :fair } else if gap > 0 { :over } else { :under }
+}
+
 // What they would carry if every tap were turned on now.
 pub fn Round.usual_load(self) -> Int { @load - @extra }
 

@@ -7,7 +7,7 @@ import ./plan { Change, Plan }
 import ./season { Season, Step, Upshot, is_out }
 import ./weeks
 import ./wording { count_of_trees, listed, name_of }
-import ./wording/about_diary
+import ./wording/about_diary { away_or_shut, back_or_on, name_to_open_sentence }
 
 pub fn of_step(step: Step, before: Season, after: Season, upshot: Upshot) -> Text? {
   if step is :by_hand(change) { return of(change, before.plan(), after.plan()) }
@@ -41,14 +41,15 @@ pub fn of_step(step: Step, before: Season, after: Season, upshot: Upshot) -> Tex
 
 fn of_booking(wanted: Booking, after: Season) -> Text? {
   whole = try after.diary.booking_in(wanted.subject, wanted.last)
-  name = about_diary.called(after.plan(), whole.subject)
+  name = name_to_open_sentence(after.plan(), whole.subject)
   is_joined = (whole.first, whole.last) != (wanted.first, wanted.last)
   joining = if is_joined { ", as one with another booking" } else { "" }
   "{name} is booked {about_diary.booking_terms(whole)}{joining}."
 }
 
 fn of_turn(subject: Subject, after: Plan) -> Text {
-  "{about_diary.called(after, subject)} is {about_diary.state(subject, is_out(after, subject))}."
+  state = if is_out(after, subject) { away_or_shut(subject) } else { back_or_on(subject) }
+  "{name_to_open_sentence(after, subject)} is {state}."
 }
 
 fn of_outlasted_bookings(before: Season, after: Season) -> List<Text> {
@@ -57,10 +58,8 @@ fn of_outlasted_bookings(before: Season, after: Season) -> List<Text> {
     has_ended = before.diary.is_booked(subject, before.week())
       and not after.diary.is_booked(subject, after.week())
     if has_ended and is_out(after.plan(), subject) {
-      name = about_diary.called(after.plan(), subject)
-      told.push(
-        "{name}’s booking has ended, but the switch still says {about_diary.state(subject, true)}."
-      )
+      name = name_to_open_sentence(after.plan(), subject)
+      told.push("{name}’s booking has ended, but the switch still says {away_or_shut(subject)}.")
     }
   }
 

@@ -34,12 +34,13 @@ pub fn is_on_offer(wanted: [Swap], offer: [Swap]) -> Bool {
   wanted.all(swap => offer.has(swap)) and (wanted.size == 1 or wanted.size == offer.size)
 }
 
-// The figures that the page would show if these were all made.
-fn ledger_after(summer: Plan, swaps: [Swap]) -> Ledger {
-  var swapped = copy summer
-  swapped.apply(change_for(swaps))
-  Ledger(swapped)
+// The plan as it would be if these were all made.
+pub fn plan_after(take summer: Plan, swaps: [Swap]) -> Plan {
+  summer.apply(change_for(swaps))
+  summer
 }
+
+fn ledger_after(summer: Plan, swaps: [Swap]) -> Ledger { Ledger(plan_after(summer, swaps)) }
 
 fn gap_after(summer: Plan, swaps: [Swap]) -> Int { ledger_after(summer, swaps).widest_gap() }
 

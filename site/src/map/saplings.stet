@@ -33,7 +33,7 @@ pub view Sapling(tree: TreeId, on.choose, on.focus) {
     transform="translate({planted.place.x} {planted.place.y}) scale({scale})"
     aria-haspopup="menu"
     aria-label={label}
-    data-tip="{label}: {about_trees.carry(desk.summer, tree)}"
+    data-tip="{label}: {about_trees.cans_times_paces(desk.summer, tree)}"
     on.focus={on.focus()}
     on.press={on.choose()}
   >

@@ -25,7 +25,7 @@ pub view TreeMenu(tree: TreeId, on.close) {
         <h3>{park.tree_name(tree)}</h3>
         <p><em>{about_trees.keeping(desk.summer, tree, due: desk.due_home[tree])}</em></p>
         <p>
-          {about_trees.carry(desk.summer, tree)}
+          {about_trees.cans_times_paces(desk.summer, tree)}
           if walks.nearest(tree, desk.summer.shut) is some(walk) { " from the {walk.tap.label}" }
         </p>
         <p id="gift-terms">{terms else ""}</p>

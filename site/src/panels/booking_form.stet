@@ -118,5 +118,5 @@ pub view BookingForm(errand: Errand, on.close) {
 }
 
 fn named(seen: Season, subject: Subject) -> Text {
-  "{about_diary.label(seen.plan(), subject)} {about_diary.state(subject, true)}"
+  "{about_diary.name_in_list(seen.plan(), subject)} {about_diary.away_or_shut(subject)}"
 }

@@ -39,7 +39,7 @@ pub view Bookings() {
 }
 
 view Entry(booking: Booking, on.change) {
-  name = about_diary.label(desk.summer, booking.subject)
+  name = about_diary.name_in_list(desk.summer, booking.subject)
   terms = about_diary.booking_terms(booking)
 
   <li class="booking" class.running={booking.covers(saving.season.week())}>
@@ -61,12 +61,13 @@ view Entry(booking: Booking, on.change) {
 }
 
 view OpenEnded(subject: Subject, on.settle) {
-  name = about_diary.label(desk.summer, subject)
+  name = about_diary.name_in_list(desk.summer, subject)
 
   <li class="running">
     <Emblem subject={subject}/>
     <p>
-      <strong>{name}</strong> " " <span>"{about_diary.state(subject, true)} until switched back"</span>
+      <strong>{name}</strong> " "
+      <span>"{about_diary.away_or_shut(subject)} until switched back"</span>
     </p>
     <div class="actions">
       <button class="link" aria-label="Give a last week to {name}" on.click={on.settle()}>

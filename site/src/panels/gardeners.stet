@@ -115,6 +115,6 @@ view Load(round: Round) {
     "{wording.count_of_trees(round.trees.size)}, {round.load.with_commas()} can-paces"
   </p>
   if desk.summer.has_water() {
-    <p class="verdict" class.over={round.gap() > ledger.tolerance}>{about_rounds.verdict(round)}</p>
+    <p class="verdict" class.over={round.standing() == :over}>{about_rounds.verdict(round)}</p>
   }
 }

@@ -64,7 +64,7 @@ view FromTap(round: Round, tap: Tap) {
     for tree in served {
       <li>
         <TreeName tree={tree} lender={desk.summer.lender_shown(tree)}/>
-        <span class="carry">" {about_trees.carry(desk.summer, tree)} "</span>
+        <span class="carry">" {about_trees.cans_times_paces(desk.summer, tree)} "</span>
         <span class="labor">{desk.labors[tree].with_commas()}</span>
         <Due tree={tree}/>
       </li>

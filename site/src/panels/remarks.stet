@@ -75,7 +75,7 @@ view ShortHanded() {
   lack = desk.outlook.trouble() else return
   week = if desk.is_ahead { "The week of {weeks.name(desk.outlook.week())}" } else { "This week" }
 
-  <p class="trouble">"{week} {about_diary.has_trouble(lack)}."</p>
+  <p class="trouble">"{week} {about_diary.trouble_after_week(lack)}."</p>
 }
 
 view Overwork() {
@@ -99,7 +99,7 @@ view TroubleAhead() {
       and outlook.trouble() is some(trouble) {
     <p class="trouble">
       "Looking ahead, the week of " <strong>{weeks.name(outlook.week())}</strong>
-      " {about_diary.has_trouble(trouble)}."
+      " {about_diary.trouble_after_week(trouble)}."
     </p>
   }
 }
@@ -130,13 +130,13 @@ view Balance() {
 
 view Swaps(gap: Int) {
   live gain = swaps.gain_from(desk.summer, desk.suggestions)
-  live terms = about_swaps.terms(desk.summer, desk.suggestions)
+  live terms = about_swaps.how_long_they_last(desk.summer, desk.suggestions)
 
   count = desk.suggestions.size
 
   <p class="balance">
     "Loads are up to {gap}% from fair. "
-    if @gain is some(gain) { {about_swaps.promise(desk.summer, count, gain)} }
+    if @gain is some(gain) { {about_swaps.promised_gain(desk.summer, count, gain)} }
   </p>
   <ul class="swaps">
     for swap in desk.suggestions { <Suggestion swap={swap}/> }
@@ -154,7 +154,9 @@ view Swaps(gap: Int) {
 }
 
 view DealWarning() {
-  if about_swaps.deal_warning(desk.summer) is some(warning) { <p class="deal-warning">{warning}</p> }
+  if about_swaps.deal_warning(desk.summer) is some(warning) {
+    <p class="deal-warning">{warning}</p>
+  }
 }
 
 view Suggestion(swap: Swap) {

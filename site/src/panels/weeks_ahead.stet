@@ -100,7 +100,7 @@ view Verdict(outlook: Outlook) {
     .map(round => "{round.gardener.name} ({round.load.with_commas()})")
 
   if outlook.trouble() is some(trouble) {
-    <strong class="trouble">"{about_diary.trouble(trouble)}. "</strong>
+    <strong class="trouble">"{about_diary.trouble_in_row(trouble)}. "</strong>
   }
   if not overruns.is_empty() {
     <span class="overruns">"{listed(overruns)} would overrun."</span>

@@ -5,29 +5,27 @@ import ../plan { Plan }
 import ../weeks
 import ../wording { count_of_trees, duration, name_of }
 
-pub fn label(summer: Plan, subject: Subject) -> Text {
+// As in "Mabel" or "Lodge Tap".
+pub fn name_in_list(summer: Plan, subject: Subject) -> Text {
   match subject {
     :gardener(badge) => name_of(summer, badge)
     :tap(tap) => tap.label
   }
 }
 
-// What to call a gardener or a tap at the start of a sentence.
-pub fn called(summer: Plan, subject: Subject) -> Text {
-  if subject is :tap(tap) { "The {tap.label}" } else { label(summer, subject) }
+// As in "Mabel" or "The Lodge Tap".
+pub fn name_to_open_sentence(summer: Plan, subject: Subject) -> Text {
+  if subject is :tap(tap) { "The {tap.label}" } else { name_in_list(summer, subject) }
 }
 
-pub table state(subject: Subject, is_out: Bool) -> Str {
-  :gardener(_) | true  => "away"
-  :gardener(_) | false => "back"
-  :tap(_)      | true  => "shut"
-  :tap(_)      | false => "back on"
-}
+pub fn away_or_shut(subject: Subject) -> Str { if subject is :tap(_) { "shut" } else { "away" } }
+
+pub fn back_or_on(subject: Subject) -> Str { if subject is :tap(_) { "back on" } else { "back" } }
 
 // As in "shut with swaps, 14 to 21 June".
 pub fn booking_terms(booking: Booking) -> Text {
   swapping = if booking.with_swaps { " with swaps" } else { "" }
-  "{state(booking.subject, true)}{swapping}, {weeks.span(booking.first, booking.last)}"
+  "{away_or_shut(booking.subject)}{swapping}, {weeks.span(booking.first, booking.last)}"
 }
 
 pub fn refusal(diary: Diary, reason: Refusal) -> Text {
@@ -38,18 +36,22 @@ pub fn refusal(diary: Diary, reason: Refusal) -> Text {
   }
 }
 
-// What a row of the diary says of a bad week.
-pub fn trouble(what: Trouble) -> Text {
+// What's wrong with a bad week, and the verb that joins that to the week's name.
+fn trouble_words(what: Trouble) -> (Text, Text) {
   match what {
-    :uncovered(trees) => "{count_of_trees(trees)} uncovered"
-    :short_handed(quarters) => "Short-handed by {duration(quarters)}"
+    :uncovered(trees) => ("has", "{count_of_trees(trees)} uncovered")
+    :short_handed(quarters) => ("is", "short-handed by {duration(quarters)}")
   }
 }
 
-// The same, to follow the week's name in a sentence.
-pub fn has_trouble(what: Trouble) -> Text {
-  match what {
-    :uncovered(trees) => "has {count_of_trees(trees)} uncovered"
-    :short_handed(quarters) => "is short-handed by {duration(quarters)}"
-  }
+// As in "Short-handed by 1 hour".
+pub fn trouble_in_row(what: Trouble) -> Text {
+  (_, fault) = trouble_words(what)
+  "{wording.initial(fault)}{fault[1..]}"
+}
+
+// As in "is short-handed by 1 hour".
+pub fn trouble_after_week(what: Trouble) -> Text {
+  (verb, fault) = trouble_words(what)
+  "{verb} {fault}"
 }

@@ -1,7 +1,7 @@
 // The words for a gardener's round, in the list of gardeners and on their leaf.
 import ../crew
 import ../geometry { rounded }
-import ../ledger { Round, percent, tolerance }
+import ../ledger { Round, Standing, percent, tolerance }
 import ../park
 import ../plan { Plan }
 import ../season { Turnover }
@@ -14,8 +14,11 @@ pub fn time_taken(round: Round) -> Text { duration(round.quarter_hours()) }
 
 // How a load stands to its share, in a word or two.
 pub fn verdict(round: Round) -> Text {
-  gap = round.gap()
-  if gap.abs() <= tolerance { "fair" } else if gap > 0 { "{gap}% over" } else { "{-gap}% under" }
+  match round.standing() {
+    :fair => "fair"
+    :over => "{round.gap()}% over"
+    :under => "{-round.gap()}% under"
+  }
 }
 
 // How far the shut taps have moved a load, up or down.
@@ -63,7 +66,7 @@ pub fn comparison(summer: Plan, round: Round) -> Text {
   )
 
   parts = "{carrying}% of the carrying for {hours}% of the hours"
-  "{name}’s load is {standing(round)}: {parts}{heft(round, total)}."
+  "{name}’s load is {verdict_on_leaf(round.standing())}: {parts}{heft(round, total)}."
 }
 
 // Two percentages, with as few decimals as will keep them in proportion. Whole numbers would make
@@ -80,9 +83,10 @@ fn side_by_side(hours: F64, carrying: F64) -> (Text, Text) {
   (hours.to_fixed(2), carrying.to_fixed(2))
 }
 
-fn standing(round: Round) -> Text {
-  gap = round.gap()
-  if gap.abs() <= tolerance { "fair" } else if gap > 0 { "too heavy" } else { "too light" }
+table verdict_on_leaf(standing: Standing) -> Str {
+  :fair  => "fair"
+  :over  => "too heavy"
+  :under => "too light"
 }
 
 // This is why a fair round may have far fewer trees than another, or far more.

@@ -5,7 +5,7 @@ import ../swaps { Gain, Swap }
 import ../wording { for_good, listed, name_of, until_back_on }
 
 // What the suggested swaps would do. It follows a sentence that gives the widest gap.
-pub fn promise(summer: Plan, count: Int, gain: Gain) -> Text {
+pub fn promised_gain(summer: Plan, count: Int, gain: Gain) -> Text {
   these = count.with_noun("swap", "swaps")
   name = name_of(summer, gain.whose else return "{these} would make that {gain.to}%.")
   "{these} wouldn’t change that, but would narrow {name}’s gap from {gain.from}% to {gain.to}%."
@@ -37,10 +37,8 @@ fn tree_or_loan(summer: Plan, tree: TreeId) -> Text {
 }
 
 // How long these swaps would last, if any of them would lend a tree for a tap.
-pub fn terms(summer: Plan, offered: [Swap]) -> Text? {
-  var swapped = copy summer
-  swapped.apply(swaps.change_for(offered))
-  cares = swapped.rota.cares
+pub fn how_long_they_last(summer: Plan, offered: [Swap]) -> Text? {
+  cares = swaps.plan_after(summer, offered).rota.cares
   lent = offered.flat_map(swap => swap.trees()).filter(tree => cares[tree].is_on_loan())
   for_absence = lent.filter(tree => not cares[tree].is_lent_for_tap())
   if for_absence == lent { return none }

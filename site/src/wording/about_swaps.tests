@@ -37,9 +37,9 @@ test "with a tap shut, a proposal says what's lent, what's passed on and what go
 
 test "an offer says that it ends with a tap only of the trees for which that's so" {
   cys = Swap { tree: 49, giver: :indigo, taker: :moss }
-  expect terms(with_both_loans, [lending, cys])
+  expect how_long_they_last(with_both_loans, [lending, cys])
     == "A swap lasts until the Orchard Pump or Lodge Tap is back on. "
       + "For Cherry 50, it lasts until the owner is back."
-  expect terms(with_both_loans, [giving_back, cys]) is none
-  expect terms(ada_and_ben(), [lending]) is none
+  expect how_long_they_last(with_both_loans, [giving_back, cys]) is none
+  expect how_long_they_last(ada_and_ben(), [lending]) is none
 }

@@ -7,7 +7,7 @@ import ../weeks { Week }
 import ../wording { count_of_trees, due_home, for_good, name_of, until_back_on }
 
 // The sum behind a tree's labor, as in "4 cans × 159 paces".
-pub fn carry(summer: Plan, tree: TreeId) -> Text {
+pub fn cans_times_paces(summer: Plan, tree: TreeId) -> Text {
   cans = park.trees[tree].cans
   walk = walks.nearest(tree, summer.shut) else return "{cans} cans, and no working tap"
   "{cans} cans × {walk.paces} paces"

@@ -1,6 +1,6 @@
 import ../samples { ada_and_ben }
 
-expect carry(ada_and_ben(), 0) == "4 cans × 159 paces"
+expect cans_times_paces(ada_and_ben(), 0) == "4 cans × 159 paces"
 
 test "a tree's keeping" {
   expect keeping(Plan(), 0) == "uncovered"
