@@ -5,6 +5,7 @@ import widgets/toasts
 import widgets/tooltips
 import ./desk
 import ./edits
+import ./example
 import ./foresight
 import ./ledger
 import ./map/legend { Legend }
@@ -17,7 +18,6 @@ import ./panels/remarks { Remarks }
 import ./panels/staff_list { StaffList }
 import ./panels/tree_index { TreeIndex }
 import ./saving
-import ./season
 import ./wording/about_swaps
 
 type Shortcut = undo | redo
@@ -130,7 +130,7 @@ view Colophon() {
     "Your plan is kept in this browser. "
     <button
       class="link"
-      disabled={desk.is_ahead or saving.season == season.example}
+      disabled={desk.is_ahead or saving.season == example.season}
       on.click={await start_over()}
     >
       "Start over"

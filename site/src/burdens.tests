@@ -1,9 +1,9 @@
 // Each load is compared with what that gardener would carry if every tap were turned on now. These
 // tests follow the head gardener through the page, from the example.
 import test_tabs { BrowserTab, css, open_tab }
+import ./example
 import ./pages { loads_shown, make_all_swaps, open_with, turn }
 import ./park { Tap }
-import ./plan
 import ./samples { ada_and_ben, changed, every_tap_shut }
 
 with test_tabs
@@ -55,7 +55,7 @@ test "those who carry more only because of a swap are listed too" {
 }
 
 test "a load that falls comes last, and has no hatching" {
-  tab = open_with(changed(plan.example, [:set_hours(:madder, 3)]))
+  tab = open_with(changed(example.plan, [:set_hours(:madder, 3)]))
   turn(tab, :glasshouse)
   expect tab.texts(css(".suggested ~ .numeral")) == ["15", "46", "49"]
   make_all_swaps(tab)
@@ -74,7 +74,7 @@ test "a load that falls comes last, and has no hatching" {
 }
 
 test "someone who would carry nothing comes first, with no percentage" {
-  tab = open_with(changed(plan.example, [:hire("Ada", 6)]))
+  tab = open_with(changed(example.plan, [:hire("Ada", 6)]))
   turn(tab, :fountain)
   tab.click("Swap: Noor lends Willow 25 to Ada")
   expect burdens(tab) == [

@@ -1,8 +1,8 @@
 // Every dialog fits a phone, with no sliding sideways.
 import test_tabs { css, wait }
 import ./boxes { fits_across, window }
+import ./example
 import ./pages { open_in_window }
-import ./plan
 import ./samples { changed }
 
 with test_tabs
@@ -25,7 +25,7 @@ const errands: List<List<Text>> = [
 test "each dialog fits the window, and its fields and buttons fit it, even with the widest name" {
   set_time_limit(240s)
   errand = errands[each(0..errands.size)]
-  summer = changed(plan.example, [:rename(:madder, widest_name), :set_away(:madder, true)])
+  summer = changed(example.plan, [:rename(:madder, widest_name), :set_away(:madder, true)])
   tab = open_in_window(320, 640, saved: summer)
   for target in errand {
     if target == "Take on" { tab.type("A new gardener", widest_name) }

@@ -3,12 +3,13 @@
 import json
 import random
 import ./diary { Booking, Subject }
+import ./example
 import ./forecast { Forecast }
 import ./ledger { Ledger }
 import ./park { Tap, TreeId, tree_ids }
 import ./plan { Change, Plan }
 import ./samples { changed, june_7 }
-import ./season { Season, Step, example }
+import ./season { Season, Step }
 import ./swaps
 
 data Mark { subject: Subject, week: Int, with_swaps: Bool }
@@ -139,8 +140,8 @@ fn drawn_step(season: Season, edit rng: random.Rng) -> Step {
 test "whatever she books or switches, the plan is as she'd have made it by hand" {
   set_time_limit(240s)
   var rng = random.new(u32(each(0..60)))
-  var season = copy example
-  var model = Model { summer: plan.example, week: june_7 }
+  var season = copy example.season
+  var model = Model { summer: example.plan, week: june_7 }
   for _ in 0..40 {
     step = drawn_step(season, edit rng)
     season.apply(step)
@@ -159,7 +160,7 @@ test "whatever she books or switches, the plan is as she'd have made it by hand"
 test "each week arrives as it was foretold, across reloads, and in the end every tree is home" {
   set_time_limit(240s)
   var rng = random.new(u32(each(100..130)))
-  var season = copy example
+  var season = copy example.season
   for _ in 0..30 { season.apply(drawn_step(season, edit rng)) }
   at_first = season.plan().rota.cares.map(it => (it.owner, it.is_pinned))
   for outlook in Forecast(season).shown() {
@@ -184,7 +185,7 @@ test "each week arrives as it was foretold, across reloads, and in the end every
 test "each loan comes home on its date and not before, and has one unless she started something" {
   set_time_limit(240s)
   var rng = random.new(u32(each(200..230)))
-  var season = copy example
+  var season = copy example.season
   for _ in 0..20 { season.apply(drawn_step(season, edit rng)) }
   ahead = Forecast(season)
   is_all_booked = not season.subjects().any(subject => season.is_open_ended(subject))

@@ -3,6 +3,7 @@
 import widgets/dialog
 import widgets/toasts
 import ./desk
+import ./example
 import ./history { Kind }
 import ./news
 import ./plan { Change }
@@ -50,7 +51,7 @@ pub helper form() {
 pub fn start_over() {
   if not is_allowed(:other) or not check_is_current(saving.season) { return }
   history.record(saving.season, :other)
-  saving.replace_with(season.example)
+  saving.replace_with(example.season)
   toasts.show("The park is as you first found it. Undo brings your plan back.")
 }
 

@@ -1,7 +1,7 @@
 // The press that opens a menu never picks from it.
 import test_tabs { BrowserTab, css, wait }
+import ./example
 import ./pages { open_in_window }
-import ./plan
 import ./presses { Press, press_long }
 import ./samples { changed }
 
@@ -33,20 +33,20 @@ test "however a tree is pressed, its menu opens and stays open, and nothing chan
   set_time_limit(240s)
   (away, number) = each((false, 44), (false, 26), (true, 30), (true, 26))
   (width, height) = each((1400, 900), (320, 570))
-  tab = open_in_window(width, height, saved: changed(plan.example, [:set_away(:indigo, away)]))
+  tab = open_in_window(width, height, saved: changed(example.plan, [:set_away(:indigo, away)]))
   expect_only_to_open(tab, css("#tree-{number}"))
 }
 
 test "the same goes for a week to come, where the menu has nothing to pick" {
   set_time_limit(120s)
-  tab = open_in_window(1400, 900, saved: plan.example)
+  tab = open_in_window(1400, 900, saved: example.plan)
   tab.click("Open the week of 14 June")
   expect_only_to_open(tab, css("#tree-26"))
 }
 
 test "the same goes for the menus of the index" {
   set_time_limit(120s)
-  tab = open_in_window(1400, 900, saved: plan.example)
+  tab = open_in_window(1400, 900, saved: example.plan)
   tab.click("Index of trees")
   expect_only_to_open(tab, each("Filter by Keeper", "Columns"))
 }

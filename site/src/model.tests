@@ -1,6 +1,7 @@
 // A plain model of the owner's rules for loans, which shares no code with the plan's own.
 import random
 import ./crew { Badge }
+import ./example
 import ./park { Tap, TreeId, tree_ids }
 import ./plan { Change, Handover, Plan }
 
@@ -82,7 +83,7 @@ fn drawn_change(summer: Plan, edit rng: random.Rng) -> Change {
 test "whatever she does between deals, each tree is where the rules say" (seed: u32) {
   set_time_limit(120s)
   var rng = random.new(seed)
-  var summer = copy plan.example
+  var summer = copy example.plan
   var model = summer.rota.cares.map(care => {
     Tree { owner: care.owner else panic("uncovered"), is_pinned: care.is_pinned }
   })

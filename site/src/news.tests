@@ -1,3 +1,4 @@
+import ./example
 import ./samples { ada_and_ben, changed, drawn_plan, drawn_plan_with_swaps, every_tap_shut }
 import ./swaps
 
@@ -37,7 +38,7 @@ test "trees that are inherited on a return aren't said to have come home" {
 }
 
 test "a deal counts the trees that moved" {
-  summer = changed(plan.example, [:swap([plan.Handover { tree: 0, taker: :plum }])])
+  summer = changed(example.plan, [:swap([plan.Handover { tree: 0, taker: :plum }])])
   expect told(summer, :deal) == "The rounds are dealt, and 1 tree changed hands."
 }
 
@@ -64,14 +65,14 @@ test "a deal that's dropped leaves the loans for a tap, and doesn't say that it 
 expect told(ada_and_ben(then: [:set_tap(:lodge, true)]), :set_tap(:lodge, false)) is none
 
 test "a gift is told with both new loads, and one that's refused isn't told" {
-  expect told(plan.example, :give(43, :ochre))
+  expect told(example.plan, :give(43, :ochre))
     == "Cedar 44 goes from Mabel to Wren. Mabel now carries 5,839 can-paces, and Wren 6,449."
-  expect told(plan.example, :give(3, :ochre)) is none
+  expect told(example.plan, :give(3, :ochre)) is none
 }
 
 // With Mabel away, Idris carries 8,872 and Wren 7,801, and Cedar 44 is 456.
 test "a loan that's given is from its borrower, and is said to be a loan" {
-  expect told(changed(plan.example, [:set_away(:madder, true)]), :give(43, :ochre))
+  expect told(changed(example.plan, [:set_away(:madder, true)]), :give(43, :ochre))
     == "Cedar 44 goes from Idris to Wren. Idris now carries 8,416 can-paces, and Wren 8,257. "
       + "It’s still on loan from Mabel."
 }

@@ -445,24 +445,3 @@ fn Plan.takers(self, handovers: [Handover]) -> Keepers {
 
   takers
 }
-
-// What a first visit shows. The rounds are those that a deal gives, written out to save the search.
-pub const example = {
-  rounds = [
-    (7, 18, Badge.moss),
-    (18, 25, :plum),
-    (25, 34, :indigo),
-    (34, 43, :ochre),
-    (44, 45, :ochre),
-  ]
-  handovers =
-    rounds.flat_map(((from, to, taker)) => tree_ids[from..to].map(tree => Handover { tree, taker }))
-  changes: List<Change> = [
-    :hire("Mabel", 6), :hire("Idris", 7), :hire("Wren", 6), :hire("Tobias", 6), :hire("Noor", 3),
-    :swap(handovers), :pin(3, :madder), :pin(25, :indigo), :pin(21, :plum),
-  ]
-
-  var plan = Plan()
-  for change in changes { plan.apply(change) }
-  plan
-}

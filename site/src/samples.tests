@@ -2,6 +2,7 @@
 import random
 import ./crew { Badge, Hours }
 import ./diary { Booking }
+import ./example
 import ./park { Tap, tree_ids }
 import ./plan { Change, Handover, Plan }
 import ./season { Season, Step }
@@ -95,7 +96,7 @@ pub fn everyone_away_in(week: Int) -> List<Booking> {
 
 // The example, with these bookings.
 pub fn booked(bookings: [Booking]) -> Season {
-  with_steps(season.example, bookings.map(booking => Step.book(booking)))
+  with_steps(example.season, bookings.map(booking => Step.book(booking)))
 }
 
 pub fn moved_on(take start: Season, times: Int) -> Season {

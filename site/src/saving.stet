@@ -1,11 +1,12 @@
 // The plan and its diary, which are saved in the browser and shared by its tabs.
 import storage
 import widgets/toasts
+import ./example
 import ./history
-import ./season { Season, Step, Upshot, example }
+import ./season { Season, Step, Upshot }
 
 // Undo forgets its steps when another tab saves, or it would erase that tab's work.
-live saved = storage.slot("summer", example, on.outside_change: history.forget())
+live saved = storage.slot("summer", example.season, on.outside_change: history.forget())
 
 pub live season = @saved.value
 pub live is_unreadable = @saved.is_unreadable

@@ -45,8 +45,6 @@ pub fn Step.is_booking(self) -> Bool { self is :book(_) | :rebook(_, _) | :cance
 
 pub fn Season.new(take summer: Plan) -> Season { Season { present: Flat(summer) } }
 
-pub const example = Season(plan.example)
-
 pub fn Season.plan(self) -> read Plan { @present.value }
 
 pub fn Season.week(self) -> Week { @diary.week }

@@ -1,4 +1,5 @@
 import ./crew { Badge }
+import ./example
 import ./ledger { Ledger }
 import ./park { TreeId, tree_ids }
 import ./samples { away, booked, changed, june_7, moved_on, shut_off, with_steps }
@@ -15,10 +16,10 @@ const wren = Subject.gardener(:ochre)
 
 test "a booking for later moves nothing until its week comes, and then ends by itself" {
   season = booked([away(:madder, 2, 3)])
-  expect season.plan() == plan.example and moved_on(season, 1).plan() == plan.example
+  expect season.plan() == example.plan and moved_on(season, 1).plan() == example.plan
   expect loads(moved_on(season, 2)) == [0, 8872, 7801, 8042, 3762]
   expect moved_on(season, 3).plan() == moved_on(season, 2).plan()
-  expect moved_on(season, 4).plan() == plan.example and moved_on(season, 4).diary.bookings == []
+  expect moved_on(season, 4).plan() == example.plan and moved_on(season, 4).diary.bookings == []
 }
 
 test "a booking that covers this week takes effect at once, and canceling ends it" {
@@ -53,7 +54,7 @@ test "overlapping absences and a repair leave no trace" {
   season = booked([away(:indigo, 4, 5), away(:plum, 5, 6), shut_off(:fountain, 5, 5)])
   expect loads(moved_on(season, 5)) == [11_933, 0, 11_702, 11_668, 0]
   expect Ledger(moved_on(season, 6).plan()).rounds[1].trees == tree_ids[25..34]
-  expect moved_on(season, 7).plan() == plan.example
+  expect moved_on(season, 7).plan() == example.plan
 }
 
 test "one gardener returns before another leaves" {
@@ -72,19 +73,21 @@ test "switching back ends the running booking, and leaves later ones" {
   season = moved_on(booked([away(:madder, 1, 1), away(:madder, 2, 2), away(:madder, 8, 8)]), 1)
   back = with_steps(season, [:by_hand(:set_away(:madder, false))])
   expect back.diary.bookings == [away(:madder, 8, 8)]
-  expect back.plan() == plan.example and moved_on(back, 1).plan() == plan.example
+  expect back.plan() == example.plan and moved_on(back, 1).plan() == example.plan
 }
 
 test "what's started by hand is ended by no other booking, whether that runs out or is canceled" {
   first = each(0, 1)
-  season = with_steps(example, [:by_hand(:set_away(:ochre, true)), :book(away(:ochre, first, 2))])
+  season =
+    with_steps(example.season, [:by_hand(:set_away(:ochre, true)), :book(away(:ochre, first, 2))])
   expect moved_on(season, 5).plan() == season.plan()
   expect with_steps(season, [:move_on, :cancel(away(:ochre, first, 2))]).is_open_ended(wren)
 }
 
 test "given a last week, it ends then" {
-  season = with_steps(example, [:by_hand(:set_away(:ochre, true)), :settle(away(:ochre, 0, 2))])
-  expect is_out(moved_on(season, 2).plan(), wren) and moved_on(season, 3).plan() == plan.example
+  season =
+    with_steps(example.season, [:by_hand(:set_away(:ochre, true)), :settle(away(:ochre, 0, 2))])
+  expect is_out(moved_on(season, 2).plan(), wren) and moved_on(season, 3).plan() == example.plan
 }
 
 test "changing a running booking moves no tree, unless it no longer covers this week" {
@@ -103,17 +106,17 @@ test "a newcomer doesn't inherit the bookings of whoever had their color" {
 
 test "a booking that's refused, or is for a stranger, changes nothing" {
   refused = each(away(:madder, 3, 2), away(:madder, -1, 2), away(:madder, 2, 20), away(:teal, 1, 1))
-  expect booked([refused]) == example
+  expect booked([refused]) == example.season
 }
 
 test "another Monday can be set only while nothing is booked, and moves no tree" {
-  season = with_steps(example, [:by_hand(:set_away(:madder, true)), :set_week(june_7 - 5)])
+  season = with_steps(example.season, [:by_hand(:set_away(:madder, true)), :set_week(june_7 - 5)])
   expect season.week() == june_7 - 5 and loads(season) == [0, 8872, 7801, 8042, 3762]
   expect with_steps(booked([away(:madder, 1, 1)]), [:set_week(june_7 - 5)]).week() == june_7
 }
 
 test "a plan that was saved before there was a diary opens in the week of 7 June, and stays" {
-  summer = changed(plan.example, [:set_away(:madder, true), :set_tap(:fountain, true)])
+  summer = changed(example.plan, [:set_away(:madder, true), :set_tap(:fountain, true)])
   season = json.decode<Season>(json.encode(summer))
   expect season.week() == june_7 and season.plan() == summer
   expect moved_on(season, 20).plan() == summer

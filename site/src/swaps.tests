@@ -1,18 +1,19 @@
+import ./example
 import ./park { Tap }
 import ./samples { ada_and_ben, changed, drawn_plan, drawn_plan_with_swaps }
 
-expect suggest(plan.example).is_empty()
+expect suggest(example.plan).is_empty()
 expect suggest(Plan()).is_empty()
 
 test "the swaps for a shut tap narrow the widest gap" {
-  summer = changed(plan.example, [:set_tap(Tap.all[each(0..Tap.all.size)], true)])
+  summer = changed(example.plan, [:set_tap(Tap.all[each(0..Tap.all.size)], true)])
   swaps = suggest(summer)
   expect 1 <= swaps.size <= 3
   expect gap_after(summer, swaps) * 2 <= Ledger(summer).widest_gap()
 }
 
 test "an offer stands if it's only reordered, but two swaps of three aren't on offer together" {
-  offer = suggest(changed(plan.example, [:set_tap(:fountain, true)]))
+  offer = suggest(changed(example.plan, [:set_tap(:fountain, true)]))
   expect is_on_offer(offer.reversed(), offer) and is_on_offer(offer[2..], offer)
   expect not is_on_offer(offer[..2], offer) and not is_on_offer(offer, offer[..2])
 }
@@ -59,7 +60,7 @@ fn gap_in(summer: Plan, whose: Badge?) -> Int {
 }
 
 test "any swap that's suggested does what it says, and helps" (changes: [Change; 6], tap: Tap) {
-  expect_good_swaps(changed(plan.example, changes + [Change.set_tap(tap, true)]))
+  expect_good_swaps(changed(example.plan, changes + [Change.set_tap(tap, true)]))
 }
 
 test "so it does with other staffs, and with pins and loans" (seed: u32) {

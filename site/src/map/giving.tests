@@ -1,10 +1,10 @@
 // Giving a tree to another gardener, from its menu.
 import test_tabs { BrowserTab, css, open_tab }
+import ../example
 import ../pages {
   catch_up, diary_row, give, loads_shown, move_on, open_season, open_with, read_map, tree_label,
   turn,
 }
-import ../plan
 import ../samples { away, booked, changed, everyone_away_in, shut_off }
 
 with test_tabs
@@ -39,7 +39,7 @@ test "Cedar 44 goes to Wren with no pin, no other tree moves, and it's saved" {
 }
 
 test "a newcomer can be given her first tree" {
-  tab = open_with(changed(plan.example, [:hire("Ada", 2)]))
+  tab = open_with(changed(example.plan, [:hire("Ada", 2)]))
   give(tab, 1, "Ada")
   expect tab.texts(css("#leaf-teal li")) == ["Apple 1 4 cans × 159 paces 636"]
   expect loads_shown(tab) == [5659, 7201, 5993, 5976, 3012, 636]

@@ -1,6 +1,7 @@
 // A tree's menu with a full staff, in a narrow window.
 import test_tabs { BrowserTab, css, role, wait }
 import ../boxes { is_within, window }
+import ../example
 import ../pages { open_in_window, tree_label }
 import ../plan { Change }
 import ../samples { changed }
@@ -22,7 +23,7 @@ const names: List<Text> = [
 // Apple 1 is Ada's.
 fn open_with_eight(width: Int, height: Int, then: [Change] = []) -> BrowserTab {
   hires = names[5..].map(name => Change.hire(name, 2))
-  summer = changed(plan.example, hires + [Change.give(0, :teal)] + then)
+  summer = changed(example.plan, hires + [Change.give(0, :teal)] + then)
   open_in_window(width, height, saved: summer)
 }
 

@@ -1,7 +1,7 @@
 import test_tabs { BrowserTab, css, role, wait }
 import ../boxes { is_within }
+import ../example
 import ../pages { open_with, tree_label }
-import ../plan
 import ../presses { Press }
 import ../samples { ada_and_ben }
 
@@ -91,7 +91,7 @@ fn zoom_in(tab: BrowserTab, times: Int) {
 }
 
 test "Pear 2 comes into view when Tab reaches it on a zoomed map" {
-  tab = open_with(plan.example)
+  tab = open_with(example.plan)
   zoom_in(tab, 3)
   tab.press_in(css("#tree-1"), "tab")
   wait(1s)
@@ -106,7 +106,7 @@ test "every tap and tree is in the frame and in the window when Tab reaches it" 
     (390, 800, 0, css(".zoomable-frame"), "tab"),
   )
 
-  tab = open_with(plan.example)
+  tab = open_with(example.plan)
   tab.resize(width, height)
   zoom_in(tab, zooms)
   tab.focus(start)

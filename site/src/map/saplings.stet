@@ -20,7 +20,8 @@ pub view Sapling(tree: TreeId, on.choose, on.focus) {
   planted = park.trees[tree]
   care = desk.summer.rota.cares[tree]
   keeper = desk.summer.keeper(tree)
-  label = "{park.tree_name(tree)}, {about_trees.keeping(desk.summer, tree, due: desk.due_home[tree])}"
+  label =
+    "{park.tree_name(tree)}, {about_trees.keeping(desk.summer, tree, due: desk.due_home[tree])}"
 
   // A thirstier tree is drawn larger.
   scale = 0.84 + 0.045 * F64(planted.cans)

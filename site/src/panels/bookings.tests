@@ -1,5 +1,6 @@
 import json
 import test_tabs { css, open_tab }
+import ../example
 import ../pages { book, bookings_shown, loads_shown, move_on, open_season, read_map }
 import ../samples { away, booked, shut_off, with_steps }
 
@@ -123,7 +124,7 @@ test "removing a gardener cancels their bookings" {
 test "a form that was open doesn't book whoever has replaced that gardener in another tab" {
   tab = open_tab("/")
   tab.click("Add a booking")
-  newer = with_steps(booked([]), [:by_hand(:dismiss(:madder)), :by_hand(:hire("Cy", 4))])
+  newer = with_steps(example.season, [:by_hand(:dismiss(:madder)), :by_hand(:hire("Cy", 4))])
   tab.store(:local, "summer", json.encode(newer), is_heard: each(false, true))
   tab.click("Book it")
   expect bookings_shown(tab).is_empty() and tab.has_text(css(".toast"), "changed in another tab")

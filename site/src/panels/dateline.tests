@@ -1,5 +1,6 @@
 import json
 import test_tabs { BrowserTab, css, open_tab }
+import ../example
 import ../pages { book, bookings_shown, catch_up, loads_shown, open_season, read_map, turn }
 import ../samples { away, booked, every_tap_shut_in, moved_on, shut_off }
 
@@ -104,9 +105,9 @@ test "from there, Undo and Redo go through bookings, and stop at any other step"
 test "if another tab moves on to the week that's open, it's this week from then on" {
   tab = open_tab("/")
   tab.click("Open the week of 14 June")
-  tab.store(:local, "summer", json.encode(moved_on(booked([]), 1)))
+  tab.store(:local, "summer", json.encode(moved_on(example.season, 1)))
   expect dateline(tab) == "The week of 14 June 2027" and tab.is_enabled("Deal the rounds")
-  tab.store(:local, "summer", json.encode(booked([])))
+  tab.store(:local, "summer", json.encode(example.season))
   expect dateline(tab) == "The week of 7 June 2027"
 }
 

@@ -1,6 +1,6 @@
 import test_tabs { open_tab, role, wait }
+import ../example
 import ../pages { loads_shown, move_on, open_season, open_with, read_map }
-import ../plan
 import ../samples { away, booked, changed, shut_off }
 
 with test_tabs
@@ -52,7 +52,7 @@ test "it says so if a booking ends while the switch that she set is still on" {
 }
 
 test "an old plan can be given another Monday, but not a Tuesday, and no tree moves" {
-  tab = open_with(changed(plan.example, [:set_away(:madder, true), :set_tap(:fountain, true)]))
+  tab = open_with(changed(example.plan, [:set_away(:madder, true), :set_tap(:fountain, true)]))
   at_first = read_map(tab)
   expect tab.is_visible("It’s now the week of 7 June 2027.")
   tab.click("Set another Monday")

@@ -1,6 +1,7 @@
 // What a leaf says of its week, of the week before, and of when its loans are due home.
 import test_tabs { BrowserTab, css, open_tab }
 import ../crew { Badge }
+import ../example
 import ../pages { catch_up, move_on, open_season, tree_label }
 import ../samples { away, booked, every_tap_shut_in, shut_off, with_steps }
 
@@ -92,7 +93,8 @@ test "what she changes during a week counts from the end of the one before" {
 }
 
 test "a newcomer isn't said to have given up the trees of whoever had their color" {
-  season = with_steps(booked([]), [:move_on, :by_hand(:dismiss(:plum)), :by_hand(:hire("Ada", 3))])
+  season =
+    with_steps(example.season, [:move_on, :by_hand(:dismiss(:plum)), :by_hand(:hire("Ada", 3))])
   expect turnover(open_season(season), :plum)
     == "Nothing has changed in Ada’s list since the week before."
 }

@@ -1,4 +1,5 @@
 import test_tabs { BrowserTab, css, open_tab, role }
+import ../example
 import ../pages { make_all_swaps, open_with, tree_label, turn, turn_every_tap }
 import ../park { Tap }
 import ../plan { Change }
@@ -54,7 +55,7 @@ test "when no loan can help, the page gives the real gap, and says that only loa
 }
 
 fn with_bandstand_shut() -> BrowserTab {
-  open_with(changed(plan.example, [:set_tap(:bandstand, true)]))
+  open_with(changed(example.plan, [:set_tap(:bandstand, true)]))
 }
 
 test "the suggested swaps are ringed on the map, and do what they promise" {

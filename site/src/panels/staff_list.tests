@@ -1,5 +1,6 @@
 import test_tabs { BrowserTab, css, wait }
 import ../boxes { fits_across }
+import ../example
 import ../pages { open_in_window, open_with, tree_label }
 import ../plan { Change }
 import ../samples { ada_and_ben }
@@ -73,7 +74,7 @@ fn expect_staff_list_to_fit(tab: BrowserTab) {
 
 test "the staff list fits a phone, and still does as a finger fills it" {
   set_time_limit(240s)
-  tab = open_in_window(each(320, 360, 390), 640, saved: plan.example)
+  tab = open_in_window(each(320, 360, 390), 640, saved: example.plan)
   tab.tap("Change the staff")
   wait(1s)
   expect_staff_list_to_fit(tab)

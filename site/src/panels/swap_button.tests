@@ -2,6 +2,7 @@ import json
 import random
 import test_tabs { BrowserTab, css }
 import ../crew { Hours }
+import ../example
 import ../pages { loads_shown, open_in_window, read_map, turn }
 import ../plan { Plan }
 import ../presses { Press, let_go, press, press_down, press_long }
@@ -18,7 +19,7 @@ fn open_wide(summer: Plan) -> BrowserTab { open_in_window(1400, 900, saved: summ
 fn offer(tab: BrowserTab) -> List<Text> { tab.texts(css(".swaps li > span")) }
 
 fn with_noor_on_two_hours() -> BrowserTab {
-  tab = open_wide(plan.example)
+  tab = open_wide(example.plan)
   tab.type("Noor’s hours a week", "2")
   tab.press("enter")
   tab
@@ -44,7 +45,7 @@ test "if the hours that she has just typed change the offer, no tree moves until
 
 test "the same goes for a single swap, by mouse or by finger" {
   set_time_limit(120s)
-  tab = open_wide(plan.example)
+  tab = open_wide(example.plan)
   turn(tab, :fountain)
   tab.type("Wren’s hours a week", "4")
   press(tab, "Swap: Noor lends Willow 25 to Wren", each(Press.mouse, :finger))
@@ -55,7 +56,7 @@ test "the same goes for a single swap, by mouse or by finger" {
 
 test "if they change the offer but leave the swap that she pressed, that one alone is made" {
   set_time_limit(120s)
-  tab = open_wide(plan.example)
+  tab = open_wide(example.plan)
   turn(tab, :fountain)
   before = read_map(tab)
   tab.type("Mabel’s hours a week", "5")
@@ -86,7 +87,8 @@ data Button { label: Text, shown: List<Swap> }
 
 fn buttons_for(summer: Plan) -> List<Button> {
   offered = swaps.suggest(summer)
-  singles = offered.map(it => Button { label: "Swap: {about_swaps.proposal(summer, it)}", shown: [it] })
+  singles =
+    offered.map(it => Button { label: "Swap: {about_swaps.proposal(summer, it)}", shown: [it] })
   if offered.size < 2 { return singles }
   label = if offered.size == 2 { "Make both swaps" } else { "Make all 3 swaps" }
   singles + [Button { label, shown: offered.sorted_by(it => it.tree) }]
@@ -123,7 +125,7 @@ test "whatever hours are half entered, a button makes what it showed, or she's t
 }
 
 // Three swaps aren't enough here, so a second offer takes the place of the first.
-const lopsided = changed(plan.example, [:set_hours(:indigo, 40)])
+const lopsided = changed(example.plan, [:set_hours(:indigo, 40)])
 
 test "a press that's held or doubled doesn't go on to make the next offer" {
   set_time_limit(120s)
@@ -141,7 +143,7 @@ test "a press that's held or doubled doesn't go on to make the next offer" {
 
 test "if another tab changes the offer in the middle of a press, no swap is made" {
   set_time_limit(120s)
-  summer = changed(plan.example, [:set_tap(:fountain, true)])
+  summer = changed(example.plan, [:set_tap(:fountain, true)])
   newer = changed(summer, [:set_hours(:ochre, 4)])
   button = each("Swap: Noor lends Willow 25 to Wren", "Make all 3 swaps")
   kind = each(Press.space, :mouse, :finger)

@@ -1,7 +1,7 @@
 import test_tabs { BrowserTab, css }
+import ../example
 import ../pages { open_with }
 import ../park { tree_ids, tree_name }
-import ../plan
 import ../samples { ada_and_ben, changed, every_tap_shut }
 
 with test_tabs
@@ -26,7 +26,7 @@ test "each uncovered tree's name and number are on one line, at any width" {
 
 test "so are those in an offer of swaps, and on the leaves" {
   set_time_limit(120s)
-  summer = changed(plan.example, [
+  summer = changed(example.plan, [
     :rename(:madder, "W".repeat(24)),
     :set_away(:madder, true),
     :set_tap(:fountain, true),

@@ -18,9 +18,13 @@ pub fn name_to_open_sentence(summer: Plan, subject: Subject) -> Text {
   if subject is :tap(tap) { "The {tap.label}" } else { name_in_list(summer, subject) }
 }
 
-pub fn away_or_shut(subject: Subject) -> Str { if subject is :tap(_) { "shut" } else { "away" } }
+pub fn away_or_shut(subject: Subject) -> Str {
+  if subject is :tap(_) { "shut" } else { "away" }
+}
 
-pub fn back_or_on(subject: Subject) -> Str { if subject is :tap(_) { "back on" } else { "back" } }
+pub fn back_or_on(subject: Subject) -> Str {
+  if subject is :tap(_) { "back on" } else { "back" }
+}
 
 // As in "shut with swaps, 14 to 21 June".
 pub fn booking_terms(booking: Booking) -> Text {

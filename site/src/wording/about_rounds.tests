@@ -1,3 +1,4 @@
+import ../example
 import ../samples { ada_and_ben, drawn_plan, every_tap_shut }
 
 fn comparisons(summer: Plan) -> List<Text> {
@@ -15,7 +16,7 @@ test "a comparison still makes sense with no trees, with all of them, or with no
 
 // Idris's nine trees come to 7,201 can-paces, against a share of 7,119. That's 800 apiece, to the
 // park's 570.
-expect comparisons(plan.example)[1]
+expect comparisons(example.plan)[1]
   == "Idris’s load is fair: 25% of the carrying for 25% of the hours, and tree for tree it’s heavy work."
 
 test "times are given to the nearest quarter of an hour" {
