@@ -8,6 +8,8 @@ import ./park { Tap, TreeId, tree_count, tree_ids }
 import ./rota { Keepers, Rota }
 import ./walks
 
+part plan_claims
+
 pub type Plan { pub readonly rota: Rota, pub readonly shut: List<Tap> }
   // A tree is lent only for taps that are still shut.
   // allow(slow-guard): there are fifty trees and five taps.
@@ -85,233 +87,51 @@ fn Plan.swap_tenure(self) -> Tenure {
 }
 
 pub fn Plan.apply(edit self, change: Change) {
-  // A pin, an absence or a return is never refused to someone on the staff.
-  claim if change is :pin(tree, planter) and (old @rota.staff).has(planter) {
-    @rota.cares[tree].owner == planter and @rota.cares[tree].is_pinned
-  }
+  // Each of these is spelled out in plan_claims.stet.
 
-  claim if change is :set_away(badge, away) and (old @rota.staff).has(badge) {
-    is_away(@rota.staff, badge) == away and is_here(@rota.staff, badge) != away
-  }
+  // Pins
+  claim pin_is_never_refused(old self, change, self)
+  claim pins_and_absent_rounds_survive(old self, change, self)
+  claim only_she_pins(old self, change, self)
+  claim pin_touches_one_tree(old self, change, self)
+  claim unpin_moves_nothing(old self, change, self)
 
-  // Pins survive, and someone who's away still owns their round, whatever else is done.
-  claim every tree in 0..tree_count {
-    (before, after) = (old @rota.cares[tree], @rota.cares[tree])
-    is_reserved =
-      before.is_pinned or (before.owner is some(owner) and is_away(old @rota.staff, owner))
-    if is_reserved and not change.overrules(tree, before) {
-      after.owner == before.owner and after.is_pinned == before.is_pinned
-    }
-  }
+  // Absences
+  claim absence_is_never_refused(old self, change, self)
+  claim absence_only_lends(old self, change, self)
+  claim absentee_gets_only_pins(old self, change, self)
+  claim leaving_moves_only_their_trees(old self, change, self)
+  claim return_brings_all_home(old self, change, self)
 
-  // Nobody is handed a tree while they're away, except by a pin.
-  claim every tree in 0..tree_count {
-    if @rota.cares[tree].owner is some(owner) and is_away(@rota.staff, owner) {
-      old @rota.cares[tree].owner == owner or change == :pin(tree, owner)
-    }
-  }
+  // Taps
+  claim taps_are_as_asked(old self, change, self)
+  claim tap_on_ends_its_loans(old self, change, self)
+  claim tap_loans_end_with_borrower(old self, change, self)
+  claim keepers_with_taps_on_stand(old self, change, self)
 
-  // An absence only lends: neither going nor coming back takes a tree from its owner.
-  claim if change is :set_away(_, _) {
-    every tree in 0..tree_count {
-      if old @rota.cares[tree].owner is some(owner) { @rota.cares[tree].owner == owner }
-    }
-  }
+  // The staff
+  claim staff_is_as_asked(old self, change, self)
+  claim newcomer_takes_nothing(old self, change, self)
+  claim removal_moves_only_their_trees(old self, change, self)
+  claim shutting_or_details_move_nothing(old self, change, self)
 
-  // When someone leaves, only the trees that they were watering change hands. What they had lent
-  // for a tap stays with its borrower, and no longer waits for the tap.
-  claim if change is :set_away(badge, true) {
-    every tree in 0..tree_count {
-      before = old @rota.cares[tree]
-      kept = if before.owner == badge { Care { ..before, lent_for: [] } } else { before }
-      old @rota.holder(tree) == badge or @rota.cares[tree] == kept
-    }
-  }
+  // Swaps
+  claim swap_moves_what_it_names(old self, change, self)
+  claim swap_for_cover_keeps_owners(old self, change, self)
+  claim swap_lends_for_shut_taps(old self, change, self)
 
-  // A tree that's lent for a tap comes home if its borrower goes away or is removed.
-  claim if change is :set_away(badge, true) | :dismiss(badge) {
-    every tree in 0..tree_count {
-      before = old @rota.cares[tree]
-      if before.is_lent_for_tap() and before.borrower == badge {
-        @rota.cares[tree] == Care { owner: before.owner }
-      }
-    }
-  }
+  // Gifts
+  claim gift_touches_one_tree(old self, change, self)
+  claim gift_reaches_taker(old self, change, self)
+  claim gift_keeps_its_terms(old self, change, self)
 
-  // When they return, all of their trees come home, and nobody else's is taken from its keeper.
-  claim if change is :set_away(badge, false) {
-    every tree in 0..tree_count {
-      if old @rota.cares[tree].owner == badge and is_away(old @rota.staff, badge) {
-        @rota.holder(tree) == badge
-      } else {
-        old @rota.holder(tree) is none or @rota.holder(tree) == old @rota.holder(tree)
-      }
-    }
-  }
-
-  // Turning a tap on moves just the trees that were lent for it, and moves them home.
-  claim if change is :set_tap(tap, false) {
-    every tree in 0..tree_count {
-      before = old @rota.cares[tree]
-      @rota.cares[tree]
-        == if before.lent_for.has(tap) { Care { owner: before.owner } } else { before }
-    }
-  }
-
-  // An absentee's loan lasts, whatever the taps do.
-  claim if change is :set_tap(_, _) {
-    every tree in 0..tree_count {
-      before = old @rota.cares[tree]
-      if before.owner is some(owner) and is_away(@rota.staff, owner) { @rota.cares[tree] == before }
-    }
-  }
-
-  // In whatever order the taps are turned on, each tree ends with the keeper that was foretold.
-  claim if change is :set_tap(_, _) {
-    every tree in 0..tree_count { @keeper_with_taps_on(tree) == old @keeper_with_taps_on(tree) }
-  }
-
-  // Shutting a tap, or changing someone's hours or name, moves no tree.
-  claim if change is :set_tap(_, true) | :set_hours(_, _) | :rename(_, _) {
-    every tree in 0..tree_count { @rota.cares[tree] == old @rota.cares[tree] }
-  }
-
-  // A newcomer takes no tree from anyone, and has only those that had no keeper.
-  claim if change is :hire(_, _) {
-    every tree in 0..tree_count {
-      old @rota.holder(tree) is none or @rota.cares[tree] == old @rota.cares[tree]
-    }
-  }
-
-  // Someone who's removed leaves their own trees to the others, unpinned and for good. What they
-  // had borrowed keeps its owner, and no other tree is touched.
-  claim if change is :dismiss(badge) {
-    every tree in 0..tree_count {
-      (before, after) = (old @rota.cares[tree], @rota.cares[tree])
-      if before.owner == badge {
-        after.owner != badge and not after.is_pinned and after.borrower is none
-      } else {
-        before.borrower == badge or after == before
-      }
-    }
-  }
-
-  // A pin touches no other tree, and a pin to an absentee leaves the tree with its keeper for now.
-  claim if change is :pin(chosen, planter) {
-    every tree in 0..tree_count {
-      if tree == chosen and @rota.staff.has(planter) {
-        is_here(@rota.staff, planter) or @rota.holder(tree) == old @rota.holder(tree)
-      } else {
-        @rota.cares[tree] == old @rota.cares[tree]
-      }
-    }
-  }
-
-  // Unpinning takes out that one pin, and moves nothing.
-  claim if change is :unpin(chosen) {
-    every tree in 0..tree_count {
-      before = old @rota.cares[tree]
-      @rota.cares[tree] == if tree == chosen { Care { ..before, is_pinned: false } } else { before }
-    }
-  }
-
-  // No tree is pinned unless she pins it.
-  claim every tree in 0..tree_count {
-    if @rota.cares[tree].is_pinned and not old @rota.cares[tree].is_pinned {
-      change is :pin(chosen, _) and chosen == tree
-    }
-  }
-
-  // A swap gives each tree that it names to its taker, and touches no other. It's refused only for
-  // a taker who isn't here, or a tree at home if that's pinned or it's an absence with every tap
-  // on.
-  spec was_anyone_away = any badge: Badge { is_away(old @rota.staff, badge) }
-  claim if change is :swap(handovers) {
-    every tree in 0..tree_count {
-      before = old @rota.cares[tree]
-      is_reserved = before.is_pinned or (was_anyone_away and (old @shut).is_empty())
-      can_move = not is_reserved or before.borrower is not none
-      if taker_of(handovers, tree) is some(taker) and is_here(@rota.staff, taker) and can_move {
-        @rota.holder(tree) == taker
-      } else {
-        @rota.cares[tree] == before
-      }
-    }
-  }
-
-  // No swap that's made while someone is away or a tap is shut changes whose round a tree is in.
-  claim if change is :swap(_) and (was_anyone_away or not (old @shut).is_empty()) {
-    every tree in 0..tree_count { @rota.cares[tree].owner == old @rota.cares[tree].owner }
-  }
-
-  // A tree that's swapped out of the round of someone who's here is lent for just the taps that
-  // are shut. With everyone here and every tap on, it goes for good.
-  claim if change is :swap(_) {
-    every tree in 0..tree_count {
-      after = @rota.cares[tree]
-      if @rota.holder(tree) != old @rota.holder(tree)
-          and after.owner is some(owner)
-          and is_here(@rota.staff, owner) {
-        @rota.holder(tree) == owner or (after.lent_for == @shut and not @shut.is_empty())
-      }
-    }
-  }
-
-  // A gift moves no other tree, and neither puts in a pin nor takes one out.
-  claim if change is :give(chosen, _) {
-    every tree in 0..tree_count {
-      (before, after) = (old @rota.cares[tree], @rota.cares[tree])
-      after.is_pinned == before.is_pinned and (tree == chosen or after == before)
-    }
-  }
-
-  // The tree goes to its taker, whatever that does to the loads. It's refused only for a taker who
-  // isn't here, or a pinned tree that's at home.
-  claim if change is :give(tree, taker) {
-    before = old @rota.cares[tree]
-    if is_here(@rota.staff, taker) and (not before.is_pinned or before.borrower is not none) {
-      @rota.holder(tree) == taker
-    } else {
-      @rota.cares[tree] == before
-    }
-  }
-
-  // A tree that's at home is given for good. One that's on loan keeps its owner, and waits for the
-  // same taps as before, unless it's given to that owner.
-  claim if change is :give(tree, taker) {
-    (before, after) = (old @rota.cares[tree], @rota.cares[tree])
-    if before.borrower is none {
-      after.borrower is none
-    } else {
-      after.owner == before.owner and (after.owner == taker or after.lent_for == before.lent_for)
-    }
-  }
-
-  // A deal leaves no tree lent for a tap, unless it's dropped, and then it changes nothing.
-  claim if change is :deal {
-    identical(self, old self) or every care in @rota.cares { not care.is_lent_for_tap() }
-  }
-
-  // A deal never makes the widest gap from a fair share wider, unless it's still within 5%.
-  claim if change is :deal { @widest_gap() <= max(5, old @widest_gap()) }
-
-  // A tap is turned when she asks, and only then.
-  claim every tap: Tap {
-    if change is :set_tap(turned, is_shut) and turned == tap {
-      @shut.has(tap) == is_shut
-    } else {
-      @shut.has(tap) == (old @shut).has(tap)
-    }
-  }
-
-  // The same goes for who's on the staff, and for each one's hours, name and absence.
-  claim every badge: Badge {
-    @rota.staff.get(badge) == change.outcome_for(badge, old @rota.staff)
-  }
+  // Deals
+  claim deal_leaves_no_tap_loans(old self, change, self)
+  claim deal_widens_no_gap(old self, change, self)
 
   match change {
     :deal => @deal()
-    :swap(handovers) => @rota.reshuffle(@takers(handovers), @swap_tenure())
+    :swap(handovers) => @swap(handovers)
     :give(tree, taker) => @rota.give(tree, taker)
     :pin(tree, planter) => @rota.pin(tree, planter)
     :unpin(tree) => @rota.unpin(tree)
@@ -323,33 +143,6 @@ pub fn Plan.apply(edit self, change: Change) {
       staff = restaffed(@rota.staff, change)
       @rota.restaff(staff, @cover_for(staff))
     }
-  }
-}
-
-// Whether the head gardener is asking, in so many words, to undo this tree's pin or its owner.
-spec fn Change.overrules(self, tree: Int, before: Care) -> Bool {
-  match self {
-    :pin(chosen, _) | :unpin(chosen) => chosen == tree
-    :dismiss(badge) => before.owner == badge
-    else => false
-  }
-}
-
-// Who these handovers give the tree to, if they name it. The last word counts.
-spec fn taker_of(handovers: [Handover], tree: Int) -> Badge? {
-  last = try handovers.last()
-  if last.tree == tree { last.taker } else { taker_of(handovers[..handovers.size - 1], tree) }
-}
-
-// The gardener who should wear this badge once the change is made, if anyone should.
-spec fn Change.outcome_for(self, badge: Badge, staff: Crew) -> Gardener? {
-  match (self, staff.get(badge)) {
-    (:set_hours(who, hours), some(was)) if who == badge => Gardener { ..was, hours }
-    (:set_away(who, away), some(was)) if who == badge => Gardener { ..was, is_away: away }
-    (:rename(who, name), some(was)) if who == badge => Gardener { ..was, name }
-    (:hire(name, hours), none) if crew.spare_badge(staff) == badge => Gardener { name, hours }
-    (:dismiss(who), _) if who == badge => none
-    else => staff.get(badge)
   }
 }
 
@@ -390,14 +183,33 @@ fn Plan.cover_for(self, staff: Crew) -> Keepers {
   balance.share_out(staff, @labors_to_share(), holders, left)
 }
 
+fn Plan.swap(edit self, handovers: [Handover]) {
+  claim swap_for_cover_keeps_owners(old self, :swap(handovers), self)
+
+  takers = @takers(handovers)
+
+  // During an absence with every tap on, only absentees' trees are handed over.
+  prove if @shut.is_empty() and is_anyone_away(@rota.staff) {
+    every tree in 0..tree_count {
+      takers[tree] is none
+        or (@rota.cares[tree].owner is some(owner) and is_away(@rota.staff, owner))
+    }
+  }
+
+  @rota.reshuffle(takers, @swap_tenure())
+}
+
 // People's own rounds are dealt first, as if there were no loans, so that they're still even with
 // each other when the loans have gone home.
 fn Plan.deal(edit self) {
+  claim deal_leaves_no_tap_loans(old self, :deal, self)
+
   var dealt = copy self
 
   // A deal is for good, so it starts by giving the trees that are lent for a tap to their
   // borrowers.
   dealt.rota.reshuffle(@rota.holders(), :for_good)
+  prove every tree in 0..tree_count { not dealt.rota.cares[tree].is_lent_for_tap() }
   dealt.rota.reshuffle(dealt.even_rounds(), :for_good)
   dealt.rota.reshuffle(dealt.even_loans(), :for_good)
 
