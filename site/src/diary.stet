@@ -111,6 +111,8 @@ pub fn Diary.book(edit self, wanted: Booking) {
 
   whole = wanted.joined_with(@bookings)
   others = @bookings.filter(it => not it.meets(wanted))
+
+  // The others meet none of the bookings that were joined, so they don't meet the whole either.
   prove are_apart(others)
   prove every other in others {
     @bookings.all(it => not it.meets(wanted) or not it.meets(other))

@@ -239,15 +239,7 @@ fn turn_each(edit summer: Plan, group: [Subject], out: [Subject]) {
       == if group.has(subject) { out.has(subject) } else { is_out(old summer, subject) }
   }
 
-  for at, next in group {
-    invariant keeps_rounds(old summer, summer) and keeps_staff(old summer, summer)
-    invariant every subject: Subject {
-      is_out(summer, subject)
-        == if group[..at].has(subject) { out.has(subject) } else { is_out(old summer, subject) }
-    }
-
-    turn(edit summer, next, out.has(next))
-  }
+  for next in group { turn(edit summer, next, out.has(next)) }
 }
 
 fn turn(edit summer: Plan, turned: Subject, goes_out: Bool) {
