@@ -1,5 +1,5 @@
 #!/usr/bin/env -S python3 -B
-"""Prints the example, a long leaf and a week to come, and reads the sheets back."""
+"""Prints the example, a long leaf, the worked example and a week to come, and reads the sheets back."""
 import os
 
 from support import chromium, sheets
@@ -16,6 +16,17 @@ with chromium.open_site(os.environ["SITE"]) as (tab, address):
     assert [sheet.find("cans ×") != [] for sheet in mabels] == [True, True]
     assert sum(len(sheet.find("cans ×")) for sheet in mabels) == 33
     assert mabels[-1].find("33 trees, 149 cans 18,750 can-paces")
+
+    # This is the README's worked example.
+    sheets.open_plan(tab, address)
+    for hours in [4, 5, 6]:
+        tab.click("An hour more for Noor")
+        tab.wait_for(f"""document.querySelector("[aria-label^='Noor’s hours']").value == {hours}""")
+    for label in ["Deal the rounds", "Fountain Tap", "Make all 3 swaps"]:
+        tab.click(label)
+    tab.wait_for("document.querySelector('.loans')")
+    printed = sheets.check(tab, A4, "The week of 7 June 2027")
+    assert len(printed) == 6 and printed[3].find("10 trees, 43 cans 7,069 can-paces")
 
     sheets.open_plan(tab, address)
     tab.click("Add a booking")

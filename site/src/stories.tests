@@ -1,10 +1,41 @@
 // Longer stories that cross several parts of the page. Each starts from the example, in the week of
 // 7 June.
 import test_tabs { css, open_tab }
-import ./pages { book, bookings_shown, give, loads_shown, move_on, tree_label, turn_every_tap }
+import ./pages {
+  book, bookings_shown, give, loads_shown, move_on, tree_label, turn, turn_every_tap,
+}
 import ./park { Tap }
 
 with test_tabs
+
+test "the README's worked example runs as it's shown" {
+  set_time_limit(120s)
+  tab = open_tab("/")
+  expect loads_shown(tab) == [6295, 7201, 5993, 5976, 3012]
+  tab.type("Noor’s hours a week", "6")
+  tab.press("enter")
+  expect tab.texts(css(".verdict"))[4] == "45% under" and loads_shown(tab)[4] == 3012
+
+  tab.click("Deal the rounds")
+  expect tab.is_visible("The rounds are dealt, and 10 trees changed hands.")
+  expect tab.texts(css(".verdict")) == List.filled(5, "fair")
+  expect loads_shown(tab) == [5443, 6507, 5347, 5504, 5676]
+
+  turn(tab, :fountain)
+  expect tab.is_visible("Noor’s burden grows by 84%, or 4,781 can-paces.")
+  expect tab.is_visible("Loads are up to 53% from fair. 3 swaps would make that 7%.")
+  expect loads_shown(tab) == [5443, 8552, 5347, 5504, 10_457]
+
+  tab.click("Make all 3 swaps")
+  expect tab.texts(css("#leaf-plum ul:last-of-type li"))
+    == ["Alder 15 lent to Tobias", "Larch 23 lent to Mabel", "Willow 25 lent to Wren"]
+  expect loads_shown(tab) == [6514, 8552, 7069, 6608, 6560] and tab.count(css(".swaps li")) == 1
+
+  expect tab.is_enabled("Print the map and leaves")
+  tab.set_printing(true)
+  expect tab.texts(css("#leaf-ochre li"))[0] == "Willow 25 for Noor 7 cans × 246 paces 1,722"
+  expect tab.texts(css("#leaf-ochre .total")) == ["10 trees, 43 cans 7,069 can-paces"]
+}
 
 test "a deal during a booked absence leaves the booking, so the absentee still comes back" {
   set_time_limit(120s)
